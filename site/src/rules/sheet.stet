@@ -1,0 +1,123 @@
+// What the controller types: the departments, their own costs, and who used whose service.
+import unicode
+import ./figures { Cost, Usage, max_usage }
+
+// The grid can only edit a fixed number of columns, and exact arithmetic gets slow on far more.
+pub const max_departments = 36
+
+pub table Kind | label: Str {
+  support      | "Support"
+  revenue      | "Revenue"
+}
+
+pub type Name = Text where not it.is_blank(), "can't be blank"
+
+pub data Department {
+  key name: Name,
+  kind: Kind,
+  cost: Cost = 0,
+  // What its service is measured in, such as "hours".
+  unit: Text = "",
+  // How much of its service each department used, in the sheet's order. A revenue team's figures
+  // don't count, but they're kept in case it's made a support department again.
+  usage: List<Usage> = [],
+}
+
+pub type Refusal = too_many | same_name(Text) | too_large
+
+pub fn Refusal.message(self) -> Text {
+  match self {
+    :too_many => "A sheet holds up to {max_departments} departments."
+    :same_name(name) => "Two departments can't both be called {name}."
+    :too_large => "Those figures are too large to double."
+  }
+}
+
+pub type Sheet { pub title: Text, pub readonly departments: List<Department> }
+  claim @departments.size <= max_departments
+  // The table of usage is square.
+  claim every department in @departments { department.usage.size == @departments.size }
+
+pub fn Sheet.new(title: Str, take departments: List<Department>) -> Sheet fails Refusal {
+  require departments.all(department => department.usage.size == departments.size)
+
+  if departments.size > max_departments { fail Refusal.too_many }
+  var names = Set<Text>()
+  for department in departments {
+    name = unicode.name_key(department.name)
+    if names.has(name) { fail Refusal.same_name(department.name) }
+    names.add(name)
+  }
+
+  Sheet { title, departments }
+}
+
+pub fn Sheet.size(self) -> Size { @departments.size }
+
+pub fn Sheet.total_cost(self) -> Int { @departments.sum(department => department.cost) }
+
+pub fn Sheet.position_of(self, name: Str) -> Size? {
+  @departments.find_where(department => unicode.name_key(department.name) == unicode.name_key(name))
+}
+
+pub fn Sheet.positions_of(self, kind: Kind) -> List<Int> {
+  List.filled_by(@size(), at => at).filter(at => @departments[at].kind == kind)
+}
+
+// The usage that `user` is charged for. A revenue team charges nobody. Nor does a department charge
+// itself, since that cost would only go round again and leave in the same proportions.
+pub fn Sheet.charged_usage(self, provider: Int, user: Int) -> Usage {
+  require 0 <= provider < @size() and 0 <= user < @size()
+
+  department = @departments[provider]
+  if department.kind == :revenue or provider == user { 0 } else { department.usage[user] }
+}
+
+pub fn Sheet.charged_row(self, provider: Int) -> List<Usage> {
+  require 0 <= provider < @size()
+
+  List.filled_by(@size(), user => @charged_usage(provider, user))
+}
+
+// Adds an empty department after the others of its kind, and returns its position.
+pub fn Sheet.add(edit self, kind: Kind) -> Size fails Refusal {
+  claim fails == (old @size() == max_departments)
+
+  if @size() == max_departments { fail Refusal.too_many }
+  at = match kind {
+    :support =>
+      @departments.find_last_where(other => other.kind == kind).map(last => last + 1) else 0
+    :revenue => @size()
+  }
+
+  added = Department { name: @unused_name(kind), kind, usage: List.filled(@size(), 0) }
+  @departments.insert(at, added)
+  for edit department in @departments { department.usage.insert(at, 0) }
+
+  at
+}
+
+fn Sheet.unused_name(self, kind: Kind) -> Name {
+  stem = if kind == :support { "Support" } else { "Team" }
+  var number = @positions_of(kind).size + 1
+  while @position_of("{stem} {number}") is not none { number += 1 }
+
+  "{stem} {number}"
+}
+
+// Removes a department's row and its column.
+pub fn Sheet.remove(edit self, at: Size) {
+  require at < @size()
+
+  _ = @departments.remove(at)
+  for edit department in @departments { _ = department.usage.remove(at) }
+}
+
+// Doubles every usage figure for one service.
+pub fn Sheet.double_usage(edit self, provider: Size) fails Refusal {
+  require provider < @size()
+
+  edit usage = @departments[provider].usage
+  if usage.any(figure => figure * 2 > max_usage) { fail Refusal.too_large }
+  usage = usage.map(figure => figure * 2)
+}

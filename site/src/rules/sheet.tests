@@ -1,0 +1,55 @@
+import ./helpers { sheet_of, support, team }
+
+fn office() -> Sheet {
+  sheet_of([support("IT", 100, [1, 2, 3]), support("HR", 200, [4, 5, 6]), team("Team 2", 50)])
+}
+
+fn usage_table(sheet: Sheet) -> List<List<Usage>> { sheet.departments.map(it => it.usage) }
+
+test "a new support department goes before the teams, and every figure stays with its user" {
+  var sheet = office()
+  expect sheet.add(:support) == 2
+  expect sheet.departments[2].name == "Support 3"
+  expect usage_table(sheet) == [[1, 2, 0, 3], [4, 5, 0, 6], [0, 0, 0, 0], [0, 0, 0, 0]]
+}
+
+test "a new team goes last, and skips a name that's taken" {
+  var sheet = office()
+  expect sheet.add(:revenue) == 3
+  expect sheet.departments[3].name == "Team 3"
+}
+
+test "a department's column is removed with its row" {
+  var sheet = office()
+  sheet.remove(1)
+  expect usage_table(sheet) == [[1, 3], [0, 0]]
+  expect sheet.total_cost() == 150
+}
+
+test "a full sheet takes no more" {
+  var sheet = sheet_of([])
+  for _ in 0..36 { _ = sheet.add(:support) }
+
+  expect sheet.add(:revenue) fails Refusal.too_many
+}
+
+test "names have to differ by more than their capitals" {
+  expect Sheet("", [support("IT", 0, [0, 0]), support("it", 0, [0, 0])]) fails Refusal.same_name(
+    "it"
+  )
+}
+
+test "nobody is charged for their own service, or for a revenue team's" {
+  sheet = sheet_of([support("IT", 0, [7, 2]), Department { ..team("Shop"), usage: [5, 5] }])
+  expect sheet.charged_row(0) == [0, 2] and sheet.charged_row(1) == [0, 0]
+}
+
+test "doubling changes one row, or nothing if a figure would be too large" {
+  var sheet = office()
+  sheet.double_usage(1)
+  expect usage_table(sheet) == [[1, 2, 3], [8, 10, 12], [0, 0, 0]]
+
+  var full = sheet_of([support("IT", 0, [1, max_usage]), team("Shop")])
+  expect full.double_usage(0) fails Refusal.too_large
+  expect full.departments[0].usage == [1, max_usage]
+}
