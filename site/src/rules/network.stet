@@ -1,0 +1,54 @@
+// All that the charges depend on. Names, units and the scale of each row of usage are left behind,
+// so nothing that's worked out from a Network can be changed by them.
+import ./figures { Cost, Usage }
+import ./ratios { is_double, lowest_terms }
+import ./sheet { Kind, Sheet, max_departments }
+
+// Departments are known by their positions in the sheet.
+pub type Network {
+  pub readonly kinds: List<Kind>,
+  pub readonly costs: List<Cost>,
+  // usage[provider][user], with each row in lowest terms.
+  pub readonly usage: List<List<Usage>>,
+}
+  claim @kinds.size == @costs.size == @usage.size and @usage.size <= max_departments
+  claim every row in @usage { row.size == @usage.size }
+
+pub fn Network.of(sheet: Sheet) -> Network {
+  claim result.kinds == sheet.departments.map(department => department.kind)
+  claim result.costs == sheet.departments.map(department => department.cost)
+  claim every provider in 0..sheet.size() {
+    result.usage[provider] == ratios.reduced(sheet.charged_row(provider))
+  }
+
+  Network {
+    kinds: sheet.departments.map(department => department.kind),
+    costs: sheet.departments.map(department => department.cost),
+    usage: List.filled_by(sheet.size(), provider => lowest_terms(sheet.charged_row(provider))),
+  }
+}
+
+pub fn Network.size(self) -> Size { @usage.size }
+
+pub fn Network.positions(self) -> List<Int> { List.filled_by(@size(), at => at) }
+
+pub fn Network.is_team(self, at: Int) -> Bool { @kinds[at] == :revenue }
+
+pub fn Network.serves(self, provider: Int, user: Int) -> Bool { @usage[provider][user] > 0 }
+
+// The two sheets differ only in that every usage figure of one service is doubled.
+pub spec fn has_one_service_doubled(after: Sheet, before: Sheet, service: Int) -> Bool {
+  after.size() == before.size() and every at in 0..before.size() {
+    (now, was) = (after.departments[at], before.departments[at])
+    now.kind == was.kind
+      and now.cost == was.cost
+      and if at == service { is_double(now.usage, was.usage) } else { now.usage == was.usage }
+  }
+}
+
+pub proof fn doubling_keeps_the_network(before: Sheet, after: Sheet, service: Int) {
+  require 0 <= service < before.size() and has_one_service_doubled(after, before, service)
+  claim identical(Network.of(after), Network.of(before))
+
+  ratios.doubling_keeps_lowest_terms(before.charged_row(service), after.charged_row(service))
+}
