@@ -1,0 +1,62 @@
+// Solves simultaneous equations exactly. Floating point won't do, since a circle with a thin way
+// out magnifies its errors far past a cent.
+import big { Integer }
+
+// The sum of coefficients[j] × unknown j is a constant. Several problems that have the same
+// coefficients are solved at once, so there's one of the `constants` for each.
+pub data Equation { coefficients: List<Int>, constants: List<Int> }
+
+// In a problem, unknown j is numerators[j][problem] / denominator.
+pub data Solution { numerators: List<List<Integer>>, denominator: Integer }
+
+// The leading minors of the coefficients have to be positive, and for a sheet with no dead ends
+// they are. Each answer is put back into the equations before it's returned.
+pub fn solve(equations: [Equation]) -> Solution {
+  claim is_solution(equations, result)
+
+  solution = eliminate(equations)
+  if not is_solution(equations, solution) { panic("the answer doesn't satisfy the equations") }
+  solution
+}
+
+pub fn is_solution(equations: [Equation], solution: Solution) -> Bool {
+  for equation in equations {
+    for problem, constant in equation.constants {
+      var sum = Integer.from_int(0)
+      for unknown, coefficient in equation.coefficients {
+        sum = sum.add(solution.numerators[unknown][problem].mul_int(coefficient))
+      }
+
+      if sum != solution.denominator.mul_int(constant) { return false }
+    }
+  }
+
+  solution.denominator.sign() > 0
+}
+
+// This is Bareiss's form of Gauss-Jordan elimination. Each step's products divide exactly by the
+// step before's pivot, so no fraction is ever needed, and the last pivot is the common denominator.
+fn eliminate(equations: [Equation]) -> Solution {
+  size = equations.size
+  var rows = equations.map(it => (it.coefficients + it.constants).map(n => Integer.from_int(n)))
+  var last_pivot = Integer.from_int(1)
+  for step in 0..size {
+    pivot_row = copy rows[step]
+    for at in 0..size {
+      if at != step { clear_column(edit rows[at], pivot_row, step, last_pivot) }
+    }
+
+    last_pivot = pivot_row[step]
+  }
+
+  Solution { numerators: rows.map(row => copy row[size..]), denominator: last_pivot }
+}
+
+// The entries up to `column` are never read again, so they're left as they are.
+fn clear_column(edit row: List<Integer>, pivot_row: [Integer], column: Int, last_pivot: Integer) {
+  for at in column + 1..row.size {
+    product = row[at].mul(pivot_row[column]).sub(row[column].mul(pivot_row[at]))
+    division = product.div_rem_floor(last_pivot) else panic("a pivot is never zero")
+    row[at] = division.quotient
+  }
+}
