@@ -1,0 +1,77 @@
+// One department's cost, cut into whole cents.
+import big { Integer }
+import ./figures { Cost }
+
+// The exact share of part i is cost × weights[i] / whole.
+pub type Split {
+  pub readonly cost: Cost,
+  pub readonly weights: List<Integer>,
+  pub readonly whole: Integer,
+  pub readonly parts: List<Int>,
+}
+  claim @parts.size == @weights.size and @whole.value() > 0
+  claim every weight in @weights { weight.value() >= 0 }
+  // No cent is made or lost.
+  claim @parts.sum() == @cost
+  // Every part is less than a cent from its exact share.
+  claim every at in 0..@parts.size {
+    -@whole.value() < @parts[at] * @whole.value() - @cost * @weights[at].value() < @whole.value()
+  }
+
+pub fn Split.new(cost: Cost, take weights: List<Integer>) -> Split {
+  claim result.cost == cost and result.parts.size == old weights.size
+
+  whole = total_of(weights)
+  if weights.any(weight => weight.sign() < 0) or whole.sign() <= 0 { panic("these aren't shares") }
+
+  // The fraction of a cent that each part leaves over is carried to the next.
+  var parts = List<Int>(), carry = Integer.from_int(0)
+  for at, weight in weights {
+    invariant parts.size == at and 0 <= carry.value() < whole.value()
+    invariant parts.sum() * whole.value() + carry.value()
+      == cost * weights[..at].sum(it => it.value())
+    invariant every done in 0..at {
+      -whole.value() < parts[done] * whole.value() - cost * weights[done].value() < whole.value()
+    }
+
+    due = weight.mul_int(cost).add(carry).div_rem_floor(whole) else panic("the whole is positive")
+    parts.push(due.quotient.to_int() else panic("a part is no more than the cost"))
+    carry = due.remainder
+  }
+
+  Split { cost, weights, whole, parts }
+}
+
+pub fn total_of(numbers: [Integer]) -> Integer {
+  claim result.value() == numbers.sum(it => it.value())
+
+  var total = Integer.from_int(0)
+  for number in numbers { total = total.add(number) }
+
+  total
+}
+
+// How far a part is above its exact share, in units of which `whole` make a cent.
+pub fn Split.excess(self, at: Int) -> Integer {
+  require 0 <= at < @parts.size
+  claim result.value() == @parts[at] * @whole.value() - @cost * @weights[at].value()
+
+  @whole.mul_int(@parts[at]).sub(@weights[at].mul_int(@cost))
+}
+
+// Moves a cent from a part that was rounded up to one that was rounded down.
+pub fn Split.move_cent(edit self, from: Int, to: Int) {
+  require 0 <= from < @parts.size and 0 <= to < @parts.size
+  require @excess(from).sign() > 0 and @excess(to).sign() < 0
+  claim @cost == old @cost and @parts.size == old @parts.size
+
+  @parts[from] -= 1
+  @parts[to] += 1
+}
+
+// Rounding never pays anyone, and never charges someone whose share is nothing.
+pub proof fn rounding_does_no_harm(split: Split, at: Int) {
+  require 0 <= at < split.parts.size
+  claim split.parts[at] >= 0
+  claim if split.weights[at].value() == 0 { split.parts[at] == 0 }
+}
