@@ -13,6 +13,10 @@ pub type Network {
 }
   claim @kinds.size == @costs.size == @usage.size and @usage.size <= max_departments
   claim every row in @usage { row.size == @usage.size }
+  // A revenue team passes nothing on.
+  claim every at in 0..@usage.size {
+    if @kinds[at] == :revenue { @usage[at].all(figure => figure == 0) }
+  }
 
 pub fn Network.of(sheet: Sheet) -> Network {
   claim result.kinds == sheet.departments.map(department => department.kind)

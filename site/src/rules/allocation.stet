@@ -1,0 +1,115 @@
+// Follows each department's cost through a table of usage, to where it comes to rest.
+import big { Integer }
+import ./equations { Equation }
+import ./figures { Cost, Usage }
+import ./rounding
+import ./split { Split }
+
+pub type Allocation {
+  // The positions of the departments that pass nothing on, and so bear the costs in the end.
+  pub readonly bearers: List<Int>,
+  // Every department's own cost, with a part for each bearer.
+  pub readonly splits: List<Split>,
+  // What each bearer is finally charged.
+  pub readonly charges: List<Int>,
+}
+  claim @charges.size == @bearers.size
+  claim every split in @splits { split.parts.size == @bearers.size }
+  // A charge is just the sum of its parts from each original source.
+  claim every at in 0..@charges.size { @charges[at] == @splits.sum(split => split.parts[at]) }
+
+// A department passes all that it has to its users, and keeps it if it has none. So every chain of
+// users has to lead to a department with none.
+pub fn allocate(costs: [Cost], usage: [List<Usage>]) -> Allocation {
+  require usage.size == costs.size
+  claim result.splits.map(split => split.cost) == costs
+  claim result.charges.sum() == costs.sum()
+  claim every at in 0..costs.size {
+    result.bearers.has(at) == usage[at].all(figure => figure == 0)
+  }
+
+  everyone = List.filled_by(costs.size, at => at)
+  bearers = everyone.filter(at => usage[at].all(figure => figure == 0))
+  shares = final_shares(usage, bearers)
+  var splits = List<Split>()
+  for source, cost in costs {
+    invariant splits.size == source
+    invariant every at in 0..source {
+      splits[at].cost == costs[at] and splits[at].parts.size == bearers.size
+    }
+
+    splits.push(rounding.to_nearest(Split(cost, shares[source])))
+  }
+
+  rounding.even_out(edit splits, bearers.size)
+  charges = add_up(splits, bearers.size)
+  Allocation { bearers, splits, charges }
+}
+
+// For each department, the shares of its cost that end with each bearer, over a common denominator.
+// A provider's share is the average of its users' shares, weighted by their usage. That's one
+// equation for each provider, and solving them together accounts for every trip round every circle.
+fn final_shares(usage: [List<Usage>], bearers: [Int]) -> List<List<Integer>> {
+  claim every shares in result { shares.size == bearers.size }
+
+  providers = List.filled_by(usage.size, at => at).filter(at => not bearers.has(at))
+  solution = equations.solve(providers.map(provider => {
+    row = usage[provider]
+    Equation {
+      coefficients: providers.map(user => if user == provider {
+        row.sum() - row[user]
+      } else {
+        -row[user]
+      }),
+      constants: bearers.map(bearer => row[bearer]),
+    }
+  }))
+
+  List.filled_by(usage.size, source => match providers.find(source) {
+    some(unknown) => List.filled_by(bearers.size, at => solution.numerators[unknown][at])
+    none =>
+      bearers.map(bearer => solution.denominator.mul_int(if bearer == source { 1 } else { 0 }))
+  })
+}
+
+fn add_up(splits: [Split], bearers: Size) -> List<Int> {
+  proved require every split in splits { split.parts.size == bearers }
+  claim result.size == bearers
+  claim every at in 0..bearers { result[at] == splits.sum(split => split.parts[at]) }
+  claim result.sum() == splits.sum(split => split.cost)
+
+  var charges = List.filled(bearers, 0)
+  for done, split in splits {
+    invariant charges.size == bearers and charges.sum() == splits[..done].sum(it => it.cost)
+    invariant every at in 0..bearers { charges[at] == splits[..done].sum(it => it.parts[at]) }
+
+    charges = add_each(charges, split.parts)
+  }
+
+  charges
+}
+
+fn add_each(left: [Int], right: [Int]) -> List<Int> {
+  proved require left.size == right.size
+  claim result.size == left.size and result.sum() == left.sum() + right.sum()
+  claim every at in 0..left.size { result[at] == left[at] + right[at] }
+
+  var sums = List<Int>()
+  for at in 0..left.size {
+    invariant sums.sum() == left[..at].sum() + right[..at].sum()
+
+    sums.push(left[at] + right[at])
+  }
+
+  sums
+}
+
+// What a department is finally charged, which is nothing if it passes its costs on.
+pub fn Allocation.charge_of(self, department: Int) -> Int {
+  @bearers.find(department).map(at => @charges[at]) else 0
+}
+
+// How much of that charge began as the own cost of `source`.
+pub fn Allocation.part_of(self, department: Int, source: Int) -> Int {
+  @bearers.find(department).map(at => @splits[source].parts[at]) else 0
+}

@@ -1,0 +1,61 @@
+// The two ways of charging, and the three rules of the brief, which are claimed here.
+import ./allocation { Allocation, allocate }
+import ./dead_ends { DeadEnd, is_closed }
+import ./figures { Usage }
+import ./network { Network, has_one_service_doubled }
+import ./sheet { Sheet }
+
+// Both allocations, of which `reciprocal` is the final one.
+pub data Charges { reciprocal: Allocation, direct: Allocation }
+
+pub type Outcome = settled(Charges) | blocked(List<DeadEnd>)
+
+pub fn settle(network: Network) -> Outcome {
+  // The final charges add up to the original costs to the cent.
+  claim if result is :settled(charges) {
+    charges.reciprocal.charges.sum() == network.costs.sum()
+      and charges.direct.charges.sum() == network.costs.sum()
+  }
+
+  // The revenue teams bear it all, and nothing is left with a support department.
+  claim if result is :settled(charges) {
+    every at in 0..network.size() { charges.reciprocal.bearers.has(at) == network.is_team(at) }
+  }
+
+  // Support departments that serve only one another block the result, and nothing else does.
+  claim (result is :blocked(_))
+    == any group: List<Bool> { is_closed(network, group) and group.has(true) }
+
+  is_stuck = dead_ends.stuck(network)
+  if is_stuck.has(true) { return :blocked(dead_ends.explain(network, is_stuck)) }
+
+  // A support department with no users would be a closed group by itself.
+  prove every at in 0..network.size() {
+    network.is_team(at) or not network.usage[at].all(figure => figure == 0)
+  } by {
+    prove not is_closed(network, List.filled_by(network.size(), other => other == at))
+  }
+
+  :settled(Charges {
+    reciprocal: allocate(network.costs, network.usage),
+    direct: allocate(network.costs, usage_by_teams(network)),
+  })
+}
+
+// The direct method ignores what support departments use. One that serves no team directly is then
+// left with no users, and keeps its own cost.
+fn usage_by_teams(network: Network) -> List<List<Usage>> {
+  network.usage.map(row => List.filled_by(row.size, user => if network.is_team(user) {
+    row[user]
+  } else {
+    0
+  }))
+}
+
+// Doubling every usage figure for one service changes nobody's charge, nor any part of one.
+pub proof fn doubling_changes_nothing(before: Sheet, after: Sheet, service: Int) {
+  require 0 <= service < before.size() and has_one_service_doubled(after, before, service)
+  claim settle(Network.of(after)) == settle(Network.of(before))
+
+  network.doubling_keeps_the_network(before, after, service)
+}
