@@ -1,0 +1,40 @@
+// What a person does on the page, and how the page tests read it back.
+import test_tabs { BrowserTab, css }
+
+pub const grid = "#sheet [role=grid]"
+
+// Rows and columns count from 0. Columns 0 to 3 are the name, the kind, the cost and the unit, and
+// the usage begins at 4.
+pub fn go_to(tab: BrowserTab, row: Int, column: Int) {
+  tab.press_in(css(grid), "ctrl+home")
+  for _ in 0..row { tab.press("down") }
+  for _ in 0..column { tab.press("right") }
+}
+
+pub fn begin_typing(tab: BrowserTab, row: Int, column: Int, text: Str) {
+  go_to(tab, row, column)
+  tab.press("enter")
+  tab.type(css("{grid} input, {grid} select"), text)
+}
+
+pub fn enter(tab: BrowserTab, row: Int, column: Int, text: Str) {
+  begin_typing(tab, row, column, text)
+  tab.press("enter")
+}
+
+pub fn paste(tab: BrowserTab, row: Int, column: Int, text: Str) {
+  go_to(tab, row, column)
+  tab.paste(css(grid), text)
+}
+
+// The rows of the table that's inside `selector`, each with " | " between its cells.
+pub fn rows(tab: BrowserTab, selector: Str) -> List<Text> {
+  width = tab.count(css("{selector} thead th"))
+  if width == 0 { return [] }
+  var found = List<Text>()
+  for row in tab.texts(css("{selector} tbody td")).chunks(width) { found.push(row.join(" | ")) }
+
+  found
+}
+
+pub fn names(tab: BrowserTab) -> List<Text> { tab.texts(css("#sheet td .department")) }

@@ -1,0 +1,69 @@
+import test_tabs { css, open_tab }
+import ./steps { enter, go_to, names, paste, rows }
+
+with test_tabs
+
+const computer_row = "Computer support | Support | $180,000.00 | hours |  | 30% 600 | 10% 200 | 15% 300 | 40% 800 | 5% 100"
+
+test "the page opens on an example, with each figure's share of its row" {
+  tab = open_tab("/")
+  expect rows(tab, "#sheet")[0] == computer_row
+  expect rows(tab, "#sheet")[3] == "Books | Revenue | $310,000.00 |  |  |  |  |  |  | "
+}
+
+test "a cost, a unit and usage are typed over, and a department's own use has no share" {
+  tab = open_tab("/")
+  enter(tab, 1, 2, "1250.5")
+  enter(tab, 1, 3, "people")
+  enter(tab, 1, 4, "110")
+  enter(tab, 1, 5, "7.5")
+  expect rows(tab, "#sheet")[1]
+    == "Personnel office | Support | $1,250.50 | people | 55% 110 | 7.5 | 15% 30 | 10% 20 | 5% 10 | 15% 30"
+}
+
+test "a figure that isn't one is explained, and Escape puts the old one back" {
+  tab = open_tab("/")
+  enter(tab, 0, 2, each("-5", "1,5", "lots"))
+  expect tab.has_text(css("#sheet"), "Own cost: must be an amount such as 1,250.50")
+  tab.press("escape")
+  expect rows(tab, "#sheet")[0] == computer_row
+}
+
+test "a new name heads the department's column too" {
+  tab = open_tab("/")
+  enter(tab, 0, 0, " IT ")
+  expect names(tab)[0] == "IT" and tab.texts(css("#sheet th"))[4] == "IT"
+}
+
+test "a name can't be blank or another department's" {
+  tab = open_tab("/")
+  enter(tab, 0, 0, "books")
+  expect tab.is_visible("Two departments can't both be called Books.")
+  enter(tab, 0, 0, " ")
+  expect tab.has_text(css("#sheet"), "Department: This can't be blank.")
+  tab.press("escape")
+  expect rows(tab, "#sheet")[0] == computer_row
+}
+
+test "a block is pasted from a spreadsheet, and Delete clears a cell" {
+  tab = open_tab("/")
+  paste(tab, 0, 7, "1,000\t\t200\r\n0\t60\t\r\n")
+  go_to(tab, 1, 4)
+  tab.press("delete")
+  expect rows(tab, "#sheet")[0].ends_with("30% 600 | 10% 200 | 50% 1,000 |  | 10% 200")
+  expect rows(tab, "#sheet")[1].ends_with("desks |  |  | 33.3% 30 |  | 66.7% 60 | ")
+}
+
+test "a paste with one bad cell changes nothing" {
+  tab = open_tab("/")
+  paste(tab, 0, 7, "1\t2\n3\tfour")
+  expect rows(tab, "#sheet")[0] == computer_row
+}
+
+test "a department that's made a revenue team and changed back still has its figures" {
+  tab = open_tab("/")
+  enter(tab, 0, 1, "Revenue")
+  expect rows(tab, "#sheet")[0] == "Computer support | Revenue | $180,000.00 |  |  |  |  |  |  | "
+  enter(tab, 0, 1, "Support")
+  expect rows(tab, "#sheet")[0] == computer_row
+}

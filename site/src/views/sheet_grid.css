@@ -1,0 +1,27 @@
+@media screen {
+  .sheet-grid { max-height: 75vh; }
+}
+
+.sheet-grid :global(th) { white-space: normal; vertical-align: bottom; }
+.sheet-grid :global(:is(th, td):not(:first-child)) { padding-inline: 0.65rem; }
+.sheet-grid :global(td:not(:first-child)) { position: relative; }
+.sheet-grid :global(td.usage-cell) { border-inline-start: 1px solid var(--border); }
+
+/* These fill their cells, so that the table reads as a heat map. */
+.usage, .unused { position: absolute; inset: 2px; border-radius: 3px; }
+
+.usage {
+  display: flex;
+  align-items: center;
+  justify-content: end;
+  gap: 0.4rem;
+  padding-inline: 0.5rem;
+  background: color-mix(in srgb, var(--tone) calc(7% + var(--share) * 48%), transparent);
+}
+
+.usage small { margin-inline-end: auto; font-size: 0.72rem; color: inherit; opacity: 0.75; }
+
+.unused, .usage.own {
+  color: var(--muted-foreground);
+  background: repeating-linear-gradient(135deg, var(--secondary) 0 2px, transparent 2px 6px);
+}

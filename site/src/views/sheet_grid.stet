@@ -1,0 +1,104 @@
+// The grid in which costs and usage are typed.
+import extra/data_table { Column, FilterOption, column }
+import extra/data_table/grid
+import ../rules/figures { money, percent, quantity }
+import ../rules/sheet { Kind, Sheet }
+import ../state
+import ./grid_row { GridRow, usage_fields }
+import ./tones { DepartmentName, tone }
+
+pub view SheetGrid(sheet: Sheet) {
+  live rows = List.filled_by(sheet.size(), at => GridRow(at, sheet.departments[at]))
+  live table = data_table.table(@rows, row => row.name, columns(sheet), is_paged: false)
+  live cursor =
+    grid.cursor(@table, can_edit: (row, field) => row.can_edit(field), on.edit: save(value))
+
+  <section class="panel" id="sheet" aria-labelledby="sheet-heading">
+    <header>
+      <hgroup>
+        <h2 id="sheet-heading">"Costs and usage"</h2>
+        <p>"Along each support department's row, type how much of its service the others used."</p>
+      </hgroup>
+    </header>
+    <grid.Grid table={@table} cursor={@cursor} label="Costs and usage" class="pin-first sheet-grid">
+      view cell(row, field) {
+        if usage_fields.find(field) is some(user) {
+          <UsageCell sheet={sheet} provider={row.position} user={user}/>
+        } else {
+          match field {
+            "name" => <DepartmentName sheet={sheet} department={row.position}/>
+            "kind" => <span class="muted">{row.kind.label}</span>
+            "cost" => "{row.cost}"
+            else => if row.kind == :support {
+              <span class="muted">{row.unit}</span>
+            } else {
+              <span class="unused"></span>
+            }
+          }
+        }
+      }
+    </grid.Grid>
+  </section>
+}
+
+fn columns(sheet: Sheet) -> List<Column> {
+  kinds = Kind.all.map(kind => FilterOption { value: kind.name, label: kind.label })
+  var all: List<Column> = [
+    column("name", "Department", sortable: false, width: 180),
+    column("kind", "Kind", sortable: false, options: kinds, width: 90),
+    column(
+      "cost",
+      "Own cost",
+      sortable: false,
+      width: width_for(sheet.departments.map(it => money(it.cost)), spare: 36),
+      numeric: true,
+    ),
+    column("unit", "Unit", sortable: false, width: 100),
+  ]
+  for user, department in sheet.departments {
+    all.push(
+      column(
+        usage_fields[user],
+        department.name,
+        sortable: false,
+        width: width_for(sheet.departments.map(it => quantity(it.usage[user])), spare: 62),
+        numeric: true,
+        cell_class: "usage-cell",
+      )
+    )
+  }
+
+  all
+}
+
+// Wide enough that no figure is ever cut off.
+fn width_for(figures: [Text], spare: Int) -> data_table.Width {
+  digit_width = 8
+  longest = figures.map(figure => figure.size).max() else 0
+  max(108, longest * digit_width + spare)
+}
+
+fn save(edits: [grid.Edit<GridRow>]) {
+  size = state.sheet.size()
+  state.replace_departments(edits.map(it => (copy it.before.name, it.after.department(size))))
+}
+
+// The figure, and its share of the row. The larger the share, the stronger the cell's color.
+view UsageCell(sheet: Sheet, provider: Int, user: Int) {
+  department = sheet.departments[provider]
+  figure = department.usage[user]
+
+  if department.kind == :revenue {
+    <span class="unused"></span>
+  } else if provider == user {
+    <span class="usage own" data-tip="A department isn't charged for its own service.">
+      if figure > 0 { {quantity(figure)} }
+    </span>
+  } else if figure > 0 {
+    total = sheet.charged_row(provider).sum()
+    <span class="usage tone-{tone(sheet, provider)}" style.--share="{F64(figure) / F64(total)}">
+      <small>"{percent(figure, total)} "</small>
+      {quantity(figure)}
+    </span>
+  }
+}
