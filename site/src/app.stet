@@ -2,6 +2,7 @@ import icons { Icon }
 import widgets/toasts
 import widgets/tooltips
 import ./state
+import ./views/results { Blocked, Results }
 import ./views/sheet_grid { SheetGrid }
 
 view Page() {
@@ -11,6 +12,10 @@ view Page() {
     </header>
     <main>
       <SheetGrid sheet={state.sheet}/>
+      match state.outcome {
+        :blocked(dead_ends) => <Blocked sheet={state.sheet} dead_ends={dead_ends}/>
+        :settled(charges) => <Results sheet={state.sheet} charges={charges}/>
+      }
     </main>
     <toasts.ToastList/>
     <tooltips.Tooltips/>

@@ -1,9 +1,15 @@
 // The sheet that's open, and every way to change it.
 import widgets/toasts
 import ./rules/examples
+import ./rules/methods { settle }
+import ./rules/network { Network }
 import ./rules/sheet { Department, Sheet }
 
 pub var sheet = examples.print_works()
+
+// A new name or unit leaves the network as it was, so nothing is solved again.
+live network = Network.of(@sheet)
+pub live outcome = settle(@network)
 
 // Each change has a department's name as it was, and the department as it should be. They're all
 // made or all refused.

@@ -10,6 +10,10 @@ pub data Charges { reciprocal: Allocation, direct: Allocation }
 
 pub type Outcome = settled(Charges) | blocked(List<DeadEnd>)
 
+pub fn Outcome.is_stuck(self, department: Int) -> Bool {
+  self is :blocked(all) and all.any(dead_end => dead_end.departments().has(department))
+}
+
 pub fn settle(network: Network) -> Outcome {
   // The final charges add up to the original costs to the cent.
   claim if result is :settled(charges) {

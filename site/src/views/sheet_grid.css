@@ -7,6 +7,10 @@
 .sheet-grid :global(td:not(:first-child)) { position: relative; }
 .sheet-grid :global(td.usage-cell) { border-inline-start: 1px solid var(--border); }
 
+.name { display: flex; align-items: center; justify-content: space-between; gap: 0.25rem; }
+.name :global(.department) { overflow: hidden; text-overflow: ellipsis; }
+.name .badge { flex: none; }
+
 /* These fill their cells, so that the table reads as a heat map. */
 .usage, .unused { position: absolute; inset: 2px; border-radius: 3px; }
 

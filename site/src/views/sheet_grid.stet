@@ -26,7 +26,7 @@ pub view SheetGrid(sheet: Sheet) {
           <UsageCell sheet={sheet} provider={row.position} user={user}/>
         } else {
           match field {
-            "name" => <DepartmentName sheet={sheet} department={row.position}/>
+            "name" => <NameCell sheet={sheet} department={row.position}/>
             "kind" => <span class="muted">{row.kind.label}</span>
             "cost" => "{row.cost}"
             else => if row.kind == :support {
@@ -44,7 +44,7 @@ pub view SheetGrid(sheet: Sheet) {
 fn columns(sheet: Sheet) -> List<Column> {
   kinds = Kind.all.map(kind => FilterOption { value: kind.name, label: kind.label })
   var all: List<Column> = [
-    column("name", "Department", sortable: false, width: 180),
+    column("name", "Department", sortable: false, width: 200),
     column("kind", "Kind", sortable: false, options: kinds, width: 90),
     column(
       "cost",
@@ -81,6 +81,15 @@ fn width_for(figures: [Text], spare: Int) -> data_table.Width {
 fn save(edits: [grid.Edit<GridRow>]) {
   size = state.sheet.size()
   state.replace_departments(edits.map(it => (copy it.before.name, it.after.department(size))))
+}
+
+view NameCell(sheet: Sheet, department: Int) {
+  is_stuck = state.outcome.is_stuck(department)
+
+  <span class="name" class.stuck={is_stuck}>
+    <DepartmentName sheet={sheet} department={department}/>
+    if is_stuck { <span class="badge danger">"stuck"</span> }
+  </span>
 }
 
 // The figure, and its share of the row. The larger the share, the stronger the cell's color.

@@ -1,0 +1,55 @@
+// The figures that these tests expect were worked out apart from this program, in exact fractions.
+import test_tabs { css, open_tab }
+import ./steps { enter, paste, rows }
+
+with test_tabs
+
+test "each team's final charge is beside the direct method's" {
+  tab = open_tab("/")
+  expect tab.texts(css("#results th")) == ["Team", "Final charge", "Direct method", "Difference"]
+  expect rows(tab, "#results") == [
+    "Books | $429,103.22 | $427,000.00 | +$2,103.22",
+    // This is 383,677.0256. Rounding all three up would add a cent, and its fraction is the least.
+    "Magazines | $383,677.02 | $401,000.00 | −$17,322.98",
+    "Packaging | $356,219.76 | $341,000.00 | +$15,219.76",
+    "Total | $1,169,000.00 | $1,169,000.00 | $0.00",
+  ]
+  expect tab.is_visible("Adds up to the original costs of $1,169,000.00, to the cent.")
+}
+
+test "a cost that the direct method can't pass on gets a line of its own" {
+  tab = open_tab("/")
+  paste(tab, 0, 7, "0\t0\t0")
+  expect rows(tab, "#results")[3..] == [
+    "Left with Computer support | $0.00 | $180,000.00 | −$180,000.00",
+    "Total | $1,169,000.00 | $1,169,000.00 | $0.00",
+  ]
+  expect tab.has_text(css("#results"), "serves no team directly")
+}
+
+test "departments that serve only one another are named, and block the result until one has a way out" {
+  tab = open_tab("/")
+  paste(tab, 0, 6, "0\t0\t0\t0\n0\t0\t0\t0")
+  expect tab.texts(css("#blocked li"))
+    == ["Computer support and Personnel office serve only one another."]
+  expect tab.texts(css("#sheet .stuck .department")) == ["Computer support", "Personnel office"]
+  expect tab.count(css("#results")) == 0
+
+  // Books now gets both their costs, and half of Building staff's.
+  enter(tab, 1, 7, "1")
+  expect tab.count(css("#blocked, .stuck")) == 0
+  expect rows(tab, "#results")[0] == "Books | $656,000.00 | $446,000.00 | +$210,000.00"
+}
+
+test "a circle of three, a department that serves nobody and those that feed it are all named" {
+  tab = open_tab("/")
+  paste(tab, 0, 7, "0\t0\t0\n0\t0\t0\n0\t0\t0")
+  expect tab.texts(css("#blocked li"))
+    == ["Computer support, Personnel office and Building staff serve only one another."]
+  paste(tab, 2, 4, "0\t0")
+  expect tab.texts(css("#blocked li")) == [
+    "Building staff serves no other department.",
+    "Computer support serves only departments that are stuck.",
+    "Personnel office serves only departments that are stuck.",
+  ]
+}

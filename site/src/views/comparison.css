@@ -1,0 +1,5 @@
+.comparison :global(tr:has(.total) td) { border-block-end: 3px double var(--muted-foreground); }
+.comparison :global(td) { vertical-align: middle; }
+
+.more { color: light-dark(#a8391f, #f39a82); }
+.less { color: light-dark(#1a6b45, #74cfa0); }

@@ -1,0 +1,57 @@
+// What each revenue team finally bears, or why that can't be said yet.
+import icons { Icon }
+import ../rules/dead_ends { DeadEnd }
+import ../rules/figures { money }
+import ../rules/methods { Charges }
+import ../rules/report
+import ../rules/sheet { Sheet }
+import ./comparison { Comparison }
+
+pub view Results(sheet: Sheet, charges: Charges) {
+  <section class="panel" id="results" aria-labelledby="results-heading">
+    <header>
+      <hgroup>
+        <h2 id="results-heading">"What each team finally bears"</h2>
+        <p>"The final charge follows every circle. The simpler direct method ignores them."</p>
+      </hgroup>
+    </header>
+    <Comparison
+      lines={report.final_charges(sheet, charges)}
+      label="Final charges"
+      first_column="Team"
+    >
+      view heading(at) {
+        department = sheet.departments[at]
+        if department.kind == :revenue {
+          {department.name}
+        } else {
+          <span class="muted">"Left with {department.name}"</span>
+        }
+      }
+    </Comparison>
+    <p class="note balanced">
+      <Icon name={icons.circle_check}/>
+      "Adds up to the original costs of {money(sheet.total_cost())}, to the cent."
+    </p>
+    if not report.stranded(sheet, charges).is_empty() {
+      <p class="note muted">
+        <Icon name={icons.info}/>
+        "The direct method can't pass on the cost of a department that serves no team directly."
+      </p>
+    }
+  </section>
+}
+
+pub view Blocked(sheet: Sheet, dead_ends: [DeadEnd]) {
+  <section class="panel blocked" id="blocked" role="alert">
+    <h2><Icon name={icons.triangle_alert}/>"No result: some costs can't reach a revenue team"</h2>
+    <ul>
+      for at, dead_end in dead_ends key at { <li>{report.describe(sheet, dead_end)}</li> }
+    </ul>
+    if sheet.positions_of(:revenue).is_empty() {
+      <p>"Add a revenue team, and type what it used."</p>
+    } else {
+      <p>"Give them a way out. In a row that's marked as stuck, type what a revenue team used."</p>
+    }
+  </section>
+}
