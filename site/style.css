@@ -22,6 +22,12 @@ html, body { background: light-dark(#f5f3ee, #121211); }
   background: var(--primary);
 }
 
+.side-by-side {
+  display: grid;
+  grid-template-columns: repeat(auto-fit, minmax(min(36rem, 100%), 1fr));
+  gap: 1rem;
+}
+
 .panel {
   min-width: 0;
   padding: 1rem 1.25rem;

@@ -1,7 +1,10 @@
 import icons { Icon }
 import widgets/toasts
 import widgets/tooltips
+import ./rules/methods { Charges }
+import ./rules/sheet { Sheet }
 import ./state
+import ./views/breakdown { Breakdown }
 import ./views/results { Blocked, Results }
 import ./views/sheet_grid { SheetGrid }
 
@@ -14,10 +17,24 @@ view Page() {
       <SheetGrid sheet={state.sheet}/>
       match state.outcome {
         :blocked(dead_ends) => <Blocked sheet={state.sheet} dead_ends={dead_ends}/>
-        :settled(charges) => <Results sheet={state.sheet} charges={charges}/>
+        :settled(charges) => <Settled sheet={state.sheet} charges={charges}/>
       }
     </main>
     <toasts.ToastList/>
     <tooltips.Tooltips/>
   </div>
+}
+
+view Settled(sheet: Sheet, charges: Charges) {
+  fn select(name: Str) {
+    state.select(name)
+    Window.scroll_into_view("breakdown")
+  }
+
+  if state.selected_team is some(team) {
+    <div class="side-by-side">
+      <Results sheet={sheet} charges={charges} selected={team} on.select={select(value)}/>
+      <Breakdown sheet={sheet} charges={charges} team={team}/>
+    </div>
+  }
 }

@@ -1,12 +1,13 @@
 // The figures that these tests expect were worked out apart from this program, in exact fractions.
-import test_tabs { css, open_tab }
+import test_tabs { css, open_tab, role }
 import ./steps { enter, paste, rows }
 
 with test_tabs
 
 test "each team's final charge is beside the direct method's" {
   tab = open_tab("/")
-  expect tab.texts(css("#results th")) == ["Team", "Final charge", "Direct method", "Difference"]
+  expect tab.texts(css("#results th"))
+    == ["Select a team", "Final charge", "Direct method", "Difference"]
   expect rows(tab, "#results") == [
     "Books | $429,103.22 | $427,000.00 | +$2,103.22",
     // This is 383,677.0256. Rounding all three up would add a cent, and its fraction is the least.
@@ -52,4 +53,41 @@ test "a circle of three, a department that serves nobody and those that feed it 
     "Computer support serves only departments that are stuck.",
     "Personnel office serves only departments that are stuck.",
   ]
+}
+
+test "the first team is broken down by source until another is selected" {
+  tab = open_tab("/")
+  expect tab.is_visible("Books, by original source")
+  tab.click(role(:button, "Packaging"))
+  expect tab.texts(css("#results [aria-current=true]")) == ["Packaging"]
+  expect tab.is_visible("It's charged $158,219.76 for support, on top of its own cost.")
+  expect rows(tab, "#breakdown") == [
+    "Computer support 24.1% of its cost | $43,451.72 | $15,000.00 | +$28,451.72",
+    "Personnel office 47.3% of its cost | $45,389.57 | $48,000.00 | −$2,610.43",
+    "Building staff 49.6% of its cost | $69,378.47 | $80,000.00 | −$10,621.53",
+    "Packaging its own cost | $198,000.00 | $198,000.00 | $0.00",
+    "Total | $356,219.76 | $341,000.00 | +$15,219.76",
+  ]
+}
+
+test "the selection follows a team that's renamed, and leaves one that stops being a team" {
+  tab = open_tab("/")
+  tab.click(role(:button, "Packaging"))
+  enter(tab, 5, 0, "Boxes")
+  expect tab.is_visible("Boxes, by original source")
+  enter(tab, 5, 1, "Support")
+  enter(tab, 5, 7, "1")
+  expect tab.is_visible("Books, by original source")
+}
+
+test "a team's bar has a piece for each source, to the scale of the largest charge" {
+  tab = open_tab("/")
+  full = tab.bounding_boxes(css("#results .bar"))[0].width
+  pieces = tab.bounding_boxes(css("#results .bar span"))
+  expect pieces.size == 12
+
+  // These are Magazines' sources, in thousands. Books has the largest charge.
+  for at, amount in [87.5, 20.6, 30.6, 245.0] {
+    expect (pieces[4 + at].width - full * amount / 429.1).abs() < 0.5
+  }
 }

@@ -11,6 +11,12 @@ pub var sheet = examples.print_works()
 live network = Network.of(@sheet)
 pub live outcome = settle(@network)
 
+// The selection is kept by name, since a team's position changes as others come and go.
+var selected_name = ""
+pub live selected_team = @sheet.team_or_first(@selected_name)
+
+pub fn select(name: Str) { @selected_name = name }
+
 // Each change has a department's name as it was, and the department as it should be. They're all
 // made or all refused.
 pub fn replace_departments(changes: [(Text, Department)]) {
@@ -22,5 +28,9 @@ pub fn replace_departments(changes: [(Text, Department)]) {
   @sheet = Sheet(@sheet.title, departments) catch refusal {
     toasts.show(refusal.message(), kind: :error)
     return
+  }
+
+  if changes.first_where(((name, _)) => name == @selected_name) is some((_, changed)) {
+    select(changed.name)
   }
 }

@@ -26,6 +26,16 @@ pub fn stranded(sheet: Sheet, charges: Charges) -> List<Int> {
   sheet.positions_of(:support).filter(at => charges.direct.charge_of(at) > 0)
 }
 
+// A line for each support department's part of a team's charge, and then one for its own cost.
+pub fn sources(sheet: Sheet, charges: Charges, team: Int) -> List<Line> {
+  (sheet.positions_of(:support) + [team]).map(source => Line {
+    department: source,
+    name: sheet.departments[source].name,
+    reciprocal: charges.reciprocal.part_of(team, source),
+    direct: charges.direct.part_of(team, source),
+  })
+}
+
 pub fn total(lines: [Line]) -> Line {
   Line {
     department: none,

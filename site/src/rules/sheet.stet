@@ -64,6 +64,13 @@ pub fn Sheet.positions_of(self, kind: Kind) -> List<Int> {
   List.filled_by(@size(), at => at).filter(at => @departments[at].kind == kind)
 }
 
+// The revenue team that has this name, or else the first one.
+pub fn Sheet.team_or_first(self, name: Str) -> Int? {
+  teams = @positions_of(:revenue)
+  if teams.is_empty() { return none }
+  teams.first_where(at => @departments[at].name == name) else teams[0]
+}
+
 // The usage that `user` is charged for. A revenue team charges nobody. Nor does a department charge
 // itself, since that cost would only go round again and leave in the same proportions.
 pub fn Sheet.charged_usage(self, provider: Int, user: Int) -> Usage {

@@ -11,3 +11,22 @@
 .blocked h2 :global(svg) { flex: none; color: var(--destructive); }
 .blocked ul { margin-block: 0.75rem; font-size: 1.05rem; font-weight: 600; }
 .blocked p { margin: 0; }
+
+.team {
+  display: grid;
+  grid-template-columns: 100%;
+  gap: 0.3rem;
+  width: 100%;
+  padding-block: 0.5rem 0.7rem;
+  text-align: start;
+  white-space: normal;
+}
+
+.team[aria-current="true"] { font-weight: 600; }
+
+.bar { display: flex; height: 0.55rem; }
+.bar span { background: var(--tone); print-color-adjust: exact; }
+
+@media (prefers-reduced-motion: no-preference) {
+  .bar span { transition: width 0.3s; }
+}

@@ -6,8 +6,9 @@ import ../rules/methods { Charges }
 import ../rules/report
 import ../rules/sheet { Sheet }
 import ./comparison { Comparison }
+import ./tones { tone }
 
-pub view Results(sheet: Sheet, charges: Charges) {
+pub view Results(sheet: Sheet, charges: Charges, selected: Int, on.select: Text) {
   <section class="panel" id="results" aria-labelledby="results-heading">
     <header>
       <hgroup>
@@ -18,12 +19,19 @@ pub view Results(sheet: Sheet, charges: Charges) {
     <Comparison
       lines={report.final_charges(sheet, charges)}
       label="Final charges"
-      first_column="Team"
+      first_column="Select a team"
     >
       view heading(at) {
         department = sheet.departments[at]
         if department.kind == :revenue {
-          {department.name}
+          <button
+            class="plain row-link team"
+            aria-current={if at == selected { some("true") } else { none }}
+            on.click={on.select(department.name)}
+          >
+            {department.name}
+            <SourceBar sheet={sheet} charges={charges} team={at}/>
+          </button>
         } else {
           <span class="muted">"Left with {department.name}"</span>
         }
@@ -40,6 +48,19 @@ pub view Results(sheet: Sheet, charges: Charges) {
       </p>
     }
   </section>
+}
+
+view SourceBar(sheet: Sheet, charges: Charges, team: Int) {
+  largest = charges.reciprocal.charges.max() else 0
+
+  <span class="bar" aria-hidden="true">
+    for line in report.sources(sheet, charges, team) key line.name {
+      if line.department is some(source) and line.reciprocal > 0 {
+        width = 100.0 * F64(line.reciprocal) / F64(largest)
+        <span class="tone-{tone(sheet, source)}" style.width="{width}%"></span>
+      }
+    }
+  </span>
 }
 
 pub view Blocked(sheet: Sheet, dead_ends: [DeadEnd]) {

@@ -2,8 +2,8 @@
   .sheet-grid { max-height: 75vh; }
 }
 
-.sheet-grid :global(th) { white-space: normal; vertical-align: bottom; }
-.sheet-grid :global(:is(th, td):not(:first-child)) { padding-inline: 0.65rem; }
+.sheet-grid :global(th) { white-space: normal; vertical-align: bottom; padding-block-end: 0.35rem; }
+.sheet-grid :global(:is(th, td)) { padding-inline: 0.65rem; }
 .sheet-grid :global(td:not(:first-child)) { position: relative; }
 .sheet-grid :global(td.usage-cell) { border-inline-start: 1px solid var(--border); }
 

@@ -1,0 +1,1 @@
+.source-share { display: block; margin-inline-start: 1.05rem; color: var(--muted-foreground); }

@@ -1,0 +1,40 @@
+// One team's charge, by the department whose own cost each part began as.
+import ../rules/figures { money, percent }
+import ../rules/methods { Charges }
+import ../rules/report
+import ../rules/sheet { Sheet }
+import ./comparison { Comparison }
+import ./tones { DepartmentName }
+
+pub view Breakdown(sheet: Sheet, charges: Charges, team: Int) {
+  (name, own_cost) = (sheet.departments[team].name, sheet.departments[team].cost)
+  support = charges.reciprocal.charge_of(team) - own_cost
+
+  <section class="panel" id="breakdown" aria-labelledby="breakdown-heading">
+    <header>
+      <hgroup aria-live="polite">
+        <h2 id="breakdown-heading">"{name}, by original source"</h2>
+        <p>
+          "It's charged " <strong>{money(support)}</strong> " for support, on top of its own cost."
+        </p>
+      </hgroup>
+    </header>
+    <Comparison
+      lines={report.sources(sheet, charges, team)}
+      label="Sources of the charge"
+      first_column="Source"
+    >
+      view heading(source) {
+        <DepartmentName sheet={sheet} department={source}/>
+        <small class="source-share">
+          if source == team {
+            " its own cost"
+          } else {
+            part = charges.reciprocal.part_of(team, source)
+            " {percent(part, sheet.departments[source].cost)} of its cost"
+          }
+        </small>
+      }
+    </Comparison>
+  </section>
+}
