@@ -14,7 +14,7 @@ view Page() {
       <h1><Icon name={icons.refresh_cw}/>"Shared Department Cost Sheet"</h1>
     </header>
     <main>
-      <SheetGrid sheet={state.sheet}/>
+      <SheetGrid/>
       match state.outcome {
         :blocked(dead_ends) => <Blocked sheet={state.sheet} dead_ends={dead_ends}/>
         :settled(charges) => <Settled sheet={state.sheet} charges={charges}/>

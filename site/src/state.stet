@@ -3,7 +3,7 @@ import widgets/toasts
 import ./rules/examples
 import ./rules/methods { settle }
 import ./rules/network { Network }
-import ./rules/sheet { Department, Sheet }
+import ./rules/sheet { Department, Kind, Refusal, Sheet }
 
 pub var sheet = examples.print_works()
 
@@ -17,20 +17,44 @@ pub live selected_team = @sheet.team_or_first(@selected_name)
 
 pub fn select(name: Str) { @selected_name = name }
 
-// Each change has a department's name as it was, and the department as it should be. They're all
-// made or all refused.
-pub fn replace_departments(changes: [(Text, Department)]) {
-  var departments = copy @sheet.departments
-  for (name, changed) in changes {
-    if @sheet.position_of(name) is some(at) { departments[at] = changed }
-  }
-
-  @sheet = Sheet(@sheet.title, departments) catch refusal {
+// Returns false, and says why, if the change is refused.
+fn change(make_change: fn(edit Sheet) fails Refusal) -> Bool {
+  var changed = copy @sheet
+  make_change(edit changed) catch refusal {
     toasts.show(refusal.message(), kind: :error)
-    return
+    return false
   }
 
-  if changes.first_where(((name, _)) => name == @selected_name) is some((_, changed)) {
-    select(changed.name)
+  @sheet = changed
+  true
+}
+
+// Each edit has a department's name as it was, and the department as it should be. They're all made
+// or all refused.
+pub fn replace_departments(edits: [(Text, Department)]) {
+  var departments = copy @sheet.departments, selected = copy @selected_name
+  for (name, edited) in edits {
+    if @sheet.position_of(name) is some(at) { departments[at] = edited }
+    if name == @selected_name { selected = edited.name }
+  }
+
+  if change(it => it = Sheet(it.title, departments)) { select(selected) }
+}
+
+pub fn add(kind: Kind) -> Size? {
+  var added: Size? = none
+  _ = change(it => added = it.add(kind))
+  added
+}
+
+pub fn remove(name: Str) {
+  at = @sheet.position_of(name) else return
+  if change(it => it.remove(at)) { toasts.show("Removed {name}.") }
+}
+
+pub fn double_usage(name: Str) {
+  at = @sheet.position_of(name) else return
+  if change(it => it.double_usage(at)) {
+    toasts.show("Doubled the usage of {name}. Its shares are the same, so no charge has changed.")
   }
 }

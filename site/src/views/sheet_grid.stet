@@ -1,17 +1,35 @@
 // The grid in which costs and usage are typed.
 import extra/data_table { Column, FilterOption, column }
+import extra/data_table/cells { Cell }
 import extra/data_table/grid
 import ../rules/figures { money, percent, quantity }
 import ../rules/sheet { Kind, Sheet }
 import ../state
 import ./grid_row { GridRow, usage_fields }
+import ./sheet_tools { SheetTools }
 import ./tones { DepartmentName, tone }
 
-pub view SheetGrid(sheet: Sheet) {
-  live rows = List.filled_by(sheet.size(), at => GridRow(at, sheet.departments[at]))
-  live table = data_table.table(@rows, row => row.name, columns(sheet), is_paged: false)
+pub view SheetGrid() {
+  // A parameter would hold the sheet as it was last drawn, without a row that has just been added.
+  live sheet = state.sheet
+  live rows = List.filled_by(@sheet.size(), at => GridRow(at, @sheet.departments[at]))
+  live table = data_table.table(@rows, row => row.name, columns(@sheet), is_paged: false)
   live cursor =
     grid.cursor(@table, can_edit: (row, field) => row.can_edit(field), on.edit: save(value))
+
+  live current = @cursor.cell.map(cell => cell.line) else 0
+
+  // An entry that's still open was typed for the sheet as it was, whose columns may have moved.
+  task drop_stale_entry {
+    restart on @sheet
+
+    @cursor.cancel()
+  }
+
+  fn go_to_name(line: Size) {
+    @cursor.go_to(Cell { line, column: 0 })
+    Window.focus(@cursor.id)
+  }
 
   <section class="panel" id="sheet" aria-labelledby="sheet-heading">
     <header>
@@ -19,14 +37,21 @@ pub view SheetGrid(sheet: Sheet) {
         <h2 id="sheet-heading">"Costs and usage"</h2>
         <p>"Along each support department's row, type how much of its service the others used."</p>
       </hgroup>
+      <SheetTools current={@sheet.departments.get(@current)} on.add={go_to_name(value)}/>
     </header>
-    <grid.Grid table={@table} cursor={@cursor} label="Costs and usage" class="pin-first sheet-grid">
+    <grid.Grid
+      table={@table}
+      cursor={@cursor}
+      label="Costs and usage"
+      empty="Add a support department and a team to begin."
+      class="pin-first sheet-grid"
+    >
       view cell(row, field) {
         if usage_fields.find(field) is some(user) {
-          <UsageCell sheet={sheet} provider={row.position} user={user}/>
+          <UsageCell sheet={@sheet} provider={row.position} user={user}/>
         } else {
           match field {
-            "name" => <NameCell sheet={sheet} department={row.position}/>
+            "name" => <NameCell sheet={@sheet} department={row.position}/>
             "kind" => <span class="muted">{row.kind.label}</span>
             "cost" => "{row.cost}"
             else => if row.kind == :support {
