@@ -9,18 +9,7 @@ html, body { background: light-dark(#f5f3ee, #121211); }
 .page { max-width: 84rem; margin-inline: auto; padding: 0 1.25rem 3rem; }
 .page > main { display: grid; grid-template-columns: minmax(0, 1fr); gap: 1rem; }
 
-.top-bar { display: flex; flex-wrap: wrap; align-items: center; gap: 0.5rem 1rem; padding-block: 0.75rem; }
-.top-bar h1 { display: flex; align-items: center; gap: 0.6rem; margin: 0; font-size: 1.35rem; }
-
-.top-bar h1 svg {
-  box-sizing: content-box;
-  width: 1.1rem;
-  height: 1.1rem;
-  padding: 0.45rem;
-  border-radius: 0.5rem;
-  color: var(--primary-foreground);
-  background: var(--primary);
-}
+.tools { --gap: 0.35rem; }
 
 .side-by-side {
   display: grid;

@@ -1,4 +1,4 @@
-import icons { Icon }
+import widgets/shortcuts { Command }
 import widgets/toasts
 import widgets/tooltips
 import ./rules/methods { Charges }
@@ -7,13 +7,35 @@ import ./state
 import ./views/breakdown { Breakdown }
 import ./views/results { Blocked, Results }
 import ./views/sheet_grid { SheetGrid }
+import ./views/top_bar { TopBar }
+
+type Step = undo | redo
+
+const commands: List<Command<Step>> = [
+  Command { id: Step.undo, label: "Undo", keys: "mod+z" },
+  Command { id: Step.redo, label: "Redo", keys: "mod+shift+z" },
+  Command { id: Step.redo, label: "Redo", keys: "mod+y" },
+]
 
 view Page() {
-  <div class="page">
-    <header class="top-bar">
-      <h1><Icon name={icons.refresh_cw}/>"Shared Department Cost Sheet"</h1>
-    </header>
+  var keys = shortcuts.Listener()
+
+  fn press(key: KeyEvent) {
+    step = @keys.press(key, commands) else return
+    match step {
+      :undo => state.undo_change()
+      :redo => state.redo_change()
+    }
+  }
+
+  <div class="page" on.keydown={press(event)}>
+    <TopBar/>
     <main>
+      if state.is_unreadable {
+        <p class="alert warning">
+          "The sheet saved in this browser couldn't be read. Your next change will replace it."
+        </p>
+      }
       <SheetGrid/>
       match state.outcome {
         :blocked(dead_ends) => <Blocked sheet={state.sheet} dead_ends={dead_ends}/>

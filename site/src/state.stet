@@ -1,11 +1,25 @@
 // The sheet that's open, and every way to change it.
+import storage
+import extra/undo { History }
 import widgets/toasts
 import ./rules/examples
 import ./rules/methods { settle }
 import ./rules/network { Network }
-import ./rules/sheet { Department, Kind, Refusal, Sheet }
+import ./rules/sheet { Department, Kind, Refusal, Sheet, read_saved }
 
-pub var sheet = examples.print_works()
+pub var history = History<Sheet>.new(max_steps: 200)
+
+// Once another tab has changed the sheet, an Undo here would erase that tab's work.
+live saved = storage.slot(
+  "sheet",
+  examples.print_works(),
+  from_text: read_saved,
+  area: :unsent,
+  on.outside_change: @history.clear(),
+)
+
+pub live sheet = @saved.value
+pub live is_unreadable = @saved.is_unreadable
 
 // A new name or unit leaves the network as it was, so nothing is solved again.
 live network = Network.of(@sheet)
@@ -20,14 +34,26 @@ pub fn select(name: Str) { @selected_name = name }
 // Returns false, and says why, if the change is refused.
 fn change(make_change: fn(edit Sheet) fails Refusal) -> Bool {
   var changed = copy @sheet
-  make_change(edit changed) catch refusal {
+  @history.change(edit changed, make_change) catch refusal {
     toasts.show(refusal.message(), kind: :error)
     return false
   }
 
-  @sheet = changed
+  @saved.set(changed)
   true
 }
+
+pub fn undo_change() {
+  var earlier = copy @sheet
+  if @history.undo(edit earlier) { @saved.set(earlier) }
+}
+
+pub fn redo_change() {
+  var later = copy @sheet
+  if @history.redo(edit later) { @saved.set(later) }
+}
+
+pub fn set_title(title: Str) { _ = change((edit it) => it.title = title.trim()) }
 
 // Each edit has a department's name as it was, and the department as it should be. They're all made
 // or all refused.

@@ -1,4 +1,5 @@
 // What the controller types: the departments, their own costs, and who used whose service.
+import json { Json }
 import unicode
 import ./figures { Cost, Usage, max_usage }
 
@@ -9,6 +10,8 @@ pub table Kind | label: Str {
   support      | "Support"
   revenue      | "Revenue"
 }
+
+pub Kind is Json
 
 pub type Name = Text where not it.is_blank(), "can't be blank"
 
@@ -22,6 +25,8 @@ pub data Department {
   // don't count, but they're kept in case it's made a support department again.
   usage: List<Usage> = [],
 }
+
+pub Department is Json
 
 pub type Refusal = too_many | same_name(Text) | too_large
 
@@ -38,6 +43,8 @@ pub type Sheet { pub title: Text, pub readonly departments: List<Department> }
   // The table of usage is square.
   claim every department in @departments { department.usage.size == @departments.size }
 
+pub Sheet is Json
+
 pub fn Sheet.new(title: Str, take departments: List<Department>) -> Sheet fails Refusal {
   require departments.all(department => department.usage.size == departments.size)
 
@@ -50,6 +57,12 @@ pub fn Sheet.new(title: Str, take departments: List<Department>) -> Sheet fails 
   }
 
   Sheet { title, departments }
+}
+
+// Saved text may have been changed by hand, so its names are checked again.
+pub fn read_saved(text: Str) -> Sheet? {
+  saved = try json.try_decode<Sheet>(text)
+  Sheet(saved.title, saved.departments) catch _ { return none }
 }
 
 pub fn Sheet.size(self) -> Size { @departments.size }

@@ -1,0 +1,72 @@
+import test_tabs { css, open_tab }
+import ./steps { enter, go_to, names, paste, rows }
+
+with test_tabs
+
+test "the sheet and its title are there after a reload" {
+  tab = open_tab("/")
+  enter(tab, 3, 2, "7")
+  tab.type("Title", "March")
+  tab.press("enter")
+  tab.reload()
+  expect tab.value("Title") == "March"
+  expect rows(tab, "#results")[0] == "Books | $119,110.22 | $117,007.00 | +$2,103.22"
+}
+
+test "Undo takes back a whole paste or a removal, and Redo repeats it" {
+  tab = open_tab("/")
+  at_first = rows(tab, "#sheet")
+  paste(tab, 0, 7, "1\t2\n3\t4")
+  pasted = rows(tab, "#sheet")
+  tab.click("Remove row")
+  tab.click("Undo")
+  expect rows(tab, "#sheet") == pasted
+  go_to(tab, 0, 0)
+  tab.press("ctrl+z")
+  expect rows(tab, "#sheet") == at_first and tab.is_disabled("Undo")
+  tab.press("ctrl+shift+z")
+  expect rows(tab, "#sheet") == pasted
+  tab.click("Redo")
+  expect names(tab).size == 5 and tab.is_disabled("Redo")
+}
+
+test "a refused change, or one that changes nothing, leaves nothing to undo" {
+  tab = open_tab("/")
+  enter(tab, 0, 0, "Books")
+  enter(tab, 0, 2, "180000")
+  expect tab.is_disabled("Undo")
+}
+
+test "two tabs keep each other's changes, and Undo can't erase the other's" {
+  (first, second) = (open_tab("/"), open_tab("/"))
+  enter(first, 0, 0, "IT")
+  enter(second, 1, 0, "HR")
+  expect names(first)[..2] == ["IT", "HR"] and names(second)[..2] == ["IT", "HR"]
+  expect first.is_disabled("Undo")
+}
+
+test "an entry that's open when another tab moves the columns isn't saved in the wrong one" {
+  (first, second) = (open_tab("/"), open_tab("/"))
+  enter(first, 0, 7, "9 oops")
+  go_to(second, 1, 0)
+  second.click("Remove row")
+  expect first.count(css("#sheet input")) == 0
+  expect rows(first, "#sheet") == rows(second, "#sheet")
+}
+
+test "a damaged save is reported, and the page goes on with what it had or the example" {
+  team = `{"name":"A","kind":"revenue","cost":0,"unit":"","usage":[0,0]}`
+
+  // The table isn't square, two names are the same, or it isn't JSON.
+  damaged = each("{team}", "{team},{team}", "?")
+  tab = open_tab("/")
+  tab.store(:unsent, "sheet", "\{\"title\":\"\",\"departments\":[{team},{team.replace("A", "B")}]}")
+  expect names(tab) == ["A", "B"]
+  tab.store(:unsent, "sheet", "\{\"title\":\"\",\"departments\":[{damaged}]}")
+  expect tab.is_visible(
+    "The sheet saved in this browser couldn't be read. Your next change will replace it."
+  )
+  expect names(tab) == ["A", "B"]
+  tab.reload()
+  expect names(tab).size == 6
+}
