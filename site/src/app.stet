@@ -5,6 +5,7 @@ import ./rules/methods { Charges }
 import ./rules/sheet { Sheet }
 import ./state
 import ./views/breakdown { Breakdown }
+import ./views/flow { Flow }
 import ./views/results { Blocked, Results }
 import ./views/sheet_grid { SheetGrid }
 import ./views/top_bar { TopBar }
@@ -57,6 +58,12 @@ view Settled(sheet: Sheet, charges: Charges) {
     <div class="side-by-side">
       <Results sheet={sheet} charges={charges} selected={team} on.select={select(value)}/>
       <Breakdown sheet={sheet} charges={charges} team={team}/>
+      <Flow
+        sheet={sheet}
+        allocation={charges.reciprocal}
+        selected={team}
+        on.select={state.select(value)}
+      />
     </div>
   }
 }

@@ -113,3 +113,8 @@ pub fn Allocation.charge_of(self, department: Int) -> Int {
 pub fn Allocation.part_of(self, department: Int, source: Int) -> Int {
   @bearers.find(department).map(at => @splits[source].parts[at]) else 0
 }
+
+// The charge, without what's left of the department's own cost.
+pub fn Allocation.charged_by_others(self, department: Int) -> Int {
+  @charge_of(department) - @part_of(department, department)
+}

@@ -15,7 +15,7 @@ pub fn Line.difference(self) -> Int { @reciprocal - @direct }
 pub fn final_charges(sheet: Sheet, charges: Charges) -> List<Line> {
   (sheet.positions_of(:revenue) + stranded(sheet, charges)).map(at => Line {
     department: at,
-    name: sheet.departments[at].name,
+    name: sheet.name_of(at),
     reciprocal: charges.reciprocal.charge_of(at),
     direct: charges.direct.charge_of(at),
   })
@@ -30,7 +30,7 @@ pub fn stranded(sheet: Sheet, charges: Charges) -> List<Int> {
 pub fn sources(sheet: Sheet, charges: Charges, team: Int) -> List<Line> {
   (sheet.positions_of(:support) + [team]).map(source => Line {
     department: source,
-    name: sheet.departments[source].name,
+    name: sheet.name_of(source),
     reciprocal: charges.reciprocal.part_of(team, source),
     direct: charges.direct.part_of(team, source),
   })
@@ -56,7 +56,7 @@ pub fn describe(sheet: Sheet, dead_end: DeadEnd) -> Text {
 
 // Writes "A", "A and B" or "A, B and C".
 fn list_names(sheet: Sheet, departments: [Int]) -> Text {
-  var names = departments.map(at => "{sheet.departments[at].name}")
+  var names = departments.map(at => sheet.name_of(at))
   last = names.pop() else return ""
   if names.is_empty() { last } else { "{names.join(", ")} and {last}" }
 }

@@ -67,6 +67,8 @@ pub fn read_saved(text: Str) -> Sheet? {
 
 pub fn Sheet.size(self) -> Size { @departments.size }
 
+pub fn Sheet.name_of(self, at: Int) -> Text { @departments[at].name }
+
 pub fn Sheet.total_cost(self) -> Int { @departments.sum(department => department.cost) }
 
 pub fn Sheet.position_of(self, name: Str) -> Size? {

@@ -7,13 +7,12 @@ import ./comparison { Comparison }
 import ./tones { DepartmentName }
 
 pub view Breakdown(sheet: Sheet, charges: Charges, team: Int) {
-  (name, own_cost) = (sheet.departments[team].name, sheet.departments[team].cost)
-  support = charges.reciprocal.charge_of(team) - own_cost
+  support = charges.reciprocal.charged_by_others(team)
 
   <section class="panel" id="breakdown" aria-labelledby="breakdown-heading">
     <header>
       <hgroup aria-live="polite">
-        <h2 id="breakdown-heading">"{name}, by original source"</h2>
+        <h2 id="breakdown-heading">"{sheet.name_of(team)}, by original source"</h2>
         <p>
           "It's charged " <strong>{money(support)}</strong> " for support, on top of its own cost."
         </p>

@@ -9,7 +9,5 @@ pub fn tone(sheet: Sheet, department: Int) -> Int {
 }
 
 pub view DepartmentName(sheet: Sheet, department: Int) {
-  <span class="department tone-{tone(sheet, department)}">
-    {sheet.departments[department].name}
-  </span>
+  <span class="department tone-{tone(sheet, department)}">{sheet.name_of(department)}</span>
 }

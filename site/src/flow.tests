@@ -1,0 +1,35 @@
+import test_tabs { css, open_tab }
+import ./steps { enter }
+
+with test_tabs
+
+test "the picture labels each support cost, and what each team is charged for support" {
+  tab = open_tab("/")
+  enter(tab, 5, 0, "Étiquettes et emballages")
+  expect tab.texts(css("#flow .name"))[2..]
+    == ["Building staff", "Books", "Magazines", "Étiquettes et em…"]
+  expect tab.texts(css("#flow .amount"))
+    == ["$180,000.00", "$96,000.00", "$140,000.00", "$119,103.22", "$138,677.02", "$158,219.76"]
+  bars = tab.bounding_boxes(css("#flow .bar"))
+  expect (bars[3].height / bars[0].height - 119.1 / 180.0).abs() < 0.01
+}
+
+test "a click on a team selects it, and picks out its ribbons" {
+  tab = open_tab("/")
+  tab.click(css("#flow .name", text: "Packaging"))
+  expect tab.is_visible("Packaging, by original source")
+  expect tab.count(css("#flow .ribbon.selected")) == 3
+  expect tab.attribute(css("#flow .ribbon.selected.tone-2"), "data-tip")
+    == "Packaging bears $45,389.57 of Personnel office"
+}
+
+test "an arrow points from a provider to its user, and goes when that usage does" {
+  tab = open_tab("/")
+  expect tab.count(css("#flow .arrow")) == 6
+  enter(tab, 0, 5, "0")
+  expect tab.attribute(css("#flow .arrow.tone-1"), "data-tip")
+    == "Building staff uses 14.3% of Computer support"
+  head = tab.bounding_box(css("#flow .arrow.tone-1 .head"))
+  building = tab.bounding_box(css("#flow .source.tone-3 .box"))
+  expect building.y < head.y < building.y + building.height
+}

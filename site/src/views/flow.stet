@@ -1,0 +1,131 @@
+// A picture of who serves whom, and of where each support department's own cost ends up.
+import ../rules/allocation { Allocation }
+import ../rules/figures { money, percent }
+import ../rules/sheet { Sheet }
+import ./flow_layout { Arc, Node, Ribbon, lay_out }
+import ./tones { tone }
+
+// Distances from the picture's left edge.
+const sources_left = 100.0
+const ribbons_left = 236.0
+const ribbons_middle = 340.0
+const ribbons_right = 444.0
+const width = 570.0
+
+const bar_width = 6.0
+const arrow_length = 8.0
+
+pub view Flow(sheet: Sheet, allocation: Allocation, selected: Int, on.select: Text) {
+  live layout = lay_out(sheet, allocation)
+
+  <section class="panel" id="flow" aria-labelledby="flow-heading">
+    <header>
+      <hgroup>
+        <h2 id="flow-heading">"Where the support costs go"</h2>
+        <p>"Arrows show who serves whom. Ribbons show where each cost ends up."</p>
+      </hgroup>
+    </header>
+    <div class="picture">
+      <svg
+        viewBox="0 0 {width} {@layout.height}"
+        role="img"
+        aria-label="The flow of support costs to the teams. The tables above have its figures."
+      >
+        for arc in @layout.arcs key (arc.provider, arc.user) { <Arrow sheet={sheet} arc={arc}/> }
+        for ribbon in @layout.ribbons key (ribbon.source, ribbon.team) {
+          <Band
+            sheet={sheet}
+            ribbon={ribbon}
+            is_selected={ribbon.team == selected}
+            on.click={on.select(sheet.name_of(ribbon.team))}
+          />
+        }
+        for node in @layout.sources {
+          <g class="source tone-{tone(sheet, node.department)}">
+            <rect
+              class="box"
+              x={sources_left}
+              y={node.top}
+              width={ribbons_left - sources_left}
+              height={node.height}
+              rx="4"
+            />
+            <Bar node={node} left={ribbons_left - bar_width}/>
+            <Label name={sheet.name_of(node.department)} node={node} left={sources_left + 10.0}/>
+          </g>
+        }
+        for node in @layout.teams {
+          name = sheet.name_of(node.department)
+          <g class="team" class.selected={node.department == selected} on.click={on.select(name)}>
+            <rect
+              class="box"
+              x={ribbons_right}
+              y={node.top}
+              width={width - ribbons_right}
+              height={node.height}
+              rx="4"
+            />
+            <Bar node={node} left={ribbons_right}/>
+            <Label name={name} node={node} left={ribbons_right + bar_width + 8.0}/>
+          </g>
+        }
+      </svg>
+    </div>
+  </section>
+}
+
+view Bar(node: Node, left: F64) {
+  <rect class="bar" x={left} y={node.ribbons_top()} width={bar_width} height={node.thickness}/>
+}
+
+view Label(name: Str, node: Node, left: F64) {
+  <text class="name" data-tip={name} x={left} y={node.middle() - 3.0}>{shortened(name)}</text>
+  <text class="amount" x={left} y={node.middle() + 12.0}>{money(node.cents)}</text>
+}
+
+fn shortened(name: Str) -> Text {
+  room = 17
+  if name.char_count() <= room { return name }
+  var start = ""
+  for letter in name.chars {
+    if start.char_count() < room - 1 { start.push_char(letter) }
+  }
+
+  "{start.trim()}…"
+}
+
+view Band(sheet: Sheet, ribbon: Ribbon, is_selected: Bool, on.click) {
+  Ribbon { source, team, cents, left, right, thickness } = ribbon
+  (x1, x2, x3) = (ribbons_left, ribbons_middle, ribbons_right)
+  (low_left, low_right) = (left + thickness, right + thickness)
+
+  <path
+    class="ribbon tone-{tone(sheet, source)}"
+    class.selected={is_selected}
+    d="M{x1} {left} C{x2} {left} {x2} {right} {x3} {right} V{low_right} C{x2} {low_right} {x2} {low_left} {x1} {low_left} Z"
+    data-tip="{sheet.name_of(team)} bears {money(cents)} of {sheet.name_of(source)}"
+    on.click={on.click()}
+  />
+}
+
+// Half an ellipse, which is wider the farther it goes, and thicker the larger its share.
+view Arrow(sheet: Sheet, arc: Arc) {
+  Arc { provider, user, start, end } = arc
+  (used, total) = (sheet.charged_usage(provider, user), sheet.charged_row(provider).sum())
+  base = sources_left - arrow_length
+  rise = (end - start).abs() / 2.0
+  bulge = (base - 4.0) * rise / (rise + 36.0)
+  sweep = if end < start { 1 } else { 0 }
+
+  <g
+    class="arrow tone-{tone(sheet, provider)}"
+    data-tip="{sheet.name_of(user)} uses {percent(used, total)} of {sheet.name_of(provider)}"
+  >
+    <path
+      class="shaft"
+      d="M{sources_left} {start} H{base} A{bulge} {rise} 0 0 {sweep} {base} {end}"
+      stroke-width={1.0 + 5.0 * F64(used) / F64(total)}
+    />
+    <path class="head" d="M{sources_left} {end} L{base} {end - 4.5} V{end + 4.5} Z"/>
+  </g>
+}
