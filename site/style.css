@@ -61,6 +61,10 @@ html, body { background: light-dark(#f5f3ee, #121211); }
 
 .department.tone-0::before { border-radius: 2px; }
 
+/* A second line in a table's cell. */
+.detail { display: block; color: var(--muted-foreground); font-weight: normal; }
+.department + .detail { margin-inline-start: 1.05rem; }
+
 @media (max-width: 40rem) {
   .page { padding-inline: 0.5rem; }
   .panel { padding-inline: 0.85rem; }

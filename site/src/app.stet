@@ -9,6 +9,7 @@ import ./views/flow { Flow }
 import ./views/results { Blocked, Results }
 import ./views/sheet_grid { SheetGrid }
 import ./views/top_bar { TopBar }
+import ./views/working { Working }
 
 type Step = undo | redo
 
@@ -58,12 +59,15 @@ view Settled(sheet: Sheet, charges: Charges) {
     <div class="side-by-side">
       <Results sheet={sheet} charges={charges} selected={team} on.select={select(value)}/>
       <Breakdown sheet={sheet} charges={charges} team={team}/>
-      <Flow
-        sheet={sheet}
-        allocation={charges.reciprocal}
-        selected={team}
-        on.select={state.select(value)}
-      />
+      if not sheet.positions_of(:support).is_empty() {
+        <Flow
+          sheet={sheet}
+          allocation={charges.reciprocal}
+          selected={team}
+          on.select={state.select(value)}
+        />
+        <Working sheet={sheet}/>
+      }
     </div>
   }
 }

@@ -91,3 +91,23 @@ test "a team's bar has a piece for each source, to the scale of the largest char
     expect (pieces[4 + at].width - full * amount / 429.1).abs() < 0.5
   }
 }
+
+test "the working has each department's equation, full cost and rate" {
+  tab = open_tab("/")
+  expect tab.texts(css("#working .department + .detail")) == [
+    "= $180,000.00 + 10% of Personnel office + 20% of Building staff",
+    "= $96,000.00 + 30% of Computer support + 10% of Building staff",
+    "= $140,000.00 + 10% of Computer support + 30% of Personnel office",
+  ]
+  expect tab.texts(css("#working strong")) == ["$243,462.82", "$191,209.77", "$221,709.21"]
+  expect tab.texts(css("#working td:last-child"))
+    == ["$121.7314 × 2,000 hours", "$1,912.0977 × 100 desks", "$11.0855 × 20,000 sq ft"]
+}
+
+test "a circle with the thinnest way out still has exact charges" {
+  tab = open_tab("/")
+  paste(tab, 0, 4, "0\t1\t0\t0\t0\t0\n999,999,999,999\t0\t0\t0.0001\t0\t0")
+  expect rows(tab, "#results")[0] == "Books | $656,000.00 | $446,000.00 | +$210,000.00"
+  expect tab.texts(css("#working strong"))
+    == ["too large to show", "too large to show", "$140,000.00"]
+}

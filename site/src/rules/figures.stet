@@ -59,6 +59,11 @@ pub fn money(cents: Int) -> Text {
   "${(cents / 100).with_commas()}.{(cents % 100).zero_pad(2)}"
 }
 
+// Writes hundredths of a cent as "$11.0855".
+pub fn fine_money(hundredths: Int) -> Text {
+  "{money(hundredths / 100)}{(hundredths % 100).zero_pad(2)}"
+}
+
 // Writes a difference as "+$5.00", "−$5.00" or "$0.00".
 pub fn signed_money(cents: Int) -> Text {
   sign = if cents > 0 { "+" } else if cents < 0 { "−" } else { "" }

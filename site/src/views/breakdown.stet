@@ -25,7 +25,7 @@ pub view Breakdown(sheet: Sheet, charges: Charges, team: Int) {
     >
       view heading(source) {
         <DepartmentName sheet={sheet} department={source}/>
-        <small class="source-share">
+        <small class="detail">
           if source == team {
             " its own cost"
           } else {

@@ -1,0 +1,45 @@
+// The working, as a textbook would show it. A support department's full cost is its own cost and
+// its share of the full costs of those that serve it. The charges aren't made from these figures,
+// so a controller can use them as a check.
+import big { Integer }
+import ./equations { Equation }
+import ./figures { usage_unit }
+import ./network { Network }
+
+// An exact number of cents.
+pub type FullCost { pub readonly department: Int, numerator: Integer, denominator: Integer }
+
+// Returns one for each support department. The network mustn't have a dead end.
+pub fn of(network: Network) -> List<FullCost> {
+  supports = network.positions().filter(at => not network.is_team(at))
+  usage = network.usage
+
+  // The unknowns are the prices of a unit of each service. What a department charges for its own,
+  // less what it pays for the others, is its own cost.
+  prices = equations.solve(supports.map(user => Equation {
+    coefficients: supports.map(provider => if provider == user {
+      usage[user].sum()
+    } else {
+      -usage[provider][user]
+    }),
+    constants: [network.costs[user]],
+  }))
+
+  List.filled_by(supports.size, at => FullCost {
+    department: supports[at],
+    numerator: prices.numerators[at][0].mul_int(usage[supports[at]].sum()),
+    denominator: prices.denominator,
+  })
+}
+
+// To the nearest cent. A circle with a very thin way out can make this too large for an Int.
+pub fn FullCost.cents(self) -> Int? { nearest(@numerator, @denominator) }
+
+// The cost of one hour, desk or square foot, to the nearest hundredth of a cent.
+pub fn FullCost.rate(self, total_usage: Int) -> Int? {
+  nearest(@numerator.mul_int(100 * usage_unit), @denominator.mul_int(total_usage))
+}
+
+fn nearest(numerator: Integer, denominator: Integer) -> Int? {
+  (try numerator.div_rounded(denominator, :half_up)).to_int()
+}

@@ -1,1 +1,0 @@
-.source-share { display: block; margin-inline-start: 1.05rem; color: var(--muted-foreground); }

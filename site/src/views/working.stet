@@ -1,0 +1,69 @@
+// The equation for each support department, its answer, and the rate that follows from that.
+import fields { Fields }
+import extra/data_table { Column, column }
+import ../rules/figures { fine_money, money, percent, quantity }
+import ../rules/full_costs { FullCost }
+import ../rules/network { Network }
+import ../rules/sheet { Sheet }
+import ./tones { DepartmentName }
+
+type Row { department: Int, full_cost: Text, rate: Text, usage: Text }
+Row is Fields
+
+pub view Working(sheet: Sheet) {
+  live network = Network.of(sheet)
+  live solved = full_costs.of(@network)
+  live rows = @solved.map(full => row_for(sheet, full))
+  live table = data_table.table(@rows, row => "{row.department}", columns(), is_paged: false)
+
+  <section class="panel" id="working" aria-labelledby="working-heading">
+    <header>
+      <hgroup>
+        <h2 id="working-heading">"The circles, solved"</h2>
+        <p>"Each full cost depends on the others. Everyone pays the rate for what they used."</p>
+      </hgroup>
+    </header>
+    <data_table.Table table={@table} label="Full costs and rates">
+      view cell(row, field) {
+        match field {
+          "full_cost" => <strong>{row.full_cost}</strong>
+          "rate" => <span>{row.rate}<small class="detail">" × {row.usage}"</small></span>
+          else => {
+            <DepartmentName sheet={sheet} department={row.department}/>
+            <small class="detail">" = {equation(sheet, row.department)}"</small>
+          }
+        }
+      }
+    </data_table.Table>
+  </section>
+}
+
+fn columns() -> List<Column> {
+  [
+    column("department", "Department", sortable: false, cell_class: "wrap"),
+    column("full_cost", "Full cost", sortable: false, numeric: true),
+    column("rate", "Rate", sortable: false, numeric: true),
+  ]
+}
+
+fn row_for(sheet: Sheet, full: FullCost) -> Row {
+  total = sheet.charged_row(full.department).sum()
+  Row {
+    department: full.department,
+    full_cost: full.cents().map(cents => money(cents)) else "too large to show",
+    rate: full.rate(total).map(rate => fine_money(rate)) else "too large to show",
+    usage: "{quantity(total)} {sheet.departments[full.department].unit}",
+  }
+}
+
+fn equation(sheet: Sheet, user: Int) -> Text {
+  var text = money(sheet.departments[user].cost)
+  for provider in sheet.positions_of(:support) {
+    row = sheet.charged_row(provider)
+    if row[user] > 0 {
+      text += " + {percent(row[user], row.sum())} of {sheet.name_of(provider)}"
+    }
+  }
+
+  text
+}
