@@ -15,7 +15,11 @@ pub fn Line.difference(self) -> Int { @reciprocal - @direct }
 pub fn final_charges(sheet: Sheet, charges: Charges) -> List<Line> {
   (sheet.positions_of(:revenue) + stranded(sheet, charges)).map(at => Line {
     department: at,
-    name: sheet.name_of(at),
+    name: if sheet.departments[at].kind == :revenue {
+      sheet.name_of(at)
+    } else {
+      "Left with {sheet.name_of(at)}"
+    },
     reciprocal: charges.reciprocal.charge_of(at),
     direct: charges.direct.charge_of(at),
   })

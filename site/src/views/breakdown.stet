@@ -23,14 +23,13 @@ pub view Breakdown(sheet: Sheet, charges: Charges, team: Int) {
       label="Sources of the charge"
       first_column="Source"
     >
-      view heading(source) {
+      view heading(source, line) {
         <DepartmentName sheet={sheet} department={source}/>
         <small class="detail">
           if source == team {
             " its own cost"
           } else {
-            part = charges.reciprocal.part_of(team, source)
-            " {percent(part, sheet.departments[source].cost)} of its cost"
+            " {percent(line.reciprocal, sheet.departments[source].cost)} of its cost"
           }
         </small>
       }

@@ -3,8 +3,8 @@ import extra/data_table { Column, column }
 import ../rules/figures { money, signed_money }
 import ../rules/report { Line }
 
-// `heading` draws the first cell of a department's line.
-pub view Comparison(lines: [Line], label: Str, first_column: Str, heading: view(Int)) {
+// `heading` draws the first cell of a line, and is given its department too.
+pub view Comparison(lines: [Line], label: Str, first_column: Str, heading: view(Int, Line)) {
   live rows = lines + [report.total(lines)]
   live table = data_table.table(
     @rows,
@@ -22,7 +22,7 @@ pub view Comparison(lines: [Line], label: Str, first_column: Str, heading: view(
           {signed_money(line.difference())}
         </span>
         else => if line.department is some(at) {
-          heading(at)
+          heading(at, line)
         } else {
           <strong class="total">{line.name}</strong>
         }

@@ -21,19 +21,18 @@ pub view Results(sheet: Sheet, charges: Charges, selected: Int, on.select: Text)
       label="Final charges"
       first_column="Select a team"
     >
-      view heading(at) {
-        department = sheet.departments[at]
-        if department.kind == :revenue {
+      view heading(at, line) {
+        if sheet.departments[at].kind == :revenue {
           <button
             class="plain row-link team"
             aria-current={if at == selected { some("true") } else { none }}
-            on.click={on.select(department.name)}
+            on.click={on.select(line.name)}
           >
-            {department.name}
+            {line.name}
             <SourceBar sheet={sheet} charges={charges} team={at}/>
           </button>
         } else {
-          <span class="muted">"Left with {department.name}"</span>
+          <span class="muted">{line.name}</span>
         }
       }
     </Comparison>

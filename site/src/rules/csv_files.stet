@@ -1,0 +1,112 @@
+// The sheet and its results as CSV files, for a spreadsheet.
+import csv { Writer }
+import unicode
+import ./figures { quantity, read_cost, read_usage }
+import ./methods { Charges }
+import ./report { Line }
+import ./sheet { Department, Kind, Name, Refusal, Sheet, max_departments }
+
+const headings: List<Text> = ["Department", "Kind", "Own cost", "Unit"]
+
+pub data Unreadable { reason: Text }
+
+// The file is laid out as the grid is.
+pub fn write_sheet(sheet: Sheet) -> Text {
+  var file = Writer.for_people(',')
+  file.write_row(headings + sheet.departments.map(it => "{it.name}"))
+  for it in sheet.departments {
+    usage = it.usage.map(figure => if figure == 0 { "" } else { quantity(figure).replace(",", "") })
+    file.write_row(["{it.name}", "{it.kind.label}", plain_money(it.cost), it.unit] + usage)
+  }
+
+  file.take_text()
+}
+
+// A row for each line of the results, followed by its final charge's original sources.
+pub fn write_results(sheet: Sheet, charges: Charges) -> Text {
+  (supports, final) = (sheet.positions_of(:support), charges.reciprocal)
+  var file = Writer.for_people(',')
+  first: List<Text> = ["Team", "Final charge", "Direct method", "Difference", "Own cost"]
+  file.write_row(first + supports.map(source => "From {sheet.name_of(source)}"))
+
+  lines = report.final_charges(sheet, charges)
+  var totals = List.filled(supports.size + 1, 0)
+  for line in lines {
+    at = line.department else panic("only the total has no department")
+    parts = [final.part_of(at, at)] + supports.map(source => final.part_of(at, source))
+    file.write_row(result_row(line, parts))
+    for column, part in parts { totals[column] += part }
+  }
+
+  file.write_row(result_row(report.total(lines), totals))
+  file.take_text()
+}
+
+fn result_row(line: Line, parts: [Int]) -> List<Text> {
+  [line.name] + ([line.reciprocal, line.direct, line.difference()] + parts).map(plain_money)
+}
+
+fn plain_money(cents: Int) -> Text {
+  "{if cents < 0 { "-" } else { "" }}{cents.abs() / 100}.{(cents.abs() % 100).zero_pad(2)}"
+}
+
+// Reads what `write_sheet` writes. Usage columns are matched to rows by name, since either may have
+// been sorted in a spreadsheet.
+pub fn read_sheet(title: Str, text: Str) -> Sheet fails Unreadable {
+  var rows = csv.rows(csv.repair(text, ','), ',') catch error {
+    fail Unreadable { reason: "Line {error.line} isn't valid CSV." }
+  }
+
+  rows.retain(row => row.any(text_in_cell => not text_in_cell.is_blank()))
+  if rows.size > max_departments + 1 { fail Unreadable { reason: Refusal.too_many.message() } }
+
+  header = rows.first() else []
+  for at, heading in headings {
+    if not is_same(cell(header, at), heading) {
+      fail Unreadable { reason: "Its first row has to begin with {headings.join(",")}." }
+    }
+  }
+
+  columns = rows[1..].map(row => column_for(header, cell(row, 0)))
+  Sheet(title, rows[1..].map(row => read_department(row, columns))) catch Refusal(refusal) {
+    fail Unreadable { reason: refusal.message() }
+  }
+}
+
+fn column_for(header: [Text], name: Str) -> Int fails Unreadable {
+  if name.is_blank() { fail Unreadable { reason: "A row has no name." } }
+  for at in headings.size..header.size {
+    if is_same(cell(header, at), name) { return at }
+  }
+
+  fail Unreadable { reason: "{name} has a row but no column." }
+}
+
+fn read_department(row: [Text], usage_columns: [Int]) -> Department fails Unreadable {
+  name: Name = cell(row, 0)
+  for at in headings.size..row.size {
+    // To skip a figure would change everyone else's share.
+    if not usage_columns.has(at) and not row[at].is_blank() {
+      fail misfit(row, at, "in a department's column")
+    }
+  }
+
+  Department {
+    name,
+    kind: Kind.from_name(cell(row, 1).lower_ascii()) else fail misfit(row, 1, "Support or Revenue"),
+    cost: read_cost(cell(row, 2)) else fail misfit(row, 2, "a cost"),
+    unit: cell(row, 3),
+    usage: usage_columns.map(
+      at => read_usage(cell(row, at)) else fail misfit(row, at, "a usage figure")
+    ),
+  }
+}
+
+fn misfit(row: [Text], at: Int, wanted: Str) -> Unreadable {
+  Unreadable { reason: "In the row for {cell(row, 0)}, “{cell(row, at)}” isn't {wanted}." }
+}
+
+// A spreadsheet may leave off the empty cells at the end of a row.
+fn cell(row: [Text], at: Int) -> Text { csv.unescape_formula(row.get(at) else "").trim() }
+
+fn is_same(name: Str, other: Str) -> Bool { unicode.name_key(name) == unicode.name_key(other) }

@@ -1,0 +1,61 @@
+import ./helpers { random_sheet, sheet_of, support, team }
+import ./methods { settle }
+import ./network { Network }
+
+const top = "Department,Kind,Own cost,Unit"
+
+test "a sheet reads back as it was written" (seed: u64) {
+  sheet = random_sheet(seed)
+  expect read_sheet("Test", write_sheet(sheet)) == sheet
+}
+
+test "an awkward name reads back, and isn't written as a formula" {
+  sheet = sheet_of([team(each("=1+1", "'=x", "R&D, \"East\"", "Kind", "Café"))])
+  expect read_sheet("Test", write_sheet(sheet)) == sheet
+  expect not write_sheet(sheet).contains(",=")
+}
+
+test "columns are matched by name, whatever their order" {
+  sheet = read_sheet(
+    "Test",
+    "\u{feff}{top},b,IT,A\r\nIT,support,\"$1,000\",,2,,1\r\n,,,\r\nA,Revenue\r\nB,Revenue,5\r\n",
+  )
+  expect sheet
+    == sheet_of([support("IT", 1_000_00, [0, 10_000, 20_000]), team("A"), team("B", cost: 5_00)])
+}
+
+fn reason_for(text: Str) -> Text {
+  _ = read_sheet("", text) catch error { return error.reason }
+  "It was read."
+}
+
+test "a file that can't be read says why" {
+  expect reason_for("") == "Its first row has to begin with Department,Kind,Own cost,Unit."
+  expect reason_for("{top}\n\"A") == "Line 2 isn't valid CSV."
+  expect reason_for("{top},A\n,Support") == "A row has no name."
+  expect reason_for("{top},B\nA,Support") == "A has a row but no column."
+  expect reason_for("{top},A\nA,Both") == "In the row for A, “Both” isn't Support or Revenue."
+  expect reason_for("{top},A\nA,Support,-1") == "In the row for A, “-1” isn't a cost."
+  expect reason_for("{top},A\nA,Support,1,,x") == "In the row for A, “x” isn't a usage figure."
+  expect reason_for("{top},A,B\nA,Support,1,,,7")
+    == "In the row for A, “7” isn't in a department's column."
+  expect reason_for("{top},A\nA,Support\nA,Revenue") == "Two departments can't both be called A."
+  expect reason_for(top + "\nA".repeat(37)) == "A sheet holds up to 36 departments."
+}
+
+test "the results have each team's sources, and totals" {
+  sheet = sheet_of([
+    support("A", 8_00, [0, 1]),
+    support("B", 4_00, [0, 0, 1, 3]),
+    team("X", cost: 5),
+    team("Y"),
+  ])
+  :settled(charges) = settle(Network.of(sheet)) else panic("it's blocked")
+  expect csv.rows(write_results(sheet, charges), ',').map(row => row.join(",")) == [
+    "Team,Final charge,Direct method,Difference,Own cost,From A,From B",
+    "X,3.05,1.05,2.00,0.05,2.00,1.00",
+    "Y,9.00,3.00,6.00,0.00,6.00,3.00",
+    "Left with A,0.00,8.00,-8.00,0.00,0.00,0.00",
+    "Total,12.05,12.05,0.00,0.05,8.00,4.00",
+  ]
+}
