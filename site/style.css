@@ -69,3 +69,12 @@ html, body { background: light-dark(#f5f3ee, #121211); }
   .page { padding-inline: 0.5rem; }
   .panel { padding-inline: 0.85rem; }
 }
+
+@media print {
+  html, body { background: none; }
+  .page { padding: 0; print-color-adjust: exact; }
+  .panel { break-inside: avoid; }
+  .tools { display: none; }
+}
+
+@page { size: landscape; }

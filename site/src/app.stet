@@ -6,7 +6,7 @@ import ./rules/sheet { Sheet }
 import ./state
 import ./views/breakdown { Breakdown }
 import ./views/flow { Flow }
-import ./views/results { Blocked, Results }
+import ./views/results { Blocked, NoUsage, Results }
 import ./views/sheet_grid { SheetGrid }
 import ./views/top_bar { TopBar }
 import ./views/working { Working }
@@ -40,6 +40,7 @@ view Page() {
       }
       <SheetGrid/>
       match state.outcome {
+        :blocked(_) if state.sheet.awaits_usage() => <NoUsage/>
         :blocked(dead_ends) => <Blocked sheet={state.sheet} dead_ends={dead_ends}/>
         :settled(charges) => <Settled sheet={state.sheet} charges={charges}/>
       }

@@ -2,7 +2,7 @@
 import storage
 import extra/undo { History }
 import widgets/toasts
-import ./rules/examples
+import ./rules/examples { Example }
 import ./rules/methods { settle }
 import ./rules/network { Network }
 import ./rules/sheet { Department, Kind, Refusal, Sheet, read_saved }
@@ -12,7 +12,7 @@ pub var history = History<Sheet>.new(max_steps: 200)
 // Once another tab has changed the sheet, an Undo here would erase that tab's work.
 live saved = storage.slot(
   "sheet",
-  examples.print_works(),
+  Example.print_works.sheet(),
   from_text: read_saved,
   area: :unsent,
   on.outside_change: @history.clear(),
@@ -51,6 +51,12 @@ pub fn undo_change() {
 pub fn redo_change() {
   var later = copy @sheet
   if @history.redo(edit later) { @saved.set(later) }
+}
+
+pub fn open(opened: Sheet) {
+  if opened != @sheet and change((edit it) => it = opened) {
+    toasts.show("Opened. Undo brings back the sheet that you had.")
+  }
 }
 
 pub fn set_title(title: Str) { _ = change((edit it) => it.title = title.trim()) }

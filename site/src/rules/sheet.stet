@@ -101,6 +101,12 @@ pub fn Sheet.charged_row(self, provider: Int) -> List<Usage> {
   List.filled_by(@size(), user => @charged_usage(provider, user))
 }
 
+// There are support departments, but what they provided hasn't been typed yet.
+pub fn Sheet.awaits_usage(self) -> Bool {
+  supports = @positions_of(:support)
+  not supports.is_empty() and supports.all(at => @departments[at].usage.sum() == 0)
+}
+
 // Adds an empty department after the others of its kind, and returns its position.
 pub fn Sheet.add(edit self, kind: Kind) -> Size fails Refusal {
   claim fails == (old @size() == max_departments)

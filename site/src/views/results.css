@@ -25,7 +25,7 @@
 .team[aria-current="true"] { font-weight: 600; }
 
 .bar { display: flex; height: 0.55rem; }
-.bar span { background: var(--tone); print-color-adjust: exact; }
+.bar span { background: var(--tone); }
 
 @media (prefers-reduced-motion: no-preference) {
   .bar span { transition: width 0.3s; }

@@ -62,6 +62,17 @@ view SourceBar(sheet: Sheet, charges: Charges, team: Int) {
   </span>
 }
 
+pub view NoUsage() {
+  <section class="panel">
+    <hgroup>
+      <h2>"No usage yet"</h2>
+      <p>
+        "Click a cell and type, or paste a block from a spreadsheet. The charges will appear here."
+      </p>
+    </hgroup>
+  </section>
+}
+
 pub view Blocked(sheet: Sheet, dead_ends: [DeadEnd]) {
   <section class="panel blocked" id="blocked" role="alert">
     <h2><Icon name={icons.triangle_alert}/>"No result: some costs can't reach a revenue team"</h2>

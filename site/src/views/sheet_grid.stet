@@ -109,7 +109,7 @@ fn save(edits: [grid.Edit<GridRow>]) {
 }
 
 view NameCell(sheet: Sheet, department: Int) {
-  is_stuck = state.outcome.is_stuck(department)
+  is_stuck = state.outcome.is_stuck(department) and not sheet.awaits_usage()
 
   <span class="name" class.stuck={is_stuck}>
     <DepartmentName sheet={sheet} department={department}/>

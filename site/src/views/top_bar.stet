@@ -1,6 +1,7 @@
 // The page's name, the sheet's title, and the buttons that act on the whole sheet.
 import icons { Icon }
 import ../state
+import ./file_tools { FileTools }
 
 pub view TopBar() {
   <header class="top-bar">
@@ -31,6 +32,7 @@ pub view TopBar() {
       >
         <Icon name={icons.redo_2}/>
       </button>
+      <FileTools/>
     </div>
   </header>
 }

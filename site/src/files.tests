@@ -1,0 +1,73 @@
+import test_tabs { BrowserTab, css, open_tab }
+import ./steps { enter, names, paste, rows }
+
+with test_tabs
+
+fn pick(tab: BrowserTab, menu: Str, item: Str) {
+  tab.click(menu)
+  tab.click(item)
+}
+
+fn open_file(tab: BrowserTab, name: Str, contents: [u8]) {
+  tab.add_file(name, "text/csv", contents)
+  tab.type(css("input[type=file]"), name)
+}
+
+test "a blank sheet is filled in, and the odd cent goes to one team" {
+  tab = open_tab("/")
+  pick(tab, "New", "Blank sheet")
+  expect tab.is_visible("No usage yet") and tab.count(css("#blocked, .stuck")) == 0
+  enter(tab, 0, 2, "100")
+  paste(tab, 0, 4, "\t1\t1\t\n1\t\t\t1")
+  expect rows(tab, "#results") == [
+    "Team 1 | $66.67 | $100.00 | −$33.33",
+    "Team 2 | $33.33 | $0.00 | +$33.33",
+    "Total | $100.00 | $100.00 | $0.00",
+  ]
+}
+
+test "Undo brings back the work that an example replaced" {
+  tab = open_tab("/")
+  enter(tab, 0, 0, "Mine")
+  pick(tab, "New", "Example: a hospital")
+  expect names(tab)[0] == "Administration" and tab.count(css("#results")) == 1
+  tab.click("Undo")
+  expect names(tab)[0] == "Mine"
+}
+
+test "a blocked sheet has no results to export" {
+  tab = open_tab("/")
+  pick(tab, "New", "Example: a closed circle")
+  expect tab.texts(css("#blocked li")) == ["Legal and Compliance serve only one another."]
+  tab.click("Export")
+  expect tab.is_disabled("Results as CSV") and tab.is_enabled("Sheet as CSV")
+}
+
+test "an exported sheet opens in another browser, and can be opened twice" {
+  (office, home) = (open_tab("/"), open_tab("/", browser: "home"))
+  enter(office, 0, 7, "12.5")
+  office.type("Title", "March")
+  pick(office, "Export", "Sheet as CSV")
+  file = office.downloads()[0]
+  for _ in 0..2 {
+    enter(home, 0, 0, "Changed")
+    open_file(home, file.name, file.body)
+    expect home.value("Title") == "March" and rows(home, "#sheet") == rows(office, "#sheet")
+  }
+}
+
+test "the exported results have the figures that the page shows" {
+  tab = open_tab("/")
+  pick(tab, "Export", "Results as CSV")
+  expect tab.downloads()[0].text().lines()[3]
+    == "Packaging,356219.76,341000.00,15219.76,198000.00,43451.72,45389.57,69378.47"
+}
+
+test "a file that isn't a sheet is refused, and changes nothing" {
+  tab = open_tab("/")
+  open_file(tab, "a.csv", "Department,Kind,Own cost,Unit,IT\nIT,Support,lots")
+  expect tab.is_visible("a.csv wasn't opened. In the row for IT, “lots” isn't a cost.")
+  open_file(tab, "b.xlsx", [0x50, 0x4b, 0xff])
+  expect tab.is_visible("b.xlsx wasn't opened. Save it as “CSV UTF-8” first.")
+  expect tab.is_disabled("Undo")
+}

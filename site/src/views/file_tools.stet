@@ -1,0 +1,72 @@
+// Starting another sheet, opening one from a file, and taking this one away.
+import browser
+import icons { Icon }
+import uploads
+import widgets/menus { Menu, MenuItem }
+import widgets/toasts
+import ../rules/csv_files { Unreadable }
+import ../rules/examples { Example }
+import ../rules/sheet { Sheet }
+import ../state
+
+// This is many times the size of the fullest sheet.
+const max_file_bytes = 1_000_000
+
+pub view FileTools() {
+  <Menu class="ghost">
+    view label() { <Icon name={icons.file_plus}/>"New" }
+    for example in Example.all {
+      <MenuItem on.click={state.open(example.sheet())}>{example.label}</MenuItem>
+    }
+  </Menu>
+  <uploads.FileButton
+    class="ghost"
+    accept=".csv,text/csv"
+    multiple={false}
+    on.files={for file in value { open_file(file) }}
+  >
+    <Icon name={icons.folder_open}/>"Open CSV"
+  </uploads.FileButton>
+  <Menu class="primary">
+    view label() { <Icon name={icons.download}/>"Export" }
+    <MenuItem disabled={state.outcome is :blocked(_)} on.click={download_results()}>
+      "Results as CSV"
+    </MenuItem>
+    <MenuItem on.click={download(csv_files.write_sheet(state.sheet), "")}>"Sheet as CSV"</MenuItem>
+    <MenuItem on.click={Window.print()}>"Print"</MenuItem>
+  </Menu>
+}
+
+action open_file(file: File) {
+  queue if running
+
+  sheet = await read_file(file) catch error {
+    toasts.show("{Files.name(file)} wasn't opened. {error.reason}", kind: :error, duration: 15s)
+    return
+  }
+
+  state.open(sheet)
+}
+
+fn read_file(file: File) -> Sheet fails Unreadable {
+  if Files.size(file) > max_file_bytes {
+    fail Unreadable { reason: "It's too large to be a sheet." }
+  }
+
+  text = await Files.read_text(file)
+    else fail Unreadable { reason: "Save it as “CSV UTF-8” first." }
+  name = Files.name(file)
+  csv_files.read_sheet(name.strip_suffix(".csv") else name, text)
+}
+
+fn download_results() {
+  :settled(charges) = state.outcome else return
+  download(csv_files.write_results(state.sheet, charges), " - results")
+}
+
+fn download(text: Str, suffix: Str) {
+  title = if state.sheet.title.is_blank() { "Cost sheet" } else { state.sheet.title }
+
+  // Excel only reads a file as UTF-8 if it begins with this mark.
+  Files.download(File(["\u{feff}{text}"], "{title}{suffix}.csv"))
+}
