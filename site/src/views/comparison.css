@@ -1,4 +1,8 @@
-.comparison :global(tr:has(.total) td) { border-block-end: 3px double var(--muted-foreground); }
+/* On a narrower screen the rows are cards. */
+@media (min-width: 48rem) {
+  .comparison :global(tr:has(.total) td) { border-block-end: 3px double var(--muted-foreground); }
+}
+
 .comparison :global(td) { vertical-align: middle; }
 .comparison :global(th:first-child) { width: 40%; }
 

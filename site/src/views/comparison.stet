@@ -1,7 +1,12 @@
 // A table of amounts by both methods, with their total.
-import extra/data_table { Column, column }
+import extra/data_table { Column, Query, column }
 import ../rules/figures { money, signed_money }
 import ../rules/report { Line }
+import ../rules/sheet { max_departments }
+
+// A table that isn't paged has fixed columns, which cut long amounts short. So these tables have
+// one page, with room for every line.
+pub const one_page = Query { page_size: max_departments + 1 }
 
 // `heading` draws the first cell of a line, and is given its department too.
 pub view Comparison(lines: [Line], label: Str, first_column: Str, heading: view(Int, Line)) {
@@ -10,7 +15,7 @@ pub view Comparison(lines: [Line], label: Str, first_column: Str, heading: view(
     @rows,
     line => "{line.department else -1}",
     columns(first_column),
-    is_paged: false,
+    query: one_page,
   )
 
   <data_table.Table table={@table} label={label} class="comparison">

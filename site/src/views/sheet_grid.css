@@ -7,6 +7,18 @@
 .sheet-grid :global(td:not(:first-child)) { position: relative; }
 .sheet-grid :global(td.usage-cell) { border-inline-start: 1px solid var(--border); }
 
+.sheet-grid :global(th:nth-child(n + 5))::before {
+  content: "used by";
+  display: block;
+  font-size: 0.7rem;
+  font-style: italic;
+}
+
+/* The grid sets its widths on the elements themselves, which only !important overrides. */
+@media (max-width: 40rem) {
+  .sheet-grid :global(th:first-child) { width: 8.5rem !important; }
+}
+
 .name { display: flex; align-items: center; justify-content: space-between; gap: 0.25rem; }
 .name :global(.department) { overflow: hidden; text-overflow: ellipsis; }
 .name .badge { flex: none; }
@@ -28,4 +40,12 @@
 .unused, .usage.own {
   color: var(--muted-foreground);
   background: repeating-linear-gradient(135deg, var(--secondary) 0 2px, transparent 2px 6px);
+}
+
+/* Paper can't scroll, so the columns close up. */
+@media print {
+  .sheet-grid :global(table) { table-layout: auto; min-width: 0 !important; }
+  .sheet-grid :global(:is(th, td)) { width: auto !important; padding-inline: 0.25rem; font-size: 0.7rem; }
+  .usage { position: static; }
+  .usage small { display: none; }
 }

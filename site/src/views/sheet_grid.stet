@@ -1,10 +1,11 @@
 // The grid in which costs and usage are typed.
-import extra/data_table { Column, FilterOption, column }
+import extra/data_table
 import extra/data_table/cells { Cell }
 import extra/data_table/grid
-import ../rules/figures { money, percent, quantity }
-import ../rules/sheet { Kind, Sheet }
+import ../rules/figures { percent, quantity }
+import ../rules/sheet { Sheet }
 import ../state
+import ./grid_columns { columns }
 import ./grid_row { GridRow, usage_fields }
 import ./sheet_tools { SheetTools }
 import ./tones { DepartmentName, tone }
@@ -64,43 +65,6 @@ pub view SheetGrid() {
       }
     </grid.Grid>
   </section>
-}
-
-fn columns(sheet: Sheet) -> List<Column> {
-  kinds = Kind.all.map(kind => FilterOption { value: kind.name, label: kind.label })
-  var all: List<Column> = [
-    column("name", "Department", sortable: false, width: 200),
-    column("kind", "Kind", sortable: false, options: kinds, width: 90),
-    column(
-      "cost",
-      "Own cost",
-      sortable: false,
-      width: width_for(sheet.departments.map(it => money(it.cost)), spare: 36),
-      numeric: true,
-    ),
-    column("unit", "Unit", sortable: false, width: 100),
-  ]
-  for user, department in sheet.departments {
-    all.push(
-      column(
-        usage_fields[user],
-        department.name,
-        sortable: false,
-        width: width_for(sheet.departments.map(it => quantity(it.usage[user])), spare: 62),
-        numeric: true,
-        cell_class: "usage-cell",
-      )
-    )
-  }
-
-  all
-}
-
-// Wide enough that no figure is ever cut off.
-fn width_for(figures: [Text], spare: Int) -> data_table.Width {
-  digit_width = 8
-  longest = figures.map(figure => figure.size).max() else 0
-  max(108, longest * digit_width + spare)
 }
 
 fn save(edits: [grid.Edit<GridRow>]) {

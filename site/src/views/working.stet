@@ -5,6 +5,7 @@ import ../rules/figures { fine_money, money, percent, quantity }
 import ../rules/full_costs { FullCost }
 import ../rules/network { Network }
 import ../rules/sheet { Sheet }
+import ./comparison { one_page }
 import ./tones { DepartmentName }
 
 type Row { department: Int, full_cost: Text, rate: Text, usage: Text }
@@ -14,7 +15,7 @@ pub view Working(sheet: Sheet) {
   live network = Network.of(sheet)
   live solved = full_costs.of(@network)
   live rows = @solved.map(full => row_for(sheet, full))
-  live table = data_table.table(@rows, row => "{row.department}", columns(), is_paged: false)
+  live table = data_table.table(@rows, row => "{row.department}", columns(), query: one_page)
 
   <section class="panel" id="working" aria-labelledby="working-heading">
     <header>
@@ -23,7 +24,7 @@ pub view Working(sheet: Sheet) {
         <p>"Each full cost depends on the others. Everyone pays the rate for what they used."</p>
       </hgroup>
     </header>
-    <data_table.Table table={@table} label="Full costs and rates">
+    <data_table.Table table={@table} label="Full costs and rates" class="working">
       view cell(row, field) {
         match field {
           "full_cost" => <strong>{row.full_cost}</strong>
@@ -40,7 +41,7 @@ pub view Working(sheet: Sheet) {
 
 fn columns() -> List<Column> {
   [
-    column("department", "Department", sortable: false, cell_class: "wrap"),
+    column("equation", "Department", cell_class: "wrap", has_data: false),
     column("full_cost", "Full cost", sortable: false, numeric: true),
     column("rate", "Rate", sortable: false, numeric: true),
   ]

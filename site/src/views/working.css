@@ -1,0 +1,1 @@
+.working :global(th:first-child) { width: 60%; }
