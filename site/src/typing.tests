@@ -1,4 +1,4 @@
-import test_tabs { css, open_tab }
+import test_tabs { css, open_blank_tab, open_tab }
 import ./steps { enter, go_to, names, paste, rows }
 
 with test_tabs
@@ -66,4 +66,21 @@ test "a department that's made a revenue team and changed back still has its fig
   expect rows(tab, "#sheet")[0] == "Computer support | Revenue | $180,000.00 |  |  |  |  |  |  | "
   enter(tab, 0, 1, "Support")
   expect rows(tab, "#sheet")[0] == computer_row
+}
+
+test "a whole square table can be pasted, with the teams' empty rows" {
+  tab = open_tab("/")
+  paste(tab, 0, 4, "0\t0\t0\t1\t0\t0\n".repeat(3) + "\t\t\t\t\t\n".repeat(3))
+  expect rows(tab, "#results")[0] == "Books | $726,000.00 | $726,000.00 | $0.00"
+}
+
+test "on a touch screen, a button opens the cell that was tapped" {
+  tab = open_blank_tab()
+  tab.add_touch_screen()
+  tab.visit("/")
+  tab.tap(css("#sheet td", text: "$96,000.00"))
+  tab.tap("Edit cell")
+  tab.type(css("#sheet input"), "5")
+  tab.press("enter")
+  expect rows(tab, "#sheet")[1].starts_with("Personnel office | Support | $5.00")
 }

@@ -5,10 +5,10 @@ import ../rules/sheet { Kind, Sheet }
 import ./grid_row { usage_fields }
 
 // These are in pixels.
-const letter_width = 8
+const letter_width = 9
 const padding = 24
 const room_for_badge = 60
-const room_for_share = 38
+const room_for_share = 34
 
 // The usage columns of a small sheet spread out to fill this.
 const room_for_usage = 680

@@ -38,7 +38,11 @@ pub view SheetGrid() {
         <h2 id="sheet-heading">"Costs and usage"</h2>
         <p>"Along each support department's row, type how much of its service the others used."</p>
       </hgroup>
-      <SheetTools current={@sheet.departments.get(@current)} on.add={go_to_name(value)}/>
+      <SheetTools
+        current={@sheet.departments.get(@current)}
+        on.add={go_to_name(value)}
+        on.edit_cell={@cursor.open()}
+      />
     </header>
     <grid.Grid
       table={@table}

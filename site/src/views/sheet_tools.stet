@@ -4,7 +4,7 @@ import ../rules/sheet { Department }
 import ../state
 
 // `current` is the department whose row has the grid's cursor. `on.add` has a new one's position.
-pub view SheetTools(current: Department?, on.add: Size) {
+pub view SheetTools(current: Department?, on.add: Size, on.edit_cell) {
   <div class="row tools">
     <button class="small" on.click={if state.add(:support) is some(at) { on.add(at) }}>
       <Icon name={icons.plus}/>"Add support"
@@ -13,6 +13,9 @@ pub view SheetTools(current: Department?, on.add: Size) {
       <Icon name={icons.plus}/>"Add team"
     </button>
     if current is some(department) {
+      <button class="small edit-cell" on.click={on.edit_cell()}>
+        <Icon name={icons.pencil}/>"Edit cell"
+      </button>
       <button
         class="small ghost"
         data-tip="Double every usage figure for {department.name}"

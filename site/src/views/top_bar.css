@@ -13,3 +13,9 @@
 
 .title { flex: 1 1 12rem; width: auto; }
 .title:not(:hover, :focus) { border-color: transparent; background: none; box-shadow: none; }
+
+@media (max-width: 40rem) {
+  .top-bar { row-gap: 0.15rem; }
+  .top-bar .tools { --gap: 0; flex: 1 0 100%; justify-content: space-between; }
+  .top-bar .tools > :global(button:not(.icon)) { padding-inline: 0.5rem; }
+}
