@@ -25,6 +25,15 @@ pub fn Network.of(sheet: Sheet) -> Network {
     result.usage[provider] == ratios.reduced(sheet.charged_row(provider))
   }
 
+  // A support department serves just those others for whom it has a figure.
+  claim every provider in 0..sheet.size() {
+    every user in 0..sheet.size() {
+      typed = sheet.departments[provider]
+      result.serves(provider, user)
+        == (typed.kind == :support and user != provider and typed.usage[user] > 0)
+    }
+  }
+
   Network {
     kinds: sheet.departments.map(department => department.kind),
     costs: sheet.departments.map(department => department.cost),
