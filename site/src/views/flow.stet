@@ -1,4 +1,5 @@
 // A picture of who serves whom, and of where each support department's own cost ends up.
+// A click in it is only a shortcut, since the keys can select a team in the results.
 import ../rules/allocation { Allocation }
 import ../rules/figures { money, percent }
 import ../rules/sheet { Sheet }
@@ -56,7 +57,7 @@ pub view Flow(sheet: Sheet, allocation: Allocation, selected: Int, on.select: Te
         }
         for node in @layout.teams {
           name = sheet.name_of(node.department)
-          <g class="team" class.selected={node.department == selected} on.click={on.select(name)}>
+          <g role="presentation" class="team" class.selected={node.department == selected} on.click={on.select(name)}>
             <rect
               class="box"
               x={ribbons_right}
@@ -100,6 +101,7 @@ view Band(sheet: Sheet, ribbon: Ribbon, is_selected: Bool, on.click) {
   (low_left, low_right) = (left + thickness, right + thickness)
 
   <path
+    role="presentation"
     class="ribbon tone-{tone(sheet, source)}"
     class.selected={is_selected}
     d="M{x1} {left} C{x2} {left} {x2} {right} {x3} {right} V{low_right} C{x2} {low_right} {x2} {low_left} {x1} {low_left} Z"

@@ -115,7 +115,7 @@ fn Link.rank_at(self, node: Node) -> (Bool, Int)? {
 }
 
 fn Link.height_at(self, node: Node, ranks: Map<Int, List<(Bool, Int)>>) -> F64 {
-  (some(own), some(all)) =
-    (@rank_at(node), ranks.get(node.department)) else panic("a link meets its own nodes")
+  own = @rank_at(node) else panic("a link meets its own nodes")
+  all = ranks.get(node.department) else panic("every node has its ranks")
   node.top + node.height * (F64(all.count(rank => rank < own)) + 0.5) / F64(all.size)
 }
