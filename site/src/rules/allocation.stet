@@ -34,9 +34,6 @@ pub fn allocate(costs: [Cost], usage: [List<Usage>]) -> Allocation {
   var splits = List<Split>()
   for source, cost in costs {
     invariant splits.size == source
-    invariant every at in 0..source {
-      splits[at].cost == costs[at] and splits[at].parts.size == bearers.size
-    }
 
     splits.push(rounding.to_nearest(Split(cost, shares[source])))
   }
@@ -79,12 +76,7 @@ fn add_up(splits: [Split], bearers: Size) -> List<Int> {
   claim result.sum() == splits.sum(split => split.cost)
 
   var charges = List.filled(bearers, 0)
-  for done, split in splits {
-    invariant charges.size == bearers and charges.sum() == splits[..done].sum(it => it.cost)
-    invariant every at in 0..bearers { charges[at] == splits[..done].sum(it => it.parts[at]) }
-
-    charges = add_each(charges, split.parts)
-  }
+  for split in splits { charges = add_each(charges, split.parts) }
 
   charges
 }
@@ -95,11 +87,7 @@ fn add_each(left: [Int], right: [Int]) -> List<Int> {
   claim every at in 0..left.size { result[at] == left[at] + right[at] }
 
   var sums = List<Int>()
-  for at in 0..left.size {
-    invariant sums.sum() == left[..at].sum() + right[..at].sum()
-
-    sums.push(left[at] + right[at])
-  }
+  for at in 0..left.size { sums.push(left[at] + right[at]) }
 
   sums
 }

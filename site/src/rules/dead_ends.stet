@@ -36,6 +36,7 @@ pub fn stuck(network: Network) -> List<Bool> {
       if is_stuck[at] { not network.is_team(at) }
     }
 
+    // A member of a closed group is never freed, since everyone that it serves is still flagged.
     invariant every group: List<Bool> {
       if is_closed(network, group) { is_within(group, is_stuck) }
     }

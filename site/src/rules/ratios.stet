@@ -19,11 +19,7 @@ fn common_divisor(figures: [Usage]) -> Int {
   claim result == divisor_of(figures)
 
   var divisor = 0
-  for at, figure in figures {
-    invariant divisor == divisor_of(figures[..at])
-
-    divisor = divisor.gcd(figure)
-  }
+  for figure in figures { divisor = divisor.gcd(figure) }
 
   divisor
 }

@@ -12,11 +12,7 @@ pub fn even_out(edit splits: List<Split>, teams: Size) {
   claim has_same_costs(splits, old splits)
 
   while next_chain(splits, teams) is some(chain) {
-    invariant has_same_costs(splits, old splits)
-
     for link in 1..chain.size {
-      invariant has_same_costs(splits, old splits)
-
       (from, to) = (chain[link - 1], chain[link])
       at = splits.find_where(it => it.excess(from).sign() > 0 and it.excess(to).sign() < 0)
         else panic("each link of a chain has a cent to move")

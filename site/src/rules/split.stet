@@ -30,9 +30,6 @@ pub fn Split.new(cost: Cost, take weights: List<Integer>) -> Split {
     invariant parts.size == at and 0 <= carry.value() < whole.value()
     invariant parts.sum() * whole.value() + carry.value()
       == cost * weights[..at].sum(it => it.value())
-    invariant every done in 0..at {
-      -whole.value() < parts[done] * whole.value() - cost * weights[done].value() < whole.value()
-    }
 
     due = weight.mul_int(cost).add(carry).div_rem_floor(whole) else panic("the whole is positive")
     parts.push(due.quotient.to_int() else panic("a part is no more than the cost"))

@@ -57,7 +57,12 @@ pub view Flow(sheet: Sheet, allocation: Allocation, selected: Int, on.select: Te
         }
         for node in @layout.teams {
           name = sheet.name_of(node.department)
-          <g role="presentation" class="team" class.selected={node.department == selected} on.click={on.select(name)}>
+          <g
+            role="presentation"
+            class="team"
+            class.selected={node.department == selected}
+            on.click={on.select(name)}
+          >
             <rect
               class="box"
               x={ribbons_right}

@@ -7,10 +7,14 @@ proof fn gcd_doubles(a: Usage, b: Usage) {
     single = a.gcd(b)
     double = (2 * a).gcd(2 * b)
     prove (2 * a) % (2 * single) == 0 and (2 * b) % (2 * single) == 0
+
+    // Each side of the claim divides the other. This is one way round.
     prove double % (2 * single) == 0
     prove double % 2 == 0
     half = double / 2
     prove a % half == 0 and b % half == 0
+
+    // And this is the other.
     prove single % half == 0
   }
 }
