@@ -23,6 +23,18 @@ test "a click on a team selects it, and picks out its ribbons" {
     == "Packaging bears $45,389.57 of Personnel office"
 }
 
+test "a ribbon runs from its share of the source's bar to its share of the team's" {
+  tab = open_tab("/")
+  bars = tab.bounding_boxes(css("#flow .bar"))
+  (computer, packaging) = (bars[0], bars[5])
+
+  // This is the last to leave Computer support, and the first to reach Packaging.
+  ribbon = tab.bounding_boxes(css("#flow .ribbon.tone-1"))[2]
+  thickness = computer.height * 43_451.72 / 180_000.0
+  expect (ribbon.y + thickness - computer.y - computer.height).abs() < 0.5
+  expect (ribbon.y + ribbon.height - thickness - packaging.y).abs() < 0.5
+}
+
 test "an arrow points from a provider to its user, and goes when that usage does" {
   tab = open_tab("/")
   expect tab.count(css("#flow .arrow")) == 6

@@ -40,6 +40,13 @@ test "the largest costs drain exactly through the thinnest way out" {
   expect charges.reciprocal.charges == [max_cost / 3 * 2, max_cost / 3 * 4]
 }
 
+test "no team collects the odd cent of every source" {
+  shared = List.filled_by(3, at => support("S{at}", 100_00, [1, 1, 1, 1, 1, 1]))
+  charges = charges_of(shared + [team("X"), team("Y"), team("Z")])
+  expect charges.reciprocal.charges == [100_00, 100_00, 100_00]
+  expect charges.direct.charges == [100_00, 100_00, 100_00]
+}
+
 test "a closed circle blocks the result, even if it costs nothing" {
   sheet = sheet_of([support("A", 0, [0, 1]), support("B", 0, [1]), team("Shop", cost: 5)])
   expect settle(Network.of(sheet)) == :blocked([:circle([0, 1])])
