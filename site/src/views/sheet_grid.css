@@ -3,7 +3,7 @@
 }
 
 .sheet-grid :global(th) { white-space: normal; vertical-align: bottom; padding-block-end: 0.35rem; }
-.sheet-grid :global(:is(th, td)) { padding-inline: 0.65rem; }
+.sheet-grid :global(:is(th, td):not(:has(input, select))) { padding-inline: 0.65rem; }
 .sheet-grid :global(td:not(:first-child)) { position: relative; }
 .sheet-grid :global(td.usage-cell) { border-inline-start: 1px solid var(--border); }
 
