@@ -1,5 +1,5 @@
-import ./helpers { random_sheet, sheet_of, support, team }
-import ./sheet { Department }
+import ./helpers { random_sheet, sheet_of, support, tangled_sheet, team }
+import ./sheet { Department, Sheet }
 
 fn dead_ends_of(departments: List<Department>) -> List<DeadEnd> {
   network = Network.of(sheet_of(departments))
@@ -44,4 +44,57 @@ test "each department with no path to a team is named once, and no other is" (se
   named = explain(network, stuck(network)).flat_map(dead_end => dead_end.departments())
   expect named.sorted()
     == network.positions().filter(at => not reaches_a_team(network, at, network.size() - 1))
+}
+
+// A slow model that makes no search. It joins chains of service through each department in turn.
+fn model(sheet: Sheet) -> List<DeadEnd> {
+  everyone = List.filled_by(sheet.size(), at => at)
+  var leads =
+    sheet.departments.map(it => it.usage.map(figure => it.kind == :support and figure > 0))
+  for via in everyone {
+    for from in everyone {
+      for to in everyone {
+        if leads[from][via] and leads[via][to] { leads[from][to] = true }
+      }
+    }
+  }
+
+  var causes = List<DeadEnd>(), feeders = List<DeadEnd>()
+  for at in sheet.positions_of(:support) {
+    if sheet.positions_of(:revenue).any(to => leads[at][to]) { continue }
+    mates = everyone.filter(to => to == at or (leads[at][to] and leads[to][at]))
+    if everyone.any(to => leads[at][to] and not mates.has(to)) {
+      feeders.push(:feeder(at))
+    } else if mates.size == 1 {
+      causes.push(:idle(at))
+    } else if not causes.has(:circle(mates)) {
+      causes.push(:circle(mates))
+    }
+  }
+
+  causes + feeders
+}
+
+test "each stuck department is in the same circle as in the model, or else idle or a feeder" (
+  seed: u64,
+) {
+  sheet = tangled_sheet(seed)
+  expect dead_ends_of(sheet.departments) == model(sheet)
+}
+
+test "tangled sheets often have several circles, and something that feeds them" {
+  found = List.filled_by(40, seed => model(tangled_sheet(u64(seed))))
+  expect found.count(
+    all => all.count(it => it is :circle(_)) > 1 and all.any(it => it is :feeder(_))
+  ) >= 5
+}
+
+test "a circle that drains into another is only a feeder" {
+  expect dead_ends_of([
+    support("A", 1, [0, 1]),
+    support("B", 1, [1, 0, 1]),
+    support("C", 1, [0, 0, 0, 1]),
+    support("D", 1, [0, 0, 1]),
+    team("Shop"),
+  ]) == [:circle([2, 3]), :feeder(0), :feeder(1)]
 }

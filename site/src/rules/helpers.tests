@@ -1,7 +1,7 @@
 // Sheets for the tests of the rules.
 import random
 import ./figures { Cost, Usage, max_cost, max_usage }
-import ./sheet { Department, Kind, Sheet }
+import ./sheet { Department, Kind, Sheet, max_departments }
 
 pub fn support(name: Str, cost: Cost, take usage: List<Usage>) -> Department {
   Department { name, kind: :support, cost, usage }
@@ -39,4 +39,46 @@ pub fn random_sheet(seed: u64) -> Sheet {
   }
 
   sheet_of(departments)
+}
+
+// Eight departments or more, and half the time as many as a sheet holds. It's never blocked, since
+// each support department serves one that's later in a secret order, which ends with the teams.
+// That way out may be as thin as a figure can be, and the rest of the table is from bare to full.
+pub fn large_sheet(seed: u64) -> Sheet {
+  var dice = random.new(seed)
+  size = if dice.below(2) == 0 { max_departments } else { 8 + dice.below(max_departments - 8) }
+  supports = 1 + dice.below(size - 1)
+  cost_limit = [4, 1_000_000, max_cost + 1][dice.below(3)]
+  usage_limit = [2, 1_000, max_usage + 1][dice.below(3)]
+  one_in = [1, 3, size][dice.below(3)]
+  var order = List.filled_by(size, at => at)
+  dice.shuffle(edit order)
+
+  var departments = List.filled_by(size, at => team("D{at}", cost: dice.below(cost_limit)))
+  for rank in 0..supports {
+    edit department = departments[order[rank]]
+    department.kind = :support
+    for _ in 0..size {
+      department.usage.push(if dice.below(one_in) == 0 { dice.below(usage_limit) } else { 0 })
+    }
+
+    department.usage[order[rank + 1]] = 1
+  }
+
+  sheet_of(departments)
+}
+
+// Up to a full sheet, in small groups that mostly serve their own members. So there are often
+// several circles, some of which drain into others.
+pub fn tangled_sheet(seed: u64) -> Sheet {
+  var dice = random.new(seed)
+  size = 1 + dice.below(max_departments)
+  groups = List.filled_by(size, _ => dice.below(1 + size / 4))
+  sheet_of(List.filled_by(size, at => {
+    if dice.below(10) == 0 { return team("D{at}") }
+    support("D{at}", 1, groups.map(group => {
+      one_in = if group == groups[at] { 2 } else { 8 * size }
+      if dice.below(one_in) == 0 { 1 } else { 0 }
+    }))
+  }))
 }

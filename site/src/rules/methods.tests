@@ -1,7 +1,8 @@
 import big { Integer }
+import random
 import ./figures { max_cost, max_usage }
-import ./helpers { random_sheet, sheet_of, support, team }
-import ./sheet { Department }
+import ./helpers { large_sheet, random_sheet, sheet_of, support, team }
+import ./sheet { Department, max_departments }
 
 fn charges_of(departments: List<Department>) -> Charges {
   :settled(charges) = settle(Network.of(sheet_of(departments))) else panic("it's blocked")
@@ -79,15 +80,46 @@ fn model(sheet: Sheet, is_direct: Bool) -> List<List<Integer>> {
 
     for edit row in rows {
       sent = replace(edit row[closing], Integer.from_int(0))
+      if sent.is_zero() { continue }
       for to in 0..all.size { row[to] = row[to].mul(total).add(sent.mul(onward[to])) }
+
+      cancel_common_factor(edit row)
     }
   }
 
   rows
 }
 
+// Without this, the numbers would double in length with each department that's closed.
+fn cancel_common_factor(edit row: List<Integer>) {
+  var factor = big.Nat.zero()
+  for number in row { factor = factor.gcd(number.magnitude) }
+
+  for edit number in row {
+    number = (number.div_rem_floor(factor.to_integer()) else panic("a cost has vanished")).quotient
+  }
+}
+
 fn is_within_a_cent(cents: Int, numerator: Integer, denominator: Integer) -> Bool {
   denominator.mul_int(cents).sub(numerator).abs().compare(denominator) < 0
+}
+
+fn expect_as_in_model(sheet: Sheet, charges: Charges, is_direct: Bool) {
+  allocation = if is_direct { charges.direct } else { charges.reciprocal }
+  rows = model(sheet, is_direct)
+  wholes = rows.map(row => sum_of(row))
+  for bearer in 0..sheet.size() {
+    var numerator = Integer.from_int(0), denominator = Integer.from_int(1)
+    for source, row in rows {
+      (part, whole) = (row[bearer].mul_int(sheet.departments[source].cost), wholes[source])
+      expect is_within_a_cent(allocation.part_of(bearer, source), part, whole)
+      if part.is_zero() { continue }
+      numerator = numerator.mul(whole).add(part.mul(denominator))
+      denominator = denominator.mul(whole)
+    }
+
+    expect is_within_a_cent(allocation.charge_of(bearer), numerator, denominator)
+  }
 }
 
 test "every charge, and every part of one, is less than a cent from the model's" (
@@ -96,17 +128,42 @@ test "every charge, and every part of one, is less than a cent from the model's"
 ) {
   sheet = random_sheet(seed)
   :settled(charges) = settle(Network.of(sheet)) else return
-  allocation = if is_direct { charges.direct } else { charges.reciprocal }
-  rows = model(sheet, is_direct)
-  for bearer in 0..sheet.size() {
-    var numerator = Integer.from_int(0), denominator = Integer.from_int(1)
-    for source, row in rows {
-      (part, whole) = (row[bearer].mul_int(sheet.departments[source].cost), sum_of(row))
-      expect is_within_a_cent(allocation.part_of(bearer, source), part, whole)
-      numerator = numerator.mul(whole).add(part.mul(denominator))
-      denominator = denominator.mul(whole)
-    }
+  expect_as_in_model(sheet, charges, is_direct)
+}
 
-    expect is_within_a_cent(allocation.charge_of(bearer), numerator, denominator)
-  }
+// The proofs only cover calls that return, so these tests are what shows that large sheets do.
+fn expect_settled_as_in_model(sheet: Sheet) {
+  charges = charges_of(sheet.departments)
+  for is_direct in [false, true] { expect_as_in_model(sheet, charges, is_direct) }
+}
+
+test "a large sheet with a way out is settled, and agrees with the model" (seed: u64) {
+  set_time_limit(120s)
+  expect_settled_as_in_model(large_sheet(seed))
+}
+
+test "a full sheet of the largest figures agrees with the model" {
+  set_time_limit(120s)
+  supports = each(1, max_departments / 2, max_departments - 1)
+  var dice = random.new(1)
+  expect_settled_as_in_model(sheet_of(List.filled_by(max_departments, at => {
+    if at >= supports { return team("D{at}", cost: max_cost) }
+    support("D{at}", max_cost, List.filled_by(max_departments, _ => max_usage - dice.below(1_000)))
+  })))
+}
+
+test "the longest circle drains exactly through the thinnest way out" {
+  var ring = List.filled_by(34, at => support("S{at}", max_cost, List.filled(36, 0)))
+  for at in 0..34 { ring[at].usage[(at + 1) % 34] = max_usage }
+
+  (ring[0].usage[34], ring[0].usage[35]) = (1, 2)
+  charges = charges_of(ring + [team("X"), team("Y")])
+  expect charges.reciprocal.charges == [max_cost / 3 * 34, max_cost / 3 * 68]
+}
+
+test "a full sheet in which every share is a tie gives each team one odd cent" {
+  shared = List.filled_by(18, at => support("S{at}", 1, List.filled(36, 1)))
+  charges = charges_of(shared + List.filled_by(18, at => team("T{at}")))
+  expect charges.reciprocal.charges == List.filled(18, 1)
+  expect charges.direct.charges == List.filled(18, 1)
 }
