@@ -29,8 +29,20 @@ test "doubling a row changes its figures and nobody's charge" {
   tab.click("Double row")
   expect rows(tab, "#sheet")[1].ends_with("10% 20 |  | 30% 60 | 20% 40 | 10% 20 | 30% 60")
   expect (rows(tab, "#results"), rows(tab, "#breakdown")) == before
+  expect tab.screen().contains("no charge has changed")
   go_to(tab, 3, 0)
   expect tab.is_disabled("Double row")
+}
+
+test "a row that's too large to double is left alone, and isn't said to be doubled" {
+  tab = open_tab("/")
+  enter(tab, 1, 9, "500,000,000,000")
+  before = (rows(tab, "#sheet"), rows(tab, "#results"))
+  go_to(tab, 1, 0)
+  tab.click("Double row")
+  expect tab.is_visible("Those figures are too large to double.")
+  expect not tab.screen().contains("no charge has changed")
+  expect (rows(tab, "#sheet"), rows(tab, "#results")) == before
 }
 
 test "a figure that's still being typed is kept before a button acts" {

@@ -85,8 +85,12 @@ pub fn remove(name: Str) {
 }
 
 pub fn double_usage(name: Str) {
+  claim before say_no_charge_changed(_) { methods.double_service returned _ }
+
   at = @sheet.position_of(name) else return
-  if change(it => it.double_usage(at)) {
-    toasts.show("Doubled the usage of {name}. Its shares are the same, so no charge has changed.")
-  }
+  if change((edit it) => methods.double_service(edit it, at)) { say_no_charge_changed(name) }
+}
+
+fn say_no_charge_changed(name: Str) {
+  toasts.show("Doubled the usage of {name}. Its shares are the same, so no charge has changed.")
 }

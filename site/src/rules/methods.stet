@@ -2,8 +2,8 @@
 import ./allocation { Allocation, allocate }
 import ./dead_ends { DeadEnd, is_closed }
 import ./figures { Usage }
-import ./network { Network, has_one_service_doubled }
-import ./sheet { Sheet }
+import ./network { Network }
+import ./sheet { Refusal, Sheet, has_one_service_doubled }
 
 // Both allocations, of which `reciprocal` is the final one.
 pub data Charges { reciprocal: Allocation, direct: Allocation }
@@ -62,4 +62,14 @@ pub proof fn doubling_changes_nothing(before: Sheet, after: Sheet, service: Int)
   claim settle(Network.of(after)) == settle(Network.of(before))
 
   network.doubling_keeps_the_network(before, after, service)
+}
+
+// What Double row does. It then says that no charge has changed, and this is why it can.
+pub fn double_service(edit sheet: Sheet, service: Size) fails Refusal {
+  require service < sheet.size()
+  claim if succeeds { has_one_service_doubled(sheet, old sheet, service) }
+  claim settle(Network.of(sheet)) == settle(Network.of(old sheet))
+
+  sheet.double_usage(service)
+  proof doubling_changes_nothing(old sheet, sheet, service)
 }

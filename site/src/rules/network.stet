@@ -1,8 +1,8 @@
 // All that the charges depend on. Names, units and the scale of each row of usage are left behind,
 // so nothing that's worked out from a Network can be changed by them.
 import ./figures { Cost, Usage }
-import ./ratios { is_double, lowest_terms }
-import ./sheet { Kind, Sheet, max_departments }
+import ./ratios { lowest_terms }
+import ./sheet { Kind, Sheet, has_one_service_doubled, max_departments }
 
 // Departments are known by their positions in the sheet.
 pub type Network {
@@ -48,16 +48,6 @@ pub fn Network.positions(self) -> List<Int> { List.filled_by(@size(), at => at) 
 pub fn Network.is_team(self, at: Int) -> Bool { @kinds[at] == :revenue }
 
 pub fn Network.serves(self, provider: Int, user: Int) -> Bool { @usage[provider][user] > 0 }
-
-// The two sheets differ only in that every usage figure of one service is doubled.
-pub spec fn has_one_service_doubled(after: Sheet, before: Sheet, service: Int) -> Bool {
-  after.size() == before.size() and every at in 0..before.size() {
-    (now, was) = (after.departments[at], before.departments[at])
-    now.kind == was.kind
-      and now.cost == was.cost
-      and if at == service { is_double(now.usage, was.usage) } else { now.usage == was.usage }
-  }
-}
 
 pub proof fn doubling_keeps_the_network(before: Sheet, after: Sheet, service: Int) {
   require 0 <= service < before.size() and has_one_service_doubled(after, before, service)

@@ -2,6 +2,7 @@
 import json { Json }
 import unicode
 import ./figures { Cost, Usage, max_usage }
+import ./ratios { is_double }
 
 // The grid can only edit a fixed number of columns, and exact arithmetic gets slow on far more.
 pub const max_departments = 36
@@ -144,8 +145,24 @@ pub fn Sheet.remove(edit self, at: Size) {
 // Doubles every usage figure for one service.
 pub fn Sheet.double_usage(edit self, provider: Size) fails Refusal {
   require provider < @size()
+  claim fails == (old @departments)[provider].usage.any(figure => 2 * figure > max_usage)
+  claim if fails {
+    identical(self, old self)
+  } else {
+    has_one_service_doubled(self, old self, provider)
+  }
 
   edit usage = @departments[provider].usage
   if usage.any(figure => figure * 2 > max_usage) { fail Refusal.too_large }
   usage = usage.map(figure => figure * 2)
+}
+
+// The two sheets differ only in that every usage figure of one service is doubled.
+pub spec fn has_one_service_doubled(after: Sheet, before: Sheet, service: Int) -> Bool {
+  after.size() == before.size() and every at in 0..before.size() {
+    (now, was) = (after.departments[at], before.departments[at])
+    now.kind == was.kind
+      and now.cost == was.cost
+      and if at == service { is_double(now.usage, was.usage) } else { now.usage == was.usage }
+  }
 }
