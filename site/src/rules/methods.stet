@@ -1,6 +1,6 @@
 // The two ways of charging, and the three rules of the brief, which are claimed here.
 import ./allocation { Allocation, allocate }
-import ./dead_ends { DeadEnd, is_closed }
+import ./dead_ends { DeadEnd, has_no_way_out, is_closed }
 import ./figures { Usage }
 import ./network { Network }
 import ./sheet { Refusal, Sheet, has_one_service_doubled }
@@ -29,6 +29,22 @@ pub fn settle(network: Network) -> Outcome {
   // Support departments that serve only one another block the result, and nothing else does.
   claim (result is :blocked(_))
     == any group: List<Bool> { is_closed(network, group) and group.has(true) }
+
+  // Each of them is named once, and nobody else is.
+  claim if result is :blocked(all) {
+    every at in 0..network.size() {
+      all.count(dead_end => dead_end.named().has(at))
+        == if has_no_way_out(network, at) { 1 } else { 0 }
+    }
+  }
+
+  // Those that are said to serve only one another do, and so on for the other dead ends.
+  claim if result is :blocked(all) {
+    every dead_end in all { dead_end.is_true_of(network) }
+  }
+
+  // The grid marks the same ones.
+  claim every at in 0..network.size() { result.is_stuck(at) == has_no_way_out(network, at) }
 
   is_stuck = dead_ends.stuck(network)
   if is_stuck.has(true) { return :blocked(dead_ends.explain(network, is_stuck)) }
