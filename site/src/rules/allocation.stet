@@ -1,9 +1,12 @@
 // Follows each department's cost through a table of usage, to where it comes to rest.
 import big { Integer }
-import ./equations { Equation }
+import ./equations { Equation, Solution, sum_of_products }
 import ./figures { Cost, Usage }
 import ./rounding
+import ./shares { are_exact_shares, has_no_users, is_square }
 import ./split { Split }
+
+part proofs/allocation
 
 pub type Allocation {
   // The positions of the departments that pass nothing on, and so bear the costs in the end.
@@ -18,10 +21,18 @@ pub type Allocation {
   // A charge is just the sum of its parts from each original source.
   claim every at in 0..@charges.size { @charges[at] == @splits.sum(split => split.parts[at]) }
 
+// These are the departments with no users, each listed once.
+pub spec fn are_bearers(usage: [List<Usage>], bearers: [Int]) -> Bool {
+  (every at in bearers { 0 <= at < usage.size })
+    and (every at in 0..usage.size { bearers.has(at) == has_no_users(usage[at]) })
+    and every at, bearer in bearers { bearers.find(bearer) == at }
+}
+
 // A department passes all that it has to its users, and keeps it if it has none. So every chain of
 // users has to lead to a department with none.
 pub fn allocate(costs: [Cost], usage: [List<Usage>]) -> Allocation {
   require usage.size == costs.size
+  proved require is_square(usage)
   claim result.splits.map(split => split.cost) == costs
   claim result.charges.sum() == costs.sum()
   claim every at in 0..costs.size {
@@ -34,8 +45,11 @@ pub fn allocate(costs: [Cost], usage: [List<Usage>]) -> Allocation {
   var splits = List<Split>()
   for source, cost in costs {
     invariant splits.size == source
+    invariant every at in 0..source {
+      splits[at].cost == costs[at] and splits[at].weights == shares.numerators[at]
+    }
 
-    splits.push(rounding.to_nearest(Split(cost, shares[source])))
+    splits.push(rounding.to_nearest(Split(cost, shares.numerators[source])))
   }
 
   rounding.even_out(edit splits, bearers.size)
@@ -46,27 +60,52 @@ pub fn allocate(costs: [Cost], usage: [List<Usage>]) -> Allocation {
 // For each department, the shares of its cost that end with each bearer, over a common denominator.
 // A provider's share is the average of its users' shares, weighted by their usage. That's one
 // equation for each provider, and solving them together accounts for every trip round every circle.
-fn final_shares(usage: [List<Usage>], bearers: [Int]) -> List<List<Integer>> {
-  claim every shares in result { shares.size == bearers.size }
+fn final_shares(usage: [List<Usage>], bearers: [Int]) -> Solution {
+  proved require is_square(usage) and are_bearers(usage, bearers)
+  claim result.numerators.size == usage.size
+  claim every shares in result.numerators { shares.size == bearers.size }
+  claim every at, bearer in bearers {
+    are_exact_shares(usage, bearer, result.answers_to(at, usage.size), result.denominator.value())
+  }
 
-  providers = List.filled_by(usage.size, at => at).filter(at => not bearers.has(at))
-  solution = equations.solve(providers.map(provider => {
-    row = usage[provider]
-    Equation {
-      coefficients: providers.map(user => if user == provider {
-        row.sum() - row[user]
-      } else {
-        -row[user]
-      }),
-      constants: bearers.map(bearer => row[bearer]),
-    }
-  }))
+  everyone = List.filled_by(usage.size, at => at)
+  prove everyone == range_list(0, usage.size)
+  providers = everyone.filter(at => not bearers.has(at))
+  prove providers == providers_among(usage.size, bearers)
+  averages = providers.map(provider => equation_for(usage[provider], provider, providers, bearers))
+  solution = equations.solve(averages)
+  numerators = List.filled_by(usage.size, source => shares_of(source, solution, providers, bearers))
+  found = Solution { numerators, denominator: copy solution.denominator }
+  prove every at, bearer in bearers {
+    are_exact_shares(usage, bearer, found.answers_to(at, usage.size), solution.denominator.value())
+  } by {
+    solution_is_exact(usage, bearers, averages, solution, found, at)
+  }
 
-  List.filled_by(usage.size, source => match providers.find(source) {
+  found
+}
+
+fn equation_for(row: [Usage], provider: Int, providers: [Int], bearers: [Int]) -> Equation {
+  claim is_equation_for(result, row, provider, providers, bearers)
+
+  Equation {
+    coefficients: providers.map(user => if user == provider {
+      row.sum() - row[user]
+    } else {
+      -row[user]
+    }),
+    constants: bearers.map(bearer => row[bearer]),
+  }
+}
+
+fn shares_of(source: Int, solution: Solution, providers: [Int], bearers: [Int]) -> List<Integer> {
+  claim are_shares_of(result, source, solution, providers, bearers)
+
+  match providers.find(source) {
     some(unknown) => List.filled_by(bearers.size, at => solution.numerators[unknown][at])
     none =>
       bearers.map(bearer => solution.denominator.mul_int(if bearer == source { 1 } else { 0 }))
-  })
+  }
 }
 
 fn add_up(splits: [Split], bearers: Size) -> List<Int> {

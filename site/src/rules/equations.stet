@@ -9,10 +9,44 @@ pub data Equation { coefficients: List<Int>, constants: List<Int> }
 // In a problem, unknown j is numerators[j][problem] / denominator.
 pub data Solution { numerators: List<List<Integer>>, denominator: Integer }
 
+pub spec fn Solution.satisfies(self, equations: [Equation]) -> Bool {
+  @denominator.value() > 0 and every equation in equations {
+    every problem, constant in equation.constants {
+      sum_of_products(equation.coefficients, @answers_to(problem, equation.coefficients.size))
+        == constant * @denominator.value()
+    }
+  }
+}
+
+// The numerators of one problem's unknowns.
+pub spec fn Solution.answers_to(self, problem: Int, unknowns: Int) -> [Int] {
+  range_list(0, unknowns).map(unknown => @numerator(unknown, problem))
+}
+
+pub spec fn Solution.numerator(self, unknown: Int, problem: Int) -> Int {
+  if 0 <= unknown < @numerators.size and 0 <= problem < @numerators[unknown].size {
+    @numerators[unknown][problem].value()
+  } else {
+    0
+  }
+}
+
+pub spec fn sum_of_products(left: [Int], right: [Int]) -> Int {
+  require left.size == right.size
+
+  last = left.size - 1
+  if last < 0 {
+    0
+  } else {
+    sum_of_products(left[..last], right[..last]) + left[last] * right[last]
+  }
+}
+
 // The leading minors of the coefficients have to be positive, and for a sheet with no dead ends
 // they are. Each answer is put back into the equations before it's returned.
 pub fn solve(equations: [Equation]) -> Solution {
   claim is_solution(equations, result)
+  claim result.satisfies(equations)
 
   solution = eliminate(equations)
   if not is_solution(equations, solution) { panic("the answer doesn't satisfy the equations") }
@@ -20,10 +54,17 @@ pub fn solve(equations: [Equation]) -> Solution {
 }
 
 pub fn is_solution(equations: [Equation], solution: Solution) -> Bool {
+  claim if result { solution.satisfies(equations) }
+
   for equation in equations {
     for problem, constant in equation.constants {
       var sum = Integer.from_int(0)
       for unknown, coefficient in equation.coefficients {
+        invariant sum.value() == sum_of_products(
+          equation.coefficients[..unknown],
+          solution.answers_to(problem, equation.coefficients.size)[..unknown],
+        )
+
         sum = sum.add(solution.numerators[unknown][problem].mul_int(coefficient))
       }
 

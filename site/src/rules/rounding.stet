@@ -9,7 +9,7 @@ import ./split { Split, total_of }
 // total is less than a cent from exact. Each pass lowers the sum of the squared errors, so the loop
 // ends.
 pub fn even_out(edit splits: List<Split>, teams: Size) {
-  claim has_same_costs(splits, old splits)
+  claim have_same_shares(splits, old splits)
 
   while next_chain(splits, teams) is some(chain) {
     for link in 1..chain.size {
@@ -23,17 +23,15 @@ pub fn even_out(edit splits: List<Split>, teams: Size) {
 
 // Gives one split's odd cents to the parts that are nearest to earning them.
 pub fn to_nearest(split: Split) -> Split {
-  claim result.cost == split.cost and result.parts.size == split.parts.size
+  claim result.has_same_shares(split)
 
   var alone: List<Split> = [split]
   even_out(edit alone, split.parts.size)
   alone[0]
 }
 
-pub spec fn has_same_costs(after: [Split], before: [Split]) -> Bool {
-  after.size == before.size and every at in 0..after.size {
-    after[at].cost == before[at].cost and after[at].parts.size == before[at].parts.size
-  }
+pub spec fn have_same_shares(after: [Split], before: [Split]) -> Bool {
+  after.size == before.size and every at in 0..after.size { after[at].has_same_shares(before[at]) }
 }
 
 // Finds a chain of teams that can each pass a cent to the next, where the first team's error is

@@ -11,6 +11,7 @@ pub type Split {
 }
   claim @parts.size == @weights.size and @whole.value() > 0
   claim every weight in @weights { weight.value() >= 0 }
+  claim @whole.value() == @weights.sum(weight => weight.value())
   // No cent is made or lost.
   claim @parts.sum() == @cost
   // Every part is less than a cent from its exact share.
@@ -19,7 +20,7 @@ pub type Split {
   }
 
 pub fn Split.new(cost: Cost, take weights: List<Integer>) -> Split {
-  claim result.cost == cost and result.parts.size == old weights.size
+  claim result.cost == cost and result.weights == old weights
 
   whole = total_of(weights)
   if weights.any(weight => weight.sign() < 0) or whole.sign() <= 0 { panic("these aren't shares") }
@@ -37,6 +38,11 @@ pub fn Split.new(cost: Cost, take weights: List<Integer>) -> Split {
   }
 
   Split { cost, weights, whole, parts }
+}
+
+// The two differ at most in where their odd cents went.
+pub spec fn Split.has_same_shares(self, other: Split) -> Bool {
+  @cost == other.cost and @weights == other.weights and @whole == other.whole
 }
 
 pub fn total_of(numbers: [Integer]) -> Integer {
@@ -60,7 +66,7 @@ pub fn Split.excess(self, at: Int) -> Integer {
 pub fn Split.move_cent(edit self, from: Int, to: Int) {
   require 0 <= from < @parts.size and 0 <= to < @parts.size
   require @excess(from).sign() > 0 and @excess(to).sign() < 0
-  claim @cost == old @cost and @parts.size == old @parts.size
+  claim @has_same_shares(old self)
 
   @parts[from] -= 1
   @parts[to] += 1
