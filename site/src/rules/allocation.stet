@@ -3,7 +3,7 @@ import big { Integer }
 import ./equations { Equation, Solution, sum_of_products }
 import ./figures { Cost, Usage }
 import ./rounding
-import ./shares { are_exact_shares, has_no_users, is_square }
+import ./shares { are_bearers, are_exact_shares, has_no_trap, has_no_users, is_square }
 import ./split { Split }
 
 part proofs/allocation
@@ -21,18 +21,28 @@ pub type Allocation {
   // A charge is just the sum of its parts from each original source.
   claim every at in 0..@charges.size { @charges[at] == @splits.sum(split => split.parts[at]) }
 
-// These are the departments with no users, each listed once.
-pub spec fn are_bearers(usage: [List<Usage>], bearers: [Int]) -> Bool {
-  (every at in bearers { 0 <= at < usage.size })
-    and (every at in 0..usage.size { bearers.has(at) == has_no_users(usage[at]) })
-    and every at, bearer in bearers { bearers.find(bearer) == at }
+// The splits' weights are the exact shares that this usage gives, all over the same whole.
+pub spec fn Allocation.follows(self, usage: [List<Usage>]) -> Bool {
+  @splits.size == usage.size and are_bearers(usage, @bearers) and every at, bearer in @bearers {
+    every split in @splits {
+      are_exact_shares(usage, bearer, @shares_at(at), split.whole.value())
+    }
+  }
+}
+
+// Each source's weight for one of the bearers.
+pub spec fn Allocation.shares_at(self, at: Int) -> [Int] {
+  require 0 <= at < @bearers.size
+
+  @splits.map(split => split.weights[at].value())
 }
 
 // A department passes all that it has to its users, and keeps it if it has none. So every chain of
 // users has to lead to a department with none.
 pub fn allocate(costs: [Cost], usage: [List<Usage>]) -> Allocation {
   require usage.size == costs.size
-  proved require is_square(usage)
+  proved require is_square(usage) and has_no_trap(usage)
+  claim result.follows(usage)
   claim result.splits.map(split => split.cost) == costs
   claim result.charges.sum() == costs.sum()
   claim every at in 0..costs.size {
@@ -41,19 +51,24 @@ pub fn allocate(costs: [Cost], usage: [List<Usage>]) -> Allocation {
 
   everyone = List.filled_by(costs.size, at => at)
   bearers = everyone.filter(at => usage[at].all(figure => figure == 0))
-  shares = final_shares(usage, bearers)
+  exact = final_shares(usage, bearers)
   var splits = List<Split>()
   for source, cost in costs {
     invariant splits.size == source
     invariant every at in 0..source {
-      splits[at].cost == costs[at] and splits[at].weights == shares.numerators[at]
+      splits[at].cost == costs[at] and splits[at].weights == exact.numerators[at]
     }
 
-    splits.push(rounding.to_nearest(Split(cost, shares.numerators[source])))
+    splits.push(rounding.to_nearest(Split(cost, exact.numerators[source])))
   }
 
   rounding.even_out(edit splits, bearers.size)
   charges = add_up(splits, bearers.size)
+  prove every at in 0..bearers.size {
+    splits.map(split => split.weights[at].value()) == exact.answers_to(at, usage.size)
+  }
+
+  prove every split in splits { split.whole.value() == exact.denominator.value() }
   Allocation { bearers, splits, charges }
 }
 
@@ -61,9 +76,10 @@ pub fn allocate(costs: [Cost], usage: [List<Usage>]) -> Allocation {
 // A provider's share is the average of its users' shares, weighted by their usage. That's one
 // equation for each provider, and solving them together accounts for every trip round every circle.
 fn final_shares(usage: [List<Usage>], bearers: [Int]) -> Solution {
-  proved require is_square(usage) and are_bearers(usage, bearers)
+  proved require is_square(usage) and has_no_trap(usage) and are_bearers(usage, bearers)
   claim result.numerators.size == usage.size
   claim every shares in result.numerators { shares.size == bearers.size }
+  claim every row in result.numerators { row.sum(it => it.value()) == result.denominator.value() }
   claim every at, bearer in bearers {
     are_exact_shares(usage, bearer, result.answers_to(at, usage.size), result.denominator.value())
   }
@@ -82,6 +98,7 @@ fn final_shares(usage: [List<Usage>], bearers: [Int]) -> Solution {
     solution_is_exact(usage, bearers, averages, solution, found, at)
   }
 
+  proof rows_add_up(usage, bearers, found)
   found
 }
 

@@ -140,3 +140,33 @@ proof fn nothing_is_passed_on(row: [Usage], shares: [Int]) {
   require has_no_users(row) and row.size == shares.size
   claim sum_of_products(row, shares) == 0 and row.sum() == 0
 }
+
+proof fn rows_add_up(usage: [List<Usage>], bearers: [Int], found: Solution) {
+  whole = found.denominator.value()
+
+  require is_square(usage) and has_no_trap(usage) and are_bearers(usage, bearers)
+  require found.numerators.size == usage.size
+    and every row in found.numerators { row.size == bearers.size }
+  require every at, bearer in bearers {
+    are_exact_shares(usage, bearer, found.answers_to(at, usage.size), whole)
+  }
+
+  claim every row in found.numerators { row.sum(it => it.value()) == whole }
+
+  columns = range_list(0, bearers.size).map(at => found.answers_to(at, usage.size))
+  shares.exact_shares_add_up(usage, bearers, columns, whole)
+  prove every source, row in found.numerators { row.sum(it => it.value()) == whole } by {
+    row_is_across_columns(row, columns, source)
+  }
+}
+
+proof fn row_is_across_columns(row: [Integer], columns: [[Int]], source: Int) {
+  require row.size == columns.size and every at, column in columns {
+    0 <= source < column.size and column[source] == row[at].value()
+  }
+
+  claim row.sum(it => it.value()) == columns.sum(column => column[source])
+
+  last = row.size - 1
+  if last >= 0 { row_is_across_columns(row[..last], columns[..last], source) }
+}
