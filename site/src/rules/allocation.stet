@@ -3,7 +3,9 @@ import big { Integer }
 import ./equations { Equation, Solution, sum_of_products }
 import ./figures { Cost, Usage }
 import ./rounding
-import ./shares { are_bearers, are_exact_shares, has_no_trap, has_no_users, is_square }
+import ./shares {
+  are_bearers, are_exact_shares, has_no_trap, has_no_users, is_square, is_within_a_cent,
+}
 import ./split { Split }
 
 part proofs/allocation
@@ -22,12 +24,15 @@ pub type Allocation {
   claim every at in 0..@charges.size { @charges[at] == @splits.sum(split => split.parts[at]) }
 
 // The splits' weights are the exact shares that this usage gives, all over the same whole.
-pub spec fn Allocation.follows(self, usage: [List<Usage>]) -> Bool {
-  @splits.size == usage.size and are_bearers(usage, @bearers) and every at, bearer in @bearers {
-    every split in @splits {
-      are_exact_shares(usage, bearer, @shares_at(at), split.whole.value())
+pub spec fn Allocation.follows(self, usage: [[Usage]]) -> Bool {
+  @splits.size == usage.size
+    and has_no_trap(usage)
+    and are_bearers(usage, @bearers)
+    and every at, bearer in @bearers {
+      every split in @splits {
+        are_exact_shares(usage, bearer, @shares_at(at), split.whole.value())
+      }
     }
-  }
 }
 
 // Each source's weight for one of the bearers.
@@ -155,10 +160,50 @@ pub fn Allocation.charge_of(self, department: Int) -> Int {
 
 // How much of that charge began as the own cost of `source`.
 pub fn Allocation.part_of(self, department: Int, source: Int) -> Int {
+  require 0 <= source < @splits.size
+
   @bearers.find(department).map(at => @splits[source].parts[at]) else 0
 }
 
 // The charge, without what's left of the department's own cost.
 pub fn Allocation.charged_by_others(self, department: Int) -> Int {
   @charge_of(department) - @part_of(department, department)
+}
+
+pub proof fn parts_are_near(
+  allocation: Allocation,
+  usage: [[Usage]],
+  bearer: Int,
+  exact: [Int],
+  whole: Int,
+) {
+  require allocation.follows(usage)
+    and allocation.bearers.has(bearer)
+    and are_exact_shares(usage, bearer, exact, whole)
+  claim every source, split in allocation.splits {
+    is_within_a_cent(allocation.part_of(bearer, source), split.cost * exact[source], whole)
+  }
+
+  if allocation.bearers.find(bearer) is some(at) {
+    prove every source, split in allocation.splits {
+      is_within_a_cent(split.parts[at], split.cost * exact[source], whole)
+    } by {
+      shares.exact_shares_are_unique(
+        usage,
+        bearer,
+        allocation.shares_at(at),
+        split.whole.value(),
+        exact,
+        whole,
+      )
+      prove whole * split.weights[at].value() == split.whole.value() * exact[source]
+      same_fraction_is_as_near(
+        split.parts[at],
+        split.cost * split.weights[at].value(),
+        split.whole.value(),
+        split.cost * exact[source],
+        whole,
+      )
+    }
+  }
 }

@@ -3,10 +3,28 @@ import ./allocation { Allocation, allocate }
 import ./dead_ends { DeadEnd, has_no_way_out, is_closed }
 import ./figures { Usage }
 import ./network { Network }
+import ./shares { has_no_trap, has_no_users, is_square }
 import ./sheet { Refusal, Sheet, has_one_service_doubled }
+
+part proofs/methods
 
 // Both allocations, of which `reciprocal` is the final one.
 pub data Charges { reciprocal: Allocation, direct: Allocation }
+
+// Each method passes on the network's own costs: one by all of its usage, and one by the teams'
+// alone.
+pub spec fn Charges.are_for(self, network: Network) -> Bool {
+  @reciprocal.splits.map(split => split.cost) == network.costs
+    and @direct.splits.map(split => split.cost) == network.costs
+    and @reciprocal.follows(network.usage)
+    and @direct.follows(direct_usage(network))
+    and every at in 0..network.size() { @reciprocal.bearers.has(at) == network.is_team(at) }
+}
+
+pub spec fn direct_usage(network: Network) -> [[Usage]] {
+  network.usage.map(row => range_list(0, row.size)
+    .map(user => if network.kinds[user] == :support { Usage(0) } else { row[user] }))
+}
 
 pub type Outcome = settled(Charges) | blocked(List<DeadEnd>)
 
@@ -20,6 +38,9 @@ pub fn settle(network: Network) -> Outcome {
     charges.reciprocal.charges.sum() == network.costs.sum()
       and charges.direct.charges.sum() == network.costs.sum()
   }
+
+  // Each cost is shared out as the usage says. fairness.stet spells out what that means for a team.
+  claim if result is :settled(charges) { charges.are_for(network) }
 
   // The revenue teams bear it all, and nothing is left with a support department.
   claim if result is :settled(charges) {
@@ -49,13 +70,7 @@ pub fn settle(network: Network) -> Outcome {
   is_stuck = dead_ends.stuck(network)
   if is_stuck.has(true) { return :blocked(dead_ends.explain(network, is_stuck)) }
 
-  // A support department with no users would be a closed group by itself.
-  prove every at in 0..network.size() {
-    network.is_team(at) or not network.usage[at].all(figure => figure == 0)
-  } by {
-    prove not is_closed(network, List.filled_by(network.size(), other => other == at))
-  }
-
+  proof every_cost_gets_out(network)
   :settled(Charges {
     reciprocal: allocate(network.costs, network.usage),
     direct: allocate(network.costs, usage_by_teams(network)),
@@ -65,6 +80,9 @@ pub fn settle(network: Network) -> Outcome {
 // The direct method ignores what support departments use. One that serves no team directly is then
 // left with no users, and keeps its own cost.
 fn usage_by_teams(network: Network) -> List<List<Usage>> {
+  claim result == direct_usage(network)
+  claim is_square(result) and has_no_trap(result)
+
   network.usage.map(row => List.filled_by(row.size, user => if network.is_team(user) {
     row[user]
   } else {

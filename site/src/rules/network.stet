@@ -25,6 +25,13 @@ pub fn Network.of(sheet: Sheet) -> Network {
     result.usage[provider] == ratios.reduced(sheet.charged_row(provider))
   }
 
+  // Each row has the proportions that were typed.
+  claim every provider, typed in sheet.charged_table() {
+    every user in 0..sheet.size() {
+      result.usage[provider][user] * max(ratios.divisor_of(typed), 1) == typed[user]
+    }
+  }
+
   // A support department serves just those others for whom it has a figure.
   claim every provider in 0..sheet.size() {
     every user in 0..sheet.size() {
@@ -32,6 +39,10 @@ pub fn Network.of(sheet: Sheet) -> Network {
       result.serves(provider, user)
         == (typed.kind == :support and user != provider and typed.usage[user] > 0)
     }
+  }
+
+  prove every provider in 0..sheet.size() {
+    sheet.charged_row(provider) == sheet.charged_table()[provider]
   }
 
   Network {

@@ -6,14 +6,14 @@ import ./sheet { max_departments }
 
 part proofs/shares
 
-pub spec fn is_square(usage: [List<Usage>]) -> Bool {
+pub spec fn is_square(usage: [[Usage]]) -> Bool {
   every row in usage { row.size == usage.size }
 }
 
 pub spec fn has_no_users(row: [Usage]) -> Bool { row.all(figure => figure == 0) }
 
 // These are the departments with no users, each listed once.
-pub spec fn are_bearers(usage: [List<Usage>], bearers: [Int]) -> Bool {
+pub spec fn are_bearers(usage: [[Usage]], bearers: [Int]) -> Bool {
   (every at in bearers { 0 <= at < usage.size })
     and (every at in 0..usage.size { bearers.has(at) == has_no_users(usage[at]) })
     and every at, bearer in bearers { bearers.find(bearer) == at }
@@ -21,7 +21,7 @@ pub spec fn are_bearers(usage: [List<Usage>], bearers: [Int]) -> Bool {
 
 // Of each cent that a department has, shares[department] / whole ends with `bearer`. A department
 // with no users keeps its cent. Any other passes it to its users, in proportion to their usage.
-pub spec fn are_exact_shares(usage: [List<Usage>], bearer: Int, shares: [Int], whole: Int) -> Bool {
+pub spec fn are_exact_shares(usage: [[Usage]], bearer: Int, shares: [Int], whole: Int) -> Bool {
   whole > 0 and are_averages(usage, shares) and every at in 0..usage.size {
     if has_no_users(usage[at]) {
       shares[at] == if at == bearer { whole } else { 0 }
@@ -30,14 +30,19 @@ pub spec fn are_exact_shares(usage: [List<Usage>], bearer: Int, shares: [Int], w
 }
 
 // Each provider's number is the average of its users' numbers, weighted by their usage.
-pub spec fn are_averages(usage: [List<Usage>], numbers: [Int]) -> Bool {
+pub spec fn are_averages(usage: [[Usage]], numbers: [Int]) -> Bool {
   is_square(usage) and numbers.size == usage.size and every at in 0..usage.size {
     sum_of_products(usage[at], numbers) == usage[at].sum() * numbers[at]
   }
 }
 
+// A whole number of cents is less than one from an exact amount, which is numerator / whole.
+pub spec fn is_within_a_cent(cents: Int, numerator: Int, whole: Int) -> Bool {
+  -whole < cents * whole - numerator < whole
+}
+
 // Each member of the group has users, but only inside the group.
-pub spec fn is_trap(usage: [List<Usage>], group: [Bool]) -> Bool {
+pub spec fn is_trap(usage: [[Usage]], group: [Bool]) -> Bool {
   is_square(usage) and group.size == usage.size and every member in 0..usage.size {
     if group[member] {
       not has_no_users(usage[member]) and every user in 0..usage.size {
@@ -47,7 +52,7 @@ pub spec fn is_trap(usage: [List<Usage>], group: [Bool]) -> Bool {
   }
 }
 
-pub spec fn has_no_trap(usage: [List<Usage>]) -> Bool {
+pub spec fn has_no_trap(usage: [[Usage]]) -> Bool {
   usage.size <= max_departments and every group: List<Bool> {
     if is_trap(usage, group) { not group.has(true) }
   }
@@ -55,7 +60,7 @@ pub spec fn has_no_trap(usage: [List<Usage>]) -> Bool {
 
 // There's only one right answer.
 pub proof fn exact_shares_are_unique(
-  usage: [List<Usage>],
+  usage: [[Usage]],
   bearer: Int,
   shares: [Int],
   whole: Int,
@@ -70,12 +75,7 @@ pub proof fn exact_shares_are_unique(
 }
 
 // Between them, the bearers get the whole of each cost. There's a column of shares for each.
-pub proof fn exact_shares_add_up(
-  usage: [List<Usage>],
-  bearers: [Int],
-  columns: [[Int]],
-  whole: Int,
-) {
+pub proof fn exact_shares_add_up(usage: [[Usage]], bearers: [Int], columns: [[Int]], whole: Int) {
   require is_square(usage)
     and has_no_trap(usage)
     and are_bearers(usage, bearers)

@@ -76,6 +76,10 @@ pub fn Sheet.position_of(self, name: Str) -> Size? {
   @departments.find_where(department => unicode.name_key(department.name) == unicode.name_key(name))
 }
 
+pub spec fn Sheet.has_kind(self, at: Int, kind: Kind) -> Bool {
+  0 <= at < @size() and @departments[at].kind == kind
+}
+
 pub fn Sheet.positions_of(self, kind: Kind) -> List<Int> {
   List.filled_by(@size(), at => at).filter(at => @departments[at].kind == kind)
 }
@@ -100,6 +104,17 @@ pub fn Sheet.charged_row(self, provider: Int) -> List<Usage> {
   require 0 <= provider < @size()
 
   List.filled_by(@size(), user => @charged_usage(provider, user))
+}
+
+// The table that the charges follow, said again for claims.
+pub spec fn Sheet.charged_table(self) -> [[Usage]] {
+  range_list(0, @size()).map(provider => range_list(0, @size()).map(user => {
+    if @has_kind(provider, :support) and user != provider {
+      @departments[provider].usage[user]
+    } else {
+      Usage(0)
+    }
+  }))
 }
 
 // There are support departments, but what they provided hasn't been typed yet.

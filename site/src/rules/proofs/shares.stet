@@ -2,7 +2,7 @@ part of shares
 
 // The departments with the lowest number would otherwise be a trap, since an average is only as low
 // as the lowest number if all that it's made of are.
-proof fn averages_are_not_negative(usage: [List<Usage>], numbers: [Int]) {
+proof fn averages_are_not_negative(usage: [[Usage]], numbers: [Int]) {
   require are_averages(usage, numbers) and has_no_trap(usage)
   require every at in 0..usage.size {
     if has_no_users(usage[at]) { numbers[at] >= 0 }
@@ -62,7 +62,7 @@ proof fn products_mix(row: [Usage], a: Int, left: [Int], b: Int, right: [Int], m
   }
 }
 
-proof fn averages_mix(usage: [List<Usage>], a: Int, left: [Int], b: Int, right: [Int]) {
+proof fn averages_mix(usage: [[Usage]], a: Int, left: [Int], b: Int, right: [Int]) {
   require are_averages(usage, left) and are_averages(usage, right)
   claim are_averages(usage, mix(a, left, b, right))
 
@@ -76,7 +76,7 @@ proof fn averages_mix(usage: [List<Usage>], a: Int, left: [Int], b: Int, right: 
 
 // Two sets of averages that are in proportion where costs come to rest are in proportion
 // everywhere.
-proof fn averages_agree(usage: [List<Usage>], a: Int, left: [Int], b: Int, right: [Int]) {
+proof fn averages_agree(usage: [[Usage]], a: Int, left: [Int], b: Int, right: [Int]) {
   require are_averages(usage, left) and are_averages(usage, right) and has_no_trap(usage)
   require every at in 0..usage.size {
     if has_no_users(usage[at]) { a * left[at] == b * right[at] }
@@ -106,7 +106,7 @@ spec fn totals_of(columns: [[Int]], size: Int) -> [Int] {
   range_list(0, size).map(at => columns.sum(column => column[at]))
 }
 
-proof fn totals_are_averages(usage: [List<Usage>], columns: [[Int]], ones: [Int]) {
+proof fn totals_are_averages(usage: [[Usage]], columns: [[Int]], ones: [Int]) {
   require are_averages(usage, ones) and every column in columns { are_averages(usage, column) }
   claim are_averages(usage, totals_of(columns, usage.size))
 
