@@ -3,9 +3,7 @@ import big { Integer }
 import ./equations { Equation, Solution, sum_of_products }
 import ./figures { Cost, Usage }
 import ./rounding
-import ./shares {
-  are_bearers, are_exact_shares, has_no_trap, has_no_users, is_square, is_within_a_cent,
-}
+import ./shares { are_bearers, are_exact_shares, has_no_trap, has_no_users, is_square }
 import ./split { Split }
 
 part proofs/allocation
@@ -170,40 +168,18 @@ pub fn Allocation.charged_by_others(self, department: Int) -> Int {
   @charge_of(department) - @part_of(department, department)
 }
 
-pub proof fn parts_are_near(
-  allocation: Allocation,
-  usage: [[Usage]],
-  bearer: Int,
-  exact: [Int],
-  whole: Int,
-) {
-  require allocation.follows(usage)
-    and allocation.bearers.has(bearer)
-    and are_exact_shares(usage, bearer, exact, whole)
-  claim every source, split in allocation.splits {
-    is_within_a_cent(allocation.part_of(bearer, source), split.cost * exact[source], whole)
+// A department with no users bears all of its own cost.
+pub proof fn bearer_keeps_its_cost(allocation: Allocation, usage: [[Usage]], owner: Int) {
+  require allocation.follows(usage) and 0 <= owner < usage.size and has_no_users(usage[owner])
+  claim every department: Int {
+    allocation.part_of(department, owner)
+      == if department == owner { allocation.splits[owner].cost } else { 0 }
   }
 
-  if allocation.bearers.find(bearer) is some(at) {
-    prove every source, split in allocation.splits {
-      is_within_a_cent(split.parts[at], split.cost * exact[source], whole)
-    } by {
-      shares.exact_shares_are_unique(
-        usage,
-        bearer,
-        allocation.shares_at(at),
-        split.whole.value(),
-        exact,
-        whole,
-      )
-      prove whole * split.weights[at].value() == split.whole.value() * exact[source]
-      same_fraction_is_as_near(
-        split.parts[at],
-        split.cost * split.weights[at].value(),
-        split.whole.value(),
-        split.cost * exact[source],
-        whole,
-      )
-    }
+  split = allocation.splits[owner]
+  prove every at, bearer in allocation.bearers {
+    split.parts[at] == if bearer == owner { split.cost } else { 0 }
+  } by {
+    prove allocation.shares_at(at)[owner] == if bearer == owner { split.whole.value() } else { 0 }
   }
 }

@@ -170,15 +170,3 @@ proof fn row_is_across_columns(row: [Integer], columns: [[Int]], source: Int) {
   last = row.size - 1
   if last >= 0 { row_is_across_columns(row[..last], columns[..last], source) }
 }
-
-proof fn same_fraction_is_as_near(
-  cents: Int,
-  numerator: Int,
-  whole: Int,
-  other_numerator: Int,
-  other_whole: Int,
-) {
-  require other_whole > 0 and numerator * other_whole == other_numerator * whole
-  require is_within_a_cent(cents, numerator, whole)
-  claim is_within_a_cent(cents, other_numerator, other_whole)
-}

@@ -46,3 +46,109 @@ proof fn sums_scale(row: [Usage], scaled: [Usage], factor: Int, numbers: [Int]) 
     sums_scale(row[..last], scaled[..last], factor, numbers[..last])
   }
 }
+
+proof fn parts_are_near(
+  allocated: Allocation,
+  usage: [[Usage]],
+  bearer: Int,
+  exact: [Int],
+  whole: Int,
+) {
+  require allocated.follows(usage)
+    and allocated.bearers.has(bearer)
+    and are_exact_shares(usage, bearer, exact, whole)
+  claim every source, split in allocated.splits {
+    is_within_a_cent(allocated.part_of(bearer, source), split.cost * exact[source], whole)
+  }
+
+  if allocated.bearers.find(bearer) is some(at) {
+    prove every source, split in allocated.splits {
+      is_within_a_cent(split.parts[at], split.cost * exact[source], whole)
+    } by {
+      shares.exact_shares_are_unique(
+        usage,
+        bearer,
+        allocated.shares_at(at),
+        split.whole.value(),
+        exact,
+        whole,
+      )
+      prove whole * split.weights[at].value() == split.whole.value() * exact[source]
+      same_fraction_is_as_near(
+        split.parts[at],
+        split.cost * split.weights[at].value(),
+        split.whole.value(),
+        split.cost * exact[source],
+        whole,
+      )
+    }
+  }
+}
+
+proof fn same_fraction_is_as_near(
+  cents: Int,
+  numerator: Int,
+  whole: Int,
+  other_numerator: Int,
+  other_whole: Int,
+) {
+  require other_whole > 0 and numerator * other_whole == other_numerator * whole
+  require is_within_a_cent(cents, numerator, whole)
+  claim is_within_a_cent(cents, other_numerator, other_whole)
+}
+
+proof fn direct_row_is_as_typed(sheet: Sheet, source: Int) {
+  require sheet.has_kind(source, :support)
+
+  usage = direct_usage(Network.of(sheet))
+  typed = used_by_teams(sheet, source)
+  factor = max(ratios.divisor_of(sheet.charged_table()[source]), 1)
+  claim every user in 0..typed.size { usage[source][user] * factor == typed[user] }
+  claim typed.sum() == factor * usage[source].sum()
+  claim has_no_users(usage[source]) == (typed.sum() == 0)
+  claim every user in 0..typed.size {
+    if usage[source][user] > 0 { has_no_users(usage[user]) }
+  }
+
+  sums_scale(usage[source], typed, factor, typed)
+}
+
+// If all of a provider's users keep what they get, then their shares are just their usage.
+proof fn one_step_is_enough(allocated: Allocation, usage: [[Usage]], bearer: Int, source: Int) {
+  require allocated.follows(usage)
+    and allocated.bearers.has(bearer)
+    and 0 <= source < usage.size
+    and shares.is_square(usage)
+
+  row = usage[source]
+  split = allocated.splits[source]
+
+  require row.sum() > 0 and every user in 0..row.size {
+    if row[user] > 0 { has_no_users(usage[user]) }
+  }
+
+  claim is_within_a_cent(allocated.part_of(bearer, source), split.cost * row[bearer], row.sum())
+
+  if allocated.bearers.find(bearer) is some(at) {
+    exact = allocated.shares_at(at)
+    prove are_exact_shares(usage, bearer, exact, split.whole.value())
+    one_product_counts(row, exact, bearer)
+    prove row.sum() * exact[source] == row[bearer] * split.whole.value()
+    same_fraction_is_as_near(
+      split.parts[at],
+      split.cost * exact[source],
+      split.whole.value(),
+      split.cost * row[bearer],
+      row.sum(),
+    )
+  }
+}
+
+proof fn one_product_counts(row: [Usage], numbers: [Int], only: Int) {
+  require row.size == numbers.size and 0 <= only
+  require every at in 0..row.size { at == only or row[at] == 0 or numbers[at] == 0 }
+  claim sum_of_products(row, numbers) == if only < row.size { row[only] * numbers[only] } else { 0 }
+
+  last = row.size - 1
+  if last >= 0 { one_product_counts(row[..last], numbers[..last], only) }
+}
