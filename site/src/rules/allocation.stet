@@ -20,6 +20,8 @@ pub type Allocation {
   claim every split in @splits { split.parts.size == @bearers.size }
   // A charge is just the sum of its parts from each original source.
   claim every at in 0..@charges.size { @charges[at] == @splits.sum(split => split.parts[at]) }
+  // The odd cents don't pile up: each charge is less than a cent from exact too.
+  claim rounding.is_even(@splits, @bearers.size)
 
 // The splits' weights are the exact shares that this usage gives, all over the same whole.
 pub spec fn Allocation.follows(self, usage: [[Usage]]) -> Bool {

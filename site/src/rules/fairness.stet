@@ -7,13 +7,14 @@ import ./network { Network }
 import ./ratios
 import ./shares { are_exact_shares, has_no_users, is_within_a_cent }
 import ./sheet { Sheet }
+import ./split { Split }
 import ./allocation { Allocation }
 
 part proofs/fairness
 
-// However the exact shares are worked out, each part of a final charge is less than a cent from
-// them.
-pub proof fn final_parts_follow_the_usage(
+// However the exact shares are worked out, a final charge and each of its parts are less than a
+// cent from what they give.
+pub proof fn final_charge_follows_the_usage(
   sheet: Sheet,
   charges: Charges,
   team: Int,
@@ -26,8 +27,15 @@ pub proof fn final_parts_follow_the_usage(
     is_within_a_cent(charges.reciprocal.part_of(team, source), it.cost * exact[source], whole)
   }
 
+  claim is_within_a_cent(
+    charges.reciprocal.charge_of(team),
+    sum_of_products(sheet.departments.map(it => it.cost), exact),
+    whole,
+  )
+
   lowest_terms_keep_shares(sheet, team, exact, whole)
   parts_are_near(charges.reciprocal, Network.of(sheet).usage, team, exact, whole)
+  charge_is_near(charges.reciprocal, Network.of(sheet).usage, team, exact, whole)
 }
 
 // The direct method gives a team cost × its usage / all the teams' usage. If the teams used
@@ -102,6 +110,6 @@ pub proof fn no_usage_means_no_charge(sheet: Sheet, charges: Charges, team: Int,
     one_product_counts(row, own, team)
   }
 
-  final_parts_follow_the_usage(sheet, charges, team, own, 1)
+  final_charge_follows_the_usage(sheet, charges, team, own, 1)
   direct_parts_follow_the_usage(sheet, charges, team, source)
 }

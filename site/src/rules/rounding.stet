@@ -2,19 +2,27 @@
 // cent of every one: three costs of $100, each split three ways, would come to $100.02 and twice
 // $99.99. So cents are passed between teams until no team's total can be brought nearer.
 import big { Integer }
-import graph
-import ./split { Split, total_of }
+import ./reach { has_no_exit }
+import ./split { Split, sign_of, total_of }
+
+part proofs/rounding
 
 // The splits all have the same whole, and a part for each of the teams. Afterward, each team's
 // total is less than a cent from exact. Each pass lowers the sum of the squared errors, so the loop
 // ends.
 pub fn even_out(edit splits: List<Split>, teams: Size) {
+  proved require are_alike(splits, teams)
   claim have_same_shares(splits, old splits)
+  claim is_even(splits, teams)
 
   while next_chain(splits, teams) is some(chain) {
+    invariant have_same_shares(splits, old splits)
+
     for link in 1..chain.size {
+      invariant have_same_shares(splits, old splits)
+
       (from, to) = (chain[link - 1], chain[link])
-      at = splits.find_where(it => it.excess(from).sign() > 0 and it.excess(to).sign() < 0)
+      at = splits.find_where(it => sign_of(it.excess(from)) > 0 and sign_of(it.excess(to)) < 0)
         else panic("each link of a chain has a cent to move")
       splits[at].move_cent(from, to)
     }
@@ -30,6 +38,23 @@ pub fn to_nearest(split: Split) -> Split {
   alone[0]
 }
 
+pub spec fn are_alike(splits: [Split], teams: Int) -> Bool {
+  every split in splits {
+    split.parts.size == teams and split.whole.value() == splits[0].whole.value()
+  }
+}
+
+pub spec fn is_even(splits: [Split], teams: Int) -> Bool {
+  splits.size == 0 or every team in 0..teams {
+    -splits[0].whole.value() < total_error(splits, team) < splits[0].whole.value()
+  }
+}
+
+// How far a team's total is above exact, in units of which the splits' whole make a cent.
+pub spec fn total_error(splits: [Split], team: Int) -> Int {
+  splits.sum(split => split.error(team))
+}
+
 pub spec fn have_same_shares(after: [Split], before: [Split]) -> Bool {
   after.size == before.size and every at in 0..after.size { after[at].has_same_shares(before[at]) }
 }
@@ -37,20 +62,61 @@ pub spec fn have_same_shares(after: [Split], before: [Split]) -> Bool {
 // Finds a chain of teams that can each pass a cent to the next, where the first team's error is
 // over a cent more than the last's. The totals of the teams in between don't change.
 fn next_chain(splits: [Split], teams: Size) -> List<Int>? {
+  proved require are_alike(splits, teams)
+  claim if result is none { is_even(splits, teams) }
+
   cent = (try splits.first()).whole
   excesses = splits.map(split => List.filled_by(teams, team => split.excess(team)))
-  errors = List.filled_by(teams, team => total_of(excesses.map(row => row[team])))
-  passes = graph.Graph.filled_by(teams, (edit edges, from) => {
-    for to in 0..teams {
-      if excesses.any(row => row[from].sign() > 0 and row[to].sign() < 0) { edges.add(to) }
-    }
-  })
-
-  for from in 0..teams {
-    bar = errors[from].sub(cent)
-    chain = passes.shortest_path(from, to => errors[to].compare(bar) < 0)
-    if chain is not none { return chain }
+  errors = List.filled_by(teams, team => total_at(excesses, team))
+  passes = List.filled_by(teams, from => takers(excesses, teams, from))
+  prove are_excesses(splits, teams, excesses)
+  prove every team in 0..teams { errors[team].value() == total_error(splits, team) } by {
+    excesses_add_up(splits, teams, excesses, team)
   }
 
+  prove are_passes(splits, teams, passes)
+
+  spec var searched: [[Bool]] = []
+  for from in 0..teams {
+    invariant searched.size == from
+    invariant every team, group in searched {
+      has_no_taker(splits, passes, cent.value(), team, group)
+    }
+
+    bar = errors[from].sub(cent)
+    found = reach.search(passes, from)
+    if found.nearest_first.first_where(to => errors[to].compare(bar) < 0) is some(last) {
+      return found.path_to[last]
+    }
+
+    prove has_no_taker(splits, passes, cent.value(), from, found.is_reached)
+    spec searched = searched + [found.is_reached]
+  }
+
+  proof no_chain_means_even(splits, teams, passes, searched)
   none
+}
+
+fn total_at(excesses: [List<Integer>], team: Int) -> Integer {
+  proved require every row in excesses { 0 <= team < row.size }
+  claim result.value() == excesses.sum(row => row[team].value())
+
+  total_of(excesses.map(row => row[team]))
+}
+
+// The teams that were rounded down in a split where `from` was rounded up.
+fn takers(excesses: [List<Integer>], teams: Size, from: Int) -> List<Int> {
+  proved require 0 <= from < teams and every row in excesses { row.size == teams }
+  claim every to in result { 0 <= to < teams }
+  claim every to in 0..teams { result.has(to) == has_cent_to_pass(excesses, from, to) }
+
+  var found = List<Int>()
+  for to in 0..teams {
+    invariant every other in found { 0 <= other < to }
+    invariant every other in 0..to { found.has(other) == has_cent_to_pass(excesses, from, other) }
+
+    if excesses.any(row => sign_of(row[from]) > 0 and sign_of(row[to]) < 0) { found.push(to) }
+  }
+
+  found
 }

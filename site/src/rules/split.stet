@@ -54,6 +54,13 @@ pub fn total_of(numbers: [Integer]) -> Integer {
   total
 }
 
+// Integer.sign has no claim, and proofs about it are slow.
+pub fn sign_of(number: Integer) -> Int {
+  claim result == number.value().clamp(-1, 1)
+
+  if number.is_zero() { 0 } else if number.negative { -1 } else { 1 }
+}
+
 // How far a part is above its exact share, in units of which `whole` make a cent.
 pub fn Split.excess(self, at: Int) -> Integer {
   require 0 <= at < @parts.size
@@ -62,14 +69,27 @@ pub fn Split.excess(self, at: Int) -> Integer {
   @whole.mul_int(@parts[at]).sub(@weights[at].mul_int(@cost))
 }
 
+// The same, for claims.
+pub spec fn Split.error(self, at: Int) -> Int {
+  if 0 <= at < @parts.size { @parts[at] * @whole.value() - @cost * @weights[at].value() } else { 0 }
+}
+
 // Moves a cent from a part that was rounded up to one that was rounded down.
 pub fn Split.move_cent(edit self, from: Int, to: Int) {
   require 0 <= from < @parts.size and 0 <= to < @parts.size
-  require @excess(from).sign() > 0 and @excess(to).sign() < 0
+  require sign_of(@excess(from)) > 0 and sign_of(@excess(to)) < 0
   claim @has_same_shares(old self)
+  claim every at in 0..@parts.size {
+    @error(at) == (old self).error(at) + change_at(at, from, to, @whole.value())
+  }
 
   @parts[from] -= 1
   @parts[to] += 1
+}
+
+// What moving an amount from one position to another does to the one at `at`.
+pub spec fn change_at(at: Int, from: Int, to: Int, amount: Int) -> Int {
+  (if at == to { amount } else { 0 }) - if at == from { amount } else { 0 }
 }
 
 // Rounding never pays anyone, and never charges someone whose share is nothing.

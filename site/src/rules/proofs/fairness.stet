@@ -1,5 +1,7 @@
 part of fairness
 
+import ../rounding
+
 proof fn lowest_terms_keep_shares(sheet: Sheet, team: Int, exact: [Int], whole: Int) {
   require are_exact_shares(sheet.charged_table(), team, exact, whole)
   claim are_exact_shares(Network.of(sheet).usage, team, exact, whole)
@@ -82,6 +84,57 @@ proof fn parts_are_near(
         whole,
       )
     }
+  }
+}
+
+proof fn charge_is_near(
+  allocated: Allocation,
+  usage: [[Usage]],
+  bearer: Int,
+  exact: [Int],
+  whole: Int,
+) {
+  require allocated.follows(usage) and allocated.bearers.has(bearer)
+  require are_exact_shares(usage, bearer, exact, whole)
+
+  due = sum_of_products(allocated.splits.map(split => split.cost), exact)
+  claim is_within_a_cent(allocated.charge_of(bearer), due, whole)
+
+  if allocated.bearers.find(bearer) is some(at) {
+    (splits, own) = (allocated.splits, allocated.shares_at(at))
+    cent = splits[0].whole.value()
+    prove every split in splits { split.whole.value() == own[bearer] }
+    shares.exact_shares_are_unique(usage, bearer, own, cent, exact, whole)
+    prove every source, split in splits {
+      whole * split.weights[at].value() == cent * exact[source]
+    }
+
+    errors_add_up(splits, at, cent, exact, whole)
+    charge = allocated.charges[at]
+    same_fraction_is_as_near(
+      charge,
+      charge * cent - rounding.total_error(splits, at),
+      cent,
+      due,
+      whole,
+    )
+  }
+}
+
+proof fn errors_add_up(splits: [Split], at: Int, cent: Int, exact: [Int], whole: Int) {
+  require exact.size == splits.size and every source, split in splits {
+    0 <= at < split.parts.size
+      and split.whole.value() == cent
+      and whole * split.weights[at].value() == cent * exact[source]
+  }
+
+  claim (splits.sum(split => split.parts[at]) * cent - rounding.total_error(splits, at)) * whole
+    == sum_of_products(splits.map(split => split.cost), exact) * cent
+
+  last = splits.size - 1
+  if last >= 0 {
+    errors_add_up(splits[..last], at, cent, exact[..last], whole)
+    prove splits.map(split => split.cost)[..last] == splits[..last].map(split => split.cost)
   }
 }
 
