@@ -84,6 +84,10 @@ fn final_shares(usage: [List<Usage>], bearers: [Int]) -> Solution {
   proved require is_square(usage) and has_no_trap(usage) and are_bearers(usage, bearers)
   claim result.numerators.size == usage.size
   claim every shares in result.numerators { shares.size == bearers.size }
+  claim every row in result.numerators {
+    every share in row { share.value() >= 0 }
+  }
+
   claim every row in result.numerators { row.sum(it => it.value()) == result.denominator.value() }
   claim every at, bearer in bearers {
     are_exact_shares(usage, bearer, result.answers_to(at, usage.size), result.denominator.value())
@@ -103,7 +107,7 @@ fn final_shares(usage: [List<Usage>], bearers: [Int]) -> Solution {
     solution_is_exact(usage, bearers, averages, solution, found, at)
   }
 
-  proof rows_add_up(usage, bearers, found)
+  proof rows_are_shares(usage, bearers, found)
   found
 }
 

@@ -53,6 +53,8 @@ pub fn search(links: [List<Int>], start: Int) -> Search {
   proved require are_links(links) and 0 <= start < links.size
   claim result.is_sound(links, start)
   claim result.is_reached[start] and has_no_exit(links, result.is_reached)
+  claim never panics
+  claim terminates
 
   var found = Search {
     is_reached: List.filled(links.size, false),
@@ -66,6 +68,8 @@ pub fn search(links: [List<Int>], start: Int) -> Search {
   var done = 0
   while done < found.nearest_first.size {
     invariant found.is_sound(links, start) and found.is_reached[start]
+    invariant found.nearest_first.size == found.is_reached.count(it => it)
+    decreases links.size - done
     invariant 0 <= done <= found.nearest_first.size
     invariant every at in 0..done {
       every to in links[found.nearest_first[at]] { found.is_reached[to] }
@@ -74,6 +78,7 @@ pub fn search(links: [List<Int>], start: Int) -> Search {
     from = found.nearest_first[done]
     for tried, to in links[from] {
       invariant found.is_sound(links, start) and found.is_reached[start]
+      invariant found.nearest_first.size == found.is_reached.count(it => it)
       invariant done < found.nearest_first.size and found.nearest_first[done] == from
       invariant every at in 0..done {
         every next in links[found.nearest_first[at]] { found.is_reached[next] }

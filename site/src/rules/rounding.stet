@@ -3,7 +3,7 @@
 // $99.99. So cents are passed between teams until no team's total can be brought nearer.
 import big { Integer }
 import ./reach { has_no_exit }
-import ./split { Split, sign_of, total_of }
+import ./split { Split, change_at, sign_of, total_of }
 
 part proofs/rounding
 
@@ -14,24 +14,67 @@ pub fn even_out(edit splits: List<Split>, teams: Size) {
   proved require are_alike(splits, teams)
   claim have_same_shares(splits, old splits)
   claim is_even(splits, teams)
+  claim never panics
+  claim terminates
 
-  while next_chain(splits, teams) is some(chain) {
+  loop {
     invariant have_same_shares(splits, old splits)
+    decreases sum_of_squares(errors_of(splits, teams))
 
-    for link in 1..chain.size {
-      invariant have_same_shares(splits, old splits)
+    chain = next_chain(splits, teams) else return
+    spec before = splits
+    pass_cent(edit splits, teams, chain)
+    proof squares_shrink(
+      errors_of(before, teams),
+      errors_of(splits, teams),
+      chain[0],
+      chain[chain.size - 1],
+      before[0].whole.value(),
+    )
+  }
+}
 
-      (from, to) = (chain[link - 1], chain[link])
-      at = splits.find_where(it => sign_of(it.excess(from)) > 0 and sign_of(it.excess(to)) < 0)
-        else panic("each link of a chain has a cent to move")
-      splits[at].move_cent(from, to)
+fn pass_cent(edit splits: List<Split>, teams: Size, chain: [Int]) {
+  proved require are_alike(splits, teams) and is_chain(splits, teams, chain)
+  claim have_same_shares(splits, old splits)
+  claim has_cent_moved(splits, old splits, teams, chain[0], chain[chain.size - 1])
+  claim never panics
+  claim terminates
+
+  for link in 1..chain.size {
+    invariant have_same_shares(splits, old splits)
+    invariant has_cent_moved(splits, old splits, teams, chain[0], chain[link - 1])
+    invariant every later in link..chain.size { can_pass(splits, chain[later - 1], chain[later]) }
+
+    pass_cent_to_next(edit splits, teams, chain[link - 1], chain[link])
+  }
+}
+
+fn pass_cent_to_next(edit splits: List<Split>, teams: Size, from: Int, to: Int) {
+  proved require are_alike(splits, teams) and can_pass(splits, from, to)
+  claim have_same_shares(splits, old splits)
+  claim has_cent_moved(splits, old splits, teams, from, to)
+  claim every giver in 0..teams {
+    every taker in 0..teams {
+      if giver != from and taker != to and can_pass(old splits, giver, taker) {
+        can_pass(splits, giver, taker)
+      }
     }
   }
+
+  claim never panics
+  claim terminates
+
+  at = splits.find_where(it => it.can_move_cent(from, to))
+    else panic("each link of a chain has a cent to move")
+  splits[at].move_cent(from, to)
 }
 
 // Gives one split's odd cents to the parts that are nearest to earning them.
 pub fn to_nearest(split: Split) -> Split {
   claim result.has_same_shares(split)
+  claim never panics
+  claim terminates
 
   var alone: List<Split> = [split]
   even_out(edit alone, split.parts.size)
@@ -64,6 +107,14 @@ pub spec fn have_same_shares(after: [Split], before: [Split]) -> Bool {
 fn next_chain(splits: [Split], teams: Size) -> List<Int>? {
   proved require are_alike(splits, teams)
   claim if result is none { is_even(splits, teams) }
+  claim if result is some(chain) {
+    is_chain(splits, teams, chain)
+      and total_error(splits, chain[chain.size - 1])
+        < total_error(splits, chain[0]) - splits[0].whole.value()
+  }
+
+  claim never panics
+  claim terminates
 
   cent = (try splits.first()).whole
   excesses = splits.map(split => List.filled_by(teams, team => split.excess(team)))

@@ -74,6 +74,18 @@ pub proof fn exact_shares_are_unique(
   averages_agree(usage, other_whole, shares, whole, other_shares)
 }
 
+pub proof fn exact_shares_are_not_negative(
+  usage: [[Usage]],
+  bearer: Int,
+  shares: [Int],
+  whole: Int,
+) {
+  require has_no_trap(usage) and are_exact_shares(usage, bearer, shares, whole)
+  claim every share in shares { share >= 0 }
+
+  averages_are_not_negative(usage, shares)
+}
+
 // Between them, the bearers get the whole of each cost. There's a column of shares for each.
 pub proof fn exact_shares_add_up(usage: [[Usage]], bearers: [Int], columns: [[Int]], whole: Int) {
   require is_square(usage)

@@ -20,10 +20,13 @@ pub type Split {
   }
 
 pub fn Split.new(cost: Cost, take weights: List<Integer>) -> Split {
+  proved require every weight in weights { weight.value() >= 0 }
+  proved require weights.sum(weight => weight.value()) > 0
   claim result.cost == cost and result.weights == old weights
+  claim never panics except ["deep recursion"]
+  claim terminates
 
   whole = total_of(weights)
-  if weights.any(weight => weight.sign() < 0) or whole.sign() <= 0 { panic("these aren't shares") }
 
   // The fraction of a cent that each part leaves over is carried to the next.
   var parts = List<Int>(), carry = Integer.from_int(0)
@@ -32,6 +35,8 @@ pub fn Split.new(cost: Cost, take weights: List<Integer>) -> Split {
     invariant parts.sum() * whole.value() + carry.value()
       == cost * weights[..at].sum(it => it.value())
 
+    prove weight.value() <= whole.value()
+    prove weight.value() * cost <= whole.value() * cost
     due = weight.mul_int(cost).add(carry).div_rem_floor(whole) else panic("the whole is positive")
     parts.push(due.quotient.to_int() else panic("a part is no more than the cost"))
     carry = due.remainder
@@ -74,15 +79,25 @@ pub spec fn Split.error(self, at: Int) -> Int {
   if 0 <= at < @parts.size { @parts[at] * @whole.value() - @cost * @weights[at].value() } else { 0 }
 }
 
+pub fn Split.can_move_cent(self, from: Int, to: Int) -> Bool {
+  require 0 <= from < @parts.size and 0 <= to < @parts.size
+  claim result == (@error(from) > 0 and @error(to) < 0)
+  claim never panics
+  claim terminates
+
+  sign_of(@excess(from)) > 0 and sign_of(@excess(to)) < 0
+}
+
 // Moves a cent from a part that was rounded up to one that was rounded down.
 pub fn Split.move_cent(edit self, from: Int, to: Int) {
   require 0 <= from < @parts.size and 0 <= to < @parts.size
-  require sign_of(@excess(from)) > 0 and sign_of(@excess(to)) < 0
+  proved require @error(from) > 0 and @error(to) < 0
   claim @has_same_shares(old self)
   claim every at in 0..@parts.size {
     @error(at) == (old self).error(at) + change_at(at, from, to, @whole.value())
   }
 
+  proof part_is_in_range(self, to)
   @parts[from] -= 1
   @parts[to] += 1
 }
@@ -97,4 +112,12 @@ pub proof fn rounding_does_no_harm(split: Split, at: Int) {
   require 0 <= at < split.parts.size
   claim split.parts[at] >= 0
   claim if split.weights[at].value() == 0 { split.parts[at] == 0 }
+}
+
+proof fn part_is_in_range(split: Split, at: Int) {
+  require 0 <= at < split.parts.size
+  claim split.parts[at] <= split.cost
+
+  prove split.weights[at].value() <= split.whole.value()
+  prove split.cost * split.weights[at].value() <= split.cost * split.whole.value()
 }

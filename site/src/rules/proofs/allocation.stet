@@ -141,7 +141,7 @@ proof fn nothing_is_passed_on(row: [Usage], shares: [Int]) {
   claim sum_of_products(row, shares) == 0 and row.sum() == 0
 }
 
-proof fn rows_add_up(usage: [List<Usage>], bearers: [Int], found: Solution) {
+proof fn rows_are_shares(usage: [List<Usage>], bearers: [Int], found: Solution) {
   whole = found.denominator.value()
 
   require is_square(usage) and has_no_trap(usage) and are_bearers(usage, bearers)
@@ -152,6 +152,21 @@ proof fn rows_add_up(usage: [List<Usage>], bearers: [Int], found: Solution) {
   }
 
   claim every row in found.numerators { row.sum(it => it.value()) == whole }
+  claim every row in found.numerators {
+    every share in row { share.value() >= 0 }
+  }
+
+  prove every at in 0..bearers.size {
+    every source in 0..usage.size { found.numerators[source][at].value() >= 0 }
+  } by {
+    shares.exact_shares_are_not_negative(
+      usage,
+      bearers[at],
+      found.answers_to(at, usage.size),
+      whole,
+    )
+    prove found.answers_to(at, usage.size)[source] == found.numerators[source][at].value()
+  }
 
   columns = range_list(0, bearers.size).map(at => found.answers_to(at, usage.size))
   shares.exact_shares_add_up(usage, bearers, columns, whole)

@@ -201,3 +201,50 @@ proof fn sums_add(group: [Bool], left: [Int], right: [Int], both: [Int]) {
     sums_add(group[..last], left[..last], right[..last], both[..last])
   }
 }
+
+spec fn is_chain(splits: [Split], teams: Int, chain: [Int]) -> Bool {
+  splits.size > 0
+    and chain.size > 0
+    and (every team in chain { 0 <= team < teams })
+    and (every link in 1..chain.size { can_pass(splits, chain[link - 1], chain[link]) })
+    and every at in 0..chain.size {
+      every earlier in 0..at { chain[earlier] != chain[at] }
+    }
+}
+
+spec fn has_cent_moved(after: [Split], before: [Split], teams: Int, from: Int, to: Int) -> Bool {
+  before.size > 0 and every team in 0..teams {
+    total_error(after, team)
+      == total_error(before, team) + change_at(team, from, to, before[0].whole.value())
+  }
+}
+
+spec fn sum_of_squares(numbers: [Int]) -> Int {
+  claim result >= 0
+
+  last = numbers.last() else return 0
+  sum_of_squares(numbers[..numbers.size - 1]) + last * last
+}
+
+proof fn squares_shrink(before: [Int], after: [Int], from: Int, to: Int, cent: Int) {
+  require before.size == after.size and 0 <= from < before.size and 0 <= to < before.size
+  require every at in 0..before.size { after[at] == before[at] + change_at(at, from, to, cent) }
+  require cent > 0 and before[to] < before[from] - cent
+  claim sum_of_squares(after) < sum_of_squares(before)
+
+  squares_change(before, after, from, to, cent)
+}
+
+proof fn squares_change(before: [Int], after: [Int], from: Int, to: Int, cent: Int) {
+  require before.size == after.size and 0 <= from and 0 <= to and from != to
+  require every at in 0..before.size { after[at] == before[at] + change_at(at, from, to, cent) }
+  claim sum_of_squares(after)
+    == sum_of_squares(before)
+      + (if from < before.size { cent * (cent - 2 * before[from]) } else { 0 })
+      + (if to < before.size { cent * (cent + 2 * before[to]) } else { 0 })
+
+  last = before.size - 1
+  if last >= 0 {
+    squares_change(before[..last], after[..last], from, to, cent)
+  }
+}
