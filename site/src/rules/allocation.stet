@@ -1,10 +1,11 @@
 // Follows each department's cost through a table of usage, to where it comes to rest.
 import big { Integer }
 import ./equations { Equation, Solution, sum_of_products }
-import ./figures { Cost, Usage }
+import ./figures { Cost, Usage, max_cost }
 import ./rounding
 import ./shares { are_bearers, are_exact_shares, has_no_trap, has_no_users, is_square }
-import ./split { Split }
+import ./sheet { max_departments }
+import ./split { Split, rounding_does_no_harm }
 
 part proofs/allocation
 
@@ -54,7 +55,11 @@ pub fn allocate(costs: [Cost], usage: [List<Usage>]) -> Allocation {
     result.bearers.has(at) == usage[at].all(figure => figure == 0)
   }
 
+  claim never panics except [equations.zero_pivot, equations.wrong_answer, "deep recursion"]
+  claim terminates
+
   everyone = List.filled_by(costs.size, at => at)
+  prove every at in everyone { 0 <= at < usage.size }
   bearers = everyone.filter(at => usage[at].all(figure => figure == 0))
   exact = final_shares(usage, bearers)
   var splits = List<Split>()
@@ -93,6 +98,9 @@ fn final_shares(usage: [List<Usage>], bearers: [Int]) -> Solution {
     are_exact_shares(usage, bearer, result.answers_to(at, usage.size), result.denominator.value())
   }
 
+  claim never panics except [equations.zero_pivot, equations.wrong_answer, "deep recursion"]
+  claim terminates
+
   everyone = List.filled_by(usage.size, at => at)
   prove everyone == range_list(0, usage.size)
   providers = everyone.filter(at => not bearers.has(at))
@@ -112,7 +120,12 @@ fn final_shares(usage: [List<Usage>], bearers: [Int]) -> Solution {
 }
 
 fn equation_for(row: [Usage], provider: Int, providers: [Int], bearers: [Int]) -> Equation {
+  proved require row.size <= max_departments
+  proved require every at in providers { 0 <= at < row.size }
+  proved require every at in bearers { 0 <= at < row.size }
   claim is_equation_for(result, row, provider, providers, bearers)
+  claim never panics
+  claim terminates
 
   Equation {
     coefficients: providers.map(user => if user == provider {
@@ -125,7 +138,11 @@ fn equation_for(row: [Usage], provider: Int, providers: [Int], bearers: [Int]) -
 }
 
 fn shares_of(source: Int, solution: Solution, providers: [Int], bearers: [Int]) -> List<Integer> {
+  proved require solution.numerators.size == providers.size
+  proved require every row in solution.numerators { row.size == bearers.size }
   claim are_shares_of(result, source, solution, providers, bearers)
+  claim never panics
+  claim terminates
 
   match providers.find(source) {
     some(unknown) => List.filled_by(bearers.size, at => solution.numerators[unknown][at])
@@ -136,20 +153,34 @@ fn shares_of(source: Int, solution: Solution, providers: [Int], bearers: [Int]) 
 
 fn add_up(splits: [Split], bearers: Size) -> List<Int> {
   proved require every split in splits { split.parts.size == bearers }
+  proved require splits.size <= max_departments
   claim result.size == bearers
   claim every at in 0..bearers { result[at] == splits.sum(split => split.parts[at]) }
   claim result.sum() == splits.sum(split => split.cost)
+  claim never panics
+  claim terminates
 
   var charges = List.filled(bearers, 0)
-  for split in splits { charges = add_each(charges, split.parts) }
+  for done, split in splits {
+    invariant charges.size == bearers and every charge in charges { 0 <= charge <= done * max_cost }
+
+    prove every at, part in split.parts { 0 <= part <= max_cost } by {
+      rounding_does_no_harm(split, at)
+    }
+
+    charges = add_each(charges, split.parts)
+  }
 
   charges
 }
 
 fn add_each(left: [Int], right: [Int]) -> List<Int> {
   proved require left.size == right.size
+  proved require every at in 0..left.size { 0 <= left[at] + right[at] <= Int.max_value() }
   claim result.size == left.size and result.sum() == left.sum() + right.sum()
   claim every at in 0..left.size { result[at] == left[at] + right[at] }
+  claim never panics
+  claim terminates
 
   var sums = List<Int>()
   for at in 0..left.size { sums.push(left[at] + right[at]) }

@@ -80,6 +80,9 @@ pub fn stuck(network: Network) -> List<Bool> {
     if is_closed(network, group) { is_within(group, result) }
   }
 
+  claim never panics
+  claim terminates
+
   var is_stuck = List.filled_by(network.size(), at => not network.is_team(at))
   loop {
     invariant is_stuck.size == network.size()
@@ -91,6 +94,8 @@ pub fn stuck(network: Network) -> List<Bool> {
     invariant every group: List<Bool> {
       if is_closed(network, group) { is_within(group, is_stuck) }
     }
+
+    decreases is_stuck.count(it => it)
 
     freed = one_with_a_way_out(network, is_stuck) else return is_stuck
     is_stuck[freed] = false
@@ -121,6 +126,9 @@ pub fn explain(network: Network, is_stuck: [Bool]) -> List<DeadEnd> {
   claim every at in 0..network.size() {
     result.count(dead_end => dead_end.named().has(at)) == if is_stuck[at] { 1 } else { 0 }
   }
+
+  claim never panics
+  claim terminates
 
   reaches = drainage(network)
   var causes = List<DeadEnd>(), feeders = List<DeadEnd>()
@@ -165,6 +173,9 @@ fn dead_end_of(network: Network, reaches: [List<Bool>], department: Int) -> Dead
   claim every at in 0..network.size() {
     result.named().has(at) == are_together(network, department, at)
   }
+
+  claim never panics
+  claim terminates
 
   reached = network.positions().filter(other => reaches[department][other])
   prove every other in 0..network.size() {

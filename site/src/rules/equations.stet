@@ -9,6 +9,18 @@ pub data Equation { coefficients: List<Int>, constants: List<Int> }
 // In a problem, unknown j is numerators[j][problem] / denominator.
 pub data Solution { numerators: List<List<Integer>>, denominator: Integer }
 
+// There are as many unknowns as equations, and each equation has every problem.
+pub spec fn are_square(equations: [Equation]) -> Bool {
+  every it in equations {
+    it.coefficients.size == equations.size and it.constants.size == equations[0].constants.size
+  }
+}
+
+pub spec fn Solution.fits(self, equations: [Equation]) -> Bool {
+  @numerators.size == equations.size
+    and every row in @numerators { row.size == equations[0].constants.size }
+}
+
 pub spec fn Solution.satisfies(self, equations: [Equation]) -> Bool {
   @denominator.value() > 0 and every equation in equations {
     every problem, constant in equation.constants {
@@ -45,16 +57,20 @@ pub spec fn sum_of_products(left: [Int], right: [Int]) -> Int {
 // The leading minors of the coefficients have to be positive, and for a sheet with no dead ends
 // they are. Each answer is put back into the equations before it's returned.
 pub fn solve(equations: [Equation]) -> Solution {
+  proved require are_square(equations)
   claim is_solution(equations, result)
-  claim result.satisfies(equations)
+  claim result.fits(equations) and result.satisfies(equations)
 
   solution = eliminate(equations)
-  if not is_solution(equations, solution) { panic("the answer doesn't satisfy the equations") }
+  if not is_solution(equations, solution) { wrong_answer() }
   solution
 }
 
 pub fn is_solution(equations: [Equation], solution: Solution) -> Bool {
+  proved require are_square(equations) and solution.fits(equations)
   claim if result { solution.satisfies(equations) }
+  claim never panics
+  claim terminates
 
   for equation in equations {
     for problem, constant in equation.constants {
@@ -78,12 +94,22 @@ pub fn is_solution(equations: [Equation], solution: Solution) -> Bool {
 // This is Bareiss's form of Gauss-Jordan elimination. Each step's products divide exactly by the
 // step before's pivot, so no fraction is ever needed, and the last pivot is the common denominator.
 fn eliminate(equations: [Equation]) -> Solution {
+  proved require are_square(equations)
+  claim result.fits(equations)
+  claim never panics except [zero_pivot, "deep recursion"]
+
   size = equations.size
   var rows = equations.map(it => (it.coefficients + it.constants).map(n => Integer.from_int(n)))
   var last_pivot = Integer.from_int(1)
   for step in 0..size {
+    invariant rows.size == size
+      and every row in rows { row.size == size + equations[0].constants.size }
+
     pivot_row = copy rows[step]
     for at in 0..size {
+      invariant rows.size == size
+        and every row in rows { row.size == size + equations[0].constants.size }
+
       if at != step { clear_column(edit rows[at], pivot_row, step, last_pivot) }
     }
 
@@ -95,9 +121,16 @@ fn eliminate(equations: [Equation]) -> Solution {
 
 // The entries up to `column` are never read again, so they're left as they are.
 fn clear_column(edit row: List<Integer>, pivot_row: [Integer], column: Int, last_pivot: Integer) {
+  proved require 0 <= column < row.size and row.size == pivot_row.size
+  claim row.size == pivot_row.size
+
   for at in column + 1..row.size {
     product = row[at].mul(pivot_row[column]).sub(row[column].mul(pivot_row[at]))
-    division = product.div_rem_floor(last_pivot) else panic("a pivot is never zero")
+    division = product.div_rem_floor(last_pivot) else zero_pivot()
     row[at] = division.quotient
   }
 }
+
+fn zero_pivot() -> never { panic("a pivot is never zero") }
+
+fn wrong_answer() -> never { panic("the answer doesn't satisfy the equations") }

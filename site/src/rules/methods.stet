@@ -67,6 +67,10 @@ pub fn settle(network: Network) -> Outcome {
   // The grid marks the same ones.
   claim every at in 0..network.size() { result.is_stuck(at) == has_no_way_out(network, at) }
 
+  // It always ends, and only the solver can give up.
+  claim never panics except [equations.zero_pivot, equations.wrong_answer, "deep recursion"]
+  claim terminates
+
   is_stuck = dead_ends.stuck(network)
   if is_stuck.has(true) { return :blocked(dead_ends.explain(network, is_stuck)) }
 

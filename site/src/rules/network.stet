@@ -41,6 +41,9 @@ pub fn Network.of(sheet: Sheet) -> Network {
     }
   }
 
+  claim never panics
+  claim terminates
+
   prove every provider in 0..sheet.size() {
     sheet.charged_row(provider) == sheet.charged_table()[provider]
   }

@@ -151,6 +151,8 @@ fn next_chain(splits: [Split], teams: Size) -> List<Int>? {
 fn total_at(excesses: [List<Integer>], team: Int) -> Integer {
   proved require every row in excesses { 0 <= team < row.size }
   claim result.value() == excesses.sum(row => row[team].value())
+  claim never panics
+  claim terminates
 
   total_of(excesses.map(row => row[team]))
 }
@@ -160,6 +162,8 @@ fn takers(excesses: [List<Integer>], teams: Size, from: Int) -> List<Int> {
   proved require 0 <= from < teams and every row in excesses { row.size == teams }
   claim every to in result { 0 <= to < teams }
   claim every to in 0..teams { result.has(to) == has_cent_to_pass(excesses, from, to) }
+  claim never panics
+  claim terminates
 
   var found = List<Int>()
   for to in 0..teams {

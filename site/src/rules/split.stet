@@ -52,6 +52,8 @@ pub spec fn Split.has_same_shares(self, other: Split) -> Bool {
 
 pub fn total_of(numbers: [Integer]) -> Integer {
   claim result.value() == numbers.sum(it => it.value())
+  claim never panics
+  claim terminates
 
   var total = Integer.from_int(0)
   for number in numbers { total = total.add(number) }
@@ -62,6 +64,8 @@ pub fn total_of(numbers: [Integer]) -> Integer {
 // Integer.sign has no claim, and proofs about it are slow.
 pub fn sign_of(number: Integer) -> Int {
   claim result == number.value().clamp(-1, 1)
+  claim never panics
+  claim terminates
 
   if number.is_zero() { 0 } else if number.negative { -1 } else { 1 }
 }
@@ -70,6 +74,8 @@ pub fn sign_of(number: Integer) -> Int {
 pub fn Split.excess(self, at: Int) -> Integer {
   require 0 <= at < @parts.size
   claim result.value() == @parts[at] * @whole.value() - @cost * @weights[at].value()
+  claim never panics
+  claim terminates
 
   @whole.mul_int(@parts[at]).sub(@weights[at].mul_int(@cost))
 }
@@ -97,7 +103,7 @@ pub fn Split.move_cent(edit self, from: Int, to: Int) {
     @error(at) == (old self).error(at) + change_at(at, from, to, @whole.value())
   }
 
-  proof part_is_in_range(self, to)
+  proof rounding_does_no_harm(self, to)
   @parts[from] -= 1
   @parts[to] += 1
 }
@@ -107,16 +113,12 @@ pub spec fn change_at(at: Int, from: Int, to: Int, amount: Int) -> Int {
   (if at == to { amount } else { 0 }) - if at == from { amount } else { 0 }
 }
 
-// Rounding never pays anyone, and never charges someone whose share is nothing.
+// Rounding never pays anyone, charges more than the whole cost, or charges someone whose share is
+// nothing.
 pub proof fn rounding_does_no_harm(split: Split, at: Int) {
   require 0 <= at < split.parts.size
-  claim split.parts[at] >= 0
+  claim 0 <= split.parts[at] <= split.cost
   claim if split.weights[at].value() == 0 { split.parts[at] == 0 }
-}
-
-proof fn part_is_in_range(split: Split, at: Int) {
-  require 0 <= at < split.parts.size
-  claim split.parts[at] <= split.cost
 
   prove split.weights[at].value() <= split.whole.value()
   prove split.cost * split.weights[at].value() <= split.cost * split.whole.value()
