@@ -107,26 +107,14 @@ pub spec fn have_same_shares(after: [Split], before: [Split]) -> Bool {
 fn next_chain(splits: [Split], teams: Size) -> List<Int>? {
   proved require are_alike(splits, teams)
   claim if result is none { is_even(splits, teams) }
-  claim if result is some(chain) {
-    is_chain(splits, teams, chain)
-      and total_error(splits, chain[chain.size - 1])
-        < total_error(splits, chain[0]) - splits[0].whole.value()
-  }
-
+  claim if result is some(chain) { is_chain(splits, teams, chain) and would_help(splits, chain) }
   claim never panics
   claim terminates
 
   cent = (try splits.first()).whole
-  excesses = splits.map(split => List.filled_by(teams, team => split.excess(team)))
-  errors = List.filled_by(teams, team => total_at(excesses, team))
-  passes = List.filled_by(teams, from => takers(excesses, teams, from))
-  prove are_excesses(splits, teams, excesses)
-  prove every team in 0..teams { errors[team].value() == total_error(splits, team) } by {
-    excesses_add_up(splits, teams, excesses, team)
-  }
-
-  prove are_passes(splits, teams, passes)
-
+  excesses = splits.map(split => split.excesses())
+  errors = team_errors(splits, teams, excesses)
+  passes = possible_passes(splits, teams, excesses)
   spec var searched: [[Bool]] = []
   for from in 0..teams {
     invariant searched.size == from
@@ -134,9 +122,9 @@ fn next_chain(splits: [Split], teams: Size) -> List<Int>? {
       has_no_taker(splits, passes, cent.value(), team, group)
     }
 
-    bar = errors[from].sub(cent)
     found = reach.search(passes, from)
-    if found.nearest_first.first_where(to => errors[to].compare(bar) < 0) is some(last) {
+    if first_below(found.nearest_first, errors, errors[from].sub(cent)) is some(last) {
+      proof path_is_a_chain(splits, teams, passes, found.path_to[last], from, last)
       return found.path_to[last]
     }
 
@@ -146,6 +134,45 @@ fn next_chain(splits: [Split], teams: Size) -> List<Int>? {
 
   proof no_chain_means_even(splits, teams, passes, searched)
   none
+}
+
+fn first_below(teams: [Int], errors: [Integer], bar: Integer) -> Int? {
+  proved require every team in teams { 0 <= team < errors.size }
+  claim match result {
+    some(team) => teams.has(team) and errors[team].value() < bar.value()
+    none => every team in teams { errors[team].value() >= bar.value() }
+  }
+
+  claim never panics
+  claim terminates
+
+  for team in teams {
+    if errors[team].compare(bar) < 0 { return team }
+  }
+
+  none
+}
+
+fn team_errors(splits: [Split], teams: Size, excesses: [List<Integer>]) -> List<Integer> {
+  proved require are_excesses(splits, teams, excesses)
+  claim result.size == teams
+  claim every team, error in result { error.value() == total_error(splits, team) } by {
+    excesses_add_up(splits, teams, excesses, team)
+  }
+
+  claim never panics
+  claim terminates
+
+  List.filled_by(teams, team => total_at(excesses, team))
+}
+
+fn possible_passes(splits: [Split], teams: Size, excesses: [List<Integer>]) -> List<List<Int>> {
+  proved require are_excesses(splits, teams, excesses)
+  claim are_passes(splits, teams, result)
+  claim never panics
+  claim terminates
+
+  List.filled_by(teams, from => takers(excesses, teams, from))
 }
 
 fn total_at(excesses: [List<Integer>], team: Int) -> Integer {

@@ -80,7 +80,15 @@ pub fn Split.excess(self, at: Int) -> Integer {
   @whole.mul_int(@parts[at]).sub(@weights[at].mul_int(@cost))
 }
 
-// The same, for claims.
+pub fn Split.excesses(self) -> List<Integer> {
+  claim result.size == @parts.size and every at, excess in result { excess.value() == @error(at) }
+  claim never panics
+  claim terminates
+
+  List.filled_by(@parts.size, at => @excess(at))
+}
+
+// A part's excess, for claims.
 pub spec fn Split.error(self, at: Int) -> Int {
   if 0 <= at < @parts.size { @parts[at] * @whole.value() - @cost * @weights[at].value() } else { 0 }
 }

@@ -212,6 +212,27 @@ spec fn is_chain(splits: [Split], teams: Int, chain: [Int]) -> Bool {
     }
 }
 
+spec fn would_help(splits: [Split], chain: [Int]) -> Bool {
+  splits.size > 0
+    and chain.size > 0
+    and total_error(splits, chain[chain.size - 1])
+      < total_error(splits, chain[0]) - splits[0].whole.value()
+}
+
+proof fn path_is_a_chain(
+  splits: [Split],
+  teams: Int,
+  passes: [List<Int>],
+  path: [Int],
+  from: Int,
+  to: Int,
+) {
+  require splits.size > 0
+    and are_passes(splits, teams, passes)
+    and reach.is_path(passes, path, from, to)
+  claim is_chain(splits, teams, path)
+}
+
 spec fn has_cent_moved(after: [Split], before: [Split], teams: Int, from: Int, to: Int) -> Bool {
   before.size > 0 and every team in 0..teams {
     total_error(after, team)
