@@ -21,6 +21,7 @@ pub type Allocation {
   claim every split in @splits { split.parts.size == @bearers.size }
   // A charge is just the sum of its parts from each original source.
   claim every at in 0..@charges.size { @charges[at] == @splits.sum(split => split.parts[at]) }
+  claim @charges.sum() == @splits.sum(split => split.cost)
   // The odd cents don't pile up: each charge is less than a cent from exact too.
   claim rounding.is_even(@splits, @bearers.size)
 
@@ -190,6 +191,9 @@ fn add_each(left: [Int], right: [Int]) -> List<Int> {
 
 // What a department is finally charged, which is nothing if it passes its costs on.
 pub fn Allocation.charge_of(self, department: Int) -> Int {
+  claim never panics
+  claim terminates
+
   @bearers.find(department).map(at => @charges[at]) else 0
 }
 

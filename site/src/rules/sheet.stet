@@ -70,7 +70,11 @@ pub fn Sheet.size(self) -> Size { @departments.size }
 
 pub fn Sheet.name_of(self, at: Int) -> Text { @departments[at].name }
 
-pub fn Sheet.total_cost(self) -> Int { @departments.sum(department => department.cost) }
+pub fn Sheet.total_cost(self) -> Int {
+  claim result == @departments.map(department => department.cost).sum()
+
+  @departments.sum(department => department.cost)
+}
 
 pub fn Sheet.position_of(self, name: Str) -> Size? {
   @departments.find_where(department => unicode.name_key(department.name) == unicode.name_key(name))
@@ -81,6 +85,11 @@ pub spec fn Sheet.has_kind(self, at: Int, kind: Kind) -> Bool {
 }
 
 pub fn Sheet.positions_of(self, kind: Kind) -> List<Int> {
+  claim every at: Int { result.has(at) == @has_kind(at, kind) }
+  claim every later in 0..result.size {
+    every earlier in 0..later { result[earlier] < result[later] }
+  }
+
   List.filled_by(@size(), at => at).filter(at => @departments[at].kind == kind)
 }
 
