@@ -48,6 +48,7 @@ pub Sheet is Json
 
 pub fn Sheet.new(title: Str, take departments: List<Department>) -> Sheet fails Refusal {
   require departments.all(department => department.usage.size == departments.size)
+  claim if succeeds { result.title == title and result.departments == departments }
 
   if departments.size > max_departments { fail Refusal.too_many }
   var names = Set<Text>()
@@ -135,6 +136,7 @@ pub fn Sheet.awaits_usage(self) -> Bool {
 // Adds an empty department after the others of its kind, and returns its position.
 pub fn Sheet.add(edit self, kind: Kind) -> Size fails Refusal {
   claim fails == (old @size() == max_departments)
+  claim if fails { identical(self, old self) } else { is_without(old self, self, result) }
 
   if @size() == max_departments { fail Refusal.too_many }
   at = match kind {
@@ -161,9 +163,25 @@ fn Sheet.unused_name(self, kind: Kind) -> Name {
 // Removes a department's row and its column.
 pub fn Sheet.remove(edit self, at: Size) {
   require at < @size()
+  claim is_without(self, old self, at)
 
   _ = @departments.remove(at)
   for edit department in @departments { _ = department.usage.remove(at) }
+}
+
+// The smaller sheet lacks one row and its column. Every other figure has the same provider and
+// user.
+spec fn is_without(smaller: Sheet, larger: Sheet, missing: Int) -> Bool {
+  0 <= missing < larger.size()
+    and smaller.size() == larger.size() - 1
+    and every at, kept in smaller.departments {
+      full = larger.departments[if at < missing { at } else { at + 1 }]
+      kept.name == full.name
+        and kept.kind == full.kind
+        and kept.cost == full.cost
+        and kept.unit == full.unit
+        and kept.usage == full.usage.without(missing)
+    }
 }
 
 // Doubles every usage figure for one service.
