@@ -67,6 +67,8 @@ fn pass_cent_to_next(edit splits: List<Split>, teams: Size, from: Int, to: Int) 
 
   at = splits.find_where(it => it.can_move_cent(from, to))
     else panic("each link of a chain has a cent to move")
+
+  // allow(slow-guard): It repeats just one of the tests that were made above.
   splits[at].move_cent(from, to)
 }
 

@@ -27,6 +27,9 @@ pub fn Split.new(cost: Cost, take weights: List<Integer>) -> Split {
   claim terminates
 
   whole = total_of(weights)
+  if weights.any(weight => sign_of(weight) < 0) or sign_of(whole) <= 0 {
+    panic("these aren't shares")
+  }
 
   // The fraction of a cent that each part leaves over is carried to the next.
   var parts = List<Int>(), carry = Integer.from_int(0)
@@ -105,7 +108,7 @@ pub fn Split.can_move_cent(self, from: Int, to: Int) -> Bool {
 // Moves a cent from a part that was rounded up to one that was rounded down.
 pub fn Split.move_cent(edit self, from: Int, to: Int) {
   require 0 <= from < @parts.size and 0 <= to < @parts.size
-  proved require @error(from) > 0 and @error(to) < 0
+  require @can_move_cent(from, to)
   claim @has_same_shares(old self)
   claim every at in 0..@parts.size {
     @error(at) == (old self).error(at) + change_at(at, from, to, @whole.value())
