@@ -69,5 +69,7 @@ test "a file that isn't a sheet is refused, and changes nothing" {
   expect tab.is_visible("a.csv wasn't opened. In the row for IT, “lots” isn't a cost.")
   open_file(tab, "b.xlsx", [0x50, 0x4b, 0xff])
   expect tab.is_visible("b.xlsx wasn't opened. Save it as “CSV UTF-8” first.")
+  open_file(tab, "c.csv", ",".repeat(1_000_001))
+  expect tab.is_visible("c.csv wasn't opened. It's too large to be a sheet.")
   expect tab.is_disabled("Undo")
 }

@@ -1,6 +1,7 @@
 // The figures that these tests expect were worked out apart from this program, in exact fractions.
 import test_tabs { css, open_tab, role }
-import ./steps { enter, paste, rows }
+import ./rules/helpers { sheet_of, support, team }
+import ./steps { enter, open_sheet, paste, rows }
 
 with test_tabs
 
@@ -53,6 +54,53 @@ test "a circle of three, a department that serves nobody and those that feed it 
     "Computer support serves only departments that are stuck.",
     "Personnel office serves only departments that are stuck.",
   ]
+}
+
+test "two circles whose rows are mixed are each named apart, and marked in the grid" {
+  tab = open_tab("/")
+  open_sheet(tab, sheet_of([
+    team("Shop"),
+    support("A", 1, [0, 0, 0, 0, 1]),
+    support("B", 1, [0, 0, 0, 0, 0, 1]),
+    support("Free", 1, [1, 1, 1]),
+    support("C", 1, [0, 1]),
+    support("D", 1, [0, 0, 1]),
+  ]))
+  expect tab.texts(css("#blocked li"))
+    == ["A and C serve only one another.", "B and D serve only one another."]
+  expect tab.texts(css("#sheet .stuck .department")) == ["A", "B", "C", "D"]
+}
+
+test "every figure goes with the right name when teams and support departments alternate" {
+  // IT = 700 + HR / 4 and HR = 140 + 70 + IT / 2, which makes them 860 and 640. North bears 4/7 of
+  // each dollar of IT's, and 1/7 of each of HR's or Legal's.
+  tab = open_tab("/")
+  open_sheet(tab, sheet_of([
+    team("North", cost: 1_00),
+    support("IT", 700_00, [10_000, 0, 0, 0, 10_000]),
+    support("Legal", 70_00, [0, 0, 0, 0, 10_000]),
+    team("South", cost: 2_00),
+    support("HR", 140_00, [0, 10_000, 0, 30_000]),
+  ]))
+  expect rows(tab, "#results") == [
+    "North | $431.00 | $701.00 | −$270.00",
+    "South | $482.00 | $142.00 | +$340.00",
+    "Left with Legal | $0.00 | $70.00 | −$70.00",
+    "Total | $913.00 | $913.00 | $0.00",
+  ]
+  expect tab.is_visible("Adds up to the original costs of $913.00, to the cent.")
+  tab.click(role(:button, "South"))
+  expect rows(tab, "#breakdown") == [
+    "IT 42.9% of its cost | $300.00 | $0.00 | +$300.00",
+    "Legal 85.7% of its cost | $60.00 | $0.00 | +$60.00",
+    "HR 85.7% of its cost | $120.00 | $140.00 | −$20.00",
+    "South its own cost | $2.00 | $2.00 | $0.00",
+    "Total | $482.00 | $142.00 | +$340.00",
+  ]
+  expect tab.is_visible("It's charged $480.00 for support, on top of its own cost.")
+  expect tab.texts(css("#flow .name")) == ["IT", "Legal", "HR", "North", "South"]
+  expect tab.texts(css("#flow .amount")) == ["$700.00", "$70.00", "$140.00", "$430.00", "$480.00"]
+  expect tab.texts(css("#working strong")) == ["$860.00", "$70.00", "$640.00"]
 }
 
 test "the first team is broken down by source until another is selected" {

@@ -13,6 +13,16 @@ test "the sheet and its title are there after a reload" {
   expect rows(tab, "#results")[0] == "Books | $119,110.22 | $117,007.00 | +$2,103.22"
 }
 
+test "the largest figures keep their last digits after a reload, and Undo starts afresh" {
+  tab = open_tab("/")
+  enter(tab, 0, 2, "999,999,999,999.99")
+  enter(tab, 0, 9, "999,999,999,999.9999")
+  tab.reload()
+  expect rows(tab, "#sheet")[0].contains("| $999,999,999,999.99 |")
+  expect rows(tab, "#sheet")[0].ends_with(" 999,999,999,999.9999")
+  expect tab.is_disabled("Undo")
+}
+
 test "Undo takes back a whole paste or a removal, and Redo repeats it" {
   tab = open_tab("/")
   at_first = rows(tab, "#sheet")

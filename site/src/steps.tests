@@ -1,5 +1,7 @@
 // What a person does on the page, and how the page tests read it back.
 import test_tabs { BrowserTab, css }
+import ./rules/csv_files
+import ./rules/sheet { Sheet }
 
 pub const grid = "#sheet [role=grid]"
 
@@ -25,6 +27,11 @@ pub fn enter(tab: BrowserTab, row: Int, column: Int, text: Str) {
 pub fn paste(tab: BrowserTab, row: Int, column: Int, text: Str) {
   go_to(tab, row, column)
   tab.paste(css(grid), text)
+}
+
+pub fn open_sheet(tab: BrowserTab, sheet: Sheet) {
+  tab.add_file("sheet.csv", "text/csv", csv_files.write_sheet(sheet))
+  tab.type(css("input[type=file]"), "sheet.csv")
 }
 
 // The rows of the table that's inside `selector`, each with " | " between its cells.

@@ -1,9 +1,8 @@
 import random
 import test_tabs { css, open_tab }
-import ./rules/csv_files
 import ./rules/figures { max_cost, max_usage }
 import ./rules/helpers { sheet_of, support, team }
-import ./steps { enter, rows }
+import ./steps { enter, open_sheet, rows }
 
 with test_tabs
 
@@ -16,8 +15,7 @@ test "the fullest sheet, with the largest figures, is solved and shown in full" 
   }))
 
   tab = open_tab("/")
-  tab.add_file("full.csv", "text/csv", csv_files.write_sheet(sheet))
-  tab.type(css("input[type=file]"), "full.csv")
+  open_sheet(tab, sheet)
   enter(tab, 0, 2, "0")
   expect rows(tab, "#results")[10]
     == "Total | $34,999,999,999,999.65 | $34,999,999,999,999.65 | $0.00"

@@ -1,4 +1,4 @@
-import ./helpers { random_sheet, sheet_of, support, team }
+import ./helpers { large_sheet, random_sheet, sheet_of, support, team }
 import ./methods { settle }
 import ./network { Network }
 
@@ -6,6 +6,11 @@ const top = "Department,Kind,Own cost,Unit"
 
 test "a sheet reads back as it was written" (seed: u64) {
   sheet = random_sheet(seed)
+  expect read_sheet("Test", write_sheet(sheet)) == sheet
+}
+
+test "a large sheet reads back too" (seed: u64) {
+  sheet = large_sheet(seed)
   expect read_sheet("Test", write_sheet(sheet)) == sheet
 }
 
@@ -58,4 +63,22 @@ test "the results have each team's sources, and totals" {
     "Left with A,0.00,8.00,-8.00,0.00,0.00,0.00",
     "Total,12.05,12.05,0.00,0.05,8.00,4.00",
   ]
+}
+
+test "the exported results add up along each row, and down each column to the costs" (seed: u64) {
+  sheet = random_sheet(seed)
+  :settled(charges) = settle(Network.of(sheet)) else return
+  var rows = csv.rows(write_results(sheet, charges), ',')[1..].map(row => {
+    row[1..].map(text => text.replace(".", "").to_int() else panic("it isn't an amount"))
+  })
+
+  for row in rows {
+    expect row[0] - row[1] == row[2] and row[3..].sum() == row[0]
+  }
+
+  totals = rows.pop() else panic("there's no total")
+  for column, total in totals { expect rows.sum(row => row[column]) == total }
+
+  expect totals[..2] == [sheet.total_cost(), sheet.total_cost()]
+  expect totals[4..] == sheet.positions_of(:support).map(at => Int(sheet.departments[at].cost))
 }

@@ -131,10 +131,31 @@ test "every charge, and every part of one, is less than a cent from the model's"
   expect_as_in_model(sheet, charges, is_direct)
 }
 
-// The proofs only cover calls that return, so these tests are what shows that large sheets do.
+// It isn't proved that the solver always finds its answer, so these tests are what shows that.
 fn expect_settled_as_in_model(sheet: Sheet) {
   charges = charges_of(sheet.departments)
   for is_direct in [false, true] { expect_as_in_model(sheet, charges, is_direct) }
+}
+
+test "every pattern of service among three support departments and two teams is solved or blocked" {
+  set_time_limit(120s)
+  var settled = 0
+  for pattern in 0..1 << 12 {
+    supports = List.filled_by(3, at => {
+      var usage: List<Usage> = List.filled_by(4, user => (pattern >> (4 * at + user)) & 1)
+      usage.insert(at, 0)
+      support("S{at}", 100 + at, usage)
+    })
+
+    sheet = sheet_of(supports + [team("X"), team("Y", cost: 7)])
+    :settled(charges) = settle(Network.of(sheet)) else continue
+    for is_direct in [false, true] { expect_as_in_model(sheet, charges, is_direct) }
+
+    settled += 1
+  }
+
+  // Three, two or one of them serve a team, each in 3 ways, and the others have a path to those.
+  expect settled == 27 * 64 + 3 * 9 * 48 + 3 * 3 * 32
 }
 
 test "a large sheet with a way out is settled, and agrees with the model" (seed: u64) {
