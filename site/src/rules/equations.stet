@@ -102,14 +102,8 @@ fn eliminate(equations: [Equation]) -> Solution {
   var rows = equations.map(it => (it.coefficients + it.constants).map(n => Integer.from_int(n)))
   var last_pivot = Integer.from_int(1)
   for step in 0..size {
-    invariant rows.size == size
-      and every row in rows { row.size == size + equations[0].constants.size }
-
     pivot_row = copy rows[step]
     for at in 0..size {
-      invariant rows.size == size
-        and every row in rows { row.size == size + equations[0].constants.size }
-
       if at != step { clear_column(edit rows[at], pivot_row, step, last_pivot) }
     }
 

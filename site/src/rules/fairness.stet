@@ -62,13 +62,6 @@ pub proof fn direct_parts_follow_the_usage(sheet: Sheet, charges: Charges, team:
   if total > 0 {
     one_step_is_enough(charges.direct, usage, team, source)
     prove usage[source][team] * total == provider.usage[team] * usage[source].sum()
-    same_fraction_is_as_near(
-      charges.direct.part_of(team, source),
-      provider.cost * usage[source][team],
-      usage[source].sum(),
-      provider.cost * provider.usage[team],
-      total,
-    )
   } else {
     allocation.bearer_keeps_its_cost(charges.direct, usage, source)
   }

@@ -67,10 +67,10 @@ pub fn search(links: [List<Int>], start: Int) -> Search {
 
   var done = 0
   while done < found.nearest_first.size {
-    invariant found.is_sound(links, start) and found.is_reached[start]
     invariant found.nearest_first.size == found.is_reached.count(it => it)
     decreases links.size - done
-    invariant 0 <= done <= found.nearest_first.size
+
+    // Every link from a node that's done has been followed.
     invariant every at in 0..done {
       every to in links[found.nearest_first[at]] { found.is_reached[to] }
     }
@@ -99,11 +99,4 @@ fn Search.step(edit self, from: Int, to: Int) {
   @is_reached[to] = true
   @nearest_first.push(to)
   @path_to[to] = @path_to[from] + [to]
-}
-
-pub proof fn path_stays_inside(links: [List<Int>], group: [Bool], path: [Int], from: Int, to: Int) {
-  require is_path(links, path, from, to) and has_no_exit(links, group) and group[from]
-  claim group[to]
-
-  prove every at in 0..path.size { group[path[at]] }
 }

@@ -6,7 +6,6 @@ import ./fairness
 import ./methods { Charges }
 import ./network { Network }
 import ./sheet { Sheet }
-import ./split { rounding_does_no_harm }
 
 part proofs/report
 

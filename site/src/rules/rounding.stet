@@ -18,7 +18,6 @@ pub fn even_out(edit splits: List<Split>, teams: Size) {
   claim terminates
 
   loop {
-    invariant have_same_shares(splits, old splits)
     decreases sum_of_squares(errors_of(splits, teams))
 
     chain = next_chain(splits, teams) else return
@@ -42,8 +41,8 @@ fn pass_cent(edit splits: List<Split>, teams: Size, chain: [Int]) {
   claim terminates
 
   for link in 1..chain.size {
-    invariant have_same_shares(splits, old splits)
-    invariant has_cent_moved(splits, old splits, teams, chain[0], chain[link - 1])
+    // No team is in the chain twice, so an earlier link can't use up the cent that a later one
+    // needs.
     invariant every later in link..chain.size { can_pass(splits, chain[later - 1], chain[later]) }
 
     pass_cent_to_next(edit splits, teams, chain[link - 1], chain[link])
@@ -120,17 +119,17 @@ fn next_chain(splits: [Split], teams: Size) -> List<Int>? {
   spec var searched: [[Bool]] = []
   for from in 0..teams {
     invariant searched.size == from
+
+    // No chain starts at a team that's been tried.
     invariant every team, group in searched {
       has_no_taker(splits, passes, cent.value(), team, group)
     }
 
     found = reach.search(passes, from)
     if first_below(found.nearest_first, errors, errors[from].sub(cent)) is some(last) {
-      proof path_is_a_chain(splits, teams, passes, found.path_to[last], from, last)
       return found.path_to[last]
     }
 
-    prove has_no_taker(splits, passes, cent.value(), from, found.is_reached)
     spec searched = searched + [found.is_reached]
   }
 
@@ -158,9 +157,7 @@ fn first_below(teams: [Int], errors: [Integer], bar: Integer) -> Int? {
 fn team_errors(splits: [Split], teams: Size, excesses: [List<Integer>]) -> List<Integer> {
   proved require are_excesses(splits, teams, excesses)
   claim result.size == teams
-  claim every team, error in result { error.value() == total_error(splits, team) } by {
-    excesses_add_up(splits, teams, excesses, team)
-  }
+  claim every team, error in result { error.value() == total_error(splits, team) }
 
   claim never panics
   claim terminates
@@ -197,7 +194,6 @@ fn takers(excesses: [List<Integer>], teams: Size, from: Int) -> List<Int> {
   var found = List<Int>()
   for to in 0..teams {
     invariant every other in found { 0 <= other < to }
-    invariant every other in 0..to { found.has(other) == has_cent_to_pass(excesses, from, other) }
 
     if excesses.any(row => sign_of(row[from]) > 0 and sign_of(row[to]) < 0) { found.push(to) }
   }

@@ -93,15 +93,11 @@ pub proof fn exact_shares_add_up(usage: [[Usage]], bearers: [Int], columns: [[In
     and are_bearers(usage, bearers)
     and columns.size == bearers.size
   require every at, column in columns { are_exact_shares(usage, bearers[at], column, whole) }
-  claim every source in 0..usage.size { columns.sum(column => column[source]) == whole } by {
-    prove totals_of(columns, usage.size)[source] == whole
-  }
+  claim every source in 0..usage.size { columns.sum(column => column[source]) == whole }
 
   ones = range_list(0, usage.size).map(_ => 1)
   totals = totals_of(columns, usage.size)
-  prove every row in usage { sum_of_products(row, ones) == row.sum() } by {
-    products_with_ones(row, ones)
-  }
+  prove every row in usage { sum_of_products(row, ones) == row.sum() }
 
   totals_are_averages(usage, columns, ones)
   prove every source in 0..usage.size {

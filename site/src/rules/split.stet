@@ -39,7 +39,6 @@ pub fn Split.new(cost: Cost, take weights: List<Integer>) -> Split {
       == cost * weights[..at].sum(it => it.value())
 
     prove weight.value() <= whole.value()
-    prove weight.value() * cost <= whole.value() * cost
     due = weight.mul_int(cost).add(carry).div_rem_floor(whole) else panic("the whole is positive")
     parts.push(due.quotient.to_int() else panic("a part is no more than the cost"))
     carry = due.remainder
@@ -130,7 +129,4 @@ pub proof fn rounding_does_no_harm(split: Split, at: Int) {
   require 0 <= at < split.parts.size
   claim 0 <= split.parts[at] <= split.cost
   claim if split.weights[at].value() == 0 { split.parts[at] == 0 }
-
-  prove split.weights[at].value() <= split.whole.value()
-  prove split.cost * split.weights[at].value() <= split.cost * split.whole.value()
 }

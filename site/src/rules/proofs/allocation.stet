@@ -73,7 +73,6 @@ proof fn equation_is_an_average(
     if bearers.has(last) {
       prove providers == providers_among(last, bearers)
     } else {
-      prove providers == providers_among(last, bearers) + [last]
       picks_one_more(coefficients, shares, providers_among(last, bearers), last)
       prove coefficients[last] * shares[last] + row[last] * shares[last]
         == if last == provider { row.sum() * shares[provider] } else { 0 }
@@ -85,9 +84,6 @@ proof fn picks_one_more(left: [Int], right: [Int], positions: [Int], at: Int) {
   require left.size == right.size and 0 <= at < left.size
   claim sum_of_products(pick(left, positions + [at]), pick(right, positions + [at]))
     == sum_of_products(pick(left, positions), pick(right, positions)) + left[at] * right[at]
-
-  prove pick(left, positions + [at]) == pick(left, positions) + [left[at]]
-  prove pick(right, positions + [at]) == pick(right, positions) + [right[at]]
 }
 
 proof fn solution_is_exact(
@@ -114,7 +110,6 @@ proof fn solution_is_exact(
   claim are_exact_shares(usage, bearers[at], shares, solution.denominator.value())
 
   prove every unknown, provider in providers { providers.find(provider) == unknown }
-  prove every source in 0..usage.size { shares[source] == found.numerators[source][at].value() }
   prove every source in 0..usage.size {
     if bearers.has(source) {
       shares[source] == if source == bearers[at] { solution.denominator.value() } else { 0 }
@@ -165,7 +160,6 @@ proof fn rows_are_shares(usage: [List<Usage>], bearers: [Int], found: Solution) 
       found.answers_to(at, usage.size),
       whole,
     )
-    prove found.answers_to(at, usage.size)[source] == found.numerators[source][at].value()
   }
 
   columns = range_list(0, bearers.size).map(at => found.answers_to(at, usage.size))

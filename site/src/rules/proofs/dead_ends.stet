@@ -26,8 +26,6 @@ proof fn drains_into_users(network: Network, from: Int, to: Int) {
   require 0 <= from < network.size() and 0 <= to < network.size()
 
   claim if from == to or network.serves(from, to) { drains_into(network, from, to) }
-
-  unfold drains_into(network, from, to)
 }
 
 proof fn drains_onward(network: Network, from: Int, via: Int, to: Int) {
@@ -36,17 +34,11 @@ proof fn drains_onward(network: Network, from: Int, via: Int, to: Int) {
   require drains_into(network, from, via) and drains_into(network, via, to)
 
   claim drains_into(network, from, to)
-
-  unfold drains_into(network, from, via)
-  unfold drains_into(network, via, to)
-  unfold drains_into(network, from, to)
 }
 
 proof fn drains_to_no_way_out(network: Network, from: Int, to: Int) {
   require has_no_way_out(network, from) and drains_into(network, from, to)
   claim has_no_way_out(network, to)
-
-  unfold drains_into(network, from, to)
 }
 
 // What a search reaches is a closed group, and is inside every other that has its start.
@@ -68,13 +60,5 @@ proof fn search_finds_drainage(
 
   prove every group: List<Bool> {
     if is_closed(network, group) and group[from] { is_within(found.is_reached, group) }
-  } by {
-    prove every to in 0..network.size() {
-      if found.is_reached[to] { group[to] }
-    } by {
-      reach.path_stays_inside(users, group, found.path_to[to], from, to)
-    }
   }
-
-  prove is_closed(network, found.is_reached)
 }

@@ -75,14 +75,6 @@ proof fn parts_are_near(
         exact,
         whole,
       )
-      prove whole * split.weights[at].value() == split.whole.value() * exact[source]
-      same_fraction_is_as_near(
-        split.parts[at],
-        split.cost * split.weights[at].value(),
-        split.whole.value(),
-        split.cost * exact[source],
-        whole,
-      )
     }
   }
 }
@@ -105,19 +97,8 @@ proof fn charge_is_near(
     cent = splits[0].whole.value()
     prove every split in splits { split.whole.value() == own[bearer] }
     shares.exact_shares_are_unique(usage, bearer, own, cent, exact, whole)
-    prove every source, split in splits {
-      whole * split.weights[at].value() == cent * exact[source]
-    }
 
     errors_add_up(splits, at, cent, exact, whole)
-    charge = allocated.charges[at]
-    same_fraction_is_as_near(
-      charge,
-      charge * cent - rounding.total_error(splits, at),
-      cent,
-      due,
-      whole,
-    )
   }
 }
 
@@ -136,18 +117,6 @@ proof fn errors_add_up(splits: [Split], at: Int, cent: Int, exact: [Int], whole:
     errors_add_up(splits[..last], at, cent, exact[..last], whole)
     prove splits.map(split => split.cost)[..last] == splits[..last].map(split => split.cost)
   }
-}
-
-proof fn same_fraction_is_as_near(
-  cents: Int,
-  numerator: Int,
-  whole: Int,
-  other_numerator: Int,
-  other_whole: Int,
-) {
-  require other_whole > 0 and numerator * other_whole == other_numerator * whole
-  require is_within_a_cent(cents, numerator, whole)
-  claim is_within_a_cent(cents, other_numerator, other_whole)
 }
 
 proof fn direct_row_is_as_typed(sheet: Sheet, source: Int) {
@@ -187,13 +156,6 @@ proof fn one_step_is_enough(allocated: Allocation, usage: [[Usage]], bearer: Int
     prove are_exact_shares(usage, bearer, exact, split.whole.value())
     one_product_counts(row, exact, bearer)
     prove row.sum() * exact[source] == row[bearer] * split.whole.value()
-    same_fraction_is_as_near(
-      split.parts[at],
-      split.cost * exact[source],
-      split.whole.value(),
-      split.cost * row[bearer],
-      row.sum(),
-    )
   }
 }
 

@@ -6,7 +6,6 @@ proof fn gcd_doubles(a: Usage, b: Usage) {
   if a != 0 or b != 0 {
     single = a.gcd(b)
     double = (2 * a).gcd(2 * b)
-    prove (2 * a) % (2 * single) == 0 and (2 * b) % (2 * single) == 0
 
     // Each side of the claim divides the other. This is one way round.
     prove double % (2 * single) == 0

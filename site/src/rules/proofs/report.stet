@@ -36,9 +36,7 @@ proof fn charges_add_up(allocated: Allocation, sheet: Sheet, shown: [Int], amoun
 
   // So a charge that isn't shown is zero.
   prove every at, charge in allocated.charges { charge >= 0 } by {
-    prove every split in allocated.splits { split.parts[at] >= 0 } by {
-      rounding_does_no_harm(split, at)
-    }
+    prove every split in allocated.splits { split.parts[at] >= 0 }
   }
 
   all = range_list(0, sheet.size()).map(at => allocated.charge_of(at))
@@ -79,8 +77,6 @@ proof fn parts_add_up(allocated: Allocation, team: Int, shown: [Int], amounts: [
 
   if allocated.bearers.find(team) is some(at) {
     picking_keeps_sum(allocated.splits.map(split => split.parts[at]), shown, amounts)
-  } else {
-    prove every amount in amounts { amount == 0 }
   }
 }
 

@@ -6,16 +6,6 @@ spec fn are_excesses(splits: [Split], teams: Int, excesses: [List<Integer>]) -> 
   }
 }
 
-proof fn excesses_add_up(splits: [Split], teams: Int, excesses: [List<Integer>], team: Int) {
-  require are_excesses(splits, teams, excesses) and 0 <= team < teams
-  claim excesses.sum(row => row[team].value()) == total_error(splits, team)
-
-  last = splits.size - 1
-  if last >= 0 {
-    excesses_add_up(splits[..last], teams, excesses[..last], team)
-  }
-}
-
 spec fn has_cent_to_pass(excesses: [List<Integer>], from: Int, to: Int) -> Bool {
   require every row in excesses { 0 <= from < row.size and 0 <= to < row.size }
 
@@ -77,12 +67,9 @@ proof fn no_chain_means_even(splits: [Split], teams: Int, passes: [List<Int>], s
     if downstream[team] { errors[team] > -cent }
   }
 
-  prove has_no_exit(passes, downstream)
   group_is_not_overcharged(splits, teams, downstream)
   sums_in_and_out(downstream, rest, errors)
   sum_in_has_its_terms_sign(rest, errors)
-  prove every team in 0..teams { errors[team] > -cent }
-  prove every team in 0..teams { errors[team] == total_error(splits, team) }
 }
 
 spec fn is_downstream(searched: [[Bool]], errors: [Int], to: Int) -> Bool {
@@ -119,32 +106,14 @@ proof fn group_is_not_overcharged(splits: [Split], teams: Int, group: [Bool]) {
 
   rest = group.map(it => not it)
   last = splits.size - 1
-  if last < 0 {
-    prove every error in errors { error == 0 }
-    sum_in_has_its_terms_sign(group, errors)
-  } else {
-    prove every from in 0..teams {
-      every to in 0..teams {
-        if can_pass(splits[..last], from, to) { can_pass(splits, from, to) }
-      }
-    }
-
+  if last >= 0 {
     group_is_not_overcharged(splits[..last], teams, group)
     own = range_list(0, teams).map(team => splits[last].error(team))
     errors_cancel(splits[last], own)
-    prove own.sum() == 0
-    prove every from in 0..teams {
-      every to in 0..teams {
-        if group[from] and own[from] > 0 and own[to] < 0 {
-          can_pass(splits, from, to) and not rest[to]
-        }
-      }
-    }
 
     sums_in_and_out(group, rest, own)
     sum_in_has_its_terms_sign(group, own)
     sum_in_has_its_terms_sign(rest, own)
-    prove sum_in(group, own) <= 0
     sums_add(group, errors_of(splits[..last], teams), own, errors)
   }
 }
@@ -217,20 +186,6 @@ spec fn would_help(splits: [Split], chain: [Int]) -> Bool {
     and chain.size > 0
     and total_error(splits, chain[chain.size - 1])
       < total_error(splits, chain[0]) - splits[0].whole.value()
-}
-
-proof fn path_is_a_chain(
-  splits: [Split],
-  teams: Int,
-  passes: [List<Int>],
-  path: [Int],
-  from: Int,
-  to: Int,
-) {
-  require splits.size > 0
-    and are_passes(splits, teams, passes)
-    and reach.is_path(passes, path, from, to)
-  claim is_chain(splits, teams, path)
 }
 
 spec fn has_cent_moved(after: [Split], before: [Split], teams: Int, from: Int, to: Int) -> Bool {

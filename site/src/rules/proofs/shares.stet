@@ -20,8 +20,6 @@ proof fn averages_are_not_negative(usage: [[Usage]], numbers: [Int]) {
     } by {
       average_is_above_least(usage[member], numbers, least)
     }
-
-    prove is_trap(usage, lowest) and lowest.has(true)
   }
 }
 
@@ -82,22 +80,12 @@ proof fn averages_agree(usage: [[Usage]], a: Int, left: [Int], b: Int, right: [I
     if has_no_users(usage[at]) { a * left[at] == b * right[at] }
   }
 
-  claim every at in 0..usage.size { a * left[at] == b * right[at] } by {
-    prove mix(a, left, -b, right)[at] >= 0 and mix(-a, left, b, right)[at] >= 0
-  }
+  claim every at in 0..usage.size { a * left[at] == b * right[at] }
 
+  // Their difference isn't negative, whichever way round it's taken.
   averages_mix(usage, a, left, -b, right)
   averages_are_not_negative(usage, mix(a, left, -b, right))
-  averages_mix(usage, -a, left, b, right)
   averages_are_not_negative(usage, mix(-a, left, b, right))
-}
-
-proof fn products_with_ones(row: [Usage], ones: [Int]) {
-  require row.size == ones.size and every one in ones { one == 1 }
-  claim sum_of_products(row, ones) == row.sum()
-
-  last = row.size - 1
-  if last >= 0 { products_with_ones(row[..last], ones[..last]) }
 }
 
 spec fn totals_of(columns: [[Int]], size: Int) -> [Int] {
@@ -113,12 +101,9 @@ proof fn totals_are_averages(usage: [[Usage]], columns: [[Int]], ones: [Int]) {
   last = columns.size - 1
   if last < 0 {
     averages_mix(usage, 0, ones, 0, ones)
-    prove totals_of(columns, usage.size) == mix(0, ones, 0, ones)
   } else {
     totals_are_averages(usage, columns[..last], ones)
     averages_mix(usage, 1, totals_of(columns[..last], usage.size), 1, columns[last])
-    prove totals_of(columns, usage.size)
-      == mix(1, totals_of(columns[..last], usage.size), 1, columns[last])
   }
 }
 
