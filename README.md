@@ -19,15 +19,19 @@ It's written in Stet, whose pages are experimental, and has only been tried in C
 
 ## Its rules
 
-The proofs are about the calculation, in site/src/rules, and cover each call that returns. That it does return, and that the page reads what's typed and shows what's calculated, is only tested.
+The proofs cover every sheet, from its figures to the lines of the results. They stop at both ends of that: reading what's typed, handing the right sheet to the calculation, and drawing its answer are only tested.
 
 | Rule | Proved | Only tested |
 |-|-|-|
-| The final charges add up to the original costs, to the cent. | They do, by both methods. In the final result the revenue teams bear it all. Each charge is the sum of its parts by source, each source's parts add up to its cost, and no part is negative. | Copying those figures to the tables, the picture and the CSV. |
-| Support departments that serve only one another are named, and block the result. | The result is blocked exactly when some group of support departments serves nobody outside itself. The departments found to be stuck are just the members of such groups. | Sorting them into circles, and naming them. |
-| Doubling every usage figure for one service changes nobody's charge. | Two sheets that differ only in that way have the same result, down to each odd cent. | That **Double row**, which lets you try it, doubles the right figures. |
+| Each team bears what the usage says. | A sheet that isn't blocked has just one set of exact shares. Each final charge, and each of its parts by source, is less than a cent from what they give. Each direct part is less than a cent from the cost × the team's usage ÷ all the teams' usage. By both methods, a team bears all of its own cost and none of another team's, and pays for no support if it used none. | Which team gets an odd cent. The full costs, rates and percentages. |
+| The final charges add up to the original costs, to the cent. | They do, by both methods, and so do the lines of the results, where every team has one with its own name and charges. In the final result the revenue teams bear it all. The lines of a breakdown have their own sources' names and parts, and add up to the team's charge. Each source's parts add up to its cost, and no part is negative. | Writing those lines in the tables. The Difference column, the charge for support alone, the picture and the CSV. |
+| Support departments that serve only one another are named, and block the result. | The result is blocked exactly when some group of support departments serves nobody outside itself. It lists each member of such a group once, and nobody else. The members of a listed circle all reach one another, and serve nobody outside it. The others are rightly listed as serving nobody, or as only feeding those that are stuck. | The order of that list, and turning it into names, sentences and the grid's badges. Until any usage is typed, the page says "No usage yet" in its place. |
+| Doubling every usage figure for one service changes nobody's charge. | Two sheets that differ only in that way have the same result, down to each odd cent. The change that **Double row** makes is just that, or else nothing if a figure would be too large. It only says that no charge has changed once the doubling has succeeded. | That the button picks the cursor's row, and saves the doubled sheet. |
+| Adding or removing a department disturbs no other. | Every other department keeps its name, kind, cost and unit, and each usage figure stays with its provider and its user. | Where a new one goes, that it's empty, and that names differ. |
 
-It isn't proved that each team gets the *right* share. The equations are solved in exact fractions, and the answer is checked against them on every call. Tests on random sheets compare each charge, and each part of one, with a model that works another way, and expect it to be less than a cent from exact. Saving, Undo and files are only tested.
+**The solver is checked on every call, and isn't proved.** Its answer is put back into the equations, and it panics if that's wrong, or if it would divide by zero. So a fault there would give no result, and never a wrong one, and the table is about the calls that return. It's proved that the check only passes a right answer, that working out the charges always ends, and that nothing else in that can panic, short of running out of memory or stack. That the solver does find its answer is tested against a model that works another way: on every pattern of service among three support departments and two teams, on random sheets of up to 36 departments, and on full sheets of the largest figures.
+
+Saving, Undo and files are only tested, as is that making the lines and the working never panics.
 
 ## What was decided where the brief is silent
 
@@ -43,7 +47,7 @@ It isn't proved that each team gets the *right* share. The equations are solved 
 
 ## The code
 
-- site/src/rules has the calculation. Begin at methods.stet, which claims the three rules.
+- site/src/rules has the calculation. Begin at methods.stet, which claims the brief's three rules. shares.stet defines an exact share, and fairness.stet claims what that means for a team. The lemmas are in its proofs/ folder.
 - site/src/state.stet has the open sheet and every change to it.
 - site/src/views draws the page, and the .tests files in site/src try it as a person would.
 

@@ -1,5 +1,6 @@
 // What `Charges.are_for` comes to for a team, in terms of the figures that were typed. `settle`
 // claims that of its result, so each of these holds for the charges on the page.
+import ./allocation { Allocation }
 import ./equations { sum_of_products }
 import ./figures { Usage }
 import ./methods { Charges, direct_usage }
@@ -8,7 +9,6 @@ import ./ratios
 import ./shares { are_exact_shares, has_no_users, is_within_a_cent }
 import ./sheet { Sheet }
 import ./split { Split }
-import ./allocation { Allocation }
 
 part proofs/fairness
 
