@@ -74,6 +74,20 @@ test "a whole square table can be pasted, with the teams' empty rows" {
   expect rows(tab, "#results")[0] == "Books | $726,000.00 | $726,000.00 | $0.00"
 }
 
+test "a support department that's pasted over a team gets its unit and its usage too" {
+  tab = open_tab("/")
+  paste(tab, 3, 0, "Legal\tSupport\t500\tcases\t1\t\t\t\t3\t")
+  expect rows(tab, "#sheet")[3] == "Legal | Support | $500.00 | cases | 25% 1 |  |  |  | 75% 3 | "
+}
+
+test "a block of usage that runs into a team's row is refused whole" {
+  tab = open_tab("/")
+  before = rows(tab, "#sheet")
+  paste(tab, 2, 7, "1\t2\n3\t4")
+  expect rows(tab, "#sheet") == before
+  expect tab.is_visible("Books is a revenue team, so its row takes no unit or usage.")
+}
+
 test "on a touch screen, a button opens the cell that was tapped" {
   tab = open_blank_tab()
   tab.add_touch_screen()
