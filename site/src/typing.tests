@@ -1,4 +1,5 @@
-import test_tabs { css, open_blank_tab, open_tab }
+import random
+import test_tabs { BrowserTab, css, open_blank_tab, open_tab }
 import ./steps { enter, go_to, names, paste, rows }
 
 with test_tabs
@@ -86,6 +87,45 @@ test "a block of usage that runs into a team's row is refused whole" {
   paste(tab, 2, 7, "1\t2\n3\t4")
   expect rows(tab, "#sheet") == before
   expect tab.is_visible("Books is a revenue team, so its row takes no unit or usage.")
+}
+
+// What the grid shows, without its badges, or each figure's share of its row.
+fn cells(tab: BrowserTab) -> List<List<Text>> {
+  rows(tab, "#sheet").map(row => row.split_text(" | ")
+    .list()
+    .map(cell => { (cell.cut_text("% ").1 else cell).replace(" stuck", "") }))
+}
+
+test "any paste shows in full, or else it has usage for a team and changes nothing" {
+  set_time_limit(120s)
+  var dice = random.new(u64(each(0..16)))
+  tab = open_tab("/")
+  before = cells(tab)
+  (top, left) = (dice.below(6), [0, 1, dice.below(10)][dice.below(3)])
+  (bottom, right) = (top + dice.below(6 - top), left + dice.below(10 - left))
+
+  var after = copy before, block = ""
+  for line in top..=bottom {
+    kind = ["Support", "Revenue"][dice.below(2)]
+    var row: List<Text> = ["New {line}", "{kind}", "${line}.50"]
+    for _ in 3..10 {
+      row.push(if kind == "Support" { "{1 + dice.below(999)}" } else { "" })
+    }
+
+    for column in left..=right { after[line][column] = row[column] }
+
+    block += "{row[left..right + 1].join("\t")}\n"
+
+    // A row that's made a team hides what it had.
+    for column in right + 1..10 {
+      if column >= 3 and after[line][1] == "Revenue" { after[line][column] = "" }
+    }
+  }
+
+  paste(tab, top, left, block)
+  fits = after.all(row => row[1] == "Support" or row[3..].all(cell => cell.is_empty()))
+  expect cells(tab) == if fits { after } else { before }
+  expect tab.screen().contains("its row takes no unit or usage") == not fits
 }
 
 test "on a touch screen, a button opens the cell that was tapped" {
