@@ -61,16 +61,13 @@ pub fn open(opened: Sheet) {
 
 pub fn set_title(title: Str) { _ = change((edit it) => it.title = title.trim()) }
 
-// Each edit has a department's name as it was, and the department as it should be. They're all made
-// or all refused.
 pub fn replace_departments(edits: [(Text, Department)]) {
-  var departments = copy @sheet.departments, selected = copy @selected_name
+  var selected = copy @selected_name
   for (name, edited) in edits {
-    if @sheet.position_of(name) is some(at) { departments[at] = edited }
     if name == @selected_name { selected = edited.name }
   }
 
-  if change(it => it = Sheet(it.title, departments)) { select(selected) }
+  if change(it => it = it.with_edits(edits)) { select(selected) }
 }
 
 pub fn add(kind: Kind) -> Size? {

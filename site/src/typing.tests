@@ -65,6 +65,8 @@ test "a department that's made a revenue team and changed back still has its fig
   tab = open_tab("/")
   enter(tab, 0, 1, "Revenue")
   expect rows(tab, "#sheet")[0] == "Computer support | Revenue | $180,000.00 |  |  |  |  |  |  | "
+  paste(tab, 0, 2, "1\t\t0\t0\t\t")
+  enter(tab, 0, 2, "180000")
   enter(tab, 0, 1, "Support")
   expect rows(tab, "#sheet")[0] == computer_row
 }

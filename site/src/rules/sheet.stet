@@ -29,14 +29,29 @@ pub data Department {
 
 pub Department is Json
 
-pub type Refusal = too_many | same_name(Text) | too_large
+pub type Refusal = too_many | same_name(Text) | too_large | not_a_service(Text)
 
 pub fn Refusal.message(self) -> Text {
   match self {
     :too_many => "A sheet holds up to {max_departments} departments."
     :same_name(name) => "Two departments can't both be called {name}."
     :too_large => "Those figures are too large to double."
+    :not_a_service(name) => "{name} is a revenue team, so its row takes no unit or usage."
   }
+}
+
+// What a department becomes when its row is typed or pasted over. A team's row hides its unit and
+// usage, so nothing new may go there, and blanks leave what's hidden as it is.
+pub fn Department.edited_to(self, typed: Department) -> Department fails Refusal {
+  require typed.usage.size == @usage.size
+
+  if @kind == :support or typed.kind == :support { return typed }
+  if not typed.unit.is_empty() and typed.unit != @unit { fail Refusal.not_a_service(@name) }
+  for user, figure in typed.usage {
+    if figure != 0 and figure != @usage[user] { fail Refusal.not_a_service(@name) }
+  }
+
+  Department { ..typed, unit: @unit, usage: @usage }
 }
 
 pub type Sheet { pub title: Text, pub readonly departments: List<Department> }
@@ -131,6 +146,18 @@ pub spec fn Sheet.charged_table(self) -> [[Usage]] {
 pub fn Sheet.awaits_usage(self) -> Bool {
   supports = @positions_of(:support)
   not supports.is_empty() and supports.all(at => @departments[at].usage.sum() == 0)
+}
+
+// Each edit has a department's name as it was, and its row as it's been typed. They're all made or
+// all refused.
+pub fn Sheet.with_edits(self, edits: [(Text, Department)]) -> Sheet fails Refusal {
+  var departments = copy @departments
+  for (name, typed) in edits {
+    at = @position_of(name) else panic("an edit is for one of the sheet's rows")
+    departments[at] = @departments[at].edited_to(typed)
+  }
+
+  Sheet(@title, departments)
 }
 
 // Adds an empty department after the others of its kind, and returns its position.

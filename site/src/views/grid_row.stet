@@ -64,8 +64,3 @@ pub fn GridRow.department(self, size: Size) -> Department {
     usage: typed[..size].map(text => read_usage(text) else panic("a UsageText reads")),
   }
 }
-
-// A revenue team provides no service, so it has no unit and no usage to type.
-pub fn GridRow.can_edit(self, field: Str) -> Bool {
-  @kind == :support or field is "name" | "kind" | "cost"
-}

@@ -15,8 +15,9 @@ pub view SheetGrid() {
   live sheet = state.sheet
   live rows = List.filled_by(@sheet.size(), at => GridRow(at, @sheet.departments[at]))
   live table = data_table.table(@rows, row => row.name, columns(@sheet), is_paged: false)
-  live cursor =
-    grid.cursor(@table, can_edit: (row, field) => row.can_edit(field), on.edit: save(value))
+
+  // A paste would skip a locked cell without a word, so none is locked, and the sheet refuses instead.
+  live cursor = grid.cursor(@table, can_edit: (_, _) => true, on.edit: save(value))
 
   live current = @cursor.cell.map(cell => cell.line) else 0
 
