@@ -130,6 +130,15 @@ test "any paste shows in full, or else it has usage for a team and changes nothi
   expect tab.screen().contains("its row takes no unit or usage") == not fits
 }
 
+test "the grid says that a paste changed its cells only if it did" {
+  // The last two are each way that the sheet can refuse an edit.
+  (column, block, is_kept) = each((0, "A\nB", true), (0, "A\nA", false), (7, "1\n2", false))
+  tab = open_tab("/")
+  paste(tab, 2, column, block)
+  expect tab.is_enabled("Undo") == is_kept
+  expect tab.has_text(css("#sheet"), "Changed 2 cells") == is_kept
+}
+
 test "on a touch screen, a button opens the cell that was tapped" {
   tab = open_blank_tab()
   tab.add_touch_screen()
