@@ -61,13 +61,16 @@ pub fn open(opened: Sheet) {
 
 pub fn set_title(title: Str) { _ = change((edit it) => it.title = title.trim()) }
 
-pub fn replace_departments(edits: [(Text, Department)]) {
+// Returns false if the edits are refused.
+pub fn replace_departments(edits: [(Text, Department)]) -> Bool {
   var selected = copy @selected_name
   for (name, edited) in edits {
     if name == @selected_name { selected = edited.name }
   }
 
-  if change(it => it = it.with_edits(edits)) { select(selected) }
+  if not change(it => it = it.with_edits(edits)) { return false }
+  select(selected)
+  true
 }
 
 pub fn add(kind: Kind) -> Size? {

@@ -16,14 +16,24 @@ pub view SheetGrid() {
   live rows = List.filled_by(@sheet.size(), at => GridRow(at, @sheet.departments[at]))
   live table = data_table.table(@rows, row => row.name, columns(@sheet), is_paged: false)
 
-  // A paste would skip a locked cell without a word, so none is locked, and the sheet refuses instead.
-  live cursor = grid.cursor(@table, can_edit: (_, _) => true, on.edit: save(value))
+  var refusals = 0
+
+  // No cell is locked, since a paste would skip it and keep the rest. The sheet refuses instead.
+  live cursor =
+    grid.cursor(@table, can_edit: (_, _) => true, on.edit: if not save(value) { @refusals += 1 })
 
   live current = @cursor.cell.map(cell => cell.line) else 0
 
   // An entry that's still open was typed for the sheet as it was, whose columns may have moved.
   task drop_stale_entry {
     restart on @sheet
+
+    if @cursor.editing is not none { @cursor.cancel() }
+  }
+
+  // The grid says "Changed 2 cells" of any paste that it hands over. Canceling takes that back.
+  task retract_news {
+    restart on @refusals
 
     @cursor.cancel()
   }
@@ -72,7 +82,7 @@ pub view SheetGrid() {
   </section>
 }
 
-fn save(edits: [grid.Edit<GridRow>]) {
+fn save(edits: [grid.Edit<GridRow>]) -> Bool {
   size = state.sheet.size()
   state.replace_departments(edits.map(it => (copy it.before.name, it.after.department(size))))
 }
