@@ -1,4 +1,4 @@
-import test_tabs { css, open_tab }
+import test_tabs { BrowserTab, css, open_tab }
 import ./steps { enter, go_to, names, paste, rows }
 
 with test_tabs
@@ -53,6 +53,22 @@ test "two tabs keep each other's changes, and Undo can't erase the other's" {
   enter(second, 1, 0, "HR")
   expect names(first)[..2] == ["IT", "HR"] and names(second)[..2] == ["IT", "HR"]
   expect first.is_disabled("Undo")
+}
+
+// Another tab renames Books while this one is frozen, or has gone Back. Returns what it saved.
+fn rename_unheard(tab: BrowserTab) -> Text {
+  newer = (tab.stored(:unsent, "sheet") else panic("nothing is saved")).replace("Books", "Novels")
+  tab.store(:unsent, "sheet", newer, is_heard: false)
+  newer
+}
+
+test "a tab that hasn't heard of another's change doesn't erase it" {
+  tab = open_tab("/")
+  enter(tab, 0, 0, "IT")
+  _ = rename_unheard(tab)
+  enter(tab, 1, 0, "HR")
+  tab.reload()
+  expect names(tab)[3] == "Novels"
 }
 
 test "an entry that's open when another tab moves the columns isn't saved in the wrong one" {
