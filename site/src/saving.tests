@@ -71,6 +71,29 @@ test "a tab that hasn't heard of another's change doesn't erase it" {
   expect names(tab)[3] == "Novels"
 }
 
+test "any change to a sheet that's out of date is refused, and can be made to the newer one" {
+  set_time_limit(120s)
+  tab = open_tab("/")
+  enter(tab, 0, 0, "IT")
+  enter(tab, 0, 2, "5")
+  tab.click("Undo")
+  newer = rename_unheard(tab)
+  match each("a paste", "a title", "Undo", "Redo", "Add team", "Double row", "Remove row") {
+    "a paste" => paste(tab, 0, 7, "1\t2")
+    "a title" => {
+      tab.type("Title", "March")
+      tab.press("enter")
+    }
+    button => tab.click(button)
+  }
+
+  expect tab.stored(:unsent, "sheet") == newer
+  expect tab.is_visible("Another tab has changed the sheet. Check it, and then try again.")
+  expect names(tab)[3] == "Novels" and tab.is_disabled("Undo") and tab.is_disabled("Redo")
+  enter(tab, 1, 0, "HR")
+  expect names(tab)[..4] == ["IT", "HR", "Building staff", "Novels"]
+}
+
 test "an entry that's open when another tab moves the columns isn't saved in the wrong one" {
   (first, second) = (open_tab("/"), open_tab("/"))
   enter(first, 0, 7, "9 oops")
