@@ -119,3 +119,26 @@ test "a damaged save is reported, and the page goes on with what it had or the e
   tab.reload()
   expect names(tab).size == 6
 }
+
+test "the next change replaces a damaged save" {
+  tab = open_tab("/")
+  enter(tab, 0, 0, "IT")
+  tab.store(:unsent, "sheet", "?")
+  if each(false, true) { tab.reload() }
+  enter(tab, 1, 0, "HR")
+  shown = names(tab)
+  tab.reload()
+  expect shown[1] == "HR" and names(tab) == shown
+}
+
+test "changes build up while the storage is full, and are all saved once there's room" {
+  tab = open_tab("/")
+  tab.set_storage_full(true)
+  enter(tab, 0, 0, "IT")
+  enter(tab, 1, 0, "HR")
+  expect tab.screen().contains("Your changes couldn't be saved on this device.")
+  tab.set_storage_full(false)
+  enter(tab, 2, 0, "Site")
+  tab.reload()
+  expect names(tab)[..3] == ["IT", "HR", "Site"]
+}

@@ -39,18 +39,34 @@ fn change(make_change: fn(edit Sheet) fails Refusal) -> Bool {
     return false
   }
 
-  @saved.set(changed)
-  true
+  save(changed)
+}
+
+// A tab that was frozen may not have heard of another's changes. So this only saves over the sheet
+// that's shown, and otherwise shows the newer one and returns false.
+fn save(next: Sheet) -> Bool {
+  shown = copy @sheet
+  is_saved = @saved.change((edit newest) => {
+    if newest != shown { return false }
+    newest = next
+    true
+  })
+
+  if not is_saved {
+    toasts.show("Another tab has changed the sheet. Check it, and then try again.", kind: :error)
+  }
+
+  is_saved
 }
 
 pub fn undo_change() {
   var earlier = copy @sheet
-  if @history.undo(edit earlier) { @saved.set(earlier) }
+  if @history.undo(edit earlier) { _ = save(earlier) }
 }
 
 pub fn redo_change() {
   var later = copy @sheet
-  if @history.redo(edit later) { @saved.set(later) }
+  if @history.redo(edit later) { _ = save(later) }
 }
 
 pub fn open(opened: Sheet) {
