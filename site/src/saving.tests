@@ -1,5 +1,5 @@
 import test_tabs { BrowserTab, css, open_tab }
-import ./steps { enter, go_to, names, paste, rows }
+import ./steps { begin_typing, enter, go_to, names, paste, rows }
 
 with test_tabs
 
@@ -141,4 +141,28 @@ test "changes build up while the storage is full, and are all saved once there's
   enter(tab, 2, 0, "Site")
   tab.reload()
   expect names(tab)[..3] == ["IT", "HR", "Site"]
+}
+
+type Work = in_cell | in_title | not_stored
+
+test "the browser asks before the page goes, just while that would lose something" {
+  set_time_limit(120s)
+  (work, is_finished) = (each(Work.in_cell, Work.in_title, Work.not_stored), each(false, true))
+  tab = open_tab("/")
+  match work {
+    :in_cell => begin_typing(tab, 0, 2, "777")
+    :in_title => tab.type("Title", "March")
+    :not_stored => {
+      tab.set_storage_full(true)
+      enter(tab, 0, 0, "IT")
+      tab.set_storage_full(false)
+    }
+  }
+
+  if is_finished {
+    if work == :not_stored { enter(tab, 1, 0, "HR") } else { tab.press("enter") }
+  }
+
+  tab.reload()
+  expect tab.browser_messages().has("Leave site?") == not is_finished
 }
