@@ -44,6 +44,7 @@ Saving, Undo and files are only tested, as is that making the lines and the work
 - **Amounts are dollars,** written as 1,234.50. A cost has whole cents, and usage has up to four decimals. Both run from 0 to under a trillion, so a net credit can't be entered. Anything else is refused, and never rounded.
 - **A sheet holds up to 36 departments,** with different names. At that size an edit takes about half a second, and longer if the usage figures are huge. A very wide grid doesn't fit on paper, so export it instead.
 - **A browser has one sheet,** which its tabs share. A tab that has missed another's change shows that, and asks you to make yours again. Undo goes back 200 steps, and starts afresh after a reload or a change in another tab.
+- **Each change is saved as it's entered.** The browser asks before you leave with a cell or the title half typed, or after a save has failed.
 
 ## The code
 

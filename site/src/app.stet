@@ -9,6 +9,7 @@ import ./views/flow { Flow }
 import ./views/results { Blocked, NoUsage, Results }
 import ./views/sheet_grid { SheetGrid }
 import ./views/top_bar { TopBar }
+import ./views/unsaved { AskBeforeLeaving }
 import ./views/working { Working }
 
 type Step = undo | redo
@@ -45,6 +46,7 @@ view Page() {
         :settled(charges) => <Settled sheet={state.sheet} charges={charges}/>
       }
     </main>
+    <AskBeforeLeaving when={state.is_unsaved}/>
     <toasts.ToastList/>
     <tooltips.Tooltips/>
   </div>

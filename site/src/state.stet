@@ -20,6 +20,7 @@ live saved = storage.slot(
 
 pub live sheet = @saved.value
 pub live is_unreadable = @saved.is_unreadable
+pub live is_unsaved = @saved.has_failed
 
 // A new name or unit leaves the network as it was, so nothing is solved again.
 live network = Network.of(@sheet)

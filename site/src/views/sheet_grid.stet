@@ -9,6 +9,7 @@ import ./grid_columns { columns }
 import ./grid_row { GridRow, usage_fields }
 import ./sheet_tools { SheetTools }
 import ./tones { DepartmentName, tone }
+import ./unsaved { AskBeforeLeaving }
 
 pub view SheetGrid() {
   // A parameter would hold the sheet as it was last drawn, without a row that has just been added.
@@ -79,6 +80,7 @@ pub view SheetGrid() {
         }
       }
     </grid.Grid>
+    <AskBeforeLeaving when={@cursor.editing is not none}/>
   </section>
 }
 
