@@ -35,6 +35,20 @@ test "Undo brings back the work that an example replaced" {
   expect names(tab)[0] == "Mine"
 }
 
+test "a sheet with work in it is still there tomorrow, unless its owner agreed to replace it" {
+  tab = open_tab("/")
+  enter(tab, 0, 0, "Mine")
+  match each("Example: a hospital", "Blank sheet", "a file") {
+    "a file" => open_file(tab, "a.csv", "Department,Kind,Own cost,Unit,Shop\nShop,Revenue")
+    item => pick(tab, "New", item)
+  }
+
+  expect names(open_tab("/"))[0] == "Mine"
+  tab.click("Cancel")
+  tab.reload()
+  expect names(tab)[0] == "Mine"
+}
+
 test "a blocked sheet has no results to export" {
   tab = open_tab("/")
   pick(tab, "New", "Example: a closed circle")
