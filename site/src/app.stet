@@ -20,6 +20,9 @@ const commands: List<Command<Step>> = [
   Command { id: Step.redo, label: "Redo", keys: "mod+y" },
 ]
 
+// "No charge has changed" is only said of a doubling, which is proved to change none.
+claim before state.say_no_charge_changed(_) { methods.double_service returned _ }
+
 view Page() {
   var keys = shortcuts.Listener()
 

@@ -102,8 +102,6 @@ pub fn remove(name: Str) {
 }
 
 pub fn double_usage(name: Str) {
-  claim before say_no_charge_changed(_) { methods.double_service returned _ }
-
   at = @sheet.position_of(name) else return
   if change((edit it) => methods.double_service(edit it, at)) { say_no_charge_changed(name) }
 }
