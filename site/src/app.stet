@@ -1,6 +1,8 @@
+import widgets/dialog
 import widgets/shortcuts { Command }
 import widgets/toasts
 import widgets/tooltips
+import ./rules/examples
 import ./rules/methods { Charges }
 import ./rules/sheet { Sheet }
 import ./state
@@ -11,6 +13,11 @@ import ./views/sheet_grid { SheetGrid }
 import ./views/top_bar { TopBar }
 import ./views/unsaved { AskBeforeLeaving }
 import ./views/working { Working }
+
+// Undo ends with the tab, so someone's own sheet is only replaced if they've agreed.
+claim before state.replace_sheet(_) {
+  dialog.confirm returned true or examples.is_example returned true
+}
 
 type Step = undo | redo
 

@@ -71,7 +71,11 @@ pub fn redo_change() {
 }
 
 pub fn open(opened: Sheet) {
-  if opened != @sheet and change((edit it) => it = opened) {
+  if opened != @sheet { replace_sheet(opened) }
+}
+
+fn replace_sheet(opened: Sheet) {
+  if change((edit it) => it = opened) {
     toasts.show("Opened. Undo brings back the sheet that you had.")
   }
 }

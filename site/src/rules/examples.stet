@@ -18,6 +18,9 @@ pub fn Example.sheet(self) -> Sheet {
   }
 }
 
+// Nothing of anyone's own is in such a sheet, so it can always be had again.
+pub fn is_example(sheet: Sheet) -> Bool { Example.all.any(it => it.sheet() == sheet) }
+
 fn blank() -> Sheet {
   example("", [
     support("Support 1", 0, "hours", []),
