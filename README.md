@@ -15,7 +15,7 @@ It's written in Stet, whose pages are experimental, and has only been tried in C
 2. Read what each revenue team finally bears. Select one to break its charge down by original source.
 3. Below those are a picture of the flows, and each support department's equation, full cost and rate.
 
-**New** has a blank sheet and three examples. **Export** prints, or saves the results or the sheet as CSV, and **Open CSV** reads a sheet in that layout. Ctrl+Z undoes a change.
+**New** has a blank sheet and three examples. **Export** prints, or saves the results or the sheet as CSV, and **Open CSV** reads a sheet in that layout. New and Open CSV ask before they replace a sheet of your own. Ctrl+Z undoes a change.
 
 ## Its rules
 
@@ -52,4 +52,4 @@ Saving, Undo and files are only tested, as is that making the lines and the work
 - site/src/state.stet has the open sheet and every change to it.
 - site/src/views draws the page, and the .tests files in site/src try it as a person would.
 
-Every table is Stet's extra/data_table, and the sheet is its grid. That only edits a record's fields, so views/grid_row.stet lays the usage out in 36 of them. The page also uses extra/undo, uploads, icons, and the widgets for menus, toasts, tooltips and shortcuts. It leaves out extra/sortable, which doesn't suit a table's rows, and widgets/dialog, since Undo takes the place of asking "Are you sure?". Stet has no part for charts, so the picture is SVG.
+Every table is Stet's extra/data_table, and the sheet is its grid. That only edits a record's fields, so views/grid_row.stet lays the usage out in 36 of them. The page also uses extra/undo, uploads, icons, and the widgets for dialogs, menus, toasts, tooltips and shortcuts. It leaves out extra/sortable, which doesn't suit a table's rows. Stet has no part for charts, so the picture is SVG.

@@ -57,6 +57,7 @@ view Page() {
       }
     </main>
     <AskBeforeLeaving when={state.is_unsaved}/>
+    <dialog.ConfirmDialog/>
     <toasts.ToastList/>
     <tooltips.Tooltips/>
   </div>

@@ -30,6 +30,7 @@ test "Undo brings back the work that an example replaced" {
   tab = open_tab("/")
   enter(tab, 0, 0, "Mine")
   pick(tab, "New", "Example: a hospital")
+  tab.click("Replace")
   expect names(tab)[0] == "Administration" and tab.count(css("#results")) == 1
   tab.click("Undo")
   expect names(tab)[0] == "Mine"
@@ -66,6 +67,7 @@ test "an exported sheet opens in another browser, and can be opened twice" {
   for _ in 0..2 {
     enter(home, 0, 0, "Changed")
     open_file(home, file.name, file.body)
+    home.click("Replace")
     expect home.value("Title") == "March" and rows(home, "#sheet") == rows(office, "#sheet")
   }
 }

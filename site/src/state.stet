@@ -1,8 +1,9 @@
 // The sheet that's open, and every way to change it.
 import storage
 import extra/undo { History }
+import widgets/dialog
 import widgets/toasts
-import ./rules/examples { Example }
+import ./rules/examples { Example, is_example }
 import ./rules/methods { settle }
 import ./rules/network { Network }
 import ./rules/sheet { Department, Kind, Refusal, Sheet, read_saved }
@@ -70,8 +71,22 @@ pub fn redo_change() {
   if @history.redo(edit later) { _ = save(later) }
 }
 
-pub fn open(opened: Sheet) {
-  if opened != @sheet { replace_sheet(opened) }
+pub action open(opened: Sheet) {
+  queue if running
+
+  if opened == @sheet { return }
+  if not is_example(@sheet) {
+    has_agreed = await dialog.confirm(
+      "Replace your sheet?",
+      detail: "This browser holds one sheet, and Undo ends when you leave the page. "
+        + "To keep yours, export it as CSV first.",
+      accept: "Replace",
+      is_destructive: true,
+    )
+    if not has_agreed { return }
+  }
+
+  replace_sheet(opened)
 }
 
 fn replace_sheet(opened: Sheet) {
