@@ -1,7 +1,7 @@
 // The two ways of charging, and the three rules of the brief, which are claimed here.
 import ./allocation { Allocation, allocate }
 import ./dead_ends { DeadEnd, has_no_way_out, is_closed }
-import ./figures { Usage }
+import ./figures { Usage, max_usage }
 import ./network { Network }
 import ./shares { has_no_trap, has_no_users, is_square }
 import ./sheet { Refusal, Sheet, has_one_service_doubled }
@@ -105,6 +105,8 @@ pub proof fn doubling_changes_nothing(before: Sheet, after: Sheet, service: Int)
 // What Double row does. It then says that no charge has changed, and this is why it can.
 pub fn double_service(edit sheet: Sheet, service: Size) fails Refusal {
   require service < sheet.size()
+  claim fails == (old sheet).departments[service].usage.any(figure => 2 * figure > max_usage)
+  claim if fails { identical(sheet, old sheet) }
   claim if succeeds { has_one_service_doubled(sheet, old sheet, service) }
   claim settle(Network.of(sheet)) == settle(Network.of(old sheet))
 

@@ -200,6 +200,7 @@ pub fn Sheet.remove(edit self, at: Size) {
 // user.
 spec fn is_without(smaller: Sheet, larger: Sheet, missing: Int) -> Bool {
   0 <= missing < larger.size()
+    and smaller.title == larger.title
     and smaller.size() == larger.size() - 1
     and every at, kept in smaller.departments {
       full = larger.departments[if at < missing { at } else { at + 1 }]
@@ -228,10 +229,12 @@ pub fn Sheet.double_usage(edit self, provider: Size) fails Refusal {
 
 // The two sheets differ only in that every usage figure of one service is doubled.
 pub spec fn has_one_service_doubled(after: Sheet, before: Sheet, service: Int) -> Bool {
-  after.size() == before.size() and every at in 0..before.size() {
+  after.title == before.title and after.size() == before.size() and every at in 0..before.size() {
     (now, was) = (after.departments[at], before.departments[at])
-    now.kind == was.kind
+    now.name == was.name
+      and now.kind == was.kind
       and now.cost == was.cost
+      and now.unit == was.unit
       and if at == service { is_double(now.usage, was.usage) } else { now.usage == was.usage }
   }
 }
