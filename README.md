@@ -24,7 +24,7 @@ The proofs cover every sheet, from its figures to the lines of the results. They
 | Rule | Proved | Only tested |
 |-|-|-|
 | Each team bears what the usage says. | A sheet that isn't blocked has just one set of exact shares. Each final charge, and each of its parts by source, is less than a cent from what they give. Each direct part is less than a cent from the cost × the team's usage ÷ all the teams' usage. By both methods, a team bears all of its own cost and none of another team's, and pays for no support if it used none. | Which team gets an odd cent. The full costs, rates and percentages. |
-| The final charges add up to the original costs, to the cent. | They do, by both methods, and so do the lines of the results, where every team has one with its own name and charges. In the final result the revenue teams bear it all. The lines of a breakdown have their own sources' names and parts, and add up to the team's charge. Each source's parts add up to its cost, and no part is negative. | Writing those lines in the tables. The Difference column, the charge for support alone, the picture and the CSV. |
+| The final charges add up to the original costs, to the cent. | They do, by both methods, and so do the lines of the results, where every team has one with its own name and charges. In the final result the revenue teams bear it all. A breakdown has a line for every support department and for the team itself. They have their own sources' names and parts, and add up to the team's charge. Each source's parts add up to its cost, and no part is negative. | Writing those lines in the tables. The Difference column, the charge for support alone, the picture and the CSV. |
 | Support departments that serve only one another are named, and block the result. | The result is blocked exactly when some group of support departments serves nobody outside itself. It lists each member of such a group once, and nobody else. The members of a listed circle all reach one another, and serve nobody outside it. The others are rightly listed as serving nobody, or as only feeding those that are stuck. | The order of that list, and turning it into names, sentences and the grid's badges. Until any usage is typed, the page says "No usage yet" in its place. |
 | Doubling every usage figure for one service changes nobody's charge. | Two sheets that differ only in that way have the same result, down to each odd cent. The change that **Double row** makes is just that, or else nothing if a figure would be too large. It only says that no charge has changed once the doubling has succeeded. | That the button picks the cursor's row, and saves the doubled sheet. |
 | Adding or removing a department disturbs no other. | Every other department keeps its name, kind, cost and unit, and each usage figure stays with its provider and its user. | Where a new one goes, that it's empty, and that names differ. |

@@ -75,12 +75,20 @@ pub fn sources(sheet: Sheet, charges: Charges, team: Int) -> List<Line> {
     add_up_to(result, charges.reciprocal.charge_of(team), charges.direct.charge_of(team))
   }
 
+  // No source is left out, even where another's part is the same size.
+  claim every source in 0..sheet.size() {
+    if sheet.has_kind(source, :support) or source == team {
+      any line in result { line.department == source }
+    }
+  }
+
   claim every line in result {
     line.department is some(source) and line.is_part(sheet, charges, team, source)
   }
 
   shown = sheet.positions_of(:support) + [team]
   lines = shown.map(source => source_line(sheet, charges, team, source))
+  prove every at, line in lines { line.department == shown[at] }
   proof if charges.are_for(Network.of(sheet)) and sheet.has_kind(team, :revenue) {
     source_lines_add_up(sheet, charges, team, shown, lines)
   }
