@@ -128,6 +128,17 @@ test "the selection follows a team that's renamed, and leaves one that stops bei
   expect tab.is_visible("Books, by original source")
 }
 
+test "the selection stays with its team when a new name is undone and redone" {
+  name = each("Boxes", "PACKAGING")
+  tab = open_tab("/")
+  tab.click(role(:button, "Packaging"))
+  enter(tab, 5, 0, name)
+  tab.click("Undo")
+  expect tab.is_visible("Packaging, by original source")
+  tab.click("Redo")
+  expect tab.is_visible("{name}, by original source")
+}
+
 test "a team's bar has a piece for each source, to the scale of the largest charge" {
   tab = open_tab("/")
   full = tab.bounding_boxes(css("#results .bar"))[0].width
