@@ -54,11 +54,20 @@ fn save(next: Sheet) -> Bool {
     true
   })
 
-  if not is_saved {
+  if is_saved {
+    follow_new_name(shown, next)
+  } else {
     toasts.show("Another tab has changed the sheet. Check it, and then try again.", kind: :error)
   }
 
   is_saved
+}
+
+// If no row has come or gone, the selection stays in its row, whatever that's now called.
+fn follow_new_name(before: Sheet, after: Sheet) {
+  if before.size() == after.size() and before.position_of(@selected_name) is some(at) {
+    select(after.name_of(at))
+  }
 }
 
 pub fn undo_change() {
@@ -99,14 +108,7 @@ pub fn set_title(title: Str) { _ = change((edit it) => it.title = title.trim()) 
 
 // Returns false if the edits are refused.
 pub fn replace_departments(edits: [(Text, Department)]) -> Bool {
-  var selected = copy @selected_name
-  for (name, edited) in edits {
-    if name == @selected_name { selected = edited.name }
-  }
-
-  if not change(it => it = it.with_edits(edits)) { return false }
-  select(selected)
-  true
+  change(it => it = it.with_edits(edits))
 }
 
 pub fn add(kind: Kind) -> Size? {
