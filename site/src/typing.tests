@@ -22,6 +22,12 @@ test "a cost, a unit and usage are typed over, and a department's own use has no
     == "Personnel office | Support | $1,250.50 | people | 55% 110 | 7.5 | 15% 30 | 10% 20 | 5% 10 | 15% 30"
 }
 
+test "the page says that a department's own use isn't charged, with no need for a mouse" {
+  tab = open_tab("/")
+  enter(tab, 1, 5, "7.5")
+  expect tab.has_text(css("#sheet"), "Its own use isn't charged.")
+}
+
 test "a figure that isn't one is explained, and Escape puts the old one back" {
   tab = open_tab("/")
   enter(tab, 0, 2, each("-5", "1,5", "lots"))
