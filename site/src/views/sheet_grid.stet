@@ -48,7 +48,10 @@ pub view SheetGrid() {
     <header>
       <hgroup>
         <h2 id="sheet-heading">"Costs and usage"</h2>
-        <p>"Along each support department's row, type how much of its service the others used."</p>
+        <p>
+          "Along each support department's row, type how much of its service the others used. "
+          "Its own use isn't charged."
+        </p>
       </hgroup>
       <SheetTools
         current={@sheet.departments.get(@current)}
