@@ -40,6 +40,19 @@ test "Undo takes back a whole paste or a removal, and Redo repeats it" {
   expect names(tab).size == 5 and tab.is_disabled("Redo")
 }
 
+test "Undo goes back 200 steps" {
+  set_time_limit(5m)
+  tab = open_tab("/")
+  for step in 0..=200 {
+    tab.type("Title", "{step}")
+    tab.press("enter")
+  }
+
+  for _ in 0..200 { tab.press_in("Undo", "enter") }
+
+  expect tab.value("Title") == "0" and tab.is_disabled("Undo")
+}
+
 test "a refused change, or one that changes nothing, leaves nothing to undo" {
   tab = open_tab("/")
   enter(tab, 0, 0, "Books")
