@@ -19,6 +19,9 @@ claim before state.replace_sheet(_) {
   dialog.confirm returned true or examples.is_example returned true
 }
 
+// "No charge has changed" is only said of a doubling, which is proved to change none.
+claim before state.say_no_charge_changed(_) { methods.double_service returned _ }
+
 type Step = undo | redo
 
 const commands: List<Command<Step>> = [
@@ -26,9 +29,6 @@ const commands: List<Command<Step>> = [
   Command { id: Step.redo, label: "Redo", keys: "mod+shift+z" },
   Command { id: Step.redo, label: "Redo", keys: "mod+y" },
 ]
-
-// "No charge has changed" is only said of a doubling, which is proved to change none.
-claim before state.say_no_charge_changed(_) { methods.double_service returned _ }
 
 view Page() {
   var keys = shortcuts.Listener()

@@ -107,7 +107,7 @@ fn replace_sheet(opened: Sheet) {
 pub fn set_title(title: Str) { _ = change((edit it) => it.title = title.trim()) }
 
 // Returns false if the edits are refused.
-pub fn replace_departments(edits: [(Text, Department)]) -> Bool {
+pub fn edit_departments(edits: [(Text, Department)]) -> Bool {
   change(it => it = it.with_edits(edits))
 }
 

@@ -89,7 +89,7 @@ pub view SheetGrid() {
 
 fn save(edits: [grid.Edit<GridRow>]) -> Bool {
   size = state.sheet.size()
-  state.replace_departments(edits.map(it => (copy it.before.name, it.after.department(size))))
+  state.edit_departments(edits.map(it => (copy it.before.name, it.after.department(size))))
 }
 
 view NameCell(sheet: Sheet, department: Int) {
