@@ -9,6 +9,16 @@ It's written in Stet, whose pages are experimental, and has only been tried in C
     stet prove          # proves the claims
     stet release        # writes the site to site/dist
 
+## Questions for the owner
+
+1. **Should a support department that serves nobody block the result, even if it costs nothing and uses nothing?** It does, so a spare row hides every charge until it's filled in or removed. The brief only blocks on those that serve one another. It could be ignored instead.
+2. **Is it enough that the solver is checked on every call?** It isn't proved to find its answer (see below). If it ever failed, that sheet would have no result.
+3. **Do you need a net credit, or more than 36 departments?** Both are refused.
+4. **Should a wide grid be printed across several pages?** A printout cuts off the usage columns past about the 17th, or sooner with long names, and doesn't say so. The results print in full.
+5. **Should Open CSV refuse a file that only looks mistaken?** It reads an unquoted `310,000` as a cost of $310 with the unit "000", and it ignores usage in a team's row. Refusing the second would also refuse some exported sheets.
+6. **Should names that differ only in their inner spaces count as the same?** They look alike, but are allowed. Refusing them would make a saved sheet that has such a pair unreadable.
+7. **Are four decimals enough for a rate?** $100,000 over five billion requests shows as $0.0000. The charges don't use that figure.
+
 ## Using it
 
 1. Type each department's own cost. Along each support department's row, type how much of its service the others used. The grid has a spreadsheet's keys, and you can paste a block into it.
@@ -31,7 +41,7 @@ The proofs cover every sheet, from its figures to the lines of the results. They
 
 **The solver is checked on every call, and isn't proved.** Its answer is put back into the equations, and it panics if that's wrong, or if it would divide by zero. So a fault there would give no result, and never a wrong one, and the table is about the calls that return. It's proved that the check only passes a right answer, that working out the charges always ends, and that nothing else in that can panic, short of running out of memory or stack. That the solver does find its answer is tested against a model that works another way: on every pattern of service among three support departments and two teams, on random sheets of up to 36 departments, and on full sheets of the largest figures.
 
-Saving, Undo and files are only tested, as is that making the lines and the working never panics.
+It's proved that opening another sheet only follows a yes in the dialog, or a check that finds an untouched example. That it's the open sheet that's checked is only tested. So are pasting, saving, Undo and files, and that making the lines and the working never panics.
 
 ## What was decided where the brief is silent
 
