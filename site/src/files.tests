@@ -89,3 +89,29 @@ test "a file that isn't a sheet is refused, and changes nothing" {
   expect tab.is_visible("c.csv wasn't opened. It's too large to be a sheet.")
   expect tab.is_disabled("Undo")
 }
+
+fn open_with_books(tab: BrowserTab, row: Str) {
+  top = "Department,Kind,Own cost,Unit,IT,Books,Maps\nIT,Support,1000,hours,,1,3"
+  open_file(tab, "a.csv", "{top}\n{row}\nMaps,Revenue,245000\n")
+}
+
+fn final_charges(tab: BrowserTab) -> List<Text> { tab.texts(css("#results td:nth-child(2)")) }
+
+test "a file with a cost that its commas have split is refused, and changes nothing" {
+  cost = each("310,000", "$310,000.50", "1,310,000")
+  tab = open_tab("/")
+  before = rows(tab, "#sheet")
+  open_with_books(tab, "Books,Revenue,{cost}")
+  expect rows(tab, "#sheet") == before and tab.is_disabled("Undo")
+  expect tab.is_visible(
+    "a.csv wasn't opened. In the row for Books, the cost runs on into the unit. "
+      + "An amount with commas needs quotes."
+  )
+}
+
+test "a cost in quotes opens, and so does an exported one whose unit is three digits" {
+  (cost, charge) = each(("\"310,000\"", "$310,250.00"), ("310.00,000", "$560.00"))
+  tab = open_tab("/")
+  open_with_books(tab, "Books,Revenue,{cost}")
+  expect final_charges(tab)[..2] == [charge, "$245,750.00"]
+}
