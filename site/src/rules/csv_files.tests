@@ -1,3 +1,4 @@
+import ./figures { Cost, money }
 import ./helpers { large_sheet, random_sheet, sheet_of, support, team }
 import ./methods { settle }
 import ./network { Network }
@@ -46,6 +47,27 @@ test "a file that can't be read says why" {
     == "In the row for A, “7” isn't in a department's column."
   expect reason_for("{top},A\nA,Support\nA,Revenue") == "Two departments can't both be called A."
   expect reason_for(top + "\nA".repeat(37)) == "A sheet holds up to 36 departments."
+}
+
+test "a cost is read as the amount that was written, or else it needed quotes" (cost: Cost) {
+  (kind, sign, quote) = (each("Support", "Revenue"), each("", "$", " $ "), each("", "\""))
+  full = money(cost).replace("$", sign).replace(",", each(",", ""))
+  amount = if each(false, true) { full } else { full.strip_suffix(".00") else full }
+
+  // There are columns enough for every piece of an amount to land in one.
+  file = "{top},A,B,C\nA,{kind},{quote}{amount}{quote}\nB,Revenue\nC,Revenue"
+  if amount.has(',') and quote.is_empty() {
+    expect reason_for(file).ends_with("An amount with commas needs quotes.")
+  } else {
+    expect read_sheet("", file).departments[0].cost == cost
+  }
+}
+
+test "an exported sheet reads back though a unit looks like a cost's thousands" (cost: Cost) {
+  unit = each("000", "310", "000.50")
+  department = Department { ..team("A", cost: each(cost, cost % 1_000 * 100)), unit }
+  sheet = sheet_of([Department { ..department, kind: each(Kind.support, Kind.revenue) }])
+  expect read_sheet("Test", write_sheet(sheet)) == sheet
 }
 
 test "the results have each team's sources, and totals" {
