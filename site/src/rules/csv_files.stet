@@ -84,6 +84,13 @@ fn column_for(header: [Text], name: Str) -> Int fails Unreadable {
 
 fn read_department(row: [Text], usage_columns: [Int]) -> Department fails Unreadable {
   name: Name = cell(row, 0)
+  if is_split_amount(cell(row, 2), cell(row, 3)) {
+    fail Unreadable {
+      reason: "In the row for {name}, the cost runs on into the unit. "
+        + "An amount with commas needs quotes.",
+    }
+  }
+
   for at in headings.size..row.size {
     // To skip a figure would change everyone else's share.
     if not usage_columns.has(at) and not row[at].is_blank() {
@@ -100,6 +107,16 @@ fn read_department(row: [Text], usage_columns: [Int]) -> Department fails Unread
       at => read_usage(cell(row, at)) else fail misfit(row, at, "a usage figure")
     ),
   }
+}
+
+// Without quotes, 310,000 is a cost of 310 and the unit "000". An exported cost has its cents, so
+// it's never taken for the start of one.
+fn is_split_amount(cost: Str, unit: Str) -> Bool {
+  dollars = (cost.strip_prefix("$") else cost).trim()
+  (group, decimals) = unit.cut('.')
+  1 <= dollars.size <= 3
+    and group.size == 3
+    and "{dollars}{group}{decimals else ""}".bytes.all(it => it.is_digit())
 }
 
 fn misfit(row: [Text], at: Int, wanted: Str) -> Unreadable {

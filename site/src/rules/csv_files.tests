@@ -63,6 +63,11 @@ test "a cost is read as the amount that was written, or else it needed quotes" (
   }
 }
 
+test "a cost and a unit that can't be one amount are read as they are" {
+  cells = each("1000,000", "310.5,000", ",000", "310,00", "310,0000", "310,100 m", "310,100.x")
+  expect reason_for("{top},A\nA,Support,{cells}") == "It was read."
+}
+
 test "an exported sheet reads back though a unit looks like a cost's thousands" (cost: Cost) {
   unit = each("000", "310", "000.50")
   department = Department { ..team("A", cost: each(cost, cost % 1_000 * 100)), unit }
