@@ -1,4 +1,4 @@
-import test_tabs { BrowserTab, css, open_tab }
+import test_tabs { BrowserTab, css, open_tab, wait }
 import ./steps { enter, names, paste, rows }
 
 with test_tabs
@@ -97,6 +97,13 @@ fn open_with_books(tab: BrowserTab, row: Str) {
 
 fn final_charges(tab: BrowserTab) -> List<Text> { tab.texts(css("#results td:nth-child(2)")) }
 
+fn warnings(tab: BrowserTab) -> List<Text> { tab.texts(css("#uncharged p")) }
+
+fn warning_for(teams: Str) -> Text {
+  "Usage in a revenue team's row isn't charged, and the file has some for {teams}. "
+    + "What a team used goes in its column."
+}
+
 test "a file with a cost that its commas have split is refused, and changes nothing" {
   cost = each("310,000", "$310,000.50", "1,310,000")
   tab = open_tab("/")
@@ -113,5 +120,15 @@ test "a cost in quotes opens, and so does an exported one whose unit is three di
   (cost, charge) = each(("\"310,000\"", "$310,250.00"), ("310.00,000", "$560.00"))
   tab = open_tab("/")
   open_with_books(tab, "Books,Revenue,{cost}")
-  expect final_charges(tab)[..2] == [charge, "$245,750.00"]
+  expect final_charges(tab)[..2] == [charge, "$245,750.00"] and warnings(tab).is_empty()
+}
+
+test "usage in a team's row is kept but not charged, and the page goes on saying so" {
+  tab = open_tab("/")
+  open_with_books(tab, "Books,Revenue,310000,,30,,8")
+  expect final_charges(tab)[..2] == ["$310,250.00", "$245,750.00"]
+  wait(1m)
+  expect warnings(tab) == [warning_for("Books")]
+  pick(tab, "Export", "Sheet as CSV")
+  expect tab.downloads()[0].text().lines()[2] == "Books,Revenue,310000.00,,30,,8"
 }
