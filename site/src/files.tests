@@ -1,5 +1,6 @@
 import test_tabs { BrowserTab, css, open_tab, wait }
-import ./steps { enter, names, paste, rows }
+import ./rules/helpers { random_sheet }
+import ./steps { enter, names, open_sheet, paste, rows }
 
 with test_tabs
 
@@ -131,4 +132,68 @@ test "usage in a team's row is kept but not charged, and the page goes on saying
   expect warnings(tab) == [warning_for("Books")]
   pick(tab, "Export", "Sheet as CSV")
   expect tab.downloads()[0].text().lines()[2] == "Books,Revenue,310000.00,,30,,8"
+}
+
+test "whatever file is opened, just the teams whose rows have a figure are named" {
+  set_time_limit(120s)
+  sheet = random_sheet(u64(each(0..12)))
+  tab = open_tab("/")
+  open_sheet(tab, sheet)
+  said = warnings(tab).join("")
+  for it in sheet.departments {
+    expect said.contains(it.name) == (it.kind == :revenue and it.usage.sum() > 0)
+  }
+
+  expect said.is_empty() == sheet.departments.all(it => not said.contains(it.name))
+}
+
+test "the warning about teams' rows goes when it's dismissed or the sheet changes, and only then" {
+  set_time_limit(120s)
+  (step, stays) = each(
+    ("Dismiss", false),
+    ("Undo and Redo", false),
+    ("an edit", false),
+    ("an edit in another tab", false),
+    ("a file without any", false),
+    ("a refused edit", true),
+    ("an edit that changes nothing", true),
+    ("a file that's turned down", true),
+    ("Dismiss, and the same file", true),
+  )
+  row = "Books,Revenue,310000,,30,,8"
+  tab = open_tab("/")
+  open_with_books(tab, row)
+  expect warnings(tab) == [warning_for("Books")]
+  match step {
+    "Dismiss" => tab.click("Dismiss warning")
+    "Undo and Redo" => for button in ["Undo", "Redo"] { tab.click(button) }
+    "an edit" => enter(tab, 0, 2, "5")
+    "an edit in another tab" => enter(open_tab("/"), 0, 2, "5")
+    "a file without any" => {
+      open_with_books(tab, "Books,Revenue,310000,,0,,")
+      tab.click("Replace")
+    }
+    "a refused edit" => enter(tab, 0, 0, "Maps")
+    "an edit that changes nothing" => enter(tab, 0, 2, "1000")
+    "a file that's turned down" => {
+      open_with_books(tab, "Books,Revenue,1")
+      tab.click("Cancel")
+    }
+    else => {
+      tab.click("Dismiss warning")
+      open_with_books(tab, row)
+    }
+  }
+
+  expect warnings(tab) == if stays { [warning_for("Books")] } else { [] }
+}
+
+test "a file that isn't opened after all gets no warning" {
+  tab = open_tab("/")
+  enter(tab, 0, 0, "Mine")
+  open_with_books(tab, "Books,Revenue,310000,,30,,8")
+  expect warnings(tab).is_empty()
+  answer = each("Cancel", "Replace")
+  tab.click(answer)
+  expect warnings(tab).is_empty() == (answer == "Cancel")
 }
