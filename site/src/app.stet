@@ -7,6 +7,7 @@ import ./rules/methods { Charges }
 import ./rules/sheet { Sheet }
 import ./state
 import ./views/breakdown { Breakdown }
+import ./views/file_tools { FileWarning }
 import ./views/flow { Flow }
 import ./views/results { Blocked, NoUsage, Results }
 import ./views/sheet_grid { SheetGrid }
@@ -49,6 +50,7 @@ view Page() {
           "The sheet saved in this browser couldn't be read. Your next change will replace it."
         </p>
       }
+      <FileWarning/>
       <SheetGrid/>
       match state.outcome {
         :blocked(_) if state.sheet.awaits_usage() => <NoUsage/>

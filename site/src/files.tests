@@ -11,6 +11,7 @@ fn pick(tab: BrowserTab, menu: Str, item: Str) {
 
 fn open_file(tab: BrowserTab, name: Str, contents: [u8]) {
   tab.add_file(name, "text/csv", contents)
+  tab.click("Open CSV")
   tab.type(css("input[type=file]"), name)
 }
 

@@ -6,17 +6,17 @@ import widgets/toasts
 import ./rules/examples { Example, is_example }
 import ./rules/methods { settle }
 import ./rules/network { Network }
+import ./rules/report
 import ./rules/sheet { Department, Kind, Refusal, Sheet, read_saved }
 
 pub var history = History<Sheet>.new(max_steps: 200)
 
-// Once another tab has changed the sheet, an Undo here would erase that tab's work.
 live saved = storage.slot(
   "sheet",
   Example.print_works.sheet(),
   from_text: read_saved,
   area: :unsent,
-  on.outside_change: @history.clear(),
+  on.outside_change: hear_other_tab(),
 )
 
 pub live sheet = @saved.value
@@ -32,6 +32,17 @@ var selected_name = ""
 pub live selected_team = @sheet.team_or_first(@selected_name)
 
 pub fn select(name: Str) { @selected_name = name }
+
+// It's about the file as it was opened, so it goes when the sheet changes.
+pub var file_warning: Text? = none
+
+pub fn dismiss_warning() { @file_warning = none }
+
+fn hear_other_tab() {
+  // An Undo here would now erase that tab's work.
+  @history.clear()
+  dismiss_warning()
+}
 
 // Returns false, and says why, if the change is refused.
 fn change(make_change: fn(edit Sheet) fails Refusal) -> Bool {
@@ -56,6 +67,7 @@ fn save(next: Sheet) -> Bool {
 
   if is_saved {
     follow_new_name(shown, next)
+    if next != shown { dismiss_warning() }
   } else {
     toasts.show("Another tab has changed the sheet. Check it, and then try again.", kind: :error)
   }
@@ -83,19 +95,21 @@ pub fn redo_change() {
 pub action open(opened: Sheet) {
   queue if running
 
-  if opened == @sheet { return }
-  if not is_example(@sheet) {
-    has_agreed = await dialog.confirm(
-      "Replace your sheet?",
-      detail: "This browser holds one sheet, and Undo ends when you leave the page. "
-        + "To keep yours, export it as CSV first.",
-      accept: "Replace",
-      is_destructive: true,
-    )
-    if not has_agreed { return }
+  if opened != @sheet and (is_example(@sheet) or await agrees_to_replace()) {
+    replace_sheet(opened)
   }
 
-  replace_sheet(opened)
+  if opened == @sheet { @file_warning = report.uncharged_usage(opened) }
+}
+
+fn agrees_to_replace() -> Bool {
+  await dialog.confirm(
+    "Replace your sheet?",
+    detail: "This browser holds one sheet, and Undo ends when you leave the page. "
+      + "To keep yours, export it as CSV first.",
+    accept: "Replace",
+    is_destructive: true,
+  )
 }
 
 fn replace_sheet(opened: Sheet) {

@@ -1,4 +1,4 @@
-// The lines of the results, and the sentences that explain a blocked sheet.
+// The lines of the results, and the sentences that explain what's wrong with a sheet.
 import fields { Fields }
 import ./allocation { Allocation }
 import ./dead_ends { DeadEnd }
@@ -138,6 +138,14 @@ pub fn describe(sheet: Sheet, dead_end: DeadEnd) -> Text {
     :idle(_) => "{names} serves no other department."
     :feeder(_) => "{names} serves only departments that are stuck."
   }
+}
+
+// What to say of a file that has usage in the rows of revenue teams, if it has any.
+pub fn uncharged_usage(sheet: Sheet) -> Text? {
+  teams = sheet.teams_with_usage()
+  if teams.is_empty() { return none }
+  "Usage in a revenue team's row isn't charged, and the file has some for "
+    + "{list_names(sheet, teams)}. What a team used goes in its column."
 }
 
 // Writes "A", "A and B" or "A, B and C".

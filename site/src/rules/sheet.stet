@@ -148,6 +148,15 @@ pub fn Sheet.awaits_usage(self) -> Bool {
   not supports.is_empty() and supports.all(at => @departments[at].usage.sum() == 0)
 }
 
+// The revenue teams whose rows have a figure, which nobody is charged for.
+pub fn Sheet.teams_with_usage(self) -> List<Int> {
+  claim every at: Int {
+    result.has(at) == (@has_kind(at, :revenue) and any figure in @departments[at].usage { figure != 0 })
+  }
+
+  @positions_of(:revenue).filter(at => @departments[at].usage.any(figure => figure > 0))
+}
+
 // Each edit has a department's name as it was, and its row as it's been typed. They're all made or
 // all refused.
 pub fn Sheet.with_edits(self, edits: [(Text, Department)]) -> Sheet fails Refusal {

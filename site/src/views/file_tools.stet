@@ -37,6 +37,17 @@ pub view FileTools() {
   </Menu>
 }
 
+pub view FileWarning() {
+  if state.file_warning is some(warning) {
+    <div class="alert warning" id="uncharged" role="alert">
+      <p>{warning}</p>
+      <button class="small" aria-label="Dismiss warning" on.click={state.dismiss_warning()}>
+        "Dismiss"
+      </button>
+    </div>
+  }
+}
+
 action open_file(file: File) {
   queue if running
 
