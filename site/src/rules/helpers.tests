@@ -17,6 +17,18 @@ pub fn sheet_of(take departments: List<Department>) -> Sheet {
   Sheet("Test", departments) catch _ { panic("a test's sheet has to be valid") }
 }
 
+// Every department costs $100,000, and each support department serves all the others alike. A name
+// is the stem and two digits.
+pub fn office_of(supports: Size, teams: Size, stem: Str = "No. ", figure: Usage = 1_000_0000) -> Sheet {
+  size = supports + teams
+  sheet_of(List.filled_by(size, at => {
+    name = "{stem}{(at + 1).zero_pad(2)}"
+    if at >= supports { return team(name, cost: 100_000_00) }
+    usage: List<Usage> = List.filled_by(size, user => if user == at { 0 } else { figure })
+    Department { ..support(name, 100_000_00, usage), unit: "hours" }
+  }))
+}
+
 // Up to seven departments, with the kinds in any order. Small figures make ties likely, and many
 // zeros make closed circles likely.
 pub fn random_sheet(seed: u64) -> Sheet {

@@ -1,0 +1,72 @@
+import test_tabs { BoundingBox, BrowserTab, css, open_tab }
+import ./rules/figures { Usage, max_usage, money, quantity }
+import ./rules/helpers { office_of }
+import ./rules/sheet { Sheet }
+import ./steps { open_sheet }
+
+with test_tabs
+
+// Landscape Letter, inside its margins. A4 is wider.
+const paper_width = 980
+
+type Cell { text: Text, box: BoundingBox }
+
+fn cells(tab: BrowserTab, tag: Str) -> List<Cell> {
+  target = css("[aria-labelledby$=sheet-heading] {tag}")
+  (texts, boxes) = (tab.texts(target), tab.bounding_boxes(target))
+  List.filled_by(texts.size, at => Cell { text: texts[at], box: boxes[at] })
+}
+
+// What an auditor can read off the paper, each as "row / column / text", by where it stands.
+fn read_printout(tab: BrowserTab) -> List<Text> {
+  headers = cells(tab, "th")
+  var found = List<Text>(), row = ""
+  for cell in cells(tab, "td") {
+    box = cell.box
+    header = headers.last_where(it => it.box.y < box.y and (it.box.x - box.x).abs() < 1.0)
+      else panic("a cell has no header")
+    if header.text == "Department" {
+      row = cell.text.replace(" stuck", "")
+    } else if not cell.text.is_empty() and box.x + box.width <= F64(paper_width) {
+      found.push("{row} / {header.text} / {cell.text}")
+    }
+  }
+
+  found
+}
+
+fn expect_printed_in_full(tab: BrowserTab, sheet: Sheet) {
+  var wanted = List<Text>()
+  for it in sheet.departments {
+    wanted.push("{it.name} / Kind / {it.kind.label}")
+    wanted.push("{it.name} / Own cost / {money(it.cost)}")
+    if it.kind == :revenue { continue }
+    if not it.unit.is_empty() { wanted.push("{it.name} / Unit / {it.unit}") }
+    for user, figure in it.usage {
+      if figure > 0 {
+        wanted.push("{it.name} / {sheet.name_of(user)} / {quantity(figure)}")
+      }
+    }
+  }
+
+  tab.resize(paper_width, 700)
+  tab.set_printing(true)
+  printed = read_printout(tab)
+  expect printed.size == wanted.size
+  expect printed.sorted() == wanted.sorted()
+
+  // Nothing is cut short in its cell, and nothing is so wide that the browser would shrink the
+  // page.
+  expect not tab.overflows_horizontally(css("[aria-labelledby$=sheet-heading] :is(td, th, td *)"))
+  expect not tab.overflows_horizontally(css("html"))
+}
+
+test "all 420 usage figures of 12 support departments and 24 teams are on the paper" {
+  set_time_limit(120s)
+  (stem, figure) = each(("No. ", Usage(1_000_0000)), ("W".repeat(28), Usage(max_usage)))
+  sheet = office_of(12, 24, stem: stem, figure: figure)
+  tab = open_tab("/")
+  open_sheet(tab, sheet)
+  expect tab.count(css("#results strong", text: "$150,000.00")) == 24
+  expect_printed_in_full(tab, sheet)
+}
