@@ -1,7 +1,8 @@
+import random
 import test_tabs { BoundingBox, BrowserTab, css, open_tab }
 import ./rules/figures { Usage, max_usage, money, quantity }
-import ./rules/helpers { office_of }
-import ./rules/sheet { Sheet }
+import ./rules/helpers { large_sheet, office_of, random_sheet, sheet_of }
+import ./rules/sheet { Department, Sheet }
 import ./steps { open_sheet }
 
 with test_tabs
@@ -68,5 +69,22 @@ test "all 420 usage figures of 12 support departments and 24 teams are on the pa
   tab = open_tab("/")
   open_sheet(tab, sheet)
   expect tab.count(css("#results strong", text: "$150,000.00")) == 24
+  expect_printed_in_full(tab, sheet)
+}
+
+test "any sheet is printed in full, whatever its size, its figures, its names and its units" {
+  set_time_limit(120s)
+  seed = u64(each(0..8))
+  var dice = random.new(seed)
+  words = ["IT", "Personnel office ", "W".repeat(12), "W".repeat(90), "of the ".repeat(20)]
+  drawn = if seed % 2 == 0 { large_sheet(seed) } else { random_sheet(seed) }
+  sheet = sheet_of(drawn.departments.map(it => Department {
+    ..it,
+    name: "{words[dice.below(words.size)]}{it.name}",
+    unit: words[dice.below(words.size)].trim(),
+  }))
+
+  tab = open_tab("/")
+  open_sheet(tab, sheet)
   expect_printed_in_full(tab, sheet)
 }
