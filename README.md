@@ -14,9 +14,8 @@ It's written in Stet, whose pages are experimental, and has only been tried in C
 1. **Should a support department that serves nobody block the result, even if it costs nothing and uses nothing?** It does, so a spare row hides every charge until it's filled in or removed. The brief only blocks on those that serve one another. It could be ignored instead.
 2. **Is it enough that the solver is checked on every call?** It isn't proved to find its answer (see below). If it ever failed, that sheet would have no result.
 3. **Do you need a net credit, or more than 36 departments?** Both are refused.
-4. **Should a wide grid be printed across several pages?** A printout cuts off the usage columns past about the 17th, or sooner with long names, and doesn't say so. The results print in full.
-5. **Should names that differ only in their inner spaces count as the same?** They look alike, but are allowed. Refusing them would make a saved sheet that has such a pair unreadable.
-6. **Are four decimals enough for a rate?** $100,000 over five billion requests shows as $0.0000. The charges don't use that figure.
+4. **Should names that differ only in their inner spaces count as the same?** They look alike, but are allowed. Refusing them would make a saved sheet that has such a pair unreadable.
+5. **Are four decimals enough for a rate?** $100,000 over five billion requests shows as $0.0000. The charges don't use that figure.
 
 ## Using it
 
@@ -52,7 +51,8 @@ It's proved that opening another sheet only follows a yes in the dialog, or a ch
 - **A revenue team charges nobody.** Usage that's typed or pasted in its row is refused, along with the rest of the paste. If a support department is made a team, its row of usage is kept but ignored, and so is a team's row in a CSV file. Once such a file has opened, a warning names each team whose row has a figure other than zero. It stays until it's dismissed, the sheet changes in any tab, or the page is reloaded.
 - **Amounts are dollars,** written as 1,234.50. A cost has whole cents, and usage has up to four decimals. Both run from 0 to under a trillion, so a net credit can't be entered. Anything else is refused, and never rounded.
 - **In a file, an amount with commas needs quotes.** A file is refused if a row's cost is one to three digits and its unit is three digits, as in `310,000` or `$310,000.50`. A usage figure that's split by a comma can't always be told from two figures, so that isn't caught: an unquoted `1,200` is read as 1 and 200, and moves the rest of its row along, unless that puts a figure outside the departments' columns.
-- **A sheet holds up to 36 departments,** with different names. At that size an edit takes about half a second, and longer if the usage figures are huge. A very wide grid doesn't fit on paper, so export it instead.
+- **A sheet holds up to 36 departments,** with different names. At that size an edit takes about half a second, and longer if the usage figures are huge.
+- **A printout has every cost, unit and charged usage figure,** whole, on landscape Letter or A4. Columns that don't fit go on in further blocks, each with the support departments' names beside it and the users' names over it. A long name or unit wraps.
 - **A browser has one sheet,** which its tabs share. A tab that has missed another's change shows that, and asks you to make yours again. Undo goes back 200 steps, and starts afresh after a reload or a change in another tab.
 - **Each change is saved as it's entered.** The browser asks before you leave with a cell or the title half typed, or after a save has failed.
 

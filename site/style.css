@@ -75,6 +75,10 @@ html, body { background: light-dark(#f5f3ee, #121211); }
   .page { padding: 0; print-color-adjust: exact; }
   .panel { break-inside: avoid; }
   .tools { display: none; }
+
+  /* If a long name or unit ran off the paper, the browser would shrink every page. */
+  .panel { overflow-wrap: anywhere; }
+  .detail { white-space: normal; }
 }
 
 @page { size: landscape; }

@@ -9,6 +9,7 @@ import ./state
 import ./views/breakdown { Breakdown }
 import ./views/file_tools { FileWarning }
 import ./views/flow { Flow }
+import ./views/printed_sheet { PrintedSheet }
 import ./views/results { Blocked, NoUsage, Results }
 import ./views/sheet_grid { SheetGrid }
 import ./views/top_bar { TopBar }
@@ -52,6 +53,7 @@ view Page() {
       }
       <FileWarning/>
       <SheetGrid/>
+      <PrintedSheet sheet={state.sheet}/>
       match state.outcome {
         :blocked(_) if state.sheet.awaits_usage() => <NoUsage/>
         :blocked(dead_ends) => <Blocked sheet={state.sheet} dead_ends={dead_ends}/>

@@ -3,7 +3,7 @@ import test_tabs { BoundingBox, BrowserTab, css, open_tab }
 import ./rules/figures { Usage, max_usage, money, quantity }
 import ./rules/helpers { large_sheet, office_of, random_sheet, sheet_of }
 import ./rules/sheet { Department, Sheet }
-import ./steps { open_sheet }
+import ./steps { enter, open_sheet }
 
 with test_tabs
 
@@ -87,4 +87,22 @@ test "any sheet is printed in full, whatever its size, its figures, its names an
   tab = open_tab("/")
   open_sheet(tab, sheet)
   expect_printed_in_full(tab, sheet)
+}
+
+test "the printed sheet is for paper alone, in type four fifths the size of the screen's" {
+  name = css("[aria-labelledby$=sheet-heading] .department", text: "Computer support")
+  tab = open_tab("/")
+  on_screen = tab.bounding_box(name)
+  tab.set_printing(true)
+  expect tab.bounding_box(name).width > 0.79 * on_screen.width
+
+  // A line of that type is 15.1 pixels high.
+  for figure in tab.bounding_boxes(css(".usage:not(.own)")) { expect figure.height > 15.0 }
+}
+
+test "a printout has the latest change" {
+  tab = open_tab("/")
+  enter(tab, 2, 9, "12.5")
+  tab.set_printing(true)
+  expect read_printout(tab).has("Building staff / Packaging / 12.5")
 }

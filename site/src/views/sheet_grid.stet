@@ -2,13 +2,11 @@
 import extra/data_table
 import extra/data_table/cells { Cell }
 import extra/data_table/grid
-import ../rules/figures { percent, quantity }
-import ../rules/sheet { Sheet }
 import ../state
 import ./grid_columns { columns }
-import ./grid_row { GridRow, usage_fields }
+import ./grid_row { GridRow }
+import ./sheet_cell { SheetCell }
 import ./sheet_tools { SheetTools }
-import ./tones { DepartmentName, tone }
 import ./unsaved { AskBeforeLeaving }
 
 pub view SheetGrid() {
@@ -66,22 +64,7 @@ pub view SheetGrid() {
       empty="Add a support department and a team to begin."
       class="pin-first sheet-grid"
     >
-      view cell(row, field) {
-        if usage_fields.find(field) is some(user) {
-          <UsageCell sheet={@sheet} provider={row.position} user={user}/>
-        } else {
-          match field {
-            "name" => <NameCell sheet={@sheet} department={row.position}/>
-            "kind" => <span class="muted">{row.kind.label}</span>
-            "cost" => "{row.cost}"
-            else => if row.kind == :support {
-              <span class="muted">{row.unit}</span>
-            } else {
-              <span class="unused"></span>
-            }
-          }
-        }
-      }
+      view cell(row, field) { <SheetCell sheet={@sheet} at={row.position} field={field}/> }
     </grid.Grid>
     <AskBeforeLeaving when={@cursor.editing is not none}/>
   </section>
@@ -90,33 +73,4 @@ pub view SheetGrid() {
 fn save(edits: [grid.Edit<GridRow>]) -> Bool {
   size = state.sheet.size()
   state.edit_departments(edits.map(it => (copy it.before.name, it.after.department(size))))
-}
-
-view NameCell(sheet: Sheet, department: Int) {
-  is_stuck = state.outcome.is_stuck(department) and not sheet.awaits_usage()
-
-  <span class="name" class.stuck={is_stuck}>
-    <DepartmentName sheet={sheet} department={department}/>
-    if is_stuck { <span class="badge danger">"stuck"</span> }
-  </span>
-}
-
-// The figure, and its share of the row. The larger the share, the stronger the cell's color.
-view UsageCell(sheet: Sheet, provider: Int, user: Int) {
-  department = sheet.departments[provider]
-  figure = department.usage[user]
-
-  if department.kind == :revenue {
-    <span class="unused"></span>
-  } else if provider == user {
-    <span class="usage own" data-tip="A department isn't charged for its own service.">
-      if figure > 0 { {quantity(figure)} }
-    </span>
-  } else if figure > 0 {
-    total = sheet.charged_row(provider).sum()
-    <span class="usage tone-{tone(sheet, provider)}" style.--share="{F64(figure) / F64(total)}">
-      <small>"{percent(figure, total)} "</small>
-      {quantity(figure)}
-    </span>
-  }
 }

@@ -1,0 +1,68 @@
+// How the sheet is cut into blocks of columns that each fit across the paper.
+import extra/data_table { Column, column, total_width }
+import ../rules/figures { money, quantity }
+import ../rules/sheet { Sheet }
+import ./grid_row { usage_fields }
+
+// These are in pixels. The room is what's inside a panel on landscape Letter, and A4 is wider.
+const room = 900
+const letter_width = 7
+const padding = 18
+const name_width = 150
+
+// A word with more letters than this is broken across lines. A figure never is.
+const longest_word = 14
+
+// `rows` has the positions of departments.
+pub data Block { rows: List<Int>, columns: List<Column> }
+
+// The first block has every department's cost. Those after it only need the rows that have usage.
+pub fn blocks(sheet: Sheet) -> List<Block> {
+  supports = sheet.positions_of(:support)
+  cost_width = width_of(sheet.departments.map(it => money(it.cost)), [])
+  unit_width = width_of([], supports.map(at => sheet.departments[at].unit))
+  names = column("name", "Department", width: name_width, has_data: false)
+  var columns: List<Column> = [
+    names,
+    column("kind", "Kind", width: width_of([], ["Revenue"]), has_data: false),
+    column("cost", "Own cost", width: cost_width, numeric: true, cell_class: "cost-cell", has_data: false),
+    column("unit", "Unit", width: unit_width, has_data: false),
+  ]
+
+  var rows = List.filled_by(sheet.size(), at => at), done = List<Block>()
+  for user in 0..sheet.size() {
+    next = usage_column(sheet, supports, user)
+    if total_width(columns) + total_width([next]) > room {
+      done.push(Block { rows, columns })
+      (rows, columns) = (supports, [names])
+    }
+
+    columns.push(next)
+  }
+
+  (done + [Block { rows, columns }]).filter(block => not block.rows.is_empty())
+}
+
+fn usage_column(sheet: Sheet, supports: [Int], user: Int) -> Column {
+  name = sheet.name_of(user)
+  figures = supports.map(at => quantity(sheet.departments[at].usage[user]))
+  column(
+    usage_fields[user],
+    name,
+    width: width_of(figures, [name]),
+    numeric: true,
+    cell_class: "usage-cell",
+    has_data: false,
+  )
+}
+
+// No column is narrower than its heading's "used by".
+fn width_of(figures: [Text], phrases: [Text]) -> Int {
+  var letters = "used by".size
+  for figure in figures { letters = max(letters, figure.size) }
+  for phrase in phrases {
+    for word in phrase.words() { letters = max(letters, min(word.size, longest_word)) }
+  }
+
+  letters * letter_width + padding
+}
