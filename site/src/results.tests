@@ -163,6 +163,19 @@ test "the working has each department's equation, full cost and rate" {
     == ["$121.7314 × 2,000 hours", "$1,912.0977 × 100 desks", "$11.0855 × 20,000 sq ft"]
 }
 
+test "a small rate has four significant digits" {
+  (dollars, units, shown) = each(
+    (7_400, 50_000_000, "$0.0001480 × 50,000,000"),
+    (100_000, 5_000_000_000, "$0.00002000 × 5,000,000,000"),
+    (1, 30, "$0.03333 × 30"),
+    (1_000, 8_000, "$0.1250 × 8,000"),
+    (0, 10, "$0.0000 × 10"),
+  )
+  tab = open_tab("/")
+  open_sheet(tab, sheet_of([support("IT", dollars * 100, [0, units * 10_000]), team("Shop")]))
+  expect tab.texts(css("#working td:last-child")) == [shown]
+}
+
 test "a circle with the thinnest way out still has exact charges" {
   tab = open_tab("/")
   paste(tab, 0, 4, "0\t1\t0\t0\t0\t0\n999,999,999,999\t0\t0\t0.0001\t0\t0")
