@@ -37,6 +37,9 @@ pub fn FullCost.cents(self) -> Int? { nearest(@numerator, @denominator) }
 
 // The cost of one hour, desk or square foot, to the nearest hundredth of a cent.
 pub fn FullCost.rate(self, total_usage: Int) -> Int? {
+  // Only a service that costs nothing has a rate of zero.
+  claim if result is some(rate) { (rate == 0) == (@numerator.value() == 0) }
+
   nearest(@numerator.mul_int(100 * usage_unit), @denominator.mul_int(total_usage))
 }
 
