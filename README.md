@@ -15,7 +15,6 @@ It's written in Stet, whose pages are experimental, and has only been tried in C
 2. **Is it enough that the solver is checked on every call?** It isn't proved to find its answer (see below). If it ever failed, that sheet would have no result.
 3. **Do you need a net credit, or more than 36 departments?** Both are refused.
 4. **Should names that differ only in their inner spaces count as the same?** They look alike, but are allowed. Refusing them would make a saved sheet that has such a pair unreadable.
-5. **Are four decimals enough for a rate?** $100,000 over five billion requests shows as $0.0000. The charges don't use that figure.
 
 ## Using it
 
@@ -31,10 +30,11 @@ The proofs cover every sheet, from its figures to the lines of the results. They
 
 | Rule | Proved | Only tested |
 |-|-|-|
-| Each team bears what the usage says. | A sheet that isn't blocked has just one set of exact shares. Each final charge, and each of its parts by source, is less than a cent from what they give. Each direct part is less than a cent from the cost × the team's usage ÷ all the teams' usage. By both methods, a team bears all of its own cost and none of another team's, and pays for no support if it used none. | Which team gets an odd cent. The full costs, rates and percentages. |
+| Each team bears what the usage says. | A sheet that isn't blocked has just one set of exact shares. Each final charge, and each of its parts by source, is less than a cent from what they give. Each direct part is less than a cent from the cost × the team's usage ÷ all the teams' usage. By both methods, a team bears all of its own cost and none of another team's, and pays for no support if it used none. | Which team gets an odd cent. The full costs and percentages. |
 | The final charges add up to the original costs, to the cent. | They do, by both methods, and so do the lines of the results, where every team has one with its own name and charges. In the final result the revenue teams bear it all. A breakdown has a line for every support department and for the team itself. They have their own sources' names and parts, and add up to the team's charge. Each source's parts add up to its cost, and no part is negative. | Writing those lines in the tables. The Difference column, the charge for support alone, the picture and the CSV. |
 | Support departments that serve only one another are named, and block the result. | The result is blocked exactly when some group of support departments serves nobody outside itself. It lists each member of such a group once, and nobody else. The members of a listed circle all reach one another, and serve nobody outside it. The others are rightly listed as serving nobody, or as only feeding those that are stuck. | The order of that list, and turning it into names, sentences and the grid's badges. Until any usage is typed, the page says "No usage yet" in its place. |
 | Doubling every usage figure for one service changes nobody's charge. | Two sheets that differ only in that way have the same result, down to each odd cent. The change that **Double row** makes is just that, or else nothing if a figure would be too large. It only says that no charge has changed once the doubling has succeeded. | That the button picks the cursor's row, and saves the doubled sheet. |
+| A rate that isn't zero never shows as zero. | The digits that are worked out for a rate are zero just when the full cost is, and are within 0.05% of that cost ÷ the usage. | The full cost and the usage that it's given, the number of decimals, which way a half goes, and writing the digits out. |
 | Adding or removing a department disturbs no other. | Every other department keeps its name, kind, cost and unit, and each usage figure stays with its provider and its user. | Where a new one goes, that it's empty, and that names differ. |
 
 **The solver is checked on every call, and isn't proved.** Its answer is put back into the equations, and it panics if that's wrong, or if it would divide by zero. So a fault there would give no result, and never a wrong one, and the table is about the calls that return. It's proved that the check only passes a right answer, that working out the charges always ends, and that nothing else in that can panic, short of running out of memory or stack. That the solver does find its answer is tested against a model that works another way: on every pattern of service among three support departments and two teams, on random sheets of up to 36 departments, and on full sheets of the largest figures.
@@ -46,6 +46,7 @@ It's proved that opening another sheet only follows a yes in the dialog, or a ch
 - **The simpler method** is the direct one, and not step-down. It can't pass on the cost of a department that serves no team directly, so that cost gets a line of its own, "Left with …".
 - **A final charge includes the team's own cost.** The breakdown and the picture give the charge for support alone.
 - **Odd cents** go where they bring the teams' totals nearest to exact, so now and then a figure is rounded the less obvious way. Ties depend on the order of the rows. Full costs, rates and percentages are rounded only for show.
+- **A rate** has the fewest decimals, four at least, at which it rounds half up to four significant digits: $0.0001480, or $0.1000 for 0.09996. Only a rate of exactly zero is $0.0000.
 - **A department's use of its own service** can be typed, but isn't charged. It couldn't change a final charge.
 - **A support department that serves nobody** blocks the result too. So does a closed circle that costs nothing.
 - **A revenue team charges nobody.** Usage that's typed or pasted in its row is refused, along with the rest of the paste. If a support department is made a team, its row of usage is kept but ignored, and so is a team's row in a CSV file. Once such a file has opened, a warning names each team whose row has a figure other than zero. It stays until it's dismissed, the sheet changes in any tab, or the page is reloaded.

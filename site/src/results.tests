@@ -1,6 +1,6 @@
 // The figures that these tests expect were worked out apart from this program, in exact fractions.
 import test_tabs { css, open_tab, role }
-import ./rules/helpers { sheet_of, support, team }
+import ./rules/helpers { sheet_of, support, team, thin_chain }
 import ./steps { enter, open_sheet, paste, rows }
 
 with test_tabs
@@ -174,6 +174,15 @@ test "a small rate has four significant digits" {
   tab = open_tab("/")
   open_sheet(tab, sheet_of([support("IT", dollars * 100, [0, units * 10_000]), team("Shop")]))
   expect tab.texts(css("#working td:last-child")) == [shown]
+}
+
+test "a rate with hundreds of decimals is shown whole, inside its panel" {
+  set_time_limit(120s)
+  tab = open_tab("/")
+  tab.resize(each(1280, 390), 800)
+  open_sheet(tab, thin_chain(12))
+  expect tab.texts(css("#working td:last-child"))[11] == "$0.{"0".repeat(173)}1000 × 0.0001"
+  expect not tab.overflows_horizontally(css("#working, #working div"))
 }
 
 test "a circle with the thinnest way out still has exact charges" {

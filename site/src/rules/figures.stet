@@ -59,9 +59,16 @@ pub fn money(cents: Int) -> Text {
   "${(cents / 100).with_commas()}.{(cents % 100).zero_pad(2)}"
 }
 
-// Writes hundredths of a cent as "$11.0855".
-pub fn fine_money(hundredths: Int) -> Text {
-  "{money(hundredths / 100)}{(hundredths % 100).zero_pad(2)}"
+// An amount of dollars, as a count of its last decimal place. There may be hundreds of decimals.
+pub data Rate { digits: Int, decimals: Int }
+
+// Writes a rate as "$1,912.0977" or "$0.0001480".
+pub fn fine_money(rate: Rate) -> Text {
+  require rate.digits >= 0
+
+  digits = rate.digits.zero_pad(rate.decimals + 1)
+  dollars = digits.first_bytes(digits.size - rate.decimals)
+  "${dollars.with_commas()}.{digits.last_bytes(rate.decimals)}"
 }
 
 // Writes a difference as "+$5.00", "−$5.00" or "$0.00".

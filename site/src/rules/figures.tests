@@ -38,7 +38,7 @@ test "no text makes a reader panic" (text: Text) {
 
 test "figures are written with commas and no spare decimals" {
   expect money(123_456_705) == "$1,234,567.05"
-  expect fine_money(110_805) == "$11.0805"
+  expect fine_money(Rate { digits: 110_805, decimals: 4 }) == "$11.0805"
   expect [5, -5, 0].map(signed_money) == ["+$0.05", "−$0.05", "$0.00"]
   expect [12_000_000, 375_000, 1, 0].map(quantity) == ["1,200", "37.5", "0.0001", "0"]
 }

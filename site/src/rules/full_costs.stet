@@ -3,7 +3,7 @@
 // so a controller can use them as a check.
 import big { Integer }
 import ./equations { Equation }
-import ./figures { usage_unit }
+import ./figures { Rate, usage_unit }
 import ./network { Network }
 
 // An exact number of cents.
@@ -35,12 +35,32 @@ pub fn of(network: Network) -> List<FullCost> {
 // To the nearest cent. A circle with a very thin way out can make this too large for an Int.
 pub fn FullCost.cents(self) -> Int? { nearest(@numerator, @denominator) }
 
-// The cost of one hour, desk or square foot, to the nearest hundredth of a cent.
-pub fn FullCost.rate(self, total_usage: Int) -> Int? {
-  // Only a service that costs nothing has a rate of zero.
-  claim if result is some(rate) { (rate == 0) == (@numerator.value() == 0) }
+// The cost of one hour, desk or square foot. It has the fewest decimals, four at least, at which it
+// rounds to four significant digits. It's none if it's too large for an Int.
+pub fn FullCost.rate(self, total_usage: Int) -> Rate? {
+  require total_usage > 0
 
-  nearest(@numerator.mul_int(100 * usage_unit), @denominator.mul_int(total_usage))
+  // Only a service that costs nothing has a rate of zero.
+  claim if result is some(rate) { (rate.digits == 0) == (@numerator.value() == 0) }
+
+  // Any other is within 0.05% of the exact rate.
+  claim if result is some(rate) {
+    exact = @numerator.value() * 100 * usage_unit * big.power(10, rate.decimals - 4)
+    shown = rate.digits * @denominator.value() * total_usage
+    2000 * (shown - exact).abs() <= shown.abs()
+  }
+
+  divisor = @denominator.mul_int(total_usage)
+  var scaled = @numerator.mul_int(100 * usage_unit), decimals = 4
+  loop {
+    invariant decimals >= 4
+    invariant scaled.value() == @numerator.value() * 100 * usage_unit * big.power(10, decimals - 4)
+
+    digits = try nearest(scaled, divisor)
+    if digits >= 1000 or scaled.is_zero() { return Rate { digits, decimals } }
+    scaled = scaled.mul_int(10)
+    decimals += 1
+  }
 }
 
 fn nearest(numerator: Integer, denominator: Integer) -> Int? {

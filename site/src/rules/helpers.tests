@@ -29,6 +29,18 @@ pub fn office_of(supports: Size, teams: Size, stem: Str = "No. ", figure: Usage 
   }))
 }
 
+// One cent goes down a line of support departments, each of which passes on the least that it can:
+// one part in 10^16. The rest goes to the team.
+pub fn thin_chain(supports: Size) -> Sheet {
+  sheet_of(List.filled_by(supports + 1, at => {
+    if at == supports { return team("Shop") }
+    var usage = List<Usage>.filled(supports + 1, 0)
+    usage[supports] = max_usage
+    usage[at + 1] = 1
+    support("D{at}", if at == 0 { 1 } else { 0 }, usage)
+  }))
+}
+
 // Up to seven departments, with the kinds in any order. Small figures make ties likely, and many
 // zeros make closed circles likely.
 pub fn random_sheet(seed: u64) -> Sheet {
