@@ -135,6 +135,13 @@ test "usage in a team's row is kept but not charged, and the page goes on saying
   expect tab.downloads()[0].text().lines()[2] == "Books,Revenue,310000.00,,30,,8"
 }
 
+test "a team's row of zeros and dashes opens with no warning" {
+  tab = open_tab("/")
+  open_with_books(tab, "Books,Revenue,310000,,0,-,")
+  expect final_charges(tab) == ["$310,250.00", "$245,750.00", "$556,000.00"]
+  expect warnings(tab).is_empty()
+}
+
 test "whatever file is opened, just the teams whose rows have a figure are named" {
   set_time_limit(120s)
   sheet = random_sheet(u64(each(0..12)))

@@ -155,3 +155,27 @@ test "on a touch screen, a button opens the cell that was tapped" {
   tab.press("enter")
   expect rows(tab, "#sheet")[1].starts_with("Personnel office | Support | $5.00")
 }
+
+test "a paste from a spreadsheet in accounting format has its dashes taken for blanks" {
+  tab = open_tab("/")
+  paste(tab, 0, 4, "-\t600\t200\t300\t800\t $ - ")
+  expect rows(tab, "#sheet")[0].ends_with("42.1% 800 | ")
+  expect tab.texts(css("#results td:nth-child(2)"))[..3]
+    == ["$432,608.80", "$389,931.38", "$346,459.82"]
+}
+
+test "dashes over a team's row are taken, and change nothing" {
+  tab = open_tab("/")
+  before = rows(tab, "#sheet")
+  (column, cells) = each((4, 6), (3, 7))
+  paste(tab, 3, column, List<Text>.filled(cells, "-").join("\t"))
+  expect rows(tab, "#sheet") == before and tab.is_disabled("Undo")
+  expect not tab.has_text(css("body"), "must be") and not tab.has_text(css("body"), "takes no")
+}
+
+test "a paste with a negative figure or a percentage is refused whole" {
+  tab = open_tab("/")
+  paste(tab, 0, 4, "-\t1\t{each("-5", "25%")}")
+  expect rows(tab, "#sheet")[0] == computer_row
+  expect tab.has_text(css("#sheet"), "must be a number")
+}
