@@ -1,5 +1,5 @@
 import ./figures { Cost, money }
-import ./helpers { large_sheet, random_sheet, sheet_of, support, team }
+import ./helpers { dashes, large_sheet, random_sheet, sheet_of, support, team }
 import ./methods { settle }
 import ./network { Network }
 
@@ -72,6 +72,29 @@ test "an exported sheet reads back though a unit looks like a cost's thousands" 
   unit = each("000", "310", "000.50")
   department = Department { ..team("A", cost: each(cost, cost % 1_000 * 100)), unit }
   sheet = sheet_of([Department { ..department, kind: each(Kind.support, Kind.revenue) }])
+  expect read_sheet("Test", write_sheet(sheet)) == sheet
+}
+
+test "a file reads the same with dashes for its blank costs, usage and teams' units" (seed: u64) {
+  sheet = random_sheet(seed)
+  dash = dashes[Int(seed % u64(dashes.size))]
+
+  // A spreadsheet fills its spare columns and rows with them too.
+  var file = ""
+  for line, row in csv.rows(write_sheet(sheet), ',') {
+    for at, text in row {
+      is_dash = text is "" | "0.00" and (at != 3 or row[1] == "Revenue")
+      file += "{if is_dash { dash } else { text }},"
+    }
+
+    file += "{if line > 0 { dash } else { "" }}\n"
+  }
+
+  expect read_sheet("Test", "{file},,{dash},,{dash}") == sheet
+}
+
+test "a dash is still a name, or a support department's unit" {
+  sheet = sheet_of([Department { ..support("-", 0, []), unit: "-" }, team("—")])
   expect read_sheet("Test", write_sheet(sheet)) == sheet
 }
 

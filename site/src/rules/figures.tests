@@ -1,3 +1,5 @@
+import ./helpers { dashes }
+
 test "a cost is read as a controller would type it" {
   expect read_cost("1200") == 120_000
   expect read_cost(" $ 1,200.5 ") == 120_050
@@ -24,6 +26,15 @@ test "usage has up to four decimals" {
   expect read_usage("0.0001") == 1
   expect read_usage("") == 0
   expect read_usage(each("0.00001", "-1", "$5", "1,000,000,000,000")) is none
+}
+
+test "a lone dash is a blank, and a dash with anything else is refused" {
+  for dash in dashes {
+    expect read_cost(dash) == 0 and read_usage(dash) == 0
+    for text in ["{dash}5", "5{dash}", "{dash}{dash}", "$${dash}", "({dash})", "{dash}%"] {
+      expect read_cost(text) is none and read_usage(text) is none
+    }
+  }
 }
 
 test "what is shown reads back as the same figure" (cost: Cost, usage: Usage) {

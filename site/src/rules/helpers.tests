@@ -3,6 +3,11 @@ import random
 import ./figures { Cost, Usage, max_cost, max_usage }
 import ./sheet { Department, Kind, Sheet, max_departments }
 
+// The ways in which a spreadsheet shows nothing as a dash. Some use no-break spaces.
+pub const dashes: List<Text> = ["-", "–", "—"].flat_map(dash => [
+  "{dash}", " {dash} ", "${dash}", " $ {dash}   ", "\u{a0}$\u{a0}{dash}\u{a0}", "{dash} $",
+])
+
 pub fn support(name: Str, cost: Cost, take usage: List<Usage>) -> Department {
   Department { name, kind: :support, cost, usage }
 }

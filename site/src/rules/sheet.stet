@@ -151,7 +151,8 @@ pub fn Sheet.awaits_usage(self) -> Bool {
 // The revenue teams whose rows have a figure, which nobody is charged for.
 pub fn Sheet.teams_with_usage(self) -> List<Int> {
   claim every at: Int {
-    result.has(at) == (@has_kind(at, :revenue) and any figure in @departments[at].usage { figure != 0 })
+    result.has(at)
+      == (@has_kind(at, :revenue) and any figure in @departments[at].usage { figure != 0 })
   }
 
   @positions_of(:revenue).filter(at => @departments[at].usage.any(figure => figure > 0))

@@ -1,4 +1,4 @@
-import ./helpers { sheet_of, support, team }
+import ./helpers { dashes, sheet_of, support, team }
 
 fn office() -> Sheet {
   sheet_of([support("IT", 100, [1, 2, 3]), support("HR", 200, [4, 5, 6]), team("Team 2", 50)])
@@ -52,4 +52,13 @@ test "doubling changes one row, or nothing if a figure would be too large" {
   var full = sheet_of([support("IT", 0, [1, max_usage]), team("Shop")])
   expect full.double_usage(0) fails Refusal.too_large
   expect full.departments[0].usage == [1, max_usage]
+}
+
+test "a dash that's typed for a team's unit does just what a blank does" (was: Kind) {
+  before = Department { name: "IT", kind: was, unit: "hours", usage: [3] }
+  blank = Department { ..before, kind: :revenue, unit: "" }
+  for unit in dashes {
+    expect before.edited_to(Department { ..blank, unit }) == before.edited_to(blank)
+    expect before.edited_to(Department { ..before, kind: :support, unit }).unit == unit
+  }
 }
