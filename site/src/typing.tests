@@ -164,6 +164,14 @@ test "a paste from a spreadsheet in accounting format has its dashes taken for b
     == ["$432,608.80", "$389,931.38", "$346,459.82"]
 }
 
+test "typed dashes clear a cost and a usage figure" {
+  tab = open_tab("/")
+  enter(tab, 0, 2, "$ –")
+  enter(tab, 0, 9, "—")
+  expect rows(tab, "#sheet")[0]
+    == "Computer support | Support | $0.00 | hours |  | 31.6% 600 | 10.5% 200 | 15.8% 300 | 42.1% 800 | "
+}
+
 test "dashes over a team's row are taken, and change nothing" {
   tab = open_tab("/")
   before = rows(tab, "#sheet")

@@ -1,7 +1,7 @@
 // The sheet and its results as CSV files, for a spreadsheet.
 import csv { Writer }
 import unicode
-import ./figures { quantity, read_cost, read_usage }
+import ./figures { is_nothing, quantity, read_cost, read_usage }
 import ./methods { Charges }
 import ./report { Line }
 import ./sheet { Department, Kind, Name, Refusal, Sheet, max_departments }
@@ -57,7 +57,7 @@ pub fn read_sheet(title: Str, text: Str) -> Sheet fails Unreadable {
     fail Unreadable { reason: "Line {error.line} isn't valid CSV." }
   }
 
-  rows.retain(row => row.any(text_in_cell => not text_in_cell.is_blank()))
+  rows.retain(row => not is_spare(row))
   if rows.size > max_departments + 1 { fail Unreadable { reason: Refusal.too_many.message() } }
 
   header = rows.first() else []
@@ -71,6 +71,15 @@ pub fn read_sheet(title: Str, text: Str) -> Sheet fails Unreadable {
   Sheet(title, rows[1..].map(row => read_department(row, columns))) catch Refusal(refusal) {
     fail Unreadable { reason: refusal.message() }
   }
+}
+
+// A dash in a row's first two cells is a name or a kind, and anywhere else it's a blank.
+fn is_spare(row: [Text]) -> Bool {
+  for at, text in row {
+    if not text.is_blank() and (at < 2 or not is_nothing(cell(row, at))) { return false }
+  }
+
+  true
 }
 
 fn column_for(header: [Text], name: Str) -> Int fails Unreadable {
@@ -93,16 +102,17 @@ fn read_department(row: [Text], usage_columns: [Int]) -> Department fails Unread
 
   for at in headings.size..row.size {
     // To skip a figure would change everyone else's share.
-    if not usage_columns.has(at) and not row[at].is_blank() {
+    if not usage_columns.has(at) and not is_nothing(cell(row, at)) {
       fail misfit(row, at, "in a department's column")
     }
   }
 
+  kind = Kind.from_name(cell(row, 1).lower_ascii()) else fail misfit(row, 1, "Support or Revenue")
   Department {
     name,
-    kind: Kind.from_name(cell(row, 1).lower_ascii()) else fail misfit(row, 1, "Support or Revenue"),
+    kind,
     cost: read_cost(cell(row, 2)) else fail misfit(row, 2, "a cost"),
-    unit: cell(row, 3),
+    unit: if kind == :revenue and is_nothing(cell(row, 3)) { "" } else { cell(row, 3) },
     usage: usage_columns.map(
       at => read_usage(cell(row, at)) else fail misfit(row, at, "a usage figure")
     ),

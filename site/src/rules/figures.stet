@@ -1,5 +1,6 @@
 // Costs and usage figures, as people type them and as the page shows them. Both are kept as whole
 // numbers, so that nothing is rounded on the way in.
+import unicode
 
 // $999,999,999,999.99.
 pub const max_cost = 99_999_999_999_999
@@ -19,16 +20,21 @@ pub type Cost = Int where 0 <= it <= max_cost
 // How much of a service was used, in ten-thousandths of its unit.
 pub type Usage = Int where 0 <= it <= max_usage
 
+// A spreadsheet in accounting format shows zero as a dash, as in " $ - ", so that's a blank too.
+pub fn is_nothing(text: Str) -> Bool {
+  text.is_blank() or unicode.trim(text.replace_first("$", "")) is "-" | "–" | "—"
+}
+
 // Reads an amount such as "1200" or "$1,200.50". A blank is zero.
 pub fn read_cost(text: Str) -> Cost? {
-  if text.is_blank() { return 0 }
+  if is_nothing(text) { return 0 }
   number = text.trim().strip_prefix("$") else text
   Cost.of(try read_number(number.trim(), cost_places))
 }
 
 // Reads a figure such as "1,200" or "37.5". A blank is zero.
 pub fn read_usage(text: Str) -> Usage? {
-  if text.is_blank() { return 0 }
+  if is_nothing(text) { return 0 }
   Usage.of(try read_number(text.trim(), usage_places))
 }
 

@@ -1,7 +1,7 @@
 // What the controller types: the departments, their own costs, and who used whose service.
 import json { Json }
 import unicode
-import ./figures { Cost, Usage, max_usage }
+import ./figures { Cost, Usage, is_nothing, max_usage }
 import ./ratios { is_double }
 
 // The grid can only edit a fixed number of columns, and exact arithmetic gets slow on far more.
@@ -45,8 +45,10 @@ pub fn Refusal.message(self) -> Text {
 pub fn Department.edited_to(self, typed: Department) -> Department fails Refusal {
   require typed.usage.size == @usage.size
 
-  if @kind == :support or typed.kind == :support { return typed }
-  if not typed.unit.is_empty() and typed.unit != @unit { fail Refusal.not_a_service(@name) }
+  if typed.kind == :support { return typed }
+  unit = if typed.unit != @unit and is_nothing(typed.unit) { "" } else { typed.unit }
+  if @kind == :support { return Department { ..typed, unit } }
+  if not unit.is_empty() and unit != @unit { fail Refusal.not_a_service(@name) }
   for user, figure in typed.usage {
     if figure != 0 and figure != @usage[user] { fail Refusal.not_a_service(@name) }
   }
