@@ -1,0 +1,30 @@
+import test_tabs { BrowserTab, css, open_tab, role }
+import ./rules/helpers { office_of }
+import ./steps { open_sheet }
+
+with test_tabs
+
+const window_height = 800
+
+fn is_in_window(tab: BrowserTab, target: Str) -> Bool {
+  box = tab.bounding_boxes(target)[0]
+  box.y >= 0.0 and box.y + box.height <= F64(window_height)
+}
+
+fn expect_breakdown_in_view(tab: BrowserTab, team: Str) {
+  expect tab.texts(css("#breakdown h2")) == ["{team}, by original source"]
+  expect is_in_window(tab, css("#breakdown h2"))
+  expect is_in_window(tab, css("#breakdown tbody tr:has(td)"))
+  if tab.bounding_box(css("#breakdown")).x > tab.bounding_box(css("#results")).x {
+    expect is_in_window(tab, role(:button, team))
+  }
+}
+
+test "the last of 24 teams has its breakdown in view, on a laptop and on a phone" {
+  set_time_limit(120s)
+  tab = open_tab("/")
+  tab.resize(each(1280, 390), window_height)
+  open_sheet(tab, office_of(12, 24))
+  tab.click(role(:button, "No. 36"))
+  expect_breakdown_in_view(tab, "No. 36")
+}
