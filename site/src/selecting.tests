@@ -28,3 +28,23 @@ test "the last of 24 teams has its breakdown in view, on a laptop and on a phone
   tab.click(role(:button, "No. 36"))
   expect_breakdown_in_view(tab, "No. 36")
 }
+
+test "any team's breakdown comes into view, whichever list is longer and wherever the page was" {
+  set_time_limit(5m)
+  (supports, teams, width) =
+    each((2, 34, 1280), (18, 18, 1280), (33, 3, 1280), (18, 18, 1230), (18, 18, 1190), (30, 6, 390))
+  tab = open_tab("/")
+  tab.resize(width, window_height)
+  open_sheet(tab, office_of(supports, teams))
+  for rank in [teams, 1, teams / 2 + 1] {
+    team = "No. {(supports + rank).zero_pad(2)}"
+    for place in [20.0, F64(window_height) - 80.0] {
+      // The last breakdown has been read to its end, and the team is at an edge of the window.
+      tab.hover(css("#breakdown .total"))
+      tab.hover(role(:button, team))
+      tab.scroll_by(role(:button, team), 0.0, tab.bounding_box(role(:button, team)).y - place)
+      tab.click(role(:button, team))
+      expect_breakdown_in_view(tab, team)
+    }
+  }
+}
