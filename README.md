@@ -19,7 +19,7 @@ It's written in Stet, whose pages are experimental, and has only been tried in C
 ## Using it
 
 1. Type each department's own cost. Along each support department's row, type how much of its service the others used. The grid has a spreadsheet's keys, and you can paste a block into it.
-2. Read what each revenue team finally bears. Select one to break its charge down by original source.
+2. Read what each revenue team finally bears. Select one to break its charge down by original source. The breakdown comes into view. Where it's beside the results it keeps up with them, and scrolls by itself if it's taller than the window.
 3. Below those are a picture of the flows, and each support department's equation, full cost and rate.
 
 **New** has a blank sheet and three examples. **Export** prints, or saves the results or the sheet as CSV, and **Open CSV** reads a sheet in that layout. New and Open CSV ask before they replace a sheet of your own. Ctrl+Z undoes a change.

@@ -17,6 +17,16 @@ html, body { background: light-dark(#f5f3ee, #121211); }
   gap: 1rem;
 }
 
+/* Once there's room for two panels, the breakdown keeps beside whichever team is in view. It has to
+   fit the window for that, or the last team would have only its end beside it. */
+@media screen {
+  .side-by-side { container-type: inline-size; }
+
+  @container (min-width: 73rem) {
+    #breakdown { position: sticky; top: 0; max-height: 100dvh; overflow-y: auto; }
+  }
+}
+
 .panel {
   min-width: 0;
   padding: 1rem 1.25rem;

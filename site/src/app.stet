@@ -70,6 +70,7 @@ view Page() {
 view Settled(sheet: Sheet, charges: Charges) {
   fn select(name: Str) {
     state.select(name)
+    Window.scroll("breakdown", 0, 0)
     Window.scroll_into_view("breakdown")
   }
 
@@ -77,7 +78,10 @@ view Settled(sheet: Sheet, charges: Charges) {
     <div class="side-by-side">
       <Results sheet={sheet} charges={charges} selected={team} on.select={select(value)}/>
       <Breakdown sheet={sheet} charges={charges} team={team}/>
-      if not sheet.positions_of(:support).is_empty() {
+    </div>
+    // These have a row of their own, or the breakdown would slide down over them.
+    if not sheet.positions_of(:support).is_empty() {
+      <div class="side-by-side">
         <Flow
           sheet={sheet}
           allocation={charges.reciprocal}
@@ -85,7 +89,7 @@ view Settled(sheet: Sheet, charges: Charges) {
           on.select={state.select(value)}
         />
         <Working sheet={sheet}/>
-      }
-    </div>
+      </div>
+    }
   }
 }

@@ -15,9 +15,9 @@ fn expect_breakdown_in_view(tab: BrowserTab, team: Str) {
   expect tab.texts(css("#breakdown h2")) == ["{team}, by original source"]
   expect is_in_window(tab, css("#breakdown h2"))
   expect is_in_window(tab, css("#breakdown tbody tr:has(td)"))
-  if tab.bounding_box(css("#breakdown")).x > tab.bounding_box(css("#results")).x {
-    expect is_in_window(tab, role(:button, team))
-  }
+  panel = tab.bounding_box(css("#breakdown"))
+  expect not panel.overlaps(tab.bounding_box(css("#working")))
+  if panel.x > tab.bounding_box(css("#results")).x { expect is_in_window(tab, role(:button, team)) }
 }
 
 test "the last of 24 teams has its breakdown in view, on a laptop and on a phone" {
@@ -40,6 +40,7 @@ test "any team's breakdown comes into view, whichever list is longer and whereve
     team = "No. {(supports + rank).zero_pad(2)}"
     for place in [20.0, F64(window_height) - 80.0] {
       // The last breakdown has been read to its end, and the team is at an edge of the window.
+      tab.scroll_by(css("#breakdown h2"), 0.0, 5000.0)
       tab.hover(css("#breakdown .total"))
       tab.hover(role(:button, team))
       tab.scroll_by(role(:button, team), 0.0, tab.bounding_box(role(:button, team)).y - place)
