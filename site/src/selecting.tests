@@ -1,6 +1,6 @@
 import test_tabs { BrowserTab, css, open_tab, role }
 import ./rules/helpers { office_of }
-import ./steps { open_sheet }
+import ./steps { enter, open_sheet }
 
 with test_tabs
 
@@ -48,4 +48,11 @@ test "any team's breakdown comes into view, whichever list is longer and whereve
       expect_breakdown_in_view(tab, team)
     }
   }
+}
+
+test "the selection follows a team that's renamed in another tab" {
+  (first, second) = (open_tab("/"), open_tab("/"))
+  first.click(role(:button, "Packaging"))
+  enter(second, 5, 0, "Cartons")
+  expect first.texts(css("#breakdown h2")) == ["Cartons, by original source"]
 }
