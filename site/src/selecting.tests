@@ -1,6 +1,6 @@
 import test_tabs { BrowserTab, css, open_tab, role }
 import ./rules/helpers { office_of }
-import ./steps { enter, open_sheet }
+import ./steps { enter, go_to, open_sheet, paste }
 
 with test_tabs
 
@@ -54,5 +54,58 @@ test "the selection follows a team that's renamed in another tab" {
   (first, second) = (open_tab("/"), open_tab("/"))
   first.click(role(:button, "Packaging"))
   enter(second, 5, 0, "Cartons")
+  expect first.texts(css("#breakdown h2")) == ["Cartons, by original source"]
+}
+
+// Makes changes to the print works, and returns what Packaging is then called.
+fn change_around_packaging(tab: BrowserTab, change: Str) -> Text {
+  match change {
+    "capitals" => enter(tab, 5, 0, "PACKAGING")
+    "two names" => for name in ["Boxes", "Cartons"] { enter(tab, 5, 0, name) }
+    "a name and a cost" => paste(tab, 5, 0, "Cartons\tRevenue\t5")
+    "a swap" => paste(tab, 4, 0, "Packaging\nMagazines")
+    "Undo" => {
+      enter(tab, 5, 0, "Cartons")
+      tab.click("Undo")
+    }
+    else => {
+      go_to(tab, 3, 0)
+      tab.click("Remove row")
+      tab.click("Add team")
+    }
+  }
+
+  match change {
+    "capitals" => "PACKAGING"
+    "two names" | "a name and a cost" => "Cartons"
+    "a swap" => "Magazines"
+    else => "Packaging"
+  }
+}
+
+test "the selection stays with its team through another tab's changes, heard at once or late" {
+  set_time_limit(5m)
+  change =
+    each("capitals", "two names", "a name and a cost", "a swap", "Undo", "one team for another")
+  is_heard = each(true, false)
+  first = open_tab("/")
+  first.click(role(:button, "Packaging"))
+  second = open_tab("/", browser: if is_heard { "tab" } else { "elsewhere" })
+  name = change_around_packaging(second, change)
+  if not is_heard {
+    // A tab that was frozen finds all the changes together, when it next tries to save.
+    first.store(:unsent, "sheet", second.stored(:unsent, "sheet"), is_heard: false)
+    first.click("Double row")
+  }
+
+  expect first.texts(css("#breakdown h2")) == ["{name}, by original source"]
+}
+
+test "a rename in another tab is followed after this tab has moved the rows" {
+  (first, second) = (open_tab("/"), open_tab("/"))
+  first.click(role(:button, "Packaging"))
+  go_to(first, 3, 0)
+  first.click("Remove row")
+  enter(second, 4, 0, "Cartons")
   expect first.texts(css("#breakdown h2")) == ["Cartons, by original source"]
 }
