@@ -54,7 +54,7 @@ It's proved that opening another sheet only follows a yes in the dialog, or a ch
 - **In a file, an amount with commas needs quotes.** A file is refused if a row's cost is one to three digits and its unit is three digits, as in `310,000` or `$310,000.50`. A usage figure that's split by a comma can't always be told from two figures, so that isn't caught: an unquoted `1,200` is read as 1 and 200, and moves the rest of its row along, unless that puts a figure outside the departments' columns.
 - **A sheet holds up to 36 departments,** with different names. At that size an edit takes about half a second, and longer if the usage figures are huge.
 - **A printout has every cost, unit and charged usage figure,** whole, on landscape Letter or A4. Columns that don't fit go on in further blocks, each with the support departments' names beside it and the users' names over it. A long name or unit wraps.
-- **A browser has one sheet,** which its tabs share. A tab that has missed another's change shows that, and asks you to make yours again. Undo goes back 200 steps, and starts afresh after a reload or a change in another tab.
+- **A browser has one sheet,** which its tabs share. A tab that has missed another's change shows that, and asks you to make yours again. The selection follows a team that's renamed in any tab. But a tab that was frozen while the team was renamed and rows came or went can't tell which it is, and selects another. Undo goes back 200 steps, and starts afresh after a reload or a change in another tab.
 - **Each change is saved as it's entered.** The browser asks before you leave with a cell or the title half typed, or after a save has failed.
 
 ## The code

@@ -103,9 +103,10 @@ test "the selection stays with its team through another tab's changes, heard at 
 
 test "a rename in another tab is followed after this tab has moved the rows" {
   (first, second) = (open_tab("/"), open_tab("/"))
-  first.click(role(:button, "Packaging"))
   go_to(first, 3, 0)
   first.click("Remove row")
+  if each(false, true) { first.reload() }
+  first.click(role(:button, "Packaging"))
   enter(second, 4, 0, "Cartons")
   expect first.texts(css("#breakdown h2")) == ["Cartons, by original source"]
 }

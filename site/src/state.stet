@@ -38,10 +38,19 @@ pub var file_warning: Text? = none
 
 pub fn dismiss_warning() { @file_warning = none }
 
+// Another tab's change doesn't say what it replaced, so that's kept here.
+var last_seen = copy @sheet
+
 fn hear_other_tab() {
   // An Undo here would now erase that tab's work.
   @history.clear()
   dismiss_warning()
+
+  // Several changes may be heard as one, and have moved the rows. So a name that's still there
+  // stays selected, unless names were only swapped.
+  is_name_gone = @sheet.departments.all(it => it.name != @selected_name)
+  if is_name_gone or @sheet.differs_only_in_names(@last_seen) { follow_new_name(@last_seen, @sheet) }
+  @last_seen = @sheet
 }
 
 // Returns false, and says why, if the change is refused.
@@ -68,6 +77,7 @@ fn save(next: Sheet) -> Bool {
   if is_saved {
     follow_new_name(shown, next)
     if next != shown { dismiss_warning() }
+    @last_seen = next
   } else {
     toasts.show("Another tab has changed the sheet. Check it, and then try again.", kind: :error)
   }

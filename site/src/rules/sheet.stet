@@ -118,6 +118,12 @@ pub fn Sheet.team_or_first(self, name: Str) -> Int? {
   teams.first_where(at => @departments[at].name == name) else teams[0]
 }
 
+pub fn Sheet.differs_only_in_names(self, other: Sheet) -> Bool {
+  @size() == other.size() and List.filled_by(@size(), at => at).all(at => {
+    Department { ..@departments[at], name: other.departments[at].name } == other.departments[at]
+  })
+}
+
 // The usage that `user` is charged for. A revenue team charges nobody. Nor does a department charge
 // itself, since that cost would only go round again and leave in the same proportions.
 pub fn Sheet.charged_usage(self, provider: Int, user: Int) -> Usage {
