@@ -9,13 +9,6 @@ It's written in Stet, whose pages are experimental, and has only been tried in C
     stet prove          # proves the claims
     stet release        # writes the site to site/dist
 
-## Questions for the owner
-
-1. **Should a support department that serves nobody block the result, even if it costs nothing and uses nothing?** It does, so a spare row hides every charge until it's filled in or removed. The brief only blocks on those that serve one another. It could be ignored instead.
-2. **Is it enough that the solver is checked on every call?** It isn't proved to find its answer (see below). If it ever failed, that sheet would have no result.
-3. **Do you need a net credit, or more than 36 departments?** Both are refused.
-4. **Should names that differ only in their inner spaces count as the same?** They look alike, but are allowed. Refusing them would make a saved sheet that has such a pair unreadable.
-
 ## Using it
 
 1. Type each department's own cost. Along each support department's row, type how much of its service the others used. The grid has a spreadsheet's keys, and you can paste a block into it.
@@ -39,7 +32,9 @@ The proofs cover every sheet, from its figures to the lines of the results. They
 
 **The solver is checked on every call, and isn't proved.** Its answer is put back into the equations, and it panics if that's wrong, or if it would divide by zero. So a fault there would give no result, and never a wrong one, and the table is about the calls that return. It's proved that the check only passes a right answer, that working out the charges always ends, and that nothing else in that can panic, short of running out of memory or stack. That the solver does find its answer is tested against a model that works another way: on every pattern of service among three support departments and two teams, on random sheets of up to 36 departments, and on full sheets of the largest figures.
 
-It's proved that opening another sheet only follows a yes in the dialog, or a check that finds an untouched example. That it's the open sheet that's checked is only tested. So are pasting, saving, Undo and files, and that making the lines and the working never panics.
+It's proved that the teams found for a file's warning are just those whose rows have a figure. Naming them and showing the warning are only tested.
+
+It's proved that opening another sheet only follows a yes in the dialog, or a check that finds an untouched example. That it's the open sheet that's checked is only tested. So are pasting, saving, Undo, files, printing and the selection, and that making the lines and the working never panics.
 
 ## What was decided where the brief is silent
 
@@ -48,12 +43,13 @@ It's proved that opening another sheet only follows a yes in the dialog, or a ch
 - **Odd cents** go where they bring the teams' totals nearest to exact, so now and then a figure is rounded the less obvious way. Ties depend on the order of the rows. Full costs, rates and percentages are rounded only for show.
 - **A rate** has the fewest decimals, four at least, at which it rounds half up to four significant digits: $0.0001480, or $0.1000 for 0.09996. Only a rate of exactly zero is $0.0000.
 - **A department's use of its own service** can be typed, but isn't charged. It couldn't change a final charge.
-- **A support department that serves nobody** blocks the result too. So does a closed circle that costs nothing.
+- **A support department that serves nobody** is named and blocks the result too, even if it's a spare row that costs nothing. So does a closed circle that costs nothing.
 - **A revenue team charges nobody.** Usage that's typed or pasted in its row is refused, along with the rest of the paste. If a support department is made a team, its row of usage is kept but ignored, and so is a team's row in a CSV file. Once such a file has opened, a warning names each team whose row has a figure other than zero. It stays until it's dismissed, the sheet changes in any tab, or the page is reloaded.
 - **Amounts are dollars,** written as 1,234.50. A cost has whole cents, and usage has up to four decimals. Both run from 0 to under a trillion, so a net credit can't be entered. A lone dash (-, – or —), with or without spaces and a "$" on either side, is a blank there and in a team's unit, whether it's typed, pasted or in a file. Anything else is refused, and never rounded.
 - **In a file, an amount with commas needs quotes.** A file is refused if a row's cost is one to three digits and its unit is three digits, as in `310,000` or `$310,000.50`. A usage figure that's split by a comma can't always be told from two figures, so that isn't caught: an unquoted `1,200` is read as 1 and 200, and moves the rest of its row along, unless that puts a figure outside the departments' columns.
-- **A sheet holds up to 36 departments,** with different names. At that size an edit takes about half a second, and longer if the usage figures are huge.
+- **A sheet holds up to 36 departments,** with different names, though two may differ only in their inner spaces. At that size an edit takes about half a second, and longer if the usage figures are huge.
 - **A printout has every cost, unit and charged usage figure,** whole, on landscape Letter or A4. Columns that don't fit go on in further blocks, each with the support departments' names beside it and the users' names over it. A long name or unit wraps.
+- **Checking the solver on every call is enough,** without a proof that it finds its answer. So is trying the page in Chromium alone.
 - **A browser has one sheet,** which its tabs share. A tab that has missed another's change shows that, and asks you to make yours again. The selection follows a team that's renamed in any tab. But a tab that was frozen while the team was renamed and rows came or went can't tell which it is, and selects another. Undo goes back 200 steps, and starts afresh after a reload or a change in another tab.
 - **Each change is saved as it's entered.** The browser asks before you leave with a cell or the title half typed, or after a save has failed.
 
@@ -63,4 +59,4 @@ It's proved that opening another sheet only follows a yes in the dialog, or a ch
 - site/src/state.stet has the open sheet and every change to it.
 - site/src/views draws the page, and the .tests files in site/src try it as a person would.
 
-Every table is Stet's extra/data_table, and the sheet is its grid. That only edits a record's fields, so views/grid_row.stet lays the usage out in 36 of them. The page also uses extra/undo, uploads, icons, and the widgets for dialogs, menus, toasts, tooltips and shortcuts. It leaves out extra/sortable, which doesn't suit a table's rows. Stet has no part for charts, so the picture is SVG.
+Every table is Stet's extra/data_table, and the sheet is its grid. That only edits a record's fields, so views/grid_row.stet lays the usage out in 36 of them. On paper, views/printed_sheet.stet takes the grid's place. The page also uses extra/undo, uploads, icons, and the widgets for dialogs, menus, toasts, tooltips and shortcuts. It leaves out extra/sortable, which doesn't suit a table's rows. The warning about a file is an alert and not a toast, since it has to go when the sheet changes. Stet has no part for charts, so the picture is SVG.
