@@ -49,7 +49,10 @@ fn hear_other_tab() {
   // Several changes may be heard as one, and have moved the rows. So a name that's still there
   // stays selected, unless names were only swapped.
   is_name_gone = @sheet.departments.all(it => it.name != @selected_name)
-  if is_name_gone or @sheet.differs_only_in_names(@last_seen) { follow_new_name(@last_seen, @sheet) }
+  if is_name_gone or @sheet.differs_only_in_names(@last_seen) {
+    follow_new_name(@last_seen, @sheet)
+  }
+
   @last_seen = @sheet
 }
 

@@ -5,7 +5,12 @@ import ./sheet { Department, Kind, Sheet, max_departments }
 
 // The ways in which a spreadsheet shows nothing as a dash. Some use no-break spaces.
 pub const dashes: List<Text> = ["-", "–", "—"].flat_map(dash => [
-  "{dash}", " {dash} ", "${dash}", " $ {dash}   ", "\u{a0}$\u{a0}{dash}\u{a0}", "{dash} $",
+  "{dash}",
+  " {dash} ",
+  "${dash}",
+  " $ {dash}   ",
+  "\u{a0}$\u{a0}{dash}\u{a0}",
+  "{dash} $",
 ])
 
 pub fn support(name: Str, cost: Cost, take usage: List<Usage>) -> Department {
@@ -24,7 +29,12 @@ pub fn sheet_of(take departments: List<Department>) -> Sheet {
 
 // Every department costs $100,000, and each support department serves all the others alike. A name
 // is the stem and two digits.
-pub fn office_of(supports: Size, teams: Size, stem: Str = "No. ", figure: Usage = 1_000_0000) -> Sheet {
+pub fn office_of(
+  supports: Size,
+  teams: Size,
+  stem: Str = "No. ",
+  figure: Usage = 1_000_0000,
+) -> Sheet {
   size = supports + teams
   sheet_of(List.filled_by(size, at => {
     name = "{stem}{(at + 1).zero_pad(2)}"

@@ -120,7 +120,12 @@ pub fn Sheet.team_or_first(self, name: Str) -> Int? {
 
 pub fn Sheet.differs_only_in_names(self, other: Sheet) -> Bool {
   @size() == other.size() and List.filled_by(@size(), at => at).all(at => {
-    Department { ..@departments[at], name: other.departments[at].name } == other.departments[at]
+    ours = @departments[at]
+    theirs = other.departments[at]
+    ours.kind == theirs.kind
+      and ours.cost == theirs.cost
+      and ours.unit == theirs.unit
+      and ours.usage == theirs.usage
   })
 }
 

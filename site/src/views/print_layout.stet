@@ -25,7 +25,14 @@ pub fn blocks(sheet: Sheet) -> List<Block> {
   var columns: List<Column> = [
     names,
     column("kind", "Kind", width: width_of([], ["Revenue"]), has_data: false),
-    column("cost", "Own cost", width: cost_width, numeric: true, cell_class: "cost-cell", has_data: false),
+    column(
+      "cost",
+      "Own cost",
+      width: cost_width,
+      numeric: true,
+      cell_class: "cost-cell",
+      has_data: false,
+    ),
     column("unit", "Unit", width: unit_width, has_data: false),
   ]
 

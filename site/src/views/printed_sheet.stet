@@ -30,6 +30,8 @@ view PrintedBlock(sheet: Sheet, block: Block) {
   live table = data_table.table(@rows, row => "{row.department}", block.columns, query: one_page)
 
   <data_table.Table table={@table} label="Costs and usage" cards={false} class="block">
-    view cell(row, field) { <SheetCell sheet={sheet} at={row.department} field={field}/> }
+    view cell(row, field) {
+      <SheetCell sheet={sheet} at={row.department} field={field}/>
+    }
   </data_table.Table>
 }

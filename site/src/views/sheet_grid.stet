@@ -64,7 +64,9 @@ pub view SheetGrid() {
       empty="Add a support department and a team to begin."
       class="pin-first sheet-grid"
     >
-      view cell(row, field) { <SheetCell sheet={@sheet} at={row.position} field={field}/> }
+      view cell(row, field) {
+        <SheetCell sheet={@sheet} at={row.position} field={field}/>
+      }
     </grid.Grid>
     <AskBeforeLeaving when={@cursor.editing is not none}/>
   </section>

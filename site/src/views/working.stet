@@ -28,7 +28,9 @@ pub view Working(sheet: Sheet) {
       view cell(row, field) {
         match field {
           "full_cost" => <strong>{row.full_cost}</strong>
-          "rate" => <span><span class="rate">{row.rate}</span><small class="detail">" × {row.usage}"</small></span>
+          "rate" => <span>
+            <span class="rate">{row.rate}</span><small class="detail">" × {row.usage}"</small>
+          </span>
           else => {
             <DepartmentName sheet={sheet} department={row.department}/>
             <small class="detail">" = {equation(sheet, row.department)}"</small>
