@@ -12,10 +12,20 @@ It's written in Stet, whose pages are experimental, and has only been tried in C
 ## Using it
 
 1. Type each department's own cost. Along each support department's row, type how much of its service the others used. The grid has a spreadsheet's keys, and you can paste a block into it.
-2. Read what each revenue team finally bears. Select one to break its charge down by original source. The breakdown comes into view. Where it's beside the results it keeps up with them, and scrolls by itself if it's taller than the window.
-3. Below those are a picture of the flows, and each support department's equation, full cost and rate.
+2. Read what each revenue team finally bears. Select one to break its charge down by original source. The breakdown comes into view. Where it's beside the results it keeps up with them, and scrolls by itself if it's taller than the window, with its Total kept in view.
+3. Below those are a picture of the flows, and each support department's equation, full cost and rate. Pick a support department in the picture, by mouse or keyboard, to see only its arrows. Pick it again to see them all.
+4. The allocation schedule, at the end, has what to book. Type or paste ledger codes down its Account column if you want them in the journal.
 
-**New** has a blank sheet and three examples. **Export** prints, or saves the results or the sheet as CSV, and **Open CSV** reads a sheet in that layout. New and Open CSV ask before they replace a sheet of your own. Ctrl+Z undoes a change.
+**New** has a blank sheet and three examples. **Export** prints, or saves the results, the schedule, its journal or the sheet as CSV, and **Open CSV** reads a sheet in that layout. New and Open CSV ask before they replace a sheet of your own. Ctrl+Z undoes a change.
+
+## Closing the month
+
+- **A support department charges each of its users,** other support departments included. The exact charge is its exact full cost × that user's share of its charged usage. The booked charge is whole cents, never negative, and nothing for someone who used none or for the department itself.
+- **The accounts clear.** Posted on top of the own costs, the charges leave every support department at zero and every team at its final charge.
+- **Each charge, and each total passed on, is less than a cent from exact** if the accounts can clear that way. Otherwise the tolerance is the fewest whole cents that let them, and a note under the schedule gives it. "The circles, solved" shows the total passed on as the full cost.
+- **The journal** has an entry for each support department that passes anything on, numbered from 1 in the sheet's order. It credits that department, and then debits each user. It has no lines of zero, and no total.
+- **An account code** is optional text, which departments may share. It's part of the sheet, and stays with its department through every edit. If the sheet has codes but a department in the journal has none, the page names it, and the journal is exported anyway.
+- **There's no schedule or journal** with no result, with no support department, or if an exact full cost is a trillion dollars or more. In that last case those departments are named in the schedule's place. Codes are kept meanwhile.
 
 ## Its rules
 
