@@ -25,6 +25,8 @@ pub data Department {
   // How much of its service each department used, in the sheet's order. A revenue team's figures
   // don't count, but they're kept in case it's made a support department again.
   usage: List<Usage> = [],
+  // Its code in the ledger, which is empty if it has none.
+  account: Text = "",
 }
 
 pub Department is Json
@@ -41,19 +43,20 @@ pub fn Refusal.message(self) -> Text {
 }
 
 // What a department becomes when its row is typed or pasted over. A team's row hides its unit and
-// usage, so nothing new may go there, and blanks leave what's hidden as it is.
+// usage, so nothing new may go there, and blanks leave what's hidden as it is. No row has the code.
 pub fn Department.edited_to(self, typed: Department) -> Department fails Refusal {
   require typed.usage.size == @usage.size
+  claim if succeeds { result.account == @account }
 
-  if typed.kind == :support { return typed }
+  if typed.kind == :support { return Department { ..typed, account: @account } }
   unit = if typed.unit != @unit and is_nothing(typed.unit) { "" } else { typed.unit }
-  if @kind == :support { return Department { ..typed, unit } }
+  if @kind == :support { return Department { ..typed, unit, account: @account } }
   if not unit.is_empty() and unit != @unit { fail Refusal.not_a_service(@name) }
   for user, figure in typed.usage {
     if figure != 0 and figure != @usage[user] { fail Refusal.not_a_service(@name) }
   }
 
-  Department { ..typed, unit: @unit, usage: @usage }
+  Department { ..typed, unit: @unit, usage: @usage, account: @account }
 }
 
 pub type Sheet { pub title: Text, pub readonly departments: List<Department> }
@@ -126,6 +129,7 @@ pub fn Sheet.differs_only_in_names(self, other: Sheet) -> Bool {
       and ours.cost == theirs.cost
       and ours.unit == theirs.unit
       and ours.usage == theirs.usage
+      and ours.account == theirs.account
   })
 }
 
@@ -174,6 +178,8 @@ pub fn Sheet.teams_with_usage(self) -> List<Int> {
 // Each edit has a department's name as it was, and its row as it's been typed. They're all made or
 // all refused.
 pub fn Sheet.with_edits(self, edits: [(Text, Department)]) -> Sheet fails Refusal {
+  claim if succeeds { result.accounts() == @accounts() }
+
   var departments = copy @departments
   for (name, typed) in edits {
     at = @position_of(name) else panic("an edit is for one of the sheet's rows")
@@ -181,6 +187,20 @@ pub fn Sheet.with_edits(self, edits: [(Text, Department)]) -> Sheet fails Refusa
   }
 
   Sheet(@title, departments)
+}
+
+pub fn Sheet.accounts(self) -> List<Text> { @departments.map(department => department.account) }
+
+pub fn Sheet.has_accounts(self) -> Bool { @accounts().any(account => not account.is_empty()) }
+
+pub fn Sheet.set_account(edit self, at: Size, account: Str) {
+  require at < @size()
+  claim @title == old @title and @size() == old @size()
+  claim every other, was in old @departments {
+    @departments[other] == if other == at { Department { ..was, account } } else { was }
+  }
+
+  @departments[at].account = account
 }
 
 // Adds an empty department after the others of its kind, and returns its position.
@@ -231,6 +251,7 @@ spec fn is_without(smaller: Sheet, larger: Sheet, missing: Int) -> Bool {
         and kept.kind == full.kind
         and kept.cost == full.cost
         and kept.unit == full.unit
+        and kept.account == full.account
         and kept.usage == full.usage.without(missing)
     }
 }
@@ -258,6 +279,7 @@ pub spec fn has_one_service_doubled(after: Sheet, before: Sheet, service: Int) -
       and now.kind == was.kind
       and now.cost == was.cost
       and now.unit == was.unit
+      and now.account == was.account
       and if at == service { is_double(now.usage, was.usage) } else { now.usage == was.usage }
   }
 }

@@ -62,3 +62,25 @@ test "a dash that's typed for a team's unit does just what a blank does" (was: K
     expect before.edited_to(Department { ..before, kind: :support, unit }).unit == unit
   }
 }
+
+test "a code stays with its department through every edit" (was: Kind, kind: Kind) {
+  var sheet = office()
+  sheet = sheet.with_edits([("HR", Department { ..sheet.departments[1], kind: was })])
+  sheet.set_account(1, "0420")
+  sheet = sheet.with_edits([("HR", Department { name: "People", kind, cost: 7, usage: [0, 0, 0] })])
+  sheet.double_usage(1)
+  _ = sheet.add(:support)
+  sheet.remove(0)
+  expect sheet.departments.filter_map(it => if it.account.is_empty() {
+    none
+  } else {
+    some("{it.name} {it.account}")
+  }) == ["People 0420"]
+}
+
+test "a sheet that was saved before there were codes opens with none" {
+  it = `{"name":"IT","kind":"support","cost":100,"unit":"","usage":[0,3]}`
+  shop = `{"name":"Shop","kind":"revenue","cost":50,"unit":"","usage":[0,0]}`
+  expect read_saved("\{\"title\":\"Test\",\"departments\":[{it},{shop}]}")
+    == sheet_of([support("IT", 100, [0, 3]), team("Shop", 50)])
+}
