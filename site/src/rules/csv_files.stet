@@ -8,18 +8,29 @@ import ./sheet { Department, Kind, Name, Refusal, Sheet, max_departments }
 
 const headings: List<Text> = ["Department", "Kind", "Own cost", "Unit"]
 
+// A sheet's codes go second. Any later column could be taken for a department called Account.
+const account_column = 1
+
 pub data Unreadable { reason: Text }
 
-// The file is laid out as the grid is.
+// The file is laid out as the grid is, with a column for the codes if there are any.
 pub fn write_sheet(sheet: Sheet) -> Text {
   var file = Writer.for_people(',')
-  file.write_row(headings + sheet.departments.map(it => "{it.name}"))
+  file.write_row(
+    with_account(sheet, headings + sheet.departments.map(it => "{it.name}"), "Account")
+  )
   for it in sheet.departments {
     usage = it.usage.map(figure => if figure == 0 { "" } else { quantity(figure).replace(",", "") })
-    file.write_row(["{it.name}", "{it.kind.label}", plain_money(it.cost), it.unit] + usage)
+    row = ["{it.name}", "{it.kind.label}", plain_money(it.cost), it.unit] + usage
+    file.write_row(with_account(sheet, row, it.account))
   }
 
   file.take_text()
+}
+
+fn with_account(sheet: Sheet, take row: List<Text>, account: Str) -> List<Text> {
+  if sheet.has_accounts() { row.insert(account_column, account) }
+  row
 }
 
 // A row for each line of the results, followed by its final charge's original sources.
@@ -60,6 +71,7 @@ pub fn read_sheet(title: Str, text: Str) -> Sheet fails Unreadable {
   rows.retain(row => not is_spare(row))
   if rows.size > max_departments + 1 { fail Unreadable { reason: Refusal.too_many.message() } }
 
+  accounts = take_accounts(edit rows)
   header = rows.first() else []
   for at, heading in headings {
     if not is_same(cell(header, at), heading) {
@@ -68,9 +80,21 @@ pub fn read_sheet(title: Str, text: Str) -> Sheet fails Unreadable {
   }
 
   columns = rows[1..].map(row => column_for(header, cell(row, 0)))
-  Sheet(title, rows[1..].map(row => read_department(row, columns))) catch Refusal(refusal) {
-    fail Unreadable { reason: refusal.message() }
+  var departments = rows[1..].map(row => read_department(row, columns))
+  for at, account in accounts { departments[at].account = account }
+
+  Sheet(title, departments) catch Refusal(refusal) { fail Unreadable { reason: refusal.message() } }
+}
+
+// Takes out the column of codes, if the file has one, and returns what was under its heading.
+fn take_accounts(edit rows: List<List<Text>>) -> List<Text> {
+  if not is_same(cell(rows.first() else [], account_column), "Account") { return [] }
+  accounts = rows[1..].map(row => cell(row, account_column))
+  for edit row in rows {
+    if row.size > account_column { _ = row.remove(account_column) }
   }
+
+  accounts
 }
 
 // A dash in a row's first two cells is a name or a kind, and anywhere else it's a blank.

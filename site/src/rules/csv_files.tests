@@ -1,5 +1,5 @@
 import ./figures { Cost, money }
-import ./helpers { dashes, large_sheet, random_sheet, sheet_of, support, team }
+import ./helpers { dashes, large_sheet, mill, random_sheet, sheet_of, support, team, with_accounts }
 import ./methods { settle }
 import ./network { Network }
 
@@ -19,6 +19,44 @@ test "an awkward name reads back, and isn't written as a formula" {
   sheet = sheet_of([team(each("=1+1", "'=x", "R&D, \"East\"", "Kind", "Café"))])
   expect read_sheet("Test", write_sheet(sheet)) == sheet
   expect not write_sheet(sheet).contains(",=")
+}
+
+test "a sheet's file has a column for codes only if it has any" {
+  expect write_sheet(mill()).lines()[..2] == [
+    "Department,Account,Kind,Own cost,Unit,Power,Repairs,Mill,Shop",
+    "Power,0410,Support,9000.00,kWh,5,10,60,30",
+  ]
+  expect write_sheet(with_accounts(mill(), ["", "", "", ""])).lines()[..2] == [
+    "Department,Kind,Own cost,Unit,Power,Repairs,Mill,Shop",
+    "Power,Support,9000.00,kWh,5,10,60,30",
+  ]
+}
+
+test "any codes read back, whether they're shared, missing or awkward" (seed: u64, picks: [u8; 8]) {
+  codes = [
+    "", "007", "-", "=1+1", "'=x", "-5", "1,2", "a \"b\"", "a\nb", "Account", "Support", "1E5",
+  ]
+  plain = random_sheet(seed)
+  sheet = with_accounts(plain, picks[..plain.size()].map(it => "{codes[Int(it) % codes.size]}"))
+  expect read_sheet("Test", write_sheet(sheet)) == sheet
+}
+
+test "a department that's called Account isn't taken for the codes" {
+  sheet = read_sheet("Test", "{top},Account,Books\nAccount,Support,500,hours,,4\nBooks,Revenue,100")
+  account = Department { ..support("Account", 500_00, [0, 4_0000]), unit: "hours" }
+  expect sheet == sheet_of([account, team("Books", cost: 100_00)])
+
+  coded = with_accounts(sheet, ["007"])
+  expect read_sheet("Test", write_sheet(coded)) == coded
+}
+
+test "a file with codes is refused for the same faults as one without" {
+  coded = "Department,Account,Kind,Own cost,Unit,A"
+  expect reason_for("{coded}\n,0410") == "A row has no name."
+  expect reason_for("{coded}\nA") == "In the row for A, “” isn't Support or Revenue."
+  expect reason_for("{coded}\nA,1,Revenue,310,000").ends_with("An amount with commas needs quotes.")
+  expect reason_for("{coded}\nA,1,Support,1,,1,200")
+    == "In the row for A, “200” isn't in a department's column."
 }
 
 test "columns are matched by name, whatever their order" {

@@ -27,6 +27,23 @@ pub fn sheet_of(take departments: List<Department>) -> Sheet {
   Sheet("Test", departments) catch _ { panic("a test's sheet has to be valid") }
 }
 
+// The codes go to the departments in order.
+pub fn with_accounts(take sheet: Sheet, accounts: [Text]) -> Sheet {
+  for at, account in accounts { sheet.set_account(at, account) }
+
+  sheet
+}
+
+pub fn mill() -> Sheet {
+  sheet = sheet_of([
+    Department { ..support("Power", 9_000_00, [5_0000, 10_0000, 60_0000, 30_0000]), unit: "kWh" },
+    Department { ..support("Repairs", 4_000_00, [20_0000, 0, 30_0000, 50_0000]), unit: "hours" },
+    team("Mill", cost: 20_000_00),
+    team("Shop", cost: 10_000_00),
+  ])
+  with_accounts(sheet, ["0410", "0420", "5100-01", "5200-01"])
+}
+
 // Every department costs $100,000, and each support department serves all the others alike. A name
 // is the stem and two digits.
 pub fn office_of(
