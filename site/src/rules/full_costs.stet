@@ -1,9 +1,10 @@
 // The working, as a textbook would show it. A support department's full cost is its own cost and
-// its share of the full costs of those that serve it. The charges aren't made from these figures,
-// so a controller can use them as a check.
+// its share of the full costs of those that serve it. The final charges aren't made from these
+// figures, so a controller can use them as a check.
 import big { Integer }
+import ./clearing { Exact }
 import ./equations { Equation }
-import ./figures { Rate, usage_unit }
+import ./figures { Rate, max_cost, usage_unit }
 import ./network { Network }
 
 // An exact number of cents.
@@ -34,6 +35,32 @@ pub fn of(network: Network) -> List<FullCost> {
 
 // To the nearest cent. A circle with a very thin way out can make this too large for an Int.
 pub fn FullCost.cents(self) -> Int? { nearest(@numerator, @denominator) }
+
+pub fn FullCost.is_too_large(self) -> Bool {
+  // That's a trillion dollars or more.
+  claim result == (@numerator.value() >= 1_000_000_000_000 * 100 * @denominator.value())
+
+  @numerator.compare(@denominator.mul_int(max_cost + 1)) >= 0
+}
+
+// The exact charge for `used` out of `total`.
+pub fn FullCost.share(self, used: Int, total: Int) -> Exact {
+  Exact { numerator: @numerator.mul_int(used), denominator: @denominator.mul_int(total) }
+}
+
+// Whether `cents` is less than `tolerance` cents from that share.
+pub fn FullCost.is_near(self, used: Int, total: Int, cents: Int, tolerance: Int) -> Bool {
+  claim result == @share_is_near(used, total, cents, tolerance)
+
+  Exact { numerator, denominator } = @share(used, total)
+  denominator.mul_int(cents).sub(numerator).abs().compare(denominator.mul_int(tolerance)) < 0
+}
+
+// The same, for claims.
+pub spec fn FullCost.share_is_near(self, used: Int, total: Int, cents: Int, tolerance: Int) -> Bool {
+  whole = @denominator.value() * total
+  -tolerance * whole < cents * whole - @numerator.value() * used < tolerance * whole
+}
 
 // The cost of one hour, desk or square foot. It has the fewest decimals, four at least, at which it
 // rounds to four significant digits. It's none if it's too large for an Int.

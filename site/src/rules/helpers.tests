@@ -1,6 +1,10 @@
 // Sheets for the tests of the rules.
 import random
+import ./booking { Closing }
 import ./figures { Cost, Usage, max_cost, max_usage }
+import ./full_costs
+import ./methods { settle }
+import ./network { Network }
 import ./sheet { Department, Kind, Sheet, max_departments }
 
 // The ways in which a spreadsheet shows nothing as a dash. Some use no-break spaces.
@@ -42,6 +46,40 @@ pub fn mill() -> Sheet {
     team("Shop", cost: 10_000_00),
   ])
   with_accounts(sheet, ["0410", "0420", "5100-01", "5200-01"])
+}
+
+// East's five teams each round up and West's each round down, so Head office can't charge either
+// within a cent.
+pub fn east_and_west() -> Sheet {
+  five: List<Usage> = List.filled(5, 1_0000)
+  supports = [
+    support("Head office", 100_05, [0, 5_003_0000, 5_002_0000]),
+    support("East", 0, List<Usage>.filled(3, 0) + five),
+    support("West", 0, List<Usage>.filled(8, 0) + five),
+  ]
+  sheet_of(supports + List.filled_by(10, at => team("Team {at + 1}")))
+}
+
+// A's full cost is a million dollars for each hour that it gives, and B's for each that it gets.
+pub fn thin_circle(hours_for_b: Int) -> Sheet {
+  sheet_of([
+    support("A", 1_000_000_00, [0, hours_for_b * 1_0000, 1_0000]),
+    support("B", 0, [1_0000]),
+    team("T"),
+  ])
+}
+
+// Up to four support departments, each with teams that few others serve, and costs of a few cents.
+// The teams' odd cents often add up to more than one in such a sheet.
+pub fn branching_sheet(seed: u64) -> Sheet {
+  var dice = random.new(seed)
+  supports = 3 + dice.below(2)
+  owners = List.filled_by(supports + 9, at => if at < supports { 0 } else { 1 + at % (supports - 1) })
+  sheet_of(List.filled_by(owners.size, at => {
+    if at >= supports { return team("D{at}") }
+    usage: List<Usage> = owners.map(owner => if owner == at or dice.below(40) == 0 { 50 + dice.below(2) } else { 0 })
+    support("D{at}", if at == 0 { dice.below(40) } else { dice.below(2) }, usage)
+  }))
 }
 
 // Every department costs $100,000, and each support department serves all the others alike. A name
@@ -137,4 +175,10 @@ pub fn tangled_sheet(seed: u64) -> Sheet {
       if dice.below(one_in) == 0 { 1 } else { 0 }
     }))
   }))
+}
+
+pub fn closing_of(sheet: Sheet) -> Closing {
+  network = Network.of(sheet)
+  :settled(charges) = settle(network) else return :nothing_to_book
+  booking.close(network, charges.reciprocal, full_costs.of(network))
 }
