@@ -71,6 +71,10 @@ html, body { background: light-dark(#f5f3ee, #121211); }
 
 .department.tone-0::before { border-radius: 2px; }
 
+/* A remark under a table, after its icon. */
+.note { display: flex; align-items: center; gap: 0.45rem; margin-block: 0.75rem 0; }
+.note svg { flex: none; }
+
 /* A second line in a table's cell. */
 .detail { display: block; color: var(--muted-foreground); font-weight: normal; }
 .department + .detail { margin-inline-start: 1.05rem; }

@@ -11,6 +11,7 @@ import ./views/file_tools { FileWarning }
 import ./views/flow { Flow }
 import ./views/printed_sheet { PrintedSheet }
 import ./views/results { Blocked, NoUsage, Results }
+import ./views/schedule { Schedule }
 import ./views/sheet_grid { SheetGrid }
 import ./views/top_bar { TopBar }
 import ./views/unsaved { AskBeforeLeaving }
@@ -88,8 +89,9 @@ view Settled(sheet: Sheet, charges: Charges) {
           selected={team}
           on.select={state.select(value)}
         />
-        <Working sheet={sheet}/>
+        <Working sheet={sheet} solved={state.solved} closing={state.closing}/>
       </div>
     }
+    <Schedule sheet={sheet} closing={state.closing}/>
   }
 }

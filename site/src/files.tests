@@ -1,19 +1,8 @@
 import test_tabs { BrowserTab, css, open_tab, wait }
 import ./rules/helpers { random_sheet }
-import ./steps { enter, names, open_sheet, paste, rows }
+import ./steps { enter, names, open_file, open_sheet, paste, pick, rows }
 
 with test_tabs
-
-fn pick(tab: BrowserTab, menu: Str, item: Str) {
-  tab.click(menu)
-  tab.click(item)
-}
-
-fn open_file(tab: BrowserTab, name: Str, contents: [u8]) {
-  tab.add_file(name, "text/csv", contents)
-  tab.click("Open CSV")
-  tab.type(css("input[type=file]"), name)
-}
 
 test "a blank sheet is filled in, and the odd cent goes to one team" {
   tab = open_tab("/")

@@ -3,7 +3,9 @@ import storage
 import extra/undo { History }
 import widgets/dialog
 import widgets/toasts
+import ./rules/booking { Closing }
 import ./rules/examples { Example, is_example }
+import ./rules/full_costs { FullCost }
 import ./rules/methods { settle }
 import ./rules/network { Network }
 import ./rules/report
@@ -23,9 +25,15 @@ pub live sheet = @saved.value
 pub live is_unreadable = @saved.is_unreadable
 pub live is_unsaved = @saved.has_failed
 
-// A new name or unit leaves the network as it was, so nothing is solved again.
+// A new name, unit or code leaves the network as it was, so nothing is solved again.
 live network = Network.of(@sheet)
 pub live outcome = settle(@network)
+pub live solved: List<FullCost> = if @outcome is :settled(_) { full_costs.of(@network) } else { [] }
+
+pub live closing: Closing = match @outcome {
+  :settled(charges) => booking.close(@network, charges.reciprocal, @solved)
+  :blocked(_) => :nothing_to_book
+}
 
 // The selection is kept by name, since a team's position changes as others come and go.
 var selected_name = ""

@@ -29,6 +29,17 @@ pub fn paste(tab: BrowserTab, row: Int, column: Int, text: Str) {
   tab.paste(css(grid), text)
 }
 
+pub fn pick(tab: BrowserTab, menu: Str, item: Str) {
+  tab.click(menu)
+  tab.click(item)
+}
+
+pub fn open_file(tab: BrowserTab, name: Str, contents: [u8]) {
+  tab.add_file(name, "text/csv", contents)
+  tab.click("Open CSV")
+  tab.type(css("input[type=file]"), name)
+}
+
 pub fn open_sheet(tab: BrowserTab, sheet: Sheet) {
   tab.add_file("sheet.csv", "text/csv", csv_files.write_sheet(sheet))
   tab.type(css("input[type=file]"), "sheet.csv")

@@ -57,7 +57,13 @@ pub fn FullCost.is_near(self, used: Int, total: Int, cents: Int, tolerance: Int)
 }
 
 // The same, for claims.
-pub spec fn FullCost.share_is_near(self, used: Int, total: Int, cents: Int, tolerance: Int) -> Bool {
+pub spec fn FullCost.share_is_near(
+  self,
+  used: Int,
+  total: Int,
+  cents: Int,
+  tolerance: Int,
+) -> Bool {
   whole = @denominator.value() * total
   -tolerance * whole < cents * whole - @numerator.value() * used < tolerance * whole
 }

@@ -74,10 +74,12 @@ pub fn thin_circle(hours_for_b: Int) -> Sheet {
 pub fn branching_sheet(seed: u64) -> Sheet {
   var dice = random.new(seed)
   supports = 3 + dice.below(2)
-  owners = List.filled_by(supports + 9, at => if at < supports { 0 } else { 1 + at % (supports - 1) })
+  owners =
+    List.filled_by(supports + 9, at => if at < supports { 0 } else { 1 + at % (supports - 1) })
   sheet_of(List.filled_by(owners.size, at => {
     if at >= supports { return team("D{at}") }
-    usage: List<Usage> = owners.map(owner => if owner == at or dice.below(40) == 0 { 50 + dice.below(2) } else { 0 })
+    usage: List<Usage> =
+      owners.map(owner => if owner == at or dice.below(40) == 0 { 50 + dice.below(2) } else { 0 })
     support("D{at}", if at == 0 { dice.below(40) } else { dice.below(2) }, usage)
   }))
 }

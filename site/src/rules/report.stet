@@ -149,7 +149,7 @@ pub fn uncharged_usage(sheet: Sheet) -> Text? {
 }
 
 // Writes "A", "A and B" or "A, B and C".
-fn list_names(sheet: Sheet, departments: [Int]) -> Text {
+pub fn list_names(sheet: Sheet, departments: [Int]) -> Text {
   var names = departments.map(at => sheet.name_of(at))
   last = names.pop() else return ""
   if names.is_empty() { last } else { "{names.join(", ")} and {last}" }

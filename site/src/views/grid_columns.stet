@@ -39,7 +39,7 @@ fn usage_column(sheet: Sheet, user: Int) -> Column {
   )
 }
 
-fn width_of(texts: [Text]) -> Int {
+pub fn width_of(texts: [Text]) -> Int {
   longest = texts.map(text => text.char_count()).max() else 0
   longest * letter_width + padding
 }

@@ -14,22 +14,26 @@ type UsageText = Text
 
 // extra/data_table/grid edits a record's fields, but not a list's items. So the usage figures are
 // laid out in six records of six fields, from "usage.a.a" to "usage.f.f".
-type Six<T> { a: T, b: T, c: T, d: T, e: T, f: T }
+pub type Six<T> { a: T, b: T, c: T, d: T, e: T, f: T }
 pub Six<T: Fields> is Fields
 
 const letters: List<Text> = ["a", "b", "c", "d", "e", "f"]
 
+// The names of the 36 fields inside a field that's laid out that way.
+pub fn six_by_six(field: Str) -> List<Text> {
+  letters.flat_map(outer => letters.map(inner => "{field}.{outer}.{inner}"))
+}
+
 // The field that holds the usage of the department at each position.
-pub const usage_fields: List<Text> =
-  letters.flat_map(outer => letters.map(inner => "usage.{outer}.{inner}"))
+pub const usage_fields: List<Text> = six_by_six("usage")
 
 expect usage_fields.size == max_departments
 
-fn six_of<T>(item: fn(Int) -> T) -> Six<T> {
+pub fn six_of<T>(item: fn(Int) -> T) -> Six<T> {
   Six { a: item(0), b: item(1), c: item(2), d: item(3), e: item(4), f: item(5) }
 }
 
-fn Six.items<T: Copy>(self) -> List<T> { [@a, @b, @c, @d, @e, @f] }
+pub fn Six.items<T: Copy>(self) -> List<T> { [@a, @b, @c, @d, @e, @f] }
 
 pub type GridRow {
   pub readonly position: Int,

@@ -1,5 +1,3 @@
-.note { display: flex; align-items: center; gap: 0.45rem; margin-block: 0.75rem 0; }
-.note :global(svg) { flex: none; }
 .balanced { color: var(--primary-text); }
 
 .blocked {

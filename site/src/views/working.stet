@@ -1,9 +1,9 @@
 // The equation for each support department, its answer, and the rate that follows from that.
 import fields { Fields }
 import extra/data_table { Column, column }
+import ../rules/booking { Closing }
 import ../rules/figures { fine_money, money, percent, quantity }
 import ../rules/full_costs { FullCost }
-import ../rules/network { Network }
 import ../rules/sheet { Sheet }
 import ./comparison { one_page }
 import ./tones { DepartmentName }
@@ -11,10 +11,8 @@ import ./tones { DepartmentName }
 type Row { department: Int, full_cost: Text, rate: Text, usage: Text }
 Row is Fields
 
-pub view Working(sheet: Sheet) {
-  live network = Network.of(sheet)
-  live solved = full_costs.of(@network)
-  live rows = @solved.map(full => row_for(sheet, full))
+pub view Working(sheet: Sheet, solved: [FullCost], closing: Closing) {
+  live rows = solved.map(full => row_for(sheet, full, closing))
   live table = data_table.table(@rows, row => "{row.department}", columns(), query: one_page)
 
   <section class="panel" id="working" aria-labelledby="working-heading">
@@ -49,11 +47,17 @@ fn columns() -> List<Column> {
   ]
 }
 
-fn row_for(sheet: Sheet, full: FullCost) -> Row {
+fn row_for(sheet: Sheet, full: FullCost, closing: Closing) -> Row {
+  shown = if closing is :booked(booking) {
+    some(booking.passed_on(full.department))
+  } else {
+    full.cents()
+  }
+
   total = sheet.charged_row(full.department).sum()
   Row {
     department: full.department,
-    full_cost: full.cents().map(cents => money(cents)) else "too large to show",
+    full_cost: shown.map(cents => money(cents)) else "too large to show",
     rate: full.rate(total).map(rate => fine_money(rate)) else "too large to show",
     usage: "{quantity(total)} {sheet.departments[full.department].unit}",
   }

@@ -1,0 +1,115 @@
+import test_tabs { BrowserTab, css, open_tab }
+import ./rules/helpers { east_and_west, mill, office_of, sheet_of, support, team, thin_circle }
+import ./steps { enter, go_to, open_sheet, pick, rows }
+
+with test_tabs
+
+// Columns count from 1.
+fn column(tab: BrowserTab, number: Int) -> List<Text> {
+  tab.texts(css("#schedule td:nth-child({number})"))
+}
+
+test "the mill's schedule has a row for each department, and the totals" {
+  tab = open_tab("/")
+  open_sheet(tab, mill())
+  expect tab.texts(css("#schedule th")).join(" | ")
+    == "Department | Account | Own cost | From Power | From Repairs | Passed on | Ends with"
+  expect rows(tab, "#schedule") == [
+    "Power | 0410 | $9,000.00 | $0.00 | $1,000.00 | $10,000.00 | $0.00",
+    "Repairs | 0420 | $4,000.00 | $1,000.00 | $0.00 | $5,000.00 | $0.00",
+    "Mill | 5100-01 | $20,000.00 | $6,000.00 | $1,500.00 | $0.00 | $27,500.00",
+    "Shop | 5200-01 | $10,000.00 | $3,000.00 | $2,500.00 | $0.00 | $15,500.00",
+    "Total |  | $43,000.00 | $10,000.00 | $5,000.00 | $15,000.00 | $43,000.00",
+  ]
+}
+
+test "the print works clears, agrees with the working, and is the same after Double row" {
+  set_time_limit(120s)
+  tab = open_tab("/")
+  expect column(tab, 8)
+    == ["$0.00", "$0.00", "$0.00", "$429,103.22", "$383,677.02", "$356,219.76", "$1,169,000.00"]
+  expect column(tab, 4)[3] is "$36,519.42" | "$36,519.43"
+  expect column(tab, 7)[0] is "$243,462.81" | "$243,462.82"
+  expect tab.texts(css("#working strong")) == column(tab, 7)[..3]
+  expect tab.count(css("#schedule .note")) == 0
+
+  before = rows(tab, "#schedule")
+  for row in 0..3 {
+    go_to(tab, row, 0)
+    tab.click("Double row")
+    expect rows(tab, "#schedule") == before
+  }
+}
+
+test "the rows keep the sheet's order when the kinds alternate, and a team may be called Total" {
+  tab = open_tab("/")
+  open_sheet(tab, sheet_of([
+    team("Total", cost: 1_00),
+    support("IT", 8_00, [1, 0, 0, 3]),
+    team("South"),
+    support("HR", 4_00, [1, 0, 4]),
+  ]))
+  expect rows(tab, "#schedule") == [
+    "Total |  | $1.00 | $2.00 | $2.00 | $0.00 | $5.00",
+    "IT |  | $8.00 | $0.00 | $0.00 | $8.00 | $0.00",
+    "South |  | $0.00 | $0.00 | $8.00 | $0.00 | $8.00",
+    "HR |  | $4.00 | $6.00 | $0.00 | $10.00 | $0.00",
+    "Total |  | $13.00 | $8.00 | $10.00 | $18.00 | $13.00",
+  ]
+}
+
+test "a tolerance of more than a cent is noted, and the working shows what's passed on" {
+  tab = open_tab("/")
+  open_sheet(tab, east_and_west())
+  expect column(tab, 4)[1..3] == ["$50.05", "$50.00"]
+  expect tab.texts(css("#working strong")) == ["$100.05", "$50.05", "$50.00"]
+  expect tab.texts(css("#working .rate"))[1..] == ["$10.0060", "$10.0040"]
+  expect tab.texts(css("#tolerance"))
+    == ["The accounts can't all clear within a cent. Every amount is less than 3 cents from exact."]
+}
+
+test "a full cost of a trillion dollars is named in the schedule's place" {
+  set_time_limit(120s)
+  tab = open_tab("/")
+  open_sheet(tab, thin_circle(999_998))
+  expect rows(tab, "#schedule")[..3] == [
+    "A |  | $1,000,000.00 | $0.00 | $999,998,000,000.00 | $999,999,000,000.00 | $0.00",
+    "B |  | $0.00 | $999,998,000,000.00 | $0.00 | $999,998,000,000.00 | $0.00",
+    "T |  | $0.00 | $1,000,000.00 | $0.00 | $0.00 | $1,000,000.00",
+  ]
+  expect not tab.overflows_horizontally(css("#schedule td"))
+
+  enter(tab, 0, 5, "999,999")
+  expect tab.count(css("#schedule")) == 0
+  expect tab.texts(css("#no-schedule p"))
+    == ["A has a full cost of a trillion dollars or more, which is too large to book."]
+  expect rows(tab, "#results")[0].starts_with("T | $1,000,000.00")
+  expect tab.texts(css("#working strong")) == ["$1,000,000,000,000.00", "$999,999,000,000.00"]
+
+  enter(tab, 0, 5, "1,000,000")
+  expect tab.has_text(css("#no-schedule"), "A and B each have a full cost")
+}
+
+test "there's no schedule with no result, or with no support department" {
+  set_time_limit(120s)
+  tab = open_tab("/")
+  match each("Example: a closed circle", "Blank sheet", "teams") {
+    "teams" => open_sheet(tab, sheet_of([team("Shop", cost: 5)]))
+    item => pick(tab, "New", item)
+  }
+
+  expect tab.count(css("#schedule, #no-schedule")) == 0
+}
+
+test "names stay in view as the schedule scrolls sideways" {
+  set_time_limit(120s)
+  name = css("#schedule .department", text: "No. 01")
+  tab = open_tab("/")
+  tab.resize(each(1280, 390), 800)
+  open_sheet(tab, office_of(12, 24))
+  left = tab.bounding_box(name).x
+  tab.scroll_by(name, 5000.0, 0.0)
+  last = tab.bounding_box(css("#schedule th", text: "Ends with"))
+  panel = tab.bounding_box(css("#schedule"))
+  expect last.x + last.width < panel.x + panel.width and tab.bounding_box(name).x == left
+}

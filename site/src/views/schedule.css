@@ -1,0 +1,9 @@
+.schedule-grid { max-height: 75vh; }
+
+.schedule-grid :global(th) { white-space: normal; vertical-align: bottom; padding-block-end: 0.35rem; }
+.schedule-grid :global(:is(th, td):not(:has(input))) { padding-inline: 0.65rem; }
+
+/* The grid sets its widths on the elements themselves, which only !important overrides. */
+@media (max-width: 40rem) {
+  .schedule-grid :global(th:first-child) { width: 8.5rem !important; }
+}

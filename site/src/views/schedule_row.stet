@@ -1,0 +1,72 @@
+// A line of the schedule as a row of a table, where every cell is text.
+import fields { Fields }
+import ../rules/figures { money }
+import ../rules/schedule { Line }
+import ../rules/sheet { Sheet }
+import ./grid_row { Six, six_by_six, six_of }
+import ./tones { DepartmentName }
+
+pub type ScheduleRow {
+  pub readonly department: Int?,
+  pub readonly name: Text,
+  pub readonly account: Text,
+  own_cost: Text,
+  charges: Six<Six<Text>>,
+  passed_on: Text,
+  ends_with: Text,
+}
+
+pub ScheduleRow is Fields
+
+pub fn ScheduleRow.new(line: Line) -> ScheduleRow {
+  ScheduleRow {
+    department: line.department,
+    name: line.name,
+    account: line.account,
+    own_cost: money(line.own_cost),
+    charges: six_of(
+      outer => six_of(
+        inner => line.charges.get(outer * 6 + inner).map(cents => money(cents)) else ""
+      )
+    ),
+    passed_on: money(line.passed_on),
+    ends_with: money(line.ends_with),
+  }
+}
+
+// A department may be called Total, but never has an empty name.
+pub fn ScheduleRow.id(self) -> Text {
+  if @department is none { "" } else { @name }
+}
+
+const charge_fields: List<Text> = six_by_six("charges")
+
+// The field under each of the schedule's headings.
+pub fn fields_for(sheet: Sheet) -> List<Text> {
+  first: List<Text> = ["name", "account", "own_cost"]
+  first + charge_fields[..sheet.positions_of(:support).size] + ["passed_on", "ends_with"]
+}
+
+pub fn ScheduleRow.text_of(self, field: Str) -> Text {
+  if charge_fields.find(field) is some(rank) { return @charges.items()[rank / 6].items()[rank % 6] }
+  match field {
+    "name" => @name
+    "account" => @account
+    "own_cost" => @own_cost
+    "passed_on" => @passed_on
+    else => @ends_with
+  }
+}
+
+// What's in a cell, on the screen or on paper.
+pub view ScheduleCell(sheet: Sheet, row: ScheduleRow, field: Str) {
+  text = row.text_of(field)
+
+  if field == "name" and row.department is some(at) {
+    <DepartmentName sheet={sheet} department={at}/>
+  } else if row.department is none or field == "ends_with" {
+    <strong class.total={field == "name"}>{text}</strong>
+  } else {
+    <span class.muted={text == "$0.00"}>{text}</span>
+  }
+}
