@@ -146,6 +146,16 @@ pub fn edit_departments(edits: [(Text, Department)]) -> Bool {
   change(it => it = it.with_edits(edits))
 }
 
+// Each has a department's name and its new code. Returns false if they're refused.
+pub fn set_accounts(accounts: [(Text, Text)]) -> Bool {
+  change((edit it) => {
+    for (name, account) in accounts {
+      at = it.position_of(name) else panic("a code is for one of the sheet's rows")
+      it.set_account(at, account.trim())
+    }
+  })
+}
+
 pub fn add(kind: Kind) -> Size? {
   var added: Size? = none
   _ = change(it => added = it.add(kind))

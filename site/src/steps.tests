@@ -29,6 +29,25 @@ pub fn paste(tab: BrowserTab, row: Int, column: Int, text: Str) {
   tab.paste(css(grid), text)
 }
 
+pub const schedule_grid = "#schedule [role=grid]"
+
+pub fn go_to_code(tab: BrowserTab, row: Int) {
+  tab.press_in(css(schedule_grid), "ctrl+home")
+  for _ in 0..row { tab.press("down") }
+  tab.press("right")
+}
+
+pub fn begin_code(tab: BrowserTab, row: Int, code: Str) {
+  go_to_code(tab, row)
+  tab.press("enter")
+  tab.type(css("{schedule_grid} input"), code)
+}
+
+pub fn enter_code(tab: BrowserTab, row: Int, code: Str) {
+  begin_code(tab, row, code)
+  tab.press("enter")
+}
+
 pub fn pick(tab: BrowserTab, menu: Str, item: Str) {
   tab.click(menu)
   tab.click(item)

@@ -1,12 +1,20 @@
 // The allocation schedule, or why there can't be one.
 import icons { Icon }
 import extra/data_table { Column, column }
+import extra/data_table/cells { Cell }
 import extra/data_table/grid
+import widgets/toasts
 import ../rules/booking { Booking, Closing }
 import ../rules/schedule { headings, lines, tolerance_note, too_large_note }
 import ../rules/sheet { Sheet }
+import ../state
 import ./grid_columns { width_of }
 import ./schedule_row { ScheduleCell, ScheduleRow, fields_for }
+import ./sheet_tools { EditCell }
+import ./unsaved { AskBeforeLeaving }
+
+// The amounts of a small schedule spread out to fill this many pixels.
+const room_for_amounts = 860
 
 pub view Schedule(sheet: Sheet, closing: Closing) {
   match closing {
@@ -24,14 +32,46 @@ pub view Schedule(sheet: Sheet, closing: Closing) {
 view Booked(sheet: Sheet, booking: Booking) {
   live rows = lines(sheet, booking).map(line => ScheduleRow(line))
   live table = data_table.table(@rows, row => row.id(), columns(sheet, @rows), is_paged: false)
-  live cursor = grid.cursor(@table, can_edit: (_, _) => false)
+
+  var refusals = 0
+
+  // The totals' code isn't locked, since a paste that's a row too long would skip it and keep the
+  // rest. It's refused instead.
+  live cursor = grid.cursor(
+    @table,
+    can_edit: (_, field) => field == "account",
+    on.edit: if not save(value) { @refusals += 1 },
+  )
+
+  // An entry that's still open was typed for the sheet as it was.
+  task drop_stale_entry {
+    restart on sheet
+
+    if @cursor.editing is not none { @cursor.cancel() }
+  }
+
+  // The grid says "Changed 2 cells" of any paste that it hands over. Canceling takes that back.
+  task retract_news {
+    restart on @refusals
+
+    @cursor.cancel()
+  }
+
+  fn edit_code() {
+    @cursor.go_to(Cell { line: @cursor.cell.map(cell => cell.line) else 0, column: 1 })
+    @cursor.open()
+  }
 
   <section class="panel" id="schedule" aria-labelledby="schedule-heading">
     <header>
       <hgroup>
         <h2 id="schedule-heading">"Allocation schedule"</h2>
-        <p>"What each support department charges its users, as it's booked."</p>
+        <p>
+          "What each support department charges its users, as it's booked. "
+          <span class="hint">"Type or paste ledger codes down the Account column."</span>
+        </p>
       </hgroup>
+      <div class="row tools"><EditCell label="Edit code" on.click={edit_code()}/></div>
     </header>
     <grid.Grid
       table={@table}
@@ -46,7 +86,18 @@ view Booked(sheet: Sheet, booking: Booking) {
     if tolerance_note(booking) is some(note) {
       <p class="note muted" id="tolerance"><Icon name={icons.info}/>{note}</p>
     }
+    <AskBeforeLeaving when={@cursor.editing is not none}/>
   </section>
+}
+
+fn save(edits: [grid.Edit<ScheduleRow>]) -> Bool {
+  if edits.any(it => it.after.department is none and not it.after.account.is_blank()) {
+    toasts.show("The row of totals takes no code.", kind: :error)
+    return false
+  }
+
+  named = edits.filter(it => it.after.department is not none)
+  state.set_accounts(named.map(it => (copy it.before.name, copy it.after.account)))
 }
 
 // The widths follow what's in the columns, so that no amount or code is cut off.
@@ -57,7 +108,7 @@ fn columns(sheet: Sheet, rows: [ScheduleRow]) -> List<Column> {
     width = match fields[at] {
       "name" => needed.clamp(170, 210)
       "account" => needed.clamp(110, 400)
-      else => max(needed, 110)
+      else => max(needed, max(room_for_amounts / (fields.size - 2), 110))
     }
 
     column(fields[at], labels[at], sortable: false, width: width, numeric: at >= 2)

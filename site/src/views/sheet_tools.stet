@@ -13,9 +13,7 @@ pub view SheetTools(current: Department?, on.add: Size, on.edit_cell) {
       <Icon name={icons.plus}/>"Add team"
     </button>
     if current is some(department) {
-      <button class="small edit-cell" on.click={on.edit_cell()}>
-        <Icon name={icons.pencil}/>"Edit cell"
-      </button>
+      <EditCell label="Edit cell" on.click={on.edit_cell()}/>
       <button
         class="small ghost"
         data-tip="Double every usage figure for {department.name}"
@@ -33,4 +31,9 @@ pub view SheetTools(current: Department?, on.add: Size, on.edit_cell) {
       </button>
     }
   </div>
+}
+
+// This only shows on a touch screen.
+pub view EditCell(label: Str, on.click) {
+  <button class="small edit-cell" on.click={on.click()}><Icon name={icons.pencil}/>{label}</button>
 }

@@ -1,0 +1,151 @@
+import test_tabs { BrowserTab, css, open_blank_tab, open_tab }
+import extra/data_table/clipboard_text
+import ./rules/helpers { mill }
+import ./steps {
+  begin_code, enter, enter_code, go_to, go_to_code, open_file, open_sheet, paste, pick, rows,
+  schedule_grid,
+}
+
+with test_tabs
+
+// Each department that has a code, with its code.
+fn codes(tab: BrowserTab) -> List<Text> {
+  tab.texts(css("#schedule td:nth-child(-n + 2)"))
+    .chunks(2)
+    .list()
+    .filter(it => not it[1].is_empty())
+    .map(it => it.join(" "))
+}
+
+fn paste_codes(tab: BrowserTab, row: Int, text: Str) {
+  go_to_code(tab, row)
+  tab.paste(css(schedule_grid), text)
+}
+
+const mill_codes: List<Text> = ["Power 0410", "Repairs 0420", "Mill 5100-01", "Shop 5200-01"]
+
+test "codes are typed, pasted and cleared, keep their zeros, and may be shared" {
+  set_time_limit(120s)
+  tab = open_tab("/")
+  before = rows(tab, "#sheet")
+  enter_code(tab, 0, " 007 ")
+  paste_codes(tab, 2, "1.50\r\n\r\n007\r\n1e3\r\n")
+  all: List<Text> = [
+    "Computer support 007",
+    "Building staff 1.50",
+    "Magazines 007",
+    "Packaging 1e3",
+  ]
+  expect codes(tab) == all and rows(tab, "#sheet") == before
+
+  go_to_code(tab, 0)
+  tab.press("delete")
+  expect codes(tab) == all[1..]
+  tab.press("ctrl+z")
+  expect codes(tab) == all
+  tab.click("Undo")
+  expect codes(tab) == all[..1]
+}
+
+test "a paste that runs into the totals is refused whole, unless it has nothing for them" {
+  set_time_limit(120s)
+  (last, is_kept) = each(("3", false), (" ", true))
+  tab = open_tab("/")
+  paste_codes(tab, 4, "1\n2\n{last}")
+  expect codes(tab) == if is_kept { ["Magazines 1", "Packaging 2"] } else { [] }
+  expect tab.is_visible("The row of totals takes no code.") == not is_kept
+  expect tab.has_text(css("#schedule"), "Changed") == is_kept
+}
+
+test "the schedule's names and amounts can be copied, and can't be changed" {
+  set_time_limit(120s)
+  tab = open_tab("/")
+  open_sheet(tab, mill())
+  before = rows(tab, "#schedule")
+  tab.press_in(css(schedule_grid), "shift+end")
+  tab.press("ctrl+c")
+  expect clipboard_text.read(tab.copied() else "").map(row => row.join(" | ")) == before[..1]
+  go_to_code(tab, 0)
+  tab.press(each("left", "right"))
+  for key in ["enter", "delete"] { tab.press(key) }
+
+  tab.paste(css(schedule_grid), "5")
+  expect tab.count(css("#schedule input")) == 0 and rows(tab, "#schedule") == before
+}
+
+test "a code lasts through a rename, a spell with no result, a reload and a file" {
+  set_time_limit(120s)
+  tab = open_tab("/")
+  open_sheet(tab, mill())
+  enter(tab, 1, 0, "Upkeep")
+  tab.click("Add support")
+  expect tab.count(css("#schedule")) == 0
+  tab.click("Remove row")
+  tab.reload()
+  pick(tab, "Export", "Sheet as CSV")
+  pick(tab, "New", "Blank sheet")
+  tab.click("Replace")
+  open_file(tab, "mill.csv", tab.downloads()[0].body)
+  expect codes(tab) == mill_codes.map(it => it.replace("Repairs", "Upkeep"))
+}
+
+test "a code stays with its department when its row is pasted over, or one above it goes" {
+  set_time_limit(120s)
+  tab = open_tab("/")
+  open_sheet(tab, mill())
+  paste(tab, 1, 1, "Revenue\t5")
+  tab.click("Add team")
+  go_to(tab, 2, 0)
+  tab.click("Remove row")
+  expect codes(tab) == ["Power 0410", "Repairs 0420", "Shop 5200-01"]
+}
+
+test "one code makes an example someone's own" {
+  tab = open_tab("/")
+  enter_code(tab, 3, "5100")
+  pick(tab, "New", "Blank sheet")
+  tab.click("Cancel")
+  expect codes(tab) == ["Books 5100"]
+}
+
+test "two tabs share their codes, and an entry that's open doesn't go to another department" {
+  set_time_limit(120s)
+  (first, second) = (open_tab("/"), open_tab("/"))
+  enter_code(first, 0, "1")
+  enter_code(second, 5, "6")
+  begin_code(first, 3, "4")
+  go_to(second, 3, 0)
+  second.click("Remove row")
+  expect first.count(css("#schedule input")) == 0
+  expect codes(first) == ["Computer support 1", "Packaging 6"] and codes(second) == codes(first)
+}
+
+test "a code isn't saved over a change that this tab hasn't heard of" {
+  tab = open_tab("/")
+  enter_code(tab, 0, "1")
+  newer = (tab.stored(:unsent, "sheet") else panic("nothing is saved")).replace("Books", "Novels")
+  tab.store(:unsent, "sheet", newer, is_heard: false)
+  enter_code(tab, 3, "4")
+  expect tab.stored(:unsent, "sheet") == newer and codes(tab) == ["Computer support 1"]
+  expect tab.is_visible("Another tab has changed the sheet. Check it, and then try again.")
+}
+
+test "the browser asks before the page goes with a code half typed" {
+  is_finished = each(false, true)
+  tab = open_tab("/")
+  begin_code(tab, 0, "04")
+  if is_finished { tab.press("enter") }
+  tab.reload()
+  expect tab.browser_messages().has("Leave site?") == not is_finished
+}
+
+test "on a touch screen, a button opens the code of the row that was tapped" {
+  tab = open_blank_tab()
+  tab.add_touch_screen()
+  tab.visit("/")
+  tab.tap(css("#schedule .department", text: "Books"))
+  tab.tap("Edit code")
+  tab.type(css("#schedule input"), "05")
+  tab.press("enter")
+  expect codes(tab) == ["Books 05"]
+}
