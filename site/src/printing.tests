@@ -1,7 +1,11 @@
 import random
 import test_tabs { BoundingBox, BrowserTab, css, open_tab }
-import ./rules/figures { Usage, max_usage, money, quantity }
-import ./rules/helpers { large_sheet, office_of, random_sheet, sheet_of }
+import ./rules/booking { Booking }
+import ./rules/figures { Usage, max_cost, max_usage, money, quantity }
+import ./rules/helpers {
+  closing_of, east_and_west, large_sheet, office_of, random_sheet, sheet_of, support, team,
+}
+import ./rules/schedule
 import ./rules/sheet { Department, Sheet }
 import ./steps { enter, open_sheet }
 
@@ -12,17 +16,19 @@ const paper_width = 980
 
 type Cell { text: Text, box: BoundingBox }
 
-fn cells(tab: BrowserTab, tag: Str) -> List<Cell> {
-  target = css("[aria-labelledby$=sheet-heading] {tag}")
+const sheet_panel = "[aria-labelledby$=sheet-heading]"
+
+fn cells(tab: BrowserTab, panel: Str, tag: Str) -> List<Cell> {
+  target = css("{panel} {tag}")
   (texts, boxes) = (tab.texts(target), tab.bounding_boxes(target))
   List.filled_by(texts.size, at => Cell { text: texts[at], box: boxes[at] })
 }
 
 // What an auditor can read off the paper, each as "row / column / text", by where it stands.
-fn read_printout(tab: BrowserTab) -> List<Text> {
-  headers = cells(tab, "th")
+fn read_printout(tab: BrowserTab, panel: Str = sheet_panel) -> List<Text> {
+  headers = cells(tab, panel, "th")
   var found = List<Text>(), row = ""
-  for cell in cells(tab, "td") {
+  for cell in cells(tab, panel, "td") {
     box = cell.box
     header = headers.last_where(it => it.box.y < box.y and (it.box.x - box.x).abs() < 1.0)
       else panic("a cell has no header")
@@ -34,6 +40,20 @@ fn read_printout(tab: BrowserTab) -> List<Text> {
   }
 
   found
+}
+
+fn expect_schedule_in_full(tab: BrowserTab, sheet: Sheet, booking: Booking) {
+  headings = schedule.headings(sheet)
+  var wanted = List<Text>()
+  for line in schedule.lines(sheet, booking) {
+    if not line.account.is_empty() { wanted.push("{line.name} / Account / {line.account}") }
+    for at, cents in line.amounts() {
+      wanted.push("{line.name} / {headings[at + 2]} / {money(cents)}")
+    }
+  }
+
+  expect read_printout(tab, panel: "#schedule").sorted() == wanted.sorted()
+  expect not tab.overflows_horizontally(css("#schedule :is(td, th, td *)"))
 }
 
 fn expect_printed_in_full(tab: BrowserTab, sheet: Sheet) {
@@ -56,13 +76,15 @@ fn expect_printed_in_full(tab: BrowserTab, sheet: Sheet) {
   expect printed.size == wanted.size
   expect printed.sorted() == wanted.sorted()
 
+  if closing_of(sheet) is :booked(booking) { expect_schedule_in_full(tab, sheet, booking) }
+
   // Nothing is cut short in its cell, and nothing is so wide that the browser would shrink the
   // page.
   expect not tab.overflows_horizontally(css("[aria-labelledby$=sheet-heading] :is(td, th, td *)"))
   expect not tab.overflows_horizontally(css("html"))
 }
 
-test "all 420 usage figures of 12 support departments and 24 teams are on the paper" {
+test "all 420 usage figures and charges of 12 support departments and 24 teams are on the paper" {
   set_time_limit(120s)
   (stem, figure) = each(("No. ", Usage(1_000_0000)), ("W".repeat(28), Usage(max_usage)))
   sheet = office_of(12, 24, stem: stem, figure: figure)
@@ -70,6 +92,7 @@ test "all 420 usage figures of 12 support departments and 24 teams are on the pa
   open_sheet(tab, sheet)
   expect tab.count(css("#results strong", text: "$150,000.00")) == 24
   expect_printed_in_full(tab, sheet)
+  expect tab.texts(css("#schedule td")).count(it => it is "$4,166.66" | "$4,166.67") == 420
 }
 
 test "any sheet is printed in full, whatever its size, its figures, its names and its units" {
@@ -82,6 +105,7 @@ test "any sheet is printed in full, whatever its size, its figures, its names an
     ..it,
     name: "{words[dice.below(words.size)]}{it.name}",
     unit: words[dice.below(words.size)].trim(),
+    account: words[it.cost % words.size].trim(),
   }))
 
   tab = open_tab("/")
@@ -105,4 +129,24 @@ test "a printout has the latest change" {
   enter(tab, 2, 9, "12.5")
   tab.set_printing(true)
   expect read_printout(tab).has("Building staff / Packaging / 12.5")
+}
+
+test "the widest schedule is printed in full" {
+  set_time_limit(120s)
+  usage = List<Usage>.filled(35, 0) + [1]
+  sheet = sheet_of(
+    List.filled_by(35, at => support("S{at}", max_cost, usage)) + [team("Shop", cost: max_cost)]
+  )
+  tab = open_tab("/")
+  open_sheet(tab, sheet)
+  expect_printed_in_full(tab, sheet)
+  expect read_printout(tab, panel: "#schedule").has("Total / Ends with / $35,999,999,999,999.64")
+}
+
+test "a printed schedule has its note on the tolerance" {
+  set_time_limit(120s)
+  tab = open_tab("/")
+  open_sheet(tab, east_and_west())
+  expect_printed_in_full(tab, east_and_west())
+  expect tab.has_text(css("#schedule"), "less than 3 cents from exact")
 }

@@ -1,8 +1,10 @@
-// How the sheet is cut into blocks of columns that each fit across the paper.
+// How the sheet and the schedule are cut into blocks of columns that each fit across the paper.
 import extra/data_table { Column, column, total_width }
 import ../rules/figures { money, quantity }
+import ../rules/schedule { headings }
 import ../rules/sheet { Sheet }
 import ./grid_row { usage_fields }
+import ./schedule_row { ScheduleRow, fields_for }
 
 // These are in pixels. The room is what's inside a panel on landscape Letter, and A4 is wider.
 const room = 900
@@ -21,9 +23,7 @@ pub fn blocks(sheet: Sheet) -> List<Block> {
   supports = sheet.positions_of(:support)
   cost_width = width_of(sheet.departments.map(it => money(it.cost)), [])
   unit_width = width_of([], supports.map(at => sheet.departments[at].unit))
-  names = column("name", "Department", width: name_width, has_data: false)
-  var columns: List<Column> = [
-    names,
+  first: List<Column> = [
     column("kind", "Kind", width: width_of([], ["Revenue"]), has_data: false),
     column(
       "cost",
@@ -36,18 +36,49 @@ pub fn blocks(sheet: Sheet) -> List<Block> {
     column("unit", "Unit", width: unit_width, has_data: false),
   ]
 
-  var rows = List.filled_by(sheet.size(), at => at), done = List<Block>()
-  for user in 0..sheet.size() {
-    next = usage_column(sheet, supports, user)
-    if total_width(columns) + total_width([next]) > room {
-      done.push(Block { rows, columns })
-      (rows, columns) = (supports, [names])
-    }
+  everyone = List.filled_by(sheet.size(), at => at)
+  cut = cut_to_fit(first + everyone.map(user => usage_column(sheet, supports, user)))
+  List
+    .filled_by(cut.size, at => Block {
+      rows: if at == 0 { everyone } else { supports },
+      columns: cut[at],
+    })
+    .filter(block => not block.rows.is_empty())
+}
 
-    columns.push(next)
+// The columns of each of the schedule's blocks, which all have every row.
+pub fn schedule_blocks(sheet: Sheet, rows: [ScheduleRow]) -> List<List<Column>> {
+  (labels, fields) = (headings(sheet), fields_for(sheet))
+  var columns: List<Column> = [
+    column(fields[1], labels[1], width: width_of([], sheet.accounts()), has_data: false),
+  ]
+  for at in 2..fields.size {
+    width = width_of(rows.map(row => row.text_of(fields[at])), [labels[at]])
+    columns.push(
+      column(
+        fields[at],
+        labels[at],
+        width: width,
+        numeric: true,
+        cell_class: "cost-cell",
+        has_data: false,
+      )
+    )
   }
 
-  (done + [Block { rows, columns }]).filter(block => not block.rows.is_empty())
+  cut_to_fit(columns)
+}
+
+// Each block has the departments' names, and then as many of the columns as fit.
+fn cut_to_fit(columns: [Column]) -> List<List<Column>> {
+  names = column("name", "Department", width: name_width, has_data: false)
+  var block: List<Column> = [names], done = List<List<Column>>()
+  for next in columns {
+    if total_width(block) + total_width([next]) > room { done.push(replace(edit block, [names])) }
+    block.push(next)
+  }
+
+  done + [block]
 }
 
 fn usage_column(sheet: Sheet, supports: [Int], user: Int) -> Column {

@@ -1,5 +1,5 @@
 @media screen {
-  #printed-sheet { display: none; }
+  #printed-sheet, #printed-schedule { display: none; }
 }
 
 /* It may run over several pages, so it begins on the first. */
@@ -22,8 +22,8 @@
 .block :global(th) { vertical-align: bottom; }
 .block :global(td.usage-cell) { border-inline-start: 1px solid var(--border); }
 
-.block :global(th:nth-child(n + 5))::before,
-.block + .block :global(th:nth-child(n + 2))::before {
+#printed-sheet .block :global(th:nth-child(n + 5))::before,
+#printed-sheet .block + .block :global(th:nth-child(n + 2))::before {
   content: "used by";
   display: block;
   font-style: italic;

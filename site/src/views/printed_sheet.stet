@@ -1,13 +1,15 @@
-// The sheet as it's printed. It's always drawn, and hidden on a screen, so that it's ready however
-// the printing begins.
+// The sheet and the schedule as they're printed. They're always drawn, and hidden on a screen, so
+// that they're ready however the printing begins.
 import fields { Fields }
-import extra/data_table
+import extra/data_table { Column }
 import ../rules/sheet { Sheet }
 import ./comparison { one_page }
-import ./print_layout { Block, blocks }
+import ./print_layout { Block, blocks, schedule_blocks }
+import ./schedule_row { ScheduleCell, ScheduleRow }
 import ./sheet_cell { SheetCell }
 
-type Row { department: Int }
+// The cells are drawn from a row's position.
+type Row { at: Int }
 Row is Fields
 
 pub view PrintedSheet(sheet: Sheet) {
@@ -26,12 +28,31 @@ pub view PrintedSheet(sheet: Sheet) {
 }
 
 view PrintedBlock(sheet: Sheet, block: Block) {
-  live rows = block.rows.map(department => Row { department })
-  live table = data_table.table(@rows, row => "{row.department}", block.columns, query: one_page)
+  live rows = block.rows.map(at => Row { at })
+  live table = data_table.table(@rows, row => "{row.at}", block.columns, query: one_page)
 
   <data_table.Table table={@table} label="Costs and usage" cards={false} class="block">
     view cell(row, field) {
-      <SheetCell sheet={sheet} at={row.department} field={field}/>
+      <SheetCell sheet={sheet} at={row.at} field={field}/>
+    }
+  </data_table.Table>
+}
+
+pub view PrintedSchedule(sheet: Sheet, rows: [ScheduleRow]) {
+  <div id="printed-schedule">
+    for at, columns in schedule_blocks(sheet, rows) key at {
+      <ScheduleBlock sheet={sheet} lines={rows} columns={columns}/>
+    }
+  </div>
+}
+
+view ScheduleBlock(sheet: Sheet, lines: [ScheduleRow], columns: [Column]) {
+  live rows = List.filled_by(lines.size, at => Row { at })
+  live table = data_table.table(@rows, row => "{row.at}", columns, query: one_page)
+
+  <data_table.Table table={@table} label="Allocation schedule" cards={false} class="block">
+    view cell(row, field) {
+      <ScheduleCell sheet={sheet} row={lines[row.at]} field={field}/>
     }
   </data_table.Table>
 }

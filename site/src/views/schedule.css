@@ -8,3 +8,8 @@
 @media (max-width: 40rem) {
   .schedule-grid :global(th:first-child) { width: 8.5rem !important; }
 }
+
+/* Paper can't scroll, so printed_sheet.stet takes the grid's place. */
+@media print {
+  .on-screen { display: none; }
+}

@@ -9,6 +9,7 @@ import ../rules/schedule { headings, lines, tolerance_note, too_large_note }
 import ../rules/sheet { Sheet }
 import ../state
 import ./grid_columns { width_of }
+import ./printed_sheet { PrintedSchedule }
 import ./schedule_row { ScheduleCell, ScheduleRow, fields_for }
 import ./sheet_tools { EditCell }
 import ./unsaved { AskBeforeLeaving }
@@ -68,21 +69,24 @@ view Booked(sheet: Sheet, booking: Booking) {
         <h2 id="schedule-heading">"Allocation schedule"</h2>
         <p>
           "What each support department charges its users, as it's booked. "
-          <span class="hint">"Type or paste ledger codes down the Account column."</span>
+          <span class="on-screen">"Type or paste ledger codes down the Account column."</span>
         </p>
       </hgroup>
       <div class="row tools"><EditCell label="Edit code" on.click={edit_code()}/></div>
     </header>
-    <grid.Grid
-      table={@table}
-      cursor={@cursor}
-      label="Allocation schedule"
-      class="pin-first schedule-grid"
-    >
-      view cell(row, field) {
-        <ScheduleCell sheet={sheet} row={row} field={field}/>
-      }
-    </grid.Grid>
+    <div class="on-screen">
+      <grid.Grid
+        table={@table}
+        cursor={@cursor}
+        label="Allocation schedule"
+        class="pin-first schedule-grid"
+      >
+        view cell(row, field) {
+          <ScheduleCell sheet={sheet} row={row} field={field}/>
+        }
+      </grid.Grid>
+    </div>
+    <PrintedSchedule sheet={sheet} rows={@rows}/>
     if tolerance_note(booking) is some(note) {
       <p class="note muted" id="tolerance"><Icon name={icons.info}/>{note}</p>
     }
