@@ -1,12 +1,25 @@
 import test_tabs { BrowserTab, css, open_tab }
 import ./rules/helpers { east_and_west, mill, office_of, sheet_of, support, team, thin_circle }
-import ./steps { enter, go_to, open_sheet, pick, rows }
+import ./steps { enter, enter_code, go_to, open_sheet, pick, rows }
 
 with test_tabs
 
 // Columns count from 1.
 fn column(tab: BrowserTab, number: Int) -> List<Text> {
   tab.texts(css("#schedule td:nth-child({number})"))
+}
+
+// Opens the Export menu, and returns whether it offers the schedule and the journal.
+fn closing_exports(tab: BrowserTab) -> List<Bool> {
+  tab.click("Export")
+  ["Schedule as CSV", "Journal as CSV"].map(item => tab.is_enabled(item))
+}
+
+// The lines of the file, without its byte-order mark.
+fn exported(tab: BrowserTab, item: Str) -> List<Text> {
+  pick(tab, "Export", item)
+  file = tab.downloads().last() else panic("nothing was exported")
+  file.text().replace("\u{feff}", "").lines().map(line => "{line}")
 }
 
 test "the mill's schedule has a row for each department, and the totals" {
@@ -86,6 +99,9 @@ test "a full cost of a trillion dollars is named in the schedule's place" {
   expect rows(tab, "#results")[0].starts_with("T | $1,000,000.00")
   expect tab.texts(css("#working strong")) == ["$1,000,000,000,000.00", "$999,999,000,000.00"]
 
+  expect closing_exports(tab) == [false, false] and tab.is_enabled("Results as CSV")
+  tab.press("escape")
+
   enter(tab, 0, 5, "1,000,000")
   expect tab.has_text(css("#no-schedule"), "A and B each have a full cost")
 }
@@ -99,6 +115,7 @@ test "there's no schedule with no result, or with no support department" {
   }
 
   expect tab.count(css("#schedule, #no-schedule")) == 0
+  expect closing_exports(tab) == [false, false]
 }
 
 test "names stay in view as the schedule scrolls sideways" {
@@ -112,4 +129,48 @@ test "names stay in view as the schedule scrolls sideways" {
   last = tab.bounding_box(css("#schedule th", text: "Ends with"))
   panel = tab.bounding_box(css("#schedule"))
   expect last.x + last.width < panel.x + panel.width and tab.bounding_box(name).x == left
+}
+
+test "the mill's schedule and journal are exported" {
+  tab = open_tab("/")
+  open_sheet(tab, mill())
+  expect exported(tab, "Schedule as CSV") == [
+    "Department,Account,Own cost,From Power,From Repairs,Passed on,Ends with",
+    "Power,0410,9000.00,0.00,1000.00,10000.00,0.00",
+    "Repairs,0420,4000.00,1000.00,0.00,5000.00,0.00",
+    "Mill,5100-01,20000.00,6000.00,1500.00,0.00,27500.00",
+    "Shop,5200-01,10000.00,3000.00,2500.00,0.00,15500.00",
+    "Total,,43000.00,10000.00,5000.00,15000.00,43000.00",
+  ]
+  expect exported(tab, "Journal as CSV") == [
+    "Entry,Account,Department,Debit,Credit,Memo",
+    "1,0410,Power,,10000.00,Charged to users",
+    "1,0420,Repairs,1000.00,,10 kWh of Power",
+    "1,5100-01,Mill,6000.00,,60 kWh of Power",
+    "1,5200-01,Shop,3000.00,,30 kWh of Power",
+    "2,0420,Repairs,,5000.00,Charged to users",
+    "2,0410,Power,1000.00,,20 hours of Repairs",
+    "2,5100-01,Mill,1500.00,,30 hours of Repairs",
+    "2,5200-01,Shop,2500.00,,50 hours of Repairs",
+  ]
+  expect tab.downloads().map(it => it.name) == ["sheet - schedule.csv", "sheet - journal.csv"]
+  expect not tab.screen().contains("no account code")
+}
+
+test "the print works has a journal of 18 lines, and nothing is said of codes when it has none" {
+  tab = open_tab("/")
+  expect exported(tab, "Journal as CSV").size == 1 + 18
+  expect not tab.screen().contains("no account code")
+}
+
+test "a department with no code is named, and the journal is exported anyway" {
+  set_time_limit(120s)
+  tab = open_tab("/")
+  open_sheet(tab, mill())
+  enter_code(tab, 3, "")
+  expect tab.texts(css("#missing-codes")) == ["The journal has no account code for Shop."]
+  expect exported(tab, "Journal as CSV")[4] == "1,,Shop,3000.00,,30 kWh of Power"
+  expect tab.is_visible("Exported. The journal has no account code for Shop.")
+  tab.click("Undo")
+  expect column(tab, 2)[3] == "5200-01" and tab.count(css("#missing-codes")) == 0
 }

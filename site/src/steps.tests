@@ -66,7 +66,7 @@ pub fn open_sheet(tab: BrowserTab, sheet: Sheet) {
 
 // The rows of the table that's inside `selector`, each with " | " between its cells.
 pub fn rows(tab: BrowserTab, selector: Str) -> List<Text> {
-  width = tab.count(css("{selector} thead th"))
+  width = tab.texts(css("{selector} thead th")).size
   if width == 0 { return [] }
   var found = List<Text>()
   for row in tab.texts(css("{selector} tbody td")).chunks(width) { found.push(row.join(" | ")) }

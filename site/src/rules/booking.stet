@@ -37,10 +37,6 @@ pub spec fn Booking.follows(self, network: Network, full: FullCost) -> Bool {
 // `too_large` has the departments whose full costs are a trillion dollars or more.
 pub type Closing = booked(Booking) | too_large(List<Int>) | nothing_to_book
 
-pub fn Closing.booking(self) -> Booking? {
-  if self is :booked(booking) { booking } else { none }
-}
-
 // `final` and `solved` are the network's final allocation and its full costs. The cents are checked
 // before they're returned.
 pub fn close(network: Network, final: Allocation, solved: [FullCost]) -> Closing {

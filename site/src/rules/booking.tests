@@ -2,14 +2,12 @@ import big { Integer }
 import ./examples { Example }
 import ./figures { Usage, max_cost }
 import ./helpers {
-  branching_sheet, closing_of, east_and_west, large_sheet, mill, office_of, random_sheet, sheet_of,
-  support, team, thin_circle,
+  booked, branching_sheet, closing_of, east_and_west, large_sheet, mill, office_of, random_sheet,
+  sheet_of, support, team, thin_circle,
 }
 import ./methods { settle }
 import ./sheet { Sheet }
 import ./split
-
-fn booked(sheet: Sheet) -> Booking { closing_of(sheet).booking() else panic("nothing is booked") }
 
 test "the mill's charges, worked by hand" {
   expect booked(mill()).charges[..2]

@@ -1,9 +1,12 @@
-// The sheet and its results as CSV files, for a spreadsheet.
+// The sheet, its results, its schedule and its journal as CSV files, for a spreadsheet.
 import csv { Writer }
 import unicode
+import ./booking { Booking }
 import ./figures { is_nothing, quantity, read_cost, read_usage }
+import ./journal
 import ./methods { Charges }
 import ./report { Line }
+import ./schedule
 import ./sheet { Department, Kind, Name, Refusal, Sheet, max_departments }
 
 const headings: List<Text> = ["Department", "Kind", "Own cost", "Unit"]
@@ -55,6 +58,38 @@ pub fn write_results(sheet: Sheet, charges: Charges) -> Text {
 
 fn result_row(line: Line, parts: [Int]) -> List<Text> {
   [line.name] + ([line.reciprocal, line.direct, line.difference()] + parts).map(plain_money)
+}
+
+pub fn write_schedule(sheet: Sheet, booking: Booking) -> Text {
+  var file = Writer.for_people(',')
+  file.write_row(schedule.headings(sheet))
+  for line in schedule.lines(sheet, booking) {
+    file.write_row([line.name, line.account] + line.amounts().map(plain_money))
+  }
+
+  file.take_text()
+}
+
+pub fn write_journal(sheet: Sheet, booking: Booking) -> Text {
+  var file = Writer.for_people(',')
+  file.write_row(["Entry", "Account", "Department", "Debit", "Credit", "Memo"])
+  for it in journal.postings(booking) {
+    Department { name, account, .. } = sheet.departments[it.department]
+    file.write_row([
+      "{it.entry}",
+      account,
+      "{name}",
+      side(it.debit),
+      side(it.credit),
+      it.memo(sheet),
+    ])
+  }
+
+  file.take_text()
+}
+
+fn side(cents: Int) -> Text {
+  if cents == 0 { "" } else { plain_money(cents) }
 }
 
 fn plain_money(cents: Int) -> Text {

@@ -1,6 +1,6 @@
 // Sheets for the tests of the rules.
 import random
-import ./booking { Closing }
+import ./booking { Booking, Closing }
 import ./figures { Cost, Usage, max_cost, max_usage }
 import ./full_costs
 import ./methods { settle }
@@ -183,4 +183,9 @@ pub fn closing_of(sheet: Sheet) -> Closing {
   network = Network.of(sheet)
   :settled(charges) = settle(network) else return :nothing_to_book
   booking.close(network, charges.reciprocal, full_costs.of(network))
+}
+
+pub fn booked(sheet: Sheet) -> Booking {
+  :booked(found) = closing_of(sheet) else panic("nothing is booked")
+  found
 }

@@ -6,6 +6,7 @@ import widgets/menus { Menu, MenuItem }
 import widgets/toasts
 import ../rules/csv_files { Unreadable }
 import ../rules/examples { Example }
+import ../rules/journal
 import ../rules/sheet { Sheet }
 import ../state
 
@@ -31,6 +32,12 @@ pub view FileTools() {
     view label() { <Icon name={icons.download}/>"Export" }
     <MenuItem disabled={state.outcome is :blocked(_)} on.click={download_results()}>
       "Results as CSV"
+    </MenuItem>
+    <MenuItem disabled={state.closing is not :booked(_)} on.click={download_schedule()}>
+      "Schedule as CSV"
+    </MenuItem>
+    <MenuItem disabled={state.closing is not :booked(_)} on.click={download_journal()}>
+      "Journal as CSV"
     </MenuItem>
     <MenuItem on.click={download(csv_files.write_sheet(state.sheet), "")}>"Sheet as CSV"</MenuItem>
     <MenuItem on.click={Window.print()}>"Print"</MenuItem>
@@ -73,6 +80,21 @@ fn read_file(file: File) -> Sheet fails Unreadable {
 fn download_results() {
   :settled(charges) = state.outcome else return
   download(csv_files.write_results(state.sheet, charges), " - results")
+}
+
+fn download_schedule() {
+  :booked(booking) = state.closing else return
+  download(csv_files.write_schedule(state.sheet, booking), " - schedule")
+}
+
+fn download_journal() {
+  :booked(booking) = state.closing else return
+  download(csv_files.write_journal(state.sheet, booking), " - journal")
+
+  // The schedule says this too, but it's far down the page from the menu.
+  if journal.missing_codes(state.sheet, booking) is some(warning) {
+    toasts.show("Exported. {warning}", duration: 15s)
+  }
 }
 
 fn download(text: Str, suffix: Str) {

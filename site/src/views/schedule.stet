@@ -5,6 +5,7 @@ import extra/data_table/cells { Cell }
 import extra/data_table/grid
 import widgets/toasts
 import ../rules/booking { Booking, Closing }
+import ../rules/journal { missing_codes }
 import ../rules/schedule { headings, lines, tolerance_note, too_large_note }
 import ../rules/sheet { Sheet }
 import ../state
@@ -89,6 +90,9 @@ view Booked(sheet: Sheet, booking: Booking) {
     <PrintedSchedule sheet={sheet} rows={@rows}/>
     if tolerance_note(booking) is some(note) {
       <p class="note muted" id="tolerance"><Icon name={icons.info}/>{note}</p>
+    }
+    if missing_codes(sheet, booking) is some(note) {
+      <p class="note warning" id="missing-codes"><Icon name={icons.triangle_alert}/>{note}</p>
     }
     <AskBeforeLeaving when={@cursor.editing is not none}/>
   </section>
