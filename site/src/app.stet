@@ -87,7 +87,9 @@ view Settled(sheet: Sheet, charges: Charges) {
           sheet={sheet}
           allocation={charges.reciprocal}
           selected={team}
+          picked={state.picked_support}
           on.select={state.select(value)}
+          on.pick={state.toggle_pick(value)}
         />
         <Working sheet={sheet} solved={state.solved} closing={state.closing}/>
       </div>

@@ -1,5 +1,6 @@
-import test_tabs { css, open_tab }
-import ./steps { enter }
+import test_tabs { BrowserTab, css, open_tab }
+import ./rules/helpers { office_of }
+import ./steps { enter, go_to, open_sheet }
 
 with test_tabs
 
@@ -44,4 +45,64 @@ test "an arrow points from a provider to its user, and goes when that usage does
   head = tab.bounding_box(css("#flow .arrow.tone-1 .head"))
   building = tab.bounding_box(css("#flow .source.tone-3 .box"))
   expect building.y < head.y < building.y + building.height
+}
+
+fn arrows(tab: BrowserTab) -> Int { tab.count(css("#flow .arrow")) }
+
+fn picked(tab: BrowserTab) -> List<Text> { tab.texts(css("#flow [aria-pressed=true] .name")) }
+
+test "picking one of 12 support departments leaves its 22 arrows, and picking it again all 132" {
+  set_time_limit(120s)
+  tab = open_tab("/")
+  open_sheet(tab, office_of(12, 24))
+  expect arrows(tab) == 132
+  for name in ["No. 03", "No. 12"] {
+    tab.click(css("#flow .name", text: name))
+    expect arrows(tab) == 22 and picked(tab) == [name]
+    expect tab.count(css("#flow .arrow[data-tip^='{name}']")) == 11
+    expect tab.count(css("#flow .arrow[data-tip$='{name}']")) == 11
+  }
+
+  tab.click(css("#flow .name", text: "No. 12"))
+  expect arrows(tab) == 132 and picked(tab).is_empty()
+}
+
+test "Tab reaches a support department in the picture, and Enter or Space picks it" {
+  key = each("enter", "space")
+  tab = open_tab("/")
+  tab.focus(css("#results button", text: "Packaging"))
+
+  // The breakdown's table comes first, and then Computer support.
+  for _ in 0..3 { tab.press("tab") }
+
+  tab.press(key)
+  expect arrows(tab) == 4 and picked(tab) == ["Personnel office"]
+  tab.press(key)
+  expect arrows(tab) == 6
+}
+
+test "the pick follows its department, and all the arrows show once that's gone" {
+  set_time_limit(120s)
+  (step, name) = each(
+    ("a new name", "HR"),
+    ("a new name in another tab", "HR"),
+    ("a row goes above it", "Personnel office"),
+    ("it's removed", ""),
+    ("it's made a team", ""),
+    ("another sheet", ""),
+  )
+  tab = open_tab("/")
+  tab.click("Only the arrows of Personnel office")
+  match step {
+    "a new name" => enter(tab, 1, 0, "HR")
+    "a new name in another tab" => enter(open_tab("/"), 1, 0, "HR")
+    "it's made a team" => enter(tab, 1, 1, "Revenue")
+    "another sheet" => open_sheet(tab, office_of(2, 4))
+    else => {
+      go_to(tab, if step == "it's removed" { 1 } else { 0 }, 0)
+      tab.click("Remove row")
+    }
+  }
+
+  expect picked(tab).join("") == name and arrows(tab) == if name == "HR" { 4 } else { 2 }
 }

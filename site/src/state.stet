@@ -41,6 +41,16 @@ pub live selected_team = @sheet.team_or_first(@selected_name)
 
 pub fn select(name: Str) { @selected_name = name }
 
+// The support department whose arrows are the only ones in the picture.
+var picked_name = ""
+
+pub live picked_support =
+  @sheet.positions_of(:support).first_where(at => @sheet.name_of(at) == @picked_name).map(at => at)
+
+pub fn toggle_pick(name: Str) {
+  @picked_name = if name == @picked_name { "" } else { name }
+}
+
 // It's about the file as it was opened, so it goes when the sheet changes.
 pub var file_warning: Text? = none
 
@@ -54,14 +64,19 @@ fn hear_other_tab() {
   @history.clear()
   dismiss_warning()
 
-  // Several changes may be heard as one, and have moved the rows. So a name that's still there
-  // stays selected, unless names were only swapped.
-  is_name_gone = @sheet.departments.all(it => it.name != @selected_name)
-  if is_name_gone or @sheet.differs_only_in_names(@last_seen) {
-    follow_new_name(@last_seen, @sheet)
-  }
-
+  (@selected_name, @picked_name) = (name_as_heard(@selected_name), name_as_heard(@picked_name))
   @last_seen = @sheet
+}
+
+// Several changes may be heard as one, and have moved the rows. So a name that's still there stays
+// selected, unless names were only swapped.
+fn name_as_heard(name: Str) -> Text {
+  is_name_gone = @sheet.departments.all(it => it.name != name)
+  if is_name_gone or @sheet.differs_only_in_names(@last_seen) {
+    new_name(name, @last_seen, @sheet)
+  } else {
+    name
+  }
 }
 
 // Returns false, and says why, if the change is refused.
@@ -86,7 +101,8 @@ fn save(next: Sheet) -> Bool {
   })
 
   if is_saved {
-    follow_new_name(shown, next)
+    @selected_name = new_name(@selected_name, shown, next)
+    @picked_name = new_name(@picked_name, shown, next)
     if next != shown { dismiss_warning() }
     @last_seen = next
   } else {
@@ -96,10 +112,12 @@ fn save(next: Sheet) -> Bool {
   is_saved
 }
 
-// If no row has come or gone, the selection stays in its row, whatever that's now called.
-fn follow_new_name(before: Sheet, after: Sheet) {
-  if before.size() == after.size() and before.position_of(@selected_name) is some(at) {
-    select(after.name_of(at))
+// If no row has come or gone, a selection stays in its row, whatever that's now called.
+fn new_name(name: Str, before: Sheet, after: Sheet) -> Text {
+  if before.size() == after.size() and before.position_of(name) is some(at) {
+    after.name_of(at)
+  } else {
+    name
   }
 }
 
@@ -135,6 +153,7 @@ fn agrees_to_replace() -> Bool {
 
 fn replace_sheet(opened: Sheet) {
   if change((edit it) => it = opened) {
+    @picked_name = ""
     toasts.show("Opened. Undo brings back the sheet that you had.")
   }
 }

@@ -1,5 +1,6 @@
-.picture { margin-block-start: 1rem; overflow-x: auto; }
-.picture svg { display: block; width: 100%; min-width: 29rem; max-width: 46rem; height: auto; margin-inline: auto; }
+/* The padding is room for the outline of the first or last department. */
+.picture { margin-block-start: 0.75rem; padding-block: 0.25rem; overflow-x: auto; }
+.picture svg { display: block; width: 100%; min-width: 29rem; max-width: 46rem; height: auto; margin-inline: auto; overflow: visible; }
 
 .name { font-size: 12.5px; font-weight: 600; fill: var(--foreground); }
 .amount { font-size: 11.5px; fill: var(--muted-foreground); }
@@ -8,7 +9,10 @@
 .source .bar, .head { fill: var(--tone); }
 .shaft { fill: none; stroke: var(--tone); }
 
-.team, .ribbon { cursor: pointer; }
+.source:is([aria-pressed="true"], :hover) .box { fill: color-mix(in srgb, var(--tone) 30%, var(--background)); }
+.source[aria-pressed="true"] .box { stroke: var(--tone); stroke-width: 2; }
+
+.source, .team, .ribbon { cursor: pointer; }
 .team .box { fill: transparent; }
 .team .bar { fill: var(--muted-foreground); }
 .team:is(.selected, :hover) .box { fill: color-mix(in srgb, var(--primary) 12%, transparent); }
@@ -17,3 +21,7 @@
 .ribbon { fill: var(--tone); opacity: 0.2; transition: opacity 0.2s; }
 .ribbon:hover { opacity: 0.5; }
 .ribbon.selected { opacity: 0.75; }
+
+@media print {
+  .hint { display: none; }
+}

@@ -1,5 +1,5 @@
 // A picture of who serves whom, and of where each support department's own cost ends up.
-// A click in it is only a shortcut, since the keys can select a team in the results.
+// A click on a team is only a shortcut, since the keys can select a team in the results.
 import ../rules/allocation { Allocation }
 import ../rules/figures { money, percent }
 import ../rules/sheet { Sheet }
@@ -16,20 +16,30 @@ const width = 570.0
 const bar_width = 6.0
 const arrow_length = 8.0
 
-pub view Flow(sheet: Sheet, allocation: Allocation, selected: Int, on.select: Text) {
-  live layout = lay_out(sheet, allocation)
+pub view Flow(
+  sheet: Sheet,
+  allocation: Allocation,
+  selected: Int,
+  picked: Int?,
+  on.select: Text,
+  on.pick: Text,
+) {
+  live layout = lay_out(sheet, allocation, picked: picked)
 
   <section class="panel" id="flow" aria-labelledby="flow-heading">
     <header>
       <hgroup>
         <h2 id="flow-heading">"Where the support costs go"</h2>
-        <p>"Arrows show who serves whom. Ribbons show where each cost ends up."</p>
+        <p>
+          "Arrows show who serves whom. Ribbons show where each cost ends up. "
+          <span class="hint">"Pick a support department to see only its arrows."</span>
+        </p>
       </hgroup>
     </header>
     <div class="picture">
       <svg
         viewBox="0 0 {width} {@layout.height}"
-        role="img"
+        role="group"
         aria-label="The flow of support costs to the teams. The tables above have its figures."
       >
         for arc in @layout.arcs key (arc.provider, arc.user) { <Arrow sheet={sheet} arc={arc}/> }
@@ -42,7 +52,17 @@ pub view Flow(sheet: Sheet, allocation: Allocation, selected: Int, on.select: Te
           />
         }
         for node in @layout.sources {
-          <g class="source tone-{tone(sheet, node.department)}">
+          name = sheet.name_of(node.department)
+          <g
+            role="button"
+            tabindex="0"
+            aria-label="Only the arrows of {name}"
+            aria-pressed={picked == node.department}
+            class="source tone-{tone(sheet, node.department)}"
+            on.click={on.pick(name)}
+            on.keydown.enter={on.pick(name)}
+            on.keydown.space.prevent={on.pick(name)}
+          >
             <rect
               class="box"
               x={sources_left}
@@ -52,7 +72,7 @@ pub view Flow(sheet: Sheet, allocation: Allocation, selected: Int, on.select: Te
               rx="4"
             />
             <Bar node={node} left={ribbons_left - bar_width}/>
-            <Label name={sheet.name_of(node.department)} node={node} left={sources_left + 10.0}/>
+            <Label name={name} node={node} left={sources_left + 10.0}/>
           </g>
         }
         for node in @layout.teams {

@@ -31,7 +31,8 @@ pub data Layout {
   arcs: List<Arc>,
 }
 
-pub fn lay_out(sheet: Sheet, allocation: Allocation) -> Layout {
+// If a support department is `picked`, only the arcs to and from it are laid out.
+pub fn lay_out(sheet: Sheet, allocation: Allocation, picked: Int? = none) -> Layout {
   costs = sheet.positions_of(:support).map(at => (at, Int(sheet.departments[at].cost)))
   charged = sheet.positions_of(:revenue).map(at => (at, allocation.charged_by_others(at)))
   scale = full_thickness / F64(max(costs.sum(((_, cents)) => cents), 1))
@@ -42,7 +43,7 @@ pub fn lay_out(sheet: Sheet, allocation: Allocation) -> Layout {
   center(edit teams, height)
 
   ribbons = ribbons_between(sources, teams, allocation, scale)
-  arcs = arcs_among(sources, sheet)
+  arcs = arcs_among(sources, sheet, picked)
   Layout { height, sources, teams, ribbons, arcs }
 }
 
@@ -90,10 +91,13 @@ fn ribbons_between(
 
 type Link { from: Node, to: Node }
 
-fn arcs_among(sources: [Node], sheet: Sheet) -> List<Arc> {
+fn arcs_among(sources: [Node], sheet: Sheet, picked: Int?) -> List<Arc> {
   links = sources
     .flat_map(from => sources.map(to => Link { from, to }))
     .filter(link => sheet.charged_usage(link.from.department, link.to.department) > 0)
+    .filter(
+      link => picked is none or picked == link.from.department or picked == link.to.department
+    )
   ranks = Map.of(sources, node => (node.department, links.filter_map(link => link.rank_at(node))))
 
   links.map(link => Arc {
