@@ -24,6 +24,18 @@ html, body { background: light-dark(#f5f3ee, #121211); }
 
   @container (min-width: 73rem) {
     #breakdown { position: sticky; top: 0; max-height: 100dvh; overflow-y: auto; }
+
+    /* The headings and the Total stick to the nearest box that scrolls, which has to be the panel.
+       They cover its padding, or lines would show there. */
+    #breakdown .comparison { overflow: visible; }
+    #breakdown :is(thead, th) { top: -1rem; }
+
+    #breakdown tr:has(.total) td {
+      position: sticky;
+      bottom: -1rem;
+      background: var(--background);
+      box-shadow: 0 -1px var(--border);
+    }
   }
 }
 

@@ -17,7 +17,10 @@ fn expect_breakdown_in_view(tab: BrowserTab, team: Str) {
   expect is_in_window(tab, css("#breakdown tbody tr:has(td)"))
   panel = tab.bounding_box(css("#breakdown"))
   expect not panel.overlaps(tab.bounding_box(css("#working")))
-  if panel.x > tab.bounding_box(css("#results")).x { expect is_in_window(tab, role(:button, team)) }
+  if panel.x > tab.bounding_box(css("#results")).x {
+    expect is_in_window(tab, role(:button, team))
+    expect is_in_window(tab, css("#breakdown td:has(.total)"))
+  }
 }
 
 test "the last of 24 teams has its breakdown in view, on a laptop and on a phone" {
@@ -27,6 +30,22 @@ test "the last of 24 teams has its breakdown in view, on a laptop and on a phone
   open_sheet(tab, office_of(12, 24))
   tab.click(role(:button, "No. 36"))
   expect_breakdown_in_view(tab, "No. 36")
+}
+
+test "the breakdown's Total stays in view as it scrolls, and every line can be read above it" {
+  set_time_limit(120s)
+  total = css("#breakdown td:has(.total)")
+  tab = open_tab("/")
+  tab.resize(1280, window_height)
+  open_sheet(tab, office_of(24, 12))
+  tab.click(role(:button, "No. 36"))
+  for distance in [0.0, 200.0, 5000.0] {
+    tab.scroll_by(css("#breakdown .total"), 0.0, distance)
+    expect is_in_window(tab, total)
+  }
+
+  own = tab.bounding_box(css("#breakdown .detail", text: "its own cost"))
+  expect own.y + own.height <= tab.bounding_box(total).y
 }
 
 test "any team's breakdown comes into view, whichever list is longer and wherever the page was" {

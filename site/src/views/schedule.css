@@ -1,4 +1,5 @@
 .schedule-grid { max-height: 75vh; }
+.panel p { overflow-wrap: anywhere; }
 
 .schedule-grid :global(th) { white-space: normal; vertical-align: bottom; padding-block-end: 0.35rem; }
 .schedule-grid :global(:is(th, td):not(:has(input))) { padding-inline: 0.65rem; }
