@@ -2,8 +2,9 @@
 import ./allocation { Allocation }
 import ./clearing { Transfer }
 import ./full_costs { FullCost }
+import ./methods { settle }
 import ./network { Network }
-import ./sheet { max_departments }
+import ./sheet { Sheet, has_one_service_doubled, max_departments }
 
 // charges[provider][user] is in cents. Each charge, and the sum of each row, is less than
 // `tolerance` cents from exact.
@@ -62,6 +63,21 @@ pub fn close(network: Network, final: Allocation, solved: [FullCost]) -> Closing
   }
 
   :booked(booking)
+}
+
+// What the page books for a sheet.
+spec fn closing_for(sheet: Sheet) -> Closing {
+  network = Network.of(sheet)
+  :settled(charges) = settle(network) else return :nothing_to_book
+  close(network, charges.reciprocal, full_costs.of(network))
+}
+
+// Doubling every usage figure for one service changes no booked amount.
+pub proof fn doubling_changes_no_booking(before: Sheet, after: Sheet, service: Int) {
+  require 0 <= service < before.size() and has_one_service_doubled(after, before, service)
+  claim closing_for(after) == closing_for(before)
+
+  network.doubling_keeps_the_network(before, after, service)
 }
 
 // A support department's total is rounded too, so it's a transfer of its own: from the department

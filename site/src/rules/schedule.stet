@@ -14,9 +14,34 @@ pub data Line {
   ends_with: Int,
 }
 
+// The line has this department's name, code and cost, and what it's charged and passes on.
+pub spec fn Line.is_for(self, sheet: Sheet, booking: Booking, at: Int) -> Bool {
+  0 <= at < sheet.size() and booking.charges.size == sheet.size() and {
+    department = sheet.departments[at]
+    @department == at
+      and @name == department.name
+      and @account == department.account
+      and @own_cost == department.cost
+      and @charges == sheet.positions_of(:support).map(provider => booking.charges[provider][at])
+      and @passed_on == booking.charges[at].sum()
+      and @ends_with == @own_cost + booking.charges.sum(row => row[at]) - @passed_on
+  }
+}
+
+pub spec fn Line.is_total_of(self, others: [Line]) -> Bool {
+  @own_cost == others.sum(line => line.own_cost)
+    and @passed_on == others.sum(line => line.passed_on)
+    and @ends_with == others.sum(line => line.ends_with)
+    and (every line in others { line.charges.size == @charges.size })
+    and every rank, cents in @charges { cents == others.sum(line => line.charges[rank]) }
+}
+
 // A line for each department, and then the totals.
 pub fn lines(sheet: Sheet, booking: Booking) -> List<Line> {
   require booking.charges.size == sheet.size()
+  claim result.size == sheet.size() + 1
+  claim every at in 0..sheet.size() { result[at].is_for(sheet, booking, at) }
+  claim result[sheet.size()].is_total_of(result[..sheet.size()])
 
   supports = sheet.positions_of(:support)
   all = List.filled_by(sheet.size(), at => line_for(sheet, booking, supports, at))
