@@ -132,7 +132,7 @@ fn take_accounts(edit rows: List<List<Text>>) -> List<Text> {
   accounts
 }
 
-// A dash in a row's first two cells is a name or a kind, and anywhere else it's a blank.
+// A dash in a row's first two cells is a name, a code or a kind, and anywhere else it's a blank.
 fn is_spare(row: [Text]) -> Bool {
   for at, text in row {
     if not text.is_blank() and (at < 2 or not is_nothing(cell(row, at))) { return false }

@@ -41,6 +41,11 @@ test "any codes read back, whether they're shared, missing or awkward" (seed: u6
   expect read_sheet("Test", write_sheet(sheet)) == sheet
 }
 
+test "any text reads back as a code" (text: Text) {
+  sheet = with_accounts(mill(), [each("{text.trim()}", "'007", "''", "'true")])
+  expect read_sheet("Test", write_sheet(sheet)) == sheet
+}
+
 test "a department that's called Account isn't taken for the codes" {
   sheet = read_sheet("Test", "{top},Account,Books\nAccount,Support,500,hours,,4\nBooks,Revenue,100")
   account = Department { ..support("Account", 500_00, [0, 4_0000]), unit: "hours" }
