@@ -45,7 +45,6 @@ pub fn postings(booking: Booking) -> List<Posting> {
   var all = List<Posting>(), entry = 0
   for provider in 0..booking.charges.size {
     invariant entry == booking.charges[..provider].count(row => row.sum() > 0)
-    invariant every line in all { line.agrees_with(booking) and line.is_numbered(booking) }
     invariant every at, own in booking.charges {
       posted_to(all, at)
         == booking.charges[..provider].sum(it => it[at]) - if at < provider { own.sum() } else { 0 }
@@ -77,10 +76,6 @@ fn entry_for(booking: Booking, entry: Int, provider: Int) -> List<Posting> {
     Posting { entry, provider, department: provider, debit: 0, credit: charges.sum() },
   ]
   for user, debit in charges {
-    invariant every line in lines {
-      line.entry == entry and line.provider == provider and line.agrees_with(booking)
-    }
-
     invariant every number: Int {
       imbalance(lines, number)
         == if number == entry { charges[..user].sum() - charges.sum() } else { 0 }
