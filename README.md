@@ -29,44 +29,55 @@ It's written in Stet, whose pages are experimental, and has only been tried in C
 
 ## Its rules
 
-The proofs cover every sheet, from its figures to the lines of the results. They stop at both ends of that: reading what's typed, handing the right sheet to the calculation, and drawing its answer are only tested.
+The proofs cover every sheet, from its figures to the lines of the results, the schedule and the journal. They stop at both ends of that: reading what's typed, handing the right sheet to the calculation, and drawing its answer are only tested.
 
 | Rule | Proved | Only tested |
 |-|-|-|
 | Each team bears what the usage says. | A sheet that isn't blocked has just one set of exact shares. Each final charge, and each of its parts by source, is less than a cent from what they give. Each direct part is less than a cent from the cost × the team's usage ÷ all the teams' usage. By both methods, a team bears all of its own cost and none of another team's, and pays for no support if it used none. | Which team gets an odd cent. The full costs and percentages. |
 | The final charges add up to the original costs, to the cent. | They do, by both methods, and so do the lines of the results, where every team has one with its own name and charges. In the final result the revenue teams bear it all. A breakdown has a line for every support department and for the team itself. They have their own sources' names and parts, and add up to the team's charge. Each source's parts add up to its cost, and no part is negative. | Writing those lines in the tables. The Difference column, the charge for support alone, the picture and the CSV. |
 | Support departments that serve only one another are named, and block the result. | The result is blocked exactly when some group of support departments serves nobody outside itself. It lists each member of such a group once, and nobody else. The members of a listed circle all reach one another, and serve nobody outside it. The others are rightly listed as serving nobody, or as only feeding those that are stuck. | The order of that list, and turning it into names, sentences and the grid's badges. Until any usage is typed, the page says "No usage yet" in its place. |
-| Doubling every usage figure for one service changes nobody's charge. | Two sheets that differ only in that way have the same result, down to each odd cent. The change that **Double row** makes is just that, or else nothing if a figure would be too large. It only says that no charge has changed once the doubling has succeeded. | That the button picks the cursor's row, and saves the doubled sheet. |
+| Doubling every usage figure for one service changes nobody's charge. | Two sheets that differ only in that way have the same result and the same booked amounts, down to each odd cent. The change that **Double row** makes is just that, or else nothing if a figure would be too large. It only says that no charge has changed once the doubling has succeeded. | That the button picks the cursor's row, and saves the doubled sheet. |
 | A rate that isn't zero never shows as zero. | The digits that are worked out for a rate are zero just when the full cost is, and are within 0.05% of that cost ÷ the usage. | The full cost and the usage that it's given, the number of decimals, which way a half goes, and writing the digits out. |
-| Adding or removing a department disturbs no other. | Every other department keeps its name, kind, cost and unit, and each usage figure stays with its provider and its user. | Where a new one goes, that it's empty, and that names differ. |
+| Adding or removing a department disturbs no other. | Every other department keeps its name, kind, cost, unit and code, and each usage figure stays with its provider and its user. | Where a new one goes, that it's empty, and that names differ. |
+| Posting the journal clears the accounts. | Given charges that pass the check below, the journal on top of the own costs leaves every support department at zero, and every team at its final charge. The entries are numbered from 1 in the sheet's order, and each balances. Each line credits a department's total passed on, or debits one of its charges, and none is zero. A line of the schedule has those same amounts, with its own department's name, code and cost, and the totals add up. | The order of an entry's lines, the memos, naming the departments that have no code, and writing the table and both files. |
+| A full cost of a trillion dollars or more is named, and isn't booked. | Of the full costs that it's given, it lists just those. If there's at least one full cost and none is that large, the charges are booked. | The full costs, and turning the list into a sentence. |
+| A code stays with its department. | An edit in the grid changes no row's code, and nor does Double row. Setting a code changes nothing else. | That a typed or pasted code goes to its own row, and that files keep it. |
 
 **The solver is checked on every call, and isn't proved.** Its answer is put back into the equations, and it panics if that's wrong, or if it would divide by zero. So a fault there would give no result, and never a wrong one, and the table is about the calls that return. It's proved that the check only passes a right answer, that working out the charges always ends, and that nothing else in that can panic, short of running out of memory or stack. That the solver does find its answer is tested against a model that works another way: on every pattern of service among three support departments and two teams, on random sheets of up to 36 departments, and on full sheets of the largest figures.
 
+**The booked cents are checked on every call too, and finding them isn't proved.** It panics if they fail the check. It's proved that they only pass if no charge is negative, nobody is charged for a service that they didn't use, every account clears, and each charge and each total passed on is within the tolerance that's given, going by the full costs. That the cents are always found, that those full costs are right, and that no smaller tolerance would do are only tested. That's against a model that works another way, on sheets of up to seven support departments. Larger random sheets are tested to clear.
+
 It's proved that the teams found for a file's warning are just those whose rows have a figure. Naming them and showing the warning are only tested.
 
-It's proved that opening another sheet only follows a yes in the dialog, or a check that finds an untouched example. That it's the open sheet that's checked is only tested. So are pasting, saving, Undo, files, printing and the selection, and that making the lines and the working never panics.
+It's proved that opening another sheet only follows a yes in the dialog, or a check that finds an untouched example. That it's the open sheet that's checked is only tested. So are pasting, saving, Undo, files, printing and the selection, and that making the lines, the working and the journal never panics.
 
 ## What was decided where the brief is silent
 
 - **The simpler method** is the direct one, and not step-down. It can't pass on the cost of a department that serves no team directly, so that cost gets a line of its own, "Left with …".
 - **A final charge includes the team's own cost.** The breakdown and the picture give the charge for support alone.
-- **Odd cents** go where they bring the teams' totals nearest to exact, so now and then a figure is rounded the less obvious way. Ties depend on the order of the rows. Full costs, rates and percentages are rounded only for show.
+- **Odd cents** go where they bring the teams' totals nearest to exact, so now and then a figure is rounded the less obvious way. Ties depend on the order of the rows. Rates and percentages are rounded only for show, and so are full costs when there's no schedule.
+- **The schedule's odd cents** go where they make the least error in all, within the tolerance. So amounts stay near exact where they can, even if one of them needs a wider tolerance.
+- **A code** loses the spaces round it, and is otherwise kept as it's typed, even if it's a dash. It belongs to its row, so it stays when a name is typed or pasted over. The row of totals takes none, and a paste that runs into it is refused whole.
+- **A sheet's file has its codes in the second column,** headed Account, so that they can't be taken for a department of that name. Every file has codes as they're typed, so a spreadsheet that opens one may drop their leading zeros. But a code or a name that a spreadsheet would run as a formula, such as `=A1`, is written with a ' before it.
+- **A memo** has the usage as the grid shows it, as in "5,003 hours of Head office", or "60 of Power" if there's no unit.
+- **Departments with no code** are named under the schedule, and again when the journal is exported. An export that isn't offered is grayed out in the menu.
+- **The pick in the picture** follows a rename, and all the arrows show again if its department goes or another sheet is opened.
 - **A rate** has the fewest decimals, four at least, at which it rounds half up to four significant digits: $0.0001480, or $0.1000 for 0.09996. Only a rate of exactly zero is $0.0000.
 - **A department's use of its own service** can be typed, but isn't charged. It couldn't change a final charge.
 - **A support department that serves nobody** is named and blocks the result too, even if it's a spare row that costs nothing. So does a closed circle that costs nothing.
 - **A revenue team charges nobody.** Usage that's typed or pasted in its row is refused, along with the rest of the paste. If a support department is made a team, its row of usage is kept but ignored, and so is a team's row in a CSV file. Once such a file has opened, a warning names each team whose row has a figure other than zero. It stays until it's dismissed, the sheet changes in any tab, or the page is reloaded.
 - **Amounts are dollars,** written as 1,234.50. A cost has whole cents, and usage has up to four decimals. Both run from 0 to under a trillion, so a net credit can't be entered. A lone dash (-, – or —), with or without spaces and a "$" on either side, is a blank there and in a team's unit, whether it's typed, pasted or in a file. Anything else is refused, and never rounded.
 - **In a file, an amount with commas needs quotes.** A file is refused if a row's cost is one to three digits and its unit is three digits, as in `310,000` or `$310,000.50`. A usage figure that's split by a comma can't always be told from two figures, so that isn't caught: an unquoted `1,200` is read as 1 and 200, and moves the rest of its row along, unless that puts a figure outside the departments' columns.
-- **A sheet holds up to 36 departments,** with different names, though two may differ only in their inner spaces. At that size an edit takes about half a second, and longer if the usage figures are huge.
-- **A printout has every cost, unit and charged usage figure,** whole, on landscape Letter or A4. Columns that don't fit go on in further blocks, each with the support departments' names beside it and the users' names over it. A long name or unit wraps.
+- **A sheet holds up to 36 departments,** with different names, though two may differ only in their inner spaces. At that size an edit takes from half a second to a second, and longer if the usage figures are huge.
+- **A printout has every cost, unit and charged usage figure,** whole, on landscape Letter or A4. Columns that don't fit go on in further blocks, each with the support departments' names beside it and the users' names over it. The schedule is printed in the same way, with every department's name beside each block. A long name, unit or code wraps.
 - **Checking the solver on every call is enough,** without a proof that it finds its answer. So is trying the page in Chromium alone.
 - **A browser has one sheet,** which its tabs share. A tab that has missed another's change shows that, and asks you to make yours again. The selection follows a team that's renamed in any tab. But a tab that was frozen while the team was renamed and rows came or went can't tell which it is, and selects another. Undo goes back 200 steps, and starts afresh after a reload or a change in another tab.
-- **Each change is saved as it's entered.** The browser asks before you leave with a cell or the title half typed, or after a save has failed.
+- **Each change is saved as it's entered.** The browser asks before you leave with a cell, a code or the title half typed, or after a save has failed.
 
 ## The code
 
-- site/src/rules has the calculation. Begin at methods.stet, which claims the brief's three rules. shares.stet defines an exact share, and fairness.stet claims what that means for a team. The lemmas are in its proofs/ folder.
+- site/src/rules has the calculation. Begin at methods.stet, which claims the brief's three rules. shares.stet defines an exact share, and fairness.stet claims what that means for a team. booking.stet checks the cents that clearing.stet finds, and journal.stet claims that posting them clears the accounts. The lemmas are in its proofs/ folder.
 - site/src/state.stet has the open sheet and every change to it.
 - site/src/views draws the page, and the .tests files in site/src try it as a person would.
 
-Every table is Stet's extra/data_table, and the sheet is its grid. That only edits a record's fields, so views/grid_row.stet lays the usage out in 36 of them. On paper, views/printed_sheet.stet takes the grid's place. The page also uses extra/undo, uploads, icons, and the widgets for dialogs, menus, toasts, tooltips and shortcuts. It leaves out extra/sortable, which doesn't suit a table's rows. The warning about a file is an alert and not a toast, since it has to go when the sheet changes. Stet has no part for charts, so the picture is SVG.
+Every table is Stet's extra/data_table, and the sheet and the schedule are its grids. A grid only edits and copies a record's fields, so views/grid_row.stet lays the usage out in 36 of them, and views/schedule_row.stet the charges. On paper, views/printed_sheet.stet takes the grids' place. The page also uses extra/undo, uploads, icons, and the widgets for dialogs, menus, toasts, tooltips and shortcuts. It leaves out extra/sortable, which doesn't suit a table's rows. The warning about a file is an alert and not a toast, since it has to go when the sheet changes. Stet has no part for charts, so the picture is SVG.
