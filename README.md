@@ -45,7 +45,7 @@ The proofs cover every sheet, from its figures to the lines of the results, the 
 
 **The solver is checked on every call, and isn't proved.** Its answer is put back into the equations, and it panics if that's wrong, or if it would divide by zero. So a fault there would give no result, and never a wrong one, and the table is about the calls that return. It's proved that the check only passes a right answer, that working out the charges always ends, and that nothing else in that can panic, short of running out of memory or stack. That the solver does find its answer is tested against a model that works another way: on every pattern of service among three support departments and two teams, on random sheets of up to 36 departments, and on full sheets of the largest figures.
 
-**The booked cents are checked on every call too, and finding them isn't proved.** It panics if they fail the check. It's proved that they only pass if no charge is negative, nobody is charged for a service that they didn't use, every account clears, and each charge and each total passed on is within the tolerance that's given, going by the full costs. That the cents are always found, that those full costs are right, and that no smaller tolerance would do are only tested. That's against a model that works another way, on sheets of up to seven support departments. Larger random sheets are tested to clear.
+**The booked cents are checked on every call too, and finding them isn't proved.** It panics if they fail the check. It's proved that they only pass if no charge is negative, nobody is charged for a service that they didn't use, every account clears, and each charge and each total passed on is within the tolerance that's given, going by the full costs. That the cents are always found, that those full costs are right, and that no smaller tolerance would do are only tested. That's against a model that works another way, on sheets of up to six support departments. Larger random sheets are tested to clear.
 
 It's proved that the teams found for a file's warning are just those whose rows have a figure. Naming them and showing the warning are only tested.
 
