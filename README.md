@@ -9,6 +9,10 @@ It's written in Stet, whose pages are experimental, and has only been tried in C
     stet prove          # proves the claims
     stet release        # writes the site to site/dist
 
+## A question for the owner
+
+**What should happen when an idle department uses a service that costs something?** Say that Snow clearing is idle in July, but still has 5 kWh of Power. It's charged for those, and has nobody to pass them on to, so the teams wouldn't bear all the costs. That rule comes first. So Snow clearing is marked stuck and blocks the result, as it always has, and the page says to clear what it used. The other way would be to ignore its usage, which would raise what Power's other users pay without anyone having typed that.
+
 ## Using it
 
 1. Type each department's own cost. Along each support department's row, type how much of its service the others used. The grid has a spreadsheet's keys, and you can paste a block into it.
@@ -26,6 +30,15 @@ It's written in Stet, whose pages are experimental, and has only been tried in C
 - **The journal** has an entry for each support department that passes anything on, numbered from 1 in the sheet's order. It credits that department, and then debits each user. It has no lines of zero, and no total.
 - **An account code** is optional text, which departments may share. It's part of the sheet, and stays with its department through every edit. If the sheet has codes but a department in the journal has none, the page names it, and the journal is exported anyway.
 - **There's no schedule or journal** with no result, with no support department, or if an exact full cost is a trillion dollars or more. In that last case those departments are named in the schedule's place. Codes are kept meanwhile.
+
+## Idle departments
+
+- **A support department is idle** when its own cost is zero or blank and it serves no other department. Use of its own service doesn't count.
+- **Being idle doesn't block the result,** or put a department on the list of what does. A cost that reaches one does both, as the question above explains. A department that has a cost and serves nobody blocks too, and so does a closed circle that costs nothing.
+- **It's marked "idle"** in the grid, and in place of its rate. A note under the results names the idle departments, in the sheet's order.
+- **It keeps its place** in the breakdowns, the schedule and the exported results, and has no line in the journal.
+- **A new, empty support row changes no charge or booked amount,** not even by an odd cent.
+- **Until any usage is typed,** the page says "No usage yet", marks nothing, and has no results to export.
 
 ## Its rules
 
@@ -64,7 +77,7 @@ It's proved that opening another sheet only follows a yes in the dialog, or a ch
 - **The pick in the picture** follows a rename, and all the arrows show again if its department goes or another sheet is opened.
 - **A rate** has the fewest decimals, four at least, at which it rounds half up to four significant digits: $0.0001480, or $0.1000 for 0.09996. Only a rate of exactly zero is $0.0000.
 - **A department's use of its own service** can be typed, but isn't charged. It couldn't change a final charge.
-- **A support department that serves nobody** is named and blocks the result too, even if it's a spare row that costs nothing. So does a closed circle that costs nothing.
+- **A service that costs nothing may have an idle user,** or only idle users, since no cost is stuck there. That goes by the full cost, so it mustn't use a service that costs something either.
 - **A revenue team charges nobody.** Usage that's typed or pasted in its row is refused, along with the rest of the paste. If a support department is made a team, its row of usage is kept but ignored, and so is a team's row in a CSV file. Once such a file has opened, a warning names each team whose row has a figure other than zero. It stays until it's dismissed, the sheet changes in any tab, or the page is reloaded.
 - **Amounts are dollars,** written as 1,234.50. A cost has whole cents, and usage has up to four decimals. Both run from 0 to under a trillion, so a net credit can't be entered. A lone dash (-, – or —), with or without spaces and a "$" on either side, is a blank there and in a team's unit, whether it's typed, pasted or in a file. Anything else is refused, and never rounded.
 - **In a file, an amount with commas needs quotes.** A file is refused if a row's cost is one to three digits and its unit is three digits, as in `310,000` or `$310,000.50`. A usage figure that's split by a comma can't always be told from two figures, so that isn't caught: an unquoted `1,200` is read as 1 and 200, and moves the rest of its row along, unless that puts a figure outside the departments' columns.
