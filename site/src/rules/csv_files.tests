@@ -1,5 +1,10 @@
+import codec
+import sha256
 import ./figures { Cost, money }
-import ./helpers { dashes, large_sheet, mill, random_sheet, sheet_of, support, team, with_accounts }
+import ./helpers {
+  branching_sheet, closing_of, dashes, large_sheet, mill, random_sheet, sheet_of, support, team,
+  with_accounts,
+}
 import ./methods { settle }
 import ./network { Network }
 
@@ -174,4 +179,25 @@ test "the exported results add up along each row, and down each column to the co
 
   expect totals[..2] == [sheet.total_cost(), sheet.total_cost()]
   expect totals[4..] == sheet.positions_of(:support).map(at => Int(sheet.departments[at].cost))
+}
+
+// A month that has been closed has to come out the same again, down to where each odd cent went.
+// The digest was taken before a department could be idle, so it leaves out the sheets that were
+// blocked then by a support department that serves nobody.
+test "sheets keep the results, schedule and journal that they've always had" {
+  set_time_limit(120s)
+  sheets = List.filled_by(300, seed => random_sheet(u64(seed)))
+    + List.filled_by(100, seed => branching_sheet(u64(seed)))
+    + List.filled_by(10, seed => large_sheet(u64(seed)))
+  var files = ""
+  for sheet in sheets {
+    if sheet.positions_of(:support).any(at => sheet.charged_row(at).sum() == 0) { continue }
+    :settled(charges) = settle(Network.of(sheet)) else continue
+    files += write_results(sheet, charges)
+    :booked(booking) = closing_of(sheet) else continue
+    files += write_schedule(sheet, booking) + write_journal(sheet, booking)
+  }
+
+  expect codec.hex(sha256.sha256(files))
+    == "20e2a68f713b295dd29965299083a5e992aa96e30c52f1919d7e0bad303828db"
 }
