@@ -9,8 +9,8 @@ pub type DeadEnd =
   // These departments serve only one another.
   | circle(List<Int>)
   // This department serves nobody else.
-  | idle(Int)
-  // This department's costs all end up in a circle or an idle department.
+  | no_users(Int)
+  // This department's costs all end up in a circle, or with one that has no users.
   | feeder(Int)
 
 // The group has only support departments, and none of them serves anyone outside it.
@@ -50,7 +50,7 @@ pub spec fn DeadEnd.is_true_of(self, network: Network) -> Bool {
           if network.serves(member, user) { members.has(user) }
         }) and every other in members { drains_into(network, member, other) }
       }
-    :idle(at) => every user in 0..network.size() {
+    :no_users(at) => every user in 0..network.size() {
       if network.serves(at, user) { user == at }
     }
     :feeder(at) => is_feeder(network, at) and every user in 0..network.size() {
@@ -59,7 +59,8 @@ pub spec fn DeadEnd.is_true_of(self, network: Network) -> Bool {
   }
 }
 
-// Some of its cost goes where it can't come back from, so it isn't idle, or in a closed circle.
+// Some of its cost goes where it can't come back from, so it has users, and isn't in a closed
+// circle.
 pub spec fn is_feeder(network: Network, department: Int) -> Bool {
   any other in 0..network.size() {
     drains_into(network, department, other) and not drains_into(network, other, department)
@@ -69,7 +70,7 @@ pub spec fn is_feeder(network: Network, department: Int) -> Bool {
 pub spec fn DeadEnd.named(self) -> [Int] {
   match self {
     :circle(members) => members
-    :idle(department) | :feeder(department) => [department]
+    :no_users(department) | :feeder(department) => [department]
   }
 }
 
@@ -189,7 +190,7 @@ fn dead_end_of(network: Network, reaches: [List<Bool>], department: Int) -> Dead
   }
 
   if reached.size == 1 {
-    :idle(department)
+    :no_users(department)
   } else if reached.any(other => not reaches[other][department]) {
     :feeder(department)
   } else {
@@ -229,6 +230,6 @@ pub fn DeadEnd.departments(self) -> List<Int> {
 
   match self {
     :circle(members) => members
-    :idle(department) | :feeder(department) => [department]
+    :no_users(department) | :feeder(department) => [department]
   }
 }

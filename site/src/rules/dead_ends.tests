@@ -27,9 +27,9 @@ test "two circles are named apart, before the department that feeds them" {
   ]) == [:circle([1, 3]), :circle([2, 4]), :feeder(0)]
 }
 
-test "a department that serves nobody, or only itself, is idle" {
+test "a department that serves nobody, or only itself, has no users" {
   expect dead_ends_of([support("A", 1, []), support("B", 1, [0, 5]), team("Shop")])
-    == [:idle(0), :idle(1)]
+    == [:no_users(0), :no_users(1)]
 }
 
 fn reaches_a_team(network: Network, from: Int, steps: Int) -> Bool {
@@ -66,7 +66,7 @@ fn model(sheet: Sheet) -> List<DeadEnd> {
     if everyone.any(to => leads[at][to] and not mates.has(to)) {
       feeders.push(:feeder(at))
     } else if mates.size == 1 {
-      causes.push(:idle(at))
+      causes.push(:no_users(at))
     } else if not causes.has(:circle(mates)) {
       causes.push(:circle(mates))
     }
@@ -75,7 +75,7 @@ fn model(sheet: Sheet) -> List<DeadEnd> {
   causes + feeders
 }
 
-test "each stuck department is in the same circle as in the model, or else idle or a feeder" (
+test "each stuck department is in the same circle as in the model, or else a dead end alone" (
   seed: u64,
 ) {
   sheet = tangled_sheet(seed)

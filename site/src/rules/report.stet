@@ -135,7 +135,7 @@ pub fn describe(sheet: Sheet, dead_end: DeadEnd) -> Text {
   names = list_names(sheet, dead_end.departments())
   match dead_end {
     :circle(_) => "{names} serve only one another."
-    :idle(_) => "{names} serves no other department."
+    :no_users(_) => "{names} serves no other department."
     :feeder(_) => "{names} serves only departments that are stuck."
   }
 }
