@@ -56,9 +56,9 @@ view Page() {
       <SheetGrid/>
       <PrintedSheet sheet={state.sheet}/>
       match state.outcome {
-        :blocked(_) if state.sheet.awaits_usage() => <NoUsage/>
-        :blocked(dead_ends) => <Blocked sheet={state.sheet} dead_ends={dead_ends}/>
-        :settled(charges) => <Settled sheet={state.sheet} charges={charges}/>
+        none => <NoUsage/>
+        some(:blocked(dead_ends)) => <Blocked sheet={state.sheet} dead_ends={dead_ends}/>
+        some(:settled(charges)) => <Settled sheet={state.sheet} charges={charges}/>
       }
     </main>
     <AskBeforeLeaving when={state.is_unsaved}/>

@@ -49,6 +49,15 @@ test "a blocked sheet has no results to export" {
   expect tab.is_disabled("Results as CSV") and tab.is_enabled("Sheet as CSV")
 }
 
+test "nor has a sheet with no usage yet, whatever it costs" {
+  tab = open_tab("/")
+  pick(tab, "New", "Blank sheet")
+  enter(tab, each(0, 2), 2, "100")
+  expect tab.is_visible("No usage yet") and tab.count(css("#blocked, #sheet .badge")) == 0
+  tab.click("Export")
+  expect tab.is_disabled("Results as CSV") and tab.is_enabled("Sheet as CSV")
+}
+
 test "an exported sheet opens in another browser, and can be opened twice" {
   (office, home) = (open_tab("/"), open_tab("/", browser: "home"))
   enter(office, 0, 7, "12.5")

@@ -6,7 +6,7 @@ import widgets/toasts
 import ./rules/booking { Closing }
 import ./rules/examples { Example, is_example }
 import ./rules/full_costs { FullCost }
-import ./rules/methods { settle }
+import ./rules/methods { Outcome, settle }
 import ./rules/network { Network }
 import ./rules/report
 import ./rules/sheet { Department, Kind, Refusal, Sheet, read_saved }
@@ -27,12 +27,16 @@ pub live is_unsaved = @saved.has_failed
 
 // A new name, unit or code leaves the network as it was, so nothing is solved again.
 live network = Network.of(@sheet)
-pub live outcome = settle(@network)
-pub live solved: List<FullCost> = if @outcome is :settled(_) { full_costs.of(@network) } else { [] }
+live awaits_usage = @sheet.awaits_usage()
+
+// Until any usage is typed there's no result, and nothing to blame for that.
+pub live outcome: Outcome? = if @awaits_usage { none } else { settle(@network) }
+
+pub live solved: List<FullCost> = if @outcome is some(:settled(_)) { full_costs.of(@network) } else { [] }
 
 pub live closing: Closing = match @outcome {
-  :settled(charges) => booking.close(@network, charges.reciprocal, @solved)
-  :blocked(_) => :nothing_to_book
+  some(:settled(charges)) => booking.close(@network, charges.reciprocal, @solved)
+  some(:blocked(_)) | none => :nothing_to_book
 }
 
 // The selection is kept by name, since a team's position changes as others come and go.

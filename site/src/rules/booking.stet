@@ -65,7 +65,7 @@ pub fn close(network: Network, final: Allocation, solved: [FullCost]) -> Closing
   :booked(booking)
 }
 
-// What the page books for a sheet.
+// What the page books for a sheet, once any usage is typed.
 spec fn closing_for(sheet: Sheet) -> Closing {
   network = Network.of(sheet)
   :settled(charges) = settle(network) else return :nothing_to_book

@@ -30,7 +30,7 @@ pub view FileTools() {
   </uploads.FileButton>
   <Menu class="primary">
     view label() { <Icon name={icons.download}/>"Export" }
-    <MenuItem disabled={state.outcome is :blocked(_)} on.click={download_results()}>
+    <MenuItem disabled={state.outcome is not some(:settled(_))} on.click={download_results()}>
       "Results as CSV"
     </MenuItem>
     <MenuItem disabled={state.closing is not :booked(_)} on.click={download_schedule()}>
@@ -78,7 +78,7 @@ fn read_file(file: File) -> Sheet fails Unreadable {
 }
 
 fn download_results() {
-  :settled(charges) = state.outcome else return
+  some(:settled(charges)) = state.outcome else return
   download(csv_files.write_results(state.sheet, charges), " - results")
 }
 

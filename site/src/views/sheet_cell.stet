@@ -26,7 +26,7 @@ pub view SheetCell(sheet: Sheet, at: Int, field: Str) {
 }
 
 view NameCell(sheet: Sheet, department: Int) {
-  is_stuck = state.outcome.is_stuck(department) and not sheet.awaits_usage()
+  is_stuck = state.outcome is some(outcome) and outcome.is_stuck(department)
 
   <span class="name" class.stuck={is_stuck}>
     <DepartmentName sheet={sheet} department={department}/>
