@@ -79,7 +79,9 @@ test "a code lasts through a rename, a spell with no result, a reload and a file
   open_sheet(tab, mill())
   enter(tab, 1, 0, "Upkeep")
   tab.click("Add support")
+  enter(tab, 2, 2, "1")
   expect tab.count(css("#schedule")) == 0
+  go_to(tab, 2, 0)
   tab.click("Remove row")
   tab.reload()
   pick(tab, "Export", "Sheet as CSV")

@@ -3,15 +3,15 @@ import ./steps { begin_typing, enter, go_to, names, rows }
 
 with test_tabs
 
-test "a new support department is ready to be named, and blocks the result until it serves someone" {
+test "a new support department is ready to be named, and blocks the result while it has a cost but no users" {
   tab = open_tab("/")
   tab.click("Add support")
   tab.press("Q")
   tab.press("A")
   tab.press("enter")
   expect names(tab)[2..5] == ["Building staff", "QA", "Books"]
-  expect tab.texts(css("#blocked li")) == ["QA serves no other department."]
   enter(tab, 3, 2, "1000")
+  expect tab.texts(css("#blocked li")) == ["QA serves no other department."]
   enter(tab, 3, 8, "5")
   expect rows(tab, "#results")[0] == "Books | $430,103.22 | $428,000.00 | +$2,103.22"
 }

@@ -46,13 +46,14 @@ pub fn close(network: Network, final: Allocation, solved: [FullCost]) -> Closing
   }
 
   // Nothing else stands in the way of a booking.
-  claim (result is :nothing_to_book) == solved.is_empty()
-  claim (result is :too_large(_)) == any full in solved { full.is_too_large() }
+  claim (result is :nothing_to_book) == not network.kinds.has(:support)
+  claim (result is :too_large(_))
+    == (network.kinds.has(:support) and any full in solved { full.is_too_large() })
   claim if result is :too_large(named) {
     named == solved.filter(full => full.is_too_large()).map(full => full.department)
   }
 
-  if solved.is_empty() { return :nothing_to_book }
+  if not network.kinds.has(:support) { return :nothing_to_book }
   too_large = solved.filter(full => full.is_too_large())
   if not too_large.is_empty() { return :too_large(too_large.map(full => full.department)) }
 
@@ -83,13 +84,16 @@ pub proof fn doubling_changes_no_booking(before: Sheet, after: Sheet, service: I
 // A support department's total is rounded too, so it's a transfer of its own: from the department
 // to a second account, out of which its users are charged.
 fn propose(network: Network, final: Allocation, solved: [FullCost]) -> Booking {
-  size = network.size()
+  // An idle department gets no account, so it can't sway which of two equal roundings is chosen.
+  active = network.positions().filter(at => not network.is_idle(at))
+  size = active.size
   var transfers = List<Transfer>()
   for full in solved {
-    (provider, outgoing) = (full.department, size + full.department)
-    total = network.usage[provider].sum()
+    provider = active.find(full.department) else panic("an idle department has no full cost")
+    (outgoing, usage) = (size + provider, network.usage[full.department])
+    total = usage.sum()
     transfers.push(Transfer { from: provider, to: outgoing, exact: full.share(1, 1) })
-    for user, used in network.usage[provider] {
+    for user, used in active.map(at => usage[at]) {
       if used > 0 {
         transfers.push(Transfer { from: outgoing, to: user, exact: full.share(used, total) })
       }
@@ -98,14 +102,14 @@ fn propose(network: Network, final: Allocation, solved: [FullCost]) -> Booking {
 
   // Each team's final charge is under a cent from exact, so no transfer has to carry more odd cents
   // than there are teams.
-  balances = List.filled_by(size, at => network.costs[at] - final.charge_of(at))
+  balances = active.map(at => network.costs[at] - final.charge_of(at))
   cleared =
     clearing.clear(balances + List.filled(size, 0), transfers, max_departments) else wrong_booking()
 
-  var charges = List.filled(size, List.filled(size, 0))
+  var charges = List.filled(network.size(), List.filled(network.size(), 0))
   for at, transfer in transfers {
     if transfer.from >= size {
-      charges[transfer.from - size][transfer.to] = cleared.amounts[at]
+      charges[active[transfer.from - size]][active[transfer.to]] = cleared.amounts[at]
     }
   }
 

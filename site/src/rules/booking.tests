@@ -2,8 +2,8 @@ import big { Integer }
 import ./examples { Example }
 import ./figures { Usage, max_cost }
 import ./helpers {
-  booked, branching_sheet, closing_of, east_and_west, large_sheet, mill, office_of, random_sheet,
-  sheet_of, support, team, thin_circle,
+  booked, branching_sheet, closing_of, east_and_west, large_sheet, mill, office_of, out_of_season,
+  random_sheet, sheet_of, support, team, thin_circle,
 }
 import ./methods { settle }
 import ./sheet { Sheet }
@@ -57,7 +57,8 @@ fn determinant(rows: [List<Int>]) -> Integer {
 }
 
 fn model(sheet: Sheet) -> Model {
-  supports = sheet.positions_of(:support)
+  // A service that nobody uses has no price.
+  supports = sheet.positions_of(:support).filter(at => sheet.charged_row(at).sum() > 0)
   rows = supports.map(provider => supports.map(user => if user == provider {
     sheet.charged_row(provider).sum()
   } else {
@@ -171,6 +172,18 @@ test "the examples clear within a cent" {
 test "any sheet clears, with the least tolerance that the model allows" (seed: u64) {
   set_time_limit(120s)
   _ = expect_as_in_model(random_sheet(seed))
+}
+
+test "so do sheets with idle departments" {
+  set_time_limit(120s)
+  sheets = List.filled_by(300, seed => out_of_season(random_sheet(u64(seed)), u64(seed)))
+  cleared = sheets.filter(sheet => expect_as_in_model(sheet) > 0).map(sheet => Network.of(sheet))
+  expect cleared.count(it => it.positions().any(at => it.is_idle(at))) >= 50
+
+  // Some of those use a service that costs nothing.
+  expect cleared.count(
+    it => it.positions().any(at => it.is_idle(at) and it.usage.any(row => row[at] > 0))
+  ) >= 10
 }
 
 test "so do sheets that need more than a cent" {

@@ -1,4 +1,6 @@
-// Finds the support departments whose costs can never reach a revenue team.
+// Finds the support departments whose costs can never reach a revenue team. An idle department that
+// no cost reaches isn't one of them, and nor is anyone for serving it.
+import ./idle { is_at_rest }
 import ./network { Network }
 import ./reach
 
@@ -13,13 +15,16 @@ pub type DeadEnd =
   // This department's costs all end up in a circle, or with one that has no users.
   | feeder(Int)
 
-// The group has only support departments, and none of them serves anyone outside it.
+// The group has only support departments that aren't at rest, and none of them serves anyone
+// outside it.
 pub spec fn is_closed(network: Network, group: [Bool]) -> Bool {
   group.size == network.size() and every member in 0..group.size {
     if group[member] {
-      not network.is_team(member) and every user in 0..group.size {
-        if network.serves(member, user) { group[user] }
-      }
+      not network.is_team(member)
+        and not is_at_rest(network, member)
+        and every user in 0..group.size {
+          if network.serves(member, user) { group[user] }
+        }
     }
   }
 }
@@ -84,11 +89,13 @@ pub fn stuck(network: Network) -> List<Bool> {
   claim never panics
   claim terminates
 
-  var is_stuck = List.filled_by(network.size(), at => not network.is_team(at))
+  is_resting = idle.at_rest(network)
+  var is_stuck =
+    List.filled_by(network.size(), at => not network.is_team(at) and not is_resting[at])
   loop {
     invariant is_stuck.size == network.size()
     invariant every at in 0..is_stuck.size {
-      if is_stuck[at] { not network.is_team(at) }
+      if is_stuck[at] { not network.is_team(at) and not is_resting[at] }
     }
 
     // A member of a closed group is never freed, since everyone that it serves is still flagged.

@@ -1,4 +1,4 @@
-import ./helpers { random_sheet, sheet_of, support, tangled_sheet, team }
+import ./helpers { out_of_season, random_sheet, sheet_of, support, tangled_sheet, team }
 import ./sheet { Department, Sheet }
 
 fn dead_ends_of(departments: List<Department>) -> List<DeadEnd> {
@@ -32,18 +32,28 @@ test "a department that serves nobody, or only itself, has no users" {
     == [:no_users(0), :no_users(1)]
 }
 
-fn reaches_a_team(network: Network, from: Int, steps: Int) -> Bool {
-  if network.is_team(from) { return true }
-  steps > 0 and network.positions().any(user => {
-    network.serves(from, user) and reaches_a_team(network, user, steps - 1)
+fn has_a_cost(network: Network, user: Int, steps: Int) -> Bool {
+  if network.costs[user] > 0 { return true }
+  steps > 0 and network.positions().any(from => {
+    network.serves(from, user) and has_a_cost(network, from, steps - 1)
   })
 }
 
-test "each department with no path to a team is named once, and no other is" (seed: u64) {
-  network = Network.of(random_sheet(seed))
+// A path may end at a team, or where there's no cost to pass on and nobody to pass it to.
+fn has_a_way_out(network: Network, from: Int, steps: Int) -> Bool {
+  if network.is_team(from) { return true }
+  if network.usage[from].sum() == 0 { return not has_a_cost(network, from, network.size() - 1) }
+  steps > 0 and network.positions().any(user => {
+    network.serves(from, user) and has_a_way_out(network, user, steps - 1)
+  })
+}
+
+test "each department with no way out is named once, and no other is" (seed: u64, is_quiet: Bool) {
+  sheet = random_sheet(seed)
+  network = Network.of(if is_quiet { out_of_season(sheet, seed) } else { sheet })
   named = explain(network, stuck(network)).flat_map(dead_end => dead_end.departments())
   expect named.sorted()
-    == network.positions().filter(at => not reaches_a_team(network, at, network.size() - 1))
+    == network.positions().filter(at => not has_a_way_out(network, at, network.size() - 1))
 }
 
 // A slow model that makes no search. It joins chains of service through each department in turn.
@@ -59,9 +69,15 @@ fn model(sheet: Sheet) -> List<DeadEnd> {
     }
   }
 
+  resting = sheet.positions_of(:support).filter(at => everyone.all(other => {
+    (other == at or not leads[at][other])
+      and (sheet.departments[other].cost == 0 or (other != at and not leads[other][at]))
+  }))
+
+  ends = sheet.positions_of(:revenue) + resting
   var causes = List<DeadEnd>(), feeders = List<DeadEnd>()
   for at in sheet.positions_of(:support) {
-    if sheet.positions_of(:revenue).any(to => leads[at][to]) { continue }
+    if ends.any(to => to == at or leads[at][to]) { continue }
     mates = everyone.filter(to => to == at or (leads[at][to] and leads[to][at]))
     if everyone.any(to => leads[at][to] and not mates.has(to)) {
       feeders.push(:feeder(at))
@@ -79,7 +95,7 @@ test "each stuck department is in the same circle as in the model, or else a dea
   seed: u64,
 ) {
   sheet = tangled_sheet(seed)
-  expect dead_ends_of(sheet.departments) == model(sheet)
+  for it in [out_of_season(sheet, seed), sheet] { expect dead_ends_of(it.departments) == model(it) }
 }
 
 test "tangled sheets often have several circles, and something that feeds them" {

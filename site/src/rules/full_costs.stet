@@ -10,9 +10,9 @@ import ./network { Network }
 // An exact number of cents.
 pub type FullCost { pub readonly department: Int, numerator: Integer, denominator: Integer }
 
-// Returns one for each support department. The network mustn't have a dead end.
+// Returns one for each support department that isn't idle. The network mustn't have a dead end.
 pub fn of(network: Network) -> List<FullCost> {
-  supports = network.positions().filter(at => not network.is_team(at))
+  supports = network.positions().filter(at => not network.is_team(at) and not network.is_idle(at))
   usage = network.usage
 
   // The unknowns are the prices of a unit of each service. What a department charges for its own,

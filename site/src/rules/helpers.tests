@@ -179,6 +179,25 @@ pub fn tangled_sheet(seed: u64) -> Sheet {
   }))
 }
 
+// The same sheet in a quiet month, when some support departments cost nothing, and some of those
+// serve no other. Those with a cost have mostly stopped serving them.
+pub fn out_of_season(sheet: Sheet, seed: u64) -> Sheet {
+  var dice = random.new(seed), departments = copy sheet.departments
+  quiet = sheet.positions_of(:support).filter(_ => dice.below(2) == 0)
+  for at, edit department in departments {
+    if quiet.has(at) { department.cost = 0 }
+    is_idle = quiet.has(at) and dice.below(2) == 0
+    is_serving_quiet = quiet.has(at) or dice.below(2 * sheet.size()) == 0
+    for user in 0..sheet.size() {
+      if user != at and (is_idle or (quiet.has(user) and not is_serving_quiet)) {
+        department.usage[user] = 0
+      }
+    }
+  }
+
+  sheet_of(departments)
+}
+
 pub fn closing_of(sheet: Sheet) -> Closing {
   network = Network.of(sheet)
   :settled(charges) = settle(network) else return :nothing_to_book

@@ -18,7 +18,15 @@ pub spec fn Charges.are_for(self, network: Network) -> Bool {
     and @direct.splits.map(split => split.cost) == network.costs
     and @reciprocal.follows(network.usage)
     and @direct.follows(direct_usage(network))
-    and every at in 0..network.size() { @reciprocal.bearers.has(at) == network.is_team(at) }
+    and @are_borne_by_teams(network)
+}
+
+// The final method leaves not a cent with a support department, though an idle one has no users.
+pub spec fn Charges.are_borne_by_teams(self, network: Network) -> Bool {
+  every at in 0..network.size() {
+    @reciprocal.bearers.has(at) == (network.is_team(at) or network.is_idle(at))
+      and (network.is_team(at) or @reciprocal.charge_of(at) == 0)
+  }
 }
 
 pub spec fn direct_usage(network: Network) -> [[Usage]] {
@@ -43,9 +51,7 @@ pub fn settle(network: Network) -> Outcome {
   claim if result is :settled(charges) { charges.are_for(network) }
 
   // The revenue teams bear it all, and nothing is left with a support department.
-  claim if result is :settled(charges) {
-    every at in 0..network.size() { charges.reciprocal.bearers.has(at) == network.is_team(at) }
-  }
+  claim if result is :settled(charges) { charges.are_borne_by_teams(network) }
 
   // Support departments that serve only one another block the result, and nothing else does.
   claim (result is :blocked(_))

@@ -1,7 +1,7 @@
 import big { Integer }
 import random
 import ./figures { max_cost, max_usage }
-import ./helpers { large_sheet, random_sheet, sheet_of, support, team }
+import ./helpers { large_sheet, out_of_season, random_sheet, sheet_of, support, team }
 import ./sheet { Department, max_departments }
 
 fn charges_of(departments: List<Department>) -> Charges {
@@ -129,6 +129,15 @@ test "every charge, and every part of one, is less than a cent from the model's"
   sheet = random_sheet(seed)
   :settled(charges) = settle(Network.of(sheet)) else return
   expect_as_in_model(sheet, charges, is_direct)
+}
+
+test "so is each in a month when some are idle, and the teams still bear it all" (seed: u64) {
+  sheet = out_of_season(random_sheet(seed), seed)
+  :settled(charges) = settle(Network.of(sheet)) else return
+  for is_direct in [false, true] { expect_as_in_model(sheet, charges, is_direct) }
+
+  expect sheet.positions_of(:revenue).sum(at => charges.reciprocal.charge_of(at))
+    == sheet.total_cost()
 }
 
 // It isn't proved that the solver always finds its answer, so these tests are what shows that.

@@ -63,6 +63,11 @@ pub fn Network.is_team(self, at: Int) -> Bool { @kinds[at] == :revenue }
 
 pub fn Network.serves(self, provider: Int, user: Int) -> Bool { @usage[provider][user] > 0 }
 
+// It's a support department that has no cost of its own, and serves no other.
+pub fn Network.is_idle(self, at: Int) -> Bool {
+  not @is_team(at) and @costs[at] == 0 and @usage[at].all(figure => figure == 0)
+}
+
 pub proof fn doubling_keeps_the_network(before: Sheet, after: Sheet, service: Int) {
   require 0 <= service < before.size() and has_one_service_doubled(after, before, service)
   claim identical(Network.of(after), Network.of(before))
