@@ -77,7 +77,7 @@ view Settled(sheet: Sheet, charges: Charges) {
 
   if state.selected_team is some(team) {
     <div class="side-by-side">
-      <Results sheet={sheet} charges={charges} selected={team} on.select={select(value)}/>
+      <Results sheet={sheet} charges={charges} idle={state.idle} selected={team} on.select={select(value)}/>
       <Breakdown sheet={sheet} charges={charges} team={team}/>
     </div>
     // These have a row of their own, or the breakdown would slide down over them.

@@ -33,7 +33,7 @@ fn read_printout(tab: BrowserTab, panel: Str = sheet_panel) -> List<Text> {
     header = headers.last_where(it => it.box.y < box.y and (it.box.x - box.x).abs() < 1.0)
       else panic("a cell has no header")
     if header.text == "Department" {
-      row = cell.text.replace(" stuck", "")
+      row = cell.text.replace(" stuck", "").replace(" idle", "")
     } else if not cell.text.is_empty() and box.x + box.width <= F64(paper_width) {
       found.push("{row} / {header.text} / {cell.text}")
     }

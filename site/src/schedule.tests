@@ -1,6 +1,6 @@
 import test_tabs { BrowserTab, css, open_tab }
 import ./rules/helpers { east_and_west, mill, office_of, sheet_of, support, team, thin_circle }
-import ./steps { enter, enter_code, go_to, open_sheet, pick, rows }
+import ./steps { enter, enter_code, exported, go_to, open_sheet, pick, rows }
 
 with test_tabs
 
@@ -13,13 +13,6 @@ fn column(tab: BrowserTab, number: Int) -> List<Text> {
 fn closing_exports(tab: BrowserTab) -> List<Bool> {
   tab.click("Export")
   ["Schedule as CSV", "Journal as CSV"].map(item => tab.is_enabled(item))
-}
-
-// The lines of the file, without its byte-order mark.
-fn exported(tab: BrowserTab, item: Str) -> List<Text> {
-  pick(tab, "Export", item)
-  file = tab.downloads().last() else panic("nothing was exported")
-  file.text().replace("\u{feff}", "").lines().map(line => "{line}")
 }
 
 test "the mill's schedule has a row for each department, and the totals" {

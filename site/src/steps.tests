@@ -53,6 +53,13 @@ pub fn pick(tab: BrowserTab, menu: Str, item: Str) {
   tab.click(item)
 }
 
+// The lines of the file, without its byte-order mark.
+pub fn exported(tab: BrowserTab, item: Str) -> List<Text> {
+  pick(tab, "Export", item)
+  file = tab.downloads().last() else panic("nothing was exported")
+  file.text().replace("\u{feff}", "").lines().map(line => "{line}")
+}
+
 pub fn open_file(tab: BrowserTab, name: Str, contents: [u8]) {
   tab.add_file(name, "text/csv", contents)
   tab.click("Open CSV")

@@ -99,9 +99,9 @@ test "a block of usage that runs into a team's row is refused whole" {
 
 // What the grid shows, without its badges, or each figure's share of its row.
 fn cells(tab: BrowserTab) -> List<List<Text>> {
-  rows(tab, "#sheet").map(row => row.split_text(" | ")
-    .list()
-    .map(cell => { (cell.cut_text("% ").1 else cell).replace(" stuck", "") }))
+  rows(tab, "#sheet").map(row => row.split_text(" | ").list().map(cell => {
+    (cell.cut_text("% ").1 else cell).replace(" stuck", "").replace(" idle", "")
+  }))
 }
 
 test "any paste shows in full, or else it has usage for a team and changes nothing" {

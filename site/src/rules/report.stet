@@ -140,6 +140,12 @@ pub fn describe(sheet: Sheet, dead_end: DeadEnd) -> Text {
   }
 }
 
+pub fn idle_note(sheet: Sheet, idle: [Int]) -> Text? {
+  if idle.is_empty() { return none }
+  verb = if idle.size == 1 { "is" } else { "are" }
+  "{list_names(sheet, idle)} {verb} idle, with no cost and no other department to serve."
+}
+
 // What to say of a file that has usage in the rows of revenue teams, if it has any.
 pub fn uncharged_usage(sheet: Sheet) -> Text? {
   teams = sheet.teams_with_usage()

@@ -8,7 +8,7 @@ import ../rules/sheet { Sheet }
 import ./comparison { Comparison }
 import ./tones { tone }
 
-pub view Results(sheet: Sheet, charges: Charges, selected: Int, on.select: Text) {
+pub view Results(sheet: Sheet, charges: Charges, idle: [Int], selected: Int, on.select: Text) {
   <section class="panel" id="results" aria-labelledby="results-heading">
     <header>
       <hgroup>
@@ -45,6 +45,9 @@ pub view Results(sheet: Sheet, charges: Charges, selected: Int, on.select: Text)
         <Icon name={icons.info}/>
         "The direct method can't pass on the cost of a department that serves no team directly."
       </p>
+    }
+    if report.idle_note(sheet, idle) is some(note) {
+      <p class="note muted" id="idle"><Icon name={icons.info}/>{note}</p>
     }
   </section>
 }

@@ -30,7 +30,11 @@ view NameCell(sheet: Sheet, department: Int) {
 
   <span class="name" class.stuck={is_stuck}>
     <DepartmentName sheet={sheet} department={department}/>
-    if is_stuck { <span class="badge danger">"stuck"</span> }
+    if is_stuck {
+      <span class="badge danger">"stuck"</span>
+    } else if state.idle.has(department) {
+      <span class="badge">"idle"</span>
+    }
   </span>
 }
 

@@ -8,11 +8,11 @@ import ../rules/sheet { Sheet }
 import ./comparison { one_page }
 import ./tones { DepartmentName }
 
-type Row { department: Int, full_cost: Text, rate: Text, usage: Text }
+type Row { department: Int, full_cost: Text, rate: Text, usage: Text? }
 Row is Fields
 
 pub view Working(sheet: Sheet, solved: [FullCost], closing: Closing) {
-  live rows = solved.map(full => row_for(sheet, full, closing))
+  live rows = sheet.positions_of(:support).map(at => row_for(sheet, solved, closing, at))
   live table = data_table.table(@rows, row => "{row.department}", columns(), query: one_page)
 
   <section class="panel" id="working" aria-labelledby="working-heading">
@@ -27,7 +27,8 @@ pub view Working(sheet: Sheet, solved: [FullCost], closing: Closing) {
         match field {
           "full_cost" => <strong>{row.full_cost}</strong>
           "rate" => <span>
-            <span class="rate">{row.rate}</span><small class="detail">" × {row.usage}"</small>
+            <span class="rate">{row.rate}</span>
+            if row.usage is some(usage) { <small class="detail">" × {usage}"</small> }
           </span>
           else => {
             <DepartmentName sheet={sheet} department={row.department}/>
@@ -47,19 +48,23 @@ fn columns() -> List<Column> {
   ]
 }
 
-fn row_for(sheet: Sheet, full: FullCost, closing: Closing) -> Row {
+fn row_for(sheet: Sheet, solved: [FullCost], closing: Closing, department: Int) -> Row {
+  // Only an idle department has nothing to solve.
+  full = solved.first_where(it => it.department == department)
+    else return Row { department, full_cost: money(0), rate: "idle", usage: none }
+
   shown = if closing is :booked(booking) {
-    some(booking.passed_on(full.department))
+    some(booking.passed_on(department))
   } else {
     full.cents()
   }
 
-  total = sheet.charged_row(full.department).sum()
+  total = sheet.charged_row(department).sum()
   Row {
-    department: full.department,
+    department,
     full_cost: shown.map(cents => money(cents)) else "too large to show",
     rate: full.rate(total).map(rate => fine_money(rate)) else "too large to show",
-    usage: "{quantity(total)} {sheet.departments[full.department].unit}",
+    usage: "{quantity(total)} {sheet.departments[department].unit}",
   }
 }
 

@@ -1,0 +1,150 @@
+import test_tabs { BrowserTab, css, open_tab, role }
+import ./rules/helpers { sheet_of, support, team }
+import ./steps { enter, enter_code, exported, open_file, open_sheet, paste, pick, rows }
+
+with test_tabs
+
+// Each name that has a badge in the grid, with its badge.
+fn marks(tab: BrowserTab) -> List<Text> { tab.texts(css("#sheet .name:has(.badge)")) }
+
+fn note(tab: BrowserTab) -> List<Text> { tab.texts(css("#results #idle")) }
+
+fn final_charges(tab: BrowserTab) -> List<Text> {
+  tab.texts(css("#results tr:not(:has(.total)) td:nth-child(2)"))
+}
+
+fn open_july() -> BrowserTab {
+  tab = open_tab("/")
+  open_file(
+    tab,
+    "july.csv",
+    """
+      Department,Account,Kind,Own cost,Unit,Snow clearing,Power,Repairs,Mill,Shop
+      Snow clearing,,Support,,hours,8
+      Power,0410,Support,9000,kWh,,5,10,60,30
+      Repairs,0420,Support,4000,hours,,20,,30,50
+      Mill,5100-01,Revenue,20000
+      Shop,5200-01,Revenue,10000
+      """,
+  )
+  tab
+}
+
+test "a new support row is idle, and changes nothing until it costs a cent" {
+  set_time_limit(120s)
+  charges: List<Text> = ["$429,103.22", "$383,677.02", "$356,219.76"]
+  tab = open_tab("/")
+  journal = exported(tab, "Journal as CSV")
+  tab.click("Add support")
+  expect marks(tab) == ["Support 4 idle"] and final_charges(tab) == charges
+  expect note(tab) == ["Support 4 is idle, with no cost and no other department to serve."]
+  for name in ["Books", "Magazines", "Packaging"] {
+    tab.click(role(:button, name))
+    expect rows(tab, "#breakdown")[3] == "Support 4 0% of its cost | $0.00 | $0.00 | $0.00"
+  }
+
+  expect exported(tab, "Journal as CSV") == journal
+
+  enter(tab, 3, 2, "$0.01")
+  expect marks(tab) == ["Support 4 stuck"] and final_charges(tab).is_empty()
+  expect tab.texts(css("#blocked li")) == ["Support 4 serves no other department."]
+  tab.click("Undo")
+  expect marks(tab) == ["Support 4 idle"] and final_charges(tab) == charges
+}
+
+test "an idle department has no rate or entry, but keeps its columns and takes a code" {
+  set_time_limit(120s)
+  tab = open_july()
+  expect marks(tab) == ["Snow clearing idle"]
+  expect rows(tab, "#working")[0] == "Snow clearing = $0.00 | $0.00 | idle"
+  expect tab.texts(css("#working .rate")) == ["idle", "$100.0000", "$50.0000"]
+  expect exported(tab, "Results as CSV")[..3] == [
+    "Team,Final charge,Direct method,Difference,Own cost,From Snow clearing,From Power,From Repairs",
+    "Mill,27500.00,27500.00,0.00,20000.00,0.00,5785.71,1714.29",
+    "Shop,15500.00,15500.00,0.00,10000.00,0.00,3214.29,2285.71",
+  ]
+
+  journal = exported(tab, "Journal as CSV")
+  expect journal.filter(line => line.ends_with("Charged to users"))
+    == ["1,0410,Power,,10000.00,Charged to users", "2,0420,Repairs,,5000.00,Charged to users"]
+  expect not journal.any(line => line.contains("Snow"))
+  expect not tab.screen().contains("no account code")
+
+  enter_code(tab, 0, "0430")
+  tab.reload()
+  expect exported(tab, "Schedule as CSV")[..3] == [
+    "Department,Account,Own cost,From Snow clearing,From Power,From Repairs,Passed on,Ends with",
+    "Snow clearing,0430,0.00,0.00,0.00,0.00,0.00,0.00",
+    "Power,0410,9000.00,0.00,0.00,1000.00,10000.00,0.00",
+  ]
+}
+
+test "a department stops being idle once it serves a team, even at no cost" {
+  set_time_limit(120s)
+  tab = open_july()
+  enter_code(tab, 0, "0430")
+  enter(tab, 0, 2, "$600")
+  paste(tab, 0, 7, "1\t2")
+  expect marks(tab).is_empty() and note(tab).is_empty()
+  expect final_charges(tab) == ["$27,700.00", "$15,900.00"]
+  expect tab.texts(css("#working .rate"))[0] == "$200.0000"
+  expect exported(tab, "Journal as CSV")[1] == "1,0430,Snow clearing,,600.00,Charged to users"
+
+  enter(tab, 0, 2, "")
+  expect marks(tab).is_empty() and note(tab).is_empty()
+  expect tab.texts(css("#working .rate"))[0] == "$0.0000"
+}
+
+test "an idle department isn't listed with a closed circle, which blocks even at no cost" {
+  set_time_limit(120s)
+  tab = open_tab("/")
+  pick(tab, "New", "Example: a closed circle")
+  tab.click("Add support")
+  for is_free in [false, true] {
+    if is_free { paste(tab, 0, 2, "0\n0") }
+    expect marks(tab) == ["Legal stuck", "Compliance stuck", "Support 4 idle"]
+    expect tab.texts(css("#blocked li")) == ["Legal and Compliance serve only one another."]
+  }
+}
+
+test "a blank sheet marks nothing, and its spare support row is idle once there's usage" {
+  tab = open_tab("/")
+  pick(tab, "New", "Blank sheet")
+  expect tab.is_visible("No usage yet") and marks(tab).is_empty()
+  enter(tab, 0, 2, "$90")
+  paste(tab, 0, 6, "1\t2")
+  expect marks(tab) == ["Support 2 idle"]
+  expect rows(tab, "#results") == [
+    "Team 1 | $30.00 | $30.00 | $0.00",
+    "Team 2 | $60.00 | $60.00 | $0.00",
+    "Total | $90.00 | $90.00 | $0.00",
+  ]
+}
+
+// What each of three support departments charges each team, in its breakdown and in the schedule.
+fn thirds(tab: BrowserTab) -> List<Text> {
+  var all = List<Text>()
+  for name in ["X", "Y", "Z"] {
+    tab.click(role(:button, name))
+    all.extend(rows(tab, "#breakdown")[..3])
+    line =
+      rows(tab, "#schedule").first_where(it => it.starts_with(name)) else panic("it has no row")
+    all.push(line.split_text(" | ").list()[3..6].join(" "))
+  }
+
+  all
+}
+
+test "two new rows are both named, and move no odd cent" {
+  set_time_limit(120s)
+  shared = List.filled_by(3, at => support("S{at}", 100_00, [0, 0, 0, 1_0000, 1_0000, 1_0000]))
+  tab = open_tab("/")
+  open_sheet(tab, sheet_of(shared + [team("X"), team("Y"), team("Z")]))
+  before = thirds(tab)
+  expect before.count(it => it.contains("$33.34")) >= 6
+  for _ in 0..2 { tab.click("Add support") }
+
+  expect note(tab)
+    == ["Support 4 and Support 5 are idle, with no cost and no other department to serve."]
+  expect thirds(tab) == before
+}
