@@ -57,7 +57,7 @@ view Page() {
       <PrintedSheet sheet={state.sheet}/>
       match state.outcome {
         none => <NoUsage/>
-        some(:blocked(dead_ends)) => <Blocked sheet={state.sheet} dead_ends={dead_ends}/>
+        some(:blocked(dead_ends)) => <Blocked sheet={state.sheet} dead_ends={dead_ends} idle={state.idle}/>
         some(:settled(charges)) => <Settled sheet={state.sheet} charges={charges}/>
       }
     </main>

@@ -104,7 +104,25 @@ test "an idle department isn't listed with a closed circle, which blocks even at
     if is_free { paste(tab, 0, 2, "0\n0") }
     expect marks(tab) == ["Legal stuck", "Compliance stuck", "Support 4 idle"]
     expect tab.texts(css("#blocked li")) == ["Legal and Compliance serve only one another."]
+    expect tab.count(css("#charged-idle")) == 0
   }
+}
+
+test "an idle department that's charged for a service is stuck, and the page says why" {
+  set_time_limit(120s)
+  tab = open_july()
+  tab.click("Add support")
+  enter(tab, 1, 4, "5")
+  expect marks(tab) == ["Snow clearing stuck", "Support 4 idle"] and final_charges(tab).is_empty()
+  expect tab.texts(css("#blocked li")) == ["Snow clearing serves no other department."]
+  expect tab.texts(css("#charged-idle")) == [
+    "Snow clearing would be idle, but can't pass on the charge for what it used. "
+      + "If it used nothing, clear its column.",
+  ]
+
+  enter(tab, 1, 4, "")
+  expect marks(tab) == ["Snow clearing idle", "Support 4 idle"]
+  expect final_charges(tab) == ["$27,500.00", "$15,500.00"]
 }
 
 test "a blank sheet marks nothing, and its spare support row is idle once there's usage" {

@@ -146,6 +146,15 @@ pub fn idle_note(sheet: Sheet, idle: [Int]) -> Text? {
   "{list_names(sheet, idle)} {verb} idle, with no cost and no other department to serve."
 }
 
+// Such a department's row is empty, so it's not plain why it's stuck.
+pub fn charged_idle_note(sheet: Sheet, dead_ends: [DeadEnd], idle: [Int]) -> Text? {
+  charged = idle.filter(at => dead_ends.has(:no_users(at)))
+  if charged.is_empty() { return none }
+  (they, columns) = if charged.size == 1 { ("it", "its column") } else { ("they", "their columns") }
+  "{list_names(sheet, charged)} would be idle, but can't pass on the charge for what {they} used. "
+    + "If {they} used nothing, clear {columns}."
+}
+
 // What to say of a file that has usage in the rows of revenue teams, if it has any.
 pub fn uncharged_usage(sheet: Sheet) -> Text? {
   teams = sheet.teams_with_usage()

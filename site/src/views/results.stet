@@ -76,12 +76,15 @@ pub view NoUsage() {
   </section>
 }
 
-pub view Blocked(sheet: Sheet, dead_ends: [DeadEnd]) {
+pub view Blocked(sheet: Sheet, dead_ends: [DeadEnd], idle: [Int]) {
   <section class="panel blocked" id="blocked" role="alert">
     <h2><Icon name={icons.triangle_alert}/>"No result: some costs can't reach a revenue team"</h2>
     <ul>
       for at, dead_end in dead_ends key at { <li>{report.describe(sheet, dead_end)}</li> }
     </ul>
+    if report.charged_idle_note(sheet, dead_ends, idle) is some(note) {
+      <p id="charged-idle">{note}</p>
+    }
     if sheet.positions_of(:revenue).is_empty() {
       <p>"Add a revenue team, and type what it used."</p>
     } else {
