@@ -1,7 +1,7 @@
 import random
 import test_tabs { css, open_tab }
 import ./rules/figures { max_cost, max_usage }
-import ./rules/helpers { sheet_of, support, team }
+import ./rules/helpers { office_of, sheet_of, support, team }
 import ./steps { enter, open_sheet, rows }
 
 with test_tabs
@@ -31,6 +31,20 @@ test "the page fits a laptop and a phone, with no total cut short" {
   tab.click("Example: a hospital")
   expect not tab.overflows_horizontally(css("html"))
   expect not tab.overflows_horizontally(css("#results tr:has(.total) td:nth-child(2)"))
+}
+
+test "the names cover the left edge of a grid that's scrolled to its last column" {
+  set_time_limit(120s)
+  tab = open_tab("/")
+  tab.resize(each(1280, 390), 800)
+  open_sheet(tab, office_of(12, 24))
+  for grid in [".sheet-grid", ".schedule-grid"] {
+    tab.scroll_by(css("{grid} .department", text: "No. 01"), 9000.0, 0.0)
+    (box, last) = (tab.bounding_box(css(grid)), tab.bounding_box(css("{grid} th:last-child")))
+    expect last.x + last.width <= box.x + box.width + 1.0
+    pinned = tab.bounding_boxes(css("{grid} th:first-child, {grid} td:has(.department)"))
+    expect pinned.size > 12 and pinned.all(cell => cell.x == box.x)
+  }
 }
 
 test "clicking and typing at random never breaks the page" {
