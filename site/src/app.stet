@@ -57,7 +57,11 @@ view Page() {
       <PrintedSheet sheet={state.sheet}/>
       match state.outcome {
         none => <NoUsage/>
-        some(:blocked(dead_ends)) => <Blocked sheet={state.sheet} dead_ends={dead_ends} idle={state.idle}/>
+        some(:blocked(dead_ends)) => <Blocked
+          sheet={state.sheet}
+          dead_ends={dead_ends}
+          idle={state.idle}
+        />
         some(:settled(charges)) => <Settled sheet={state.sheet} charges={charges}/>
       }
     </main>
@@ -77,7 +81,13 @@ view Settled(sheet: Sheet, charges: Charges) {
 
   if state.selected_team is some(team) {
     <div class="side-by-side">
-      <Results sheet={sheet} charges={charges} idle={state.idle} selected={team} on.select={select(value)}/>
+      <Results
+        sheet={sheet}
+        charges={charges}
+        idle={state.idle}
+        selected={team}
+        on.select={select(value)}
+      />
       <Breakdown sheet={sheet} charges={charges} team={team}/>
     </div>
     // These have a row of their own, or the breakdown would slide down over them.

@@ -32,9 +32,17 @@ live awaits_usage = @sheet.awaits_usage()
 // Until any usage is typed there's no result, and nothing to blame for that.
 pub live outcome: Outcome? = if @awaits_usage { none } else { settle(@network) }
 
-pub live idle: List<Int> = if @awaits_usage { [] } else { @network.positions().filter(at => @network.is_idle(at)) }
+pub live idle: List<Int> = if @awaits_usage {
+  []
+} else {
+  @network.positions().filter(at => @network.is_idle(at))
+}
 
-pub live solved: List<FullCost> = if @outcome is some(:settled(_)) { full_costs.of(@network) } else { [] }
+pub live solved: List<FullCost> = if @outcome is some(:settled(_)) {
+  full_costs.of(@network)
+} else {
+  []
+}
 
 pub live closing: Closing = match @outcome {
   some(:settled(charges)) => booking.close(@network, charges.reciprocal, @solved)

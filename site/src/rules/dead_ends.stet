@@ -2,7 +2,7 @@
 // no cost reaches isn't one of them, and nor is anyone for serving it.
 import ./idle { is_at_rest }
 import ./network { Network }
-import ./reach
+import ./reach { is_within }
 
 part proofs/dead_ends
 
@@ -107,12 +107,6 @@ pub fn stuck(network: Network) -> List<Bool> {
 
     freed = one_with_a_way_out(network, is_stuck) else return is_stuck
     is_stuck[freed] = false
-  }
-}
-
-pub spec fn is_within(inner: [Bool], outer: [Bool]) -> Bool {
-  inner.size == outer.size and every at in 0..inner.size {
-    if inner[at] { outer[at] }
   }
 }
 

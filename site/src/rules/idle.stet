@@ -1,6 +1,7 @@
 // Finds the idle departments that can be left as they are. One that's charged for a service can't,
 // since it has nobody to pass the charge on to, and the teams have to bear every cost.
 import ./network { Network }
+import ./reach { is_within }
 
 // Nobody in the group has a cost, or uses a service from outside it.
 pub spec fn is_costless(network: Network, group: [Bool]) -> Bool {
@@ -22,6 +23,14 @@ pub spec fn is_at_rest(network: Network, department: Int) -> Bool {
   }
 }
 
+pub proof fn only_the_idle_rest(network: Network, department: Int) {
+  about is_at_rest(network, department)
+
+  require is_at_rest(network, department)
+
+  claim 0 <= department < network.size() and network.is_idle(department)
+}
+
 pub fn at_rest(network: Network) -> List<Bool> {
   claim result.size == network.size()
   claim every at in 0..network.size() { result[at] == is_at_rest(network, at) }
@@ -34,8 +43,27 @@ pub fn at_rest(network: Network) -> List<Bool> {
 
 // Flags the members of the largest costless group, which holds every other.
 fn costless(network: Network) -> List<Bool> {
+  claim is_costless(network, result)
+  claim every group: List<Bool> {
+    if is_costless(network, group) { is_within(group, result) }
+  }
+
+  claim never panics
+  claim terminates
+
   var is_free = network.costs.map(cost => cost == 0)
   loop {
+    invariant is_free.size == network.size()
+    invariant every at in 0..is_free.size {
+      if is_free[at] { network.costs[at] == 0 }
+    }
+
+    invariant every group: List<Bool> {
+      if is_costless(network, group) { is_within(group, is_free) }
+    }
+
+    decreases is_free.count(it => it)
+
     charged = one_served_from_outside(network, is_free) else return is_free
     is_free[charged] = false
   }

@@ -2,6 +2,7 @@
 import ./allocation { Allocation, allocate }
 import ./dead_ends { DeadEnd, has_no_way_out, is_closed }
 import ./figures { Usage, max_usage }
+import ./idle { is_at_rest, is_costless }
 import ./network { Network }
 import ./shares { has_no_trap, has_no_users, is_square }
 import ./sheet { Refusal, Sheet, has_one_service_doubled }
@@ -81,10 +82,14 @@ pub fn settle(network: Network) -> Outcome {
   if is_stuck.has(true) { return :blocked(dead_ends.explain(network, is_stuck)) }
 
   proof every_cost_gets_out(network)
-  :settled(Charges {
-    reciprocal: allocate(network.costs, network.usage),
-    direct: allocate(network.costs, usage_by_teams(network)),
-  })
+  reciprocal = allocate(network.costs, network.usage)
+  prove every at in 0..network.size() {
+    if is_at_rest(network, at) { reciprocal.charge_of(at) == 0 }
+  } by {
+    nothing_is_left_at_rest(network, reciprocal, at)
+  }
+
+  :settled(Charges { reciprocal, direct: allocate(network.costs, usage_by_teams(network)) })
 }
 
 // The direct method ignores what support departments use. One that serves no team directly is then

@@ -17,6 +17,12 @@ pub spec fn has_no_exit(links: [List<Int>], group: [Bool]) -> Bool {
   }
 }
 
+pub spec fn is_within(inner: [Bool], outer: [Bool]) -> Bool {
+  inner.size == outer.size and every at in 0..inner.size {
+    if inner[at] { outer[at] }
+  }
+}
+
 // The path follows links, and visits no node twice.
 pub spec fn is_path(links: [List<Int>], path: [Int], from: Int, to: Int) -> Bool {
   path.size > 0

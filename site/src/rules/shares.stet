@@ -86,6 +86,47 @@ pub proof fn exact_shares_are_not_negative(
   averages_are_not_negative(usage, shares)
 }
 
+// Nobody outside the group serves a member, so none of their costs ends with one.
+pub proof fn outsiders_have_no_share(
+  usage: [[Usage]],
+  bearer: Int,
+  shares: [Int],
+  whole: Int,
+  group: [Bool],
+) {
+  require has_no_trap(usage) and are_exact_shares(usage, bearer, shares, whole)
+  require group.size == usage.size and group.get(bearer) == true
+  require every provider in 0..usage.size {
+    every user in 0..usage.size {
+      if group[user] and usage[provider][user] > 0 { group[provider] }
+    }
+  }
+
+  claim every at in 0..usage.size { group[at] or shares[at] == 0 }
+
+  // Without the group's rows, the opposites of the others' shares are averages too.
+  rest = range_list(0, usage.size)
+    .map(at => usage[at].map(figure => if group[at] { Usage(0) } else { figure }))
+  opposites = range_list(0, usage.size).map(at => if group[at] { 0 } else { -shares[at] })
+  prove every at in 0..usage.size {
+    sum_of_products(rest[at], opposites) == rest[at].sum() * opposites[at]
+  } by {
+    if group[at] {
+      unused_row_is_zero(rest[at], opposites)
+    } else {
+      prove rest[at] == usage[at]
+      products_turn_round(usage[at], shares, opposites)
+    }
+  }
+
+  prove every trap: List<Bool> {
+    if is_trap(rest, trap) { is_trap(usage, trap) }
+  }
+
+  averages_are_not_negative(rest, opposites)
+  averages_are_not_negative(usage, shares)
+}
+
 // Between them, the bearers get the whole of each cost. There's a column of shares for each.
 pub proof fn exact_shares_add_up(usage: [[Usage]], bearers: [Int], columns: [[Int]], whole: Int) {
   require is_square(usage)

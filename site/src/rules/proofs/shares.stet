@@ -119,3 +119,19 @@ proof fn only_one_column_counts(columns: [[Int]], source: Int, own: Int) {
     only_one_column_counts(columns[..columns.size - 1], source, own)
   }
 }
+
+proof fn unused_row_is_zero(row: [Usage], numbers: [Int]) {
+  require has_no_users(row) and row.size == numbers.size
+  claim sum_of_products(row, numbers) == 0 and row.sum() == 0
+}
+
+proof fn products_turn_round(row: [Usage], numbers: [Int], opposites: [Int]) {
+  require row.size == numbers.size == opposites.size
+  require every at in 0..row.size { row[at] == 0 or opposites[at] == -numbers[at] }
+  claim sum_of_products(row, opposites) == -sum_of_products(row, numbers)
+
+  last = row.size - 1
+  if last >= 0 {
+    products_turn_round(row[..last], numbers[..last], opposites[..last])
+  }
+}
