@@ -109,6 +109,18 @@ pub proof fn posting_clears_the_accounts(
     == if sheet.has_kind(at, :support) { 0 } else { charges.reciprocal.charge_of(at) }
 }
 
+// An idle department has no entry, and isn't debited in another's.
+pub proof fn the_idle_are_not_posted(
+  network: Network,
+  charges: Charges,
+  booking: Booking,
+  at: Int,
+) {
+  require charges.are_for(network) and booking.clears(network, charges.reciprocal)
+  require 0 <= at < network.size() and network.is_idle(at)
+  claim every line in postings(booking) { line.provider != at and line.department != at }
+}
+
 pub fn Posting.memo(self, sheet: Sheet) -> Text {
   if @credit > 0 { return "Charged to users" }
   used =

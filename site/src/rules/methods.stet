@@ -105,6 +105,34 @@ fn usage_by_teams(network: Network) -> List<List<Usage>> {
   }))
 }
 
+// An idle department that uses no service is never named, or marked as stuck.
+pub proof fn being_idle_is_no_dead_end(network: Network, at: Int) {
+  require 0 <= at < network.size() and network.is_idle(at)
+  require every provider in 0..network.size() { not network.serves(provider, at) }
+  claim if settle(network) returns outcome { not outcome.is_stuck(at) }
+
+  prove is_costless(network, List.filled_by(network.size(), other => other == at))
+
+  unfold is_at_rest(network, at)
+}
+
+// A cent with nowhere to go is never passed over.
+pub proof fn a_cost_with_no_users_is_stuck(network: Network, at: Int) {
+  require 0 <= at < network.size() and not network.is_team(at)
+  require network.costs[at] > 0 and has_no_users(network.usage[at])
+  claim if settle(network) returns outcome { outcome.is_stuck(at) }
+
+  prove is_closed(network, List.filled_by(network.size(), other => other == at))
+}
+
+// Nor is a closed circle, whatever it costs.
+pub proof fn a_closed_circle_is_stuck(network: Network, circle: [Bool], at: Int) {
+  require shares.is_trap(network.usage, circle) and circle.get(at) == true
+  claim if settle(network) returns outcome { outcome.is_stuck(at) }
+
+  prove is_closed(network, circle)
+}
+
 // Doubling every usage figure for one service changes nobody's charge, nor any part of one.
 pub proof fn doubling_changes_nothing(before: Sheet, after: Sheet, service: Int) {
   require 0 <= service < before.size() and has_one_service_doubled(after, before, service)

@@ -41,6 +41,14 @@ pub fn Network.of(sheet: Sheet) -> Network {
     }
   }
 
+  // It's idle just when it has no cost, and no figure but for its own use.
+  claim every at, typed in sheet.departments {
+    result.is_idle(at)
+      == (typed.kind == :support
+        and typed.cost == 0
+        and every user, figure in typed.usage { user == at or figure == 0 })
+  }
+
   claim never panics
   claim terminates
 
