@@ -53,11 +53,11 @@ fn costless(network: Network) -> List<Bool> {
 
   var is_free = network.costs.map(cost => cost == 0)
   loop {
-    invariant is_free.size == network.size()
     invariant every at in 0..is_free.size {
       if is_free[at] { network.costs[at] == 0 }
     }
 
+    // A member of a costless group is never dropped, since all who serve it are still flagged.
     invariant every group: List<Bool> {
       if is_costless(network, group) { is_within(group, is_free) }
     }

@@ -112,8 +112,6 @@ pub proof fn being_idle_is_no_dead_end(network: Network, at: Int) {
   claim if settle(network) returns outcome { not outcome.is_stuck(at) }
 
   prove is_costless(network, List.filled_by(network.size(), other => other == at))
-
-  unfold is_at_rest(network, at)
 }
 
 // A cent with nowhere to go is never passed over.
@@ -129,8 +127,6 @@ pub proof fn a_cost_with_no_users_is_stuck(network: Network, at: Int) {
 pub proof fn a_closed_circle_is_stuck(network: Network, circle: [Bool], at: Int) {
   require shares.is_trap(network.usage, circle) and circle.get(at) == true
   claim if settle(network) returns outcome { outcome.is_stuck(at) }
-
-  prove is_closed(network, circle)
 }
 
 // Doubling every usage figure for one service changes nobody's charge, nor any part of one.

@@ -119,10 +119,6 @@ pub proof fn outsiders_have_no_share(
     }
   }
 
-  prove every trap: List<Bool> {
-    if is_trap(rest, trap) { is_trap(usage, trap) }
-  }
-
   averages_are_not_negative(rest, opposites)
   averages_are_not_negative(usage, shares)
 }

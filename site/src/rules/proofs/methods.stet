@@ -1,7 +1,5 @@
 part of methods
 
-import ../split
-
 proof fn every_cost_gets_out(network: Network) {
   require every group: List<Bool> {
     if is_closed(network, group) { not group.has(true) }
@@ -22,7 +20,6 @@ proof fn nothing_is_left_at_rest(network: Network, final: Allocation, department
   require is_at_rest(network, department)
   claim final.charge_of(department) == 0
 
-  unfold is_at_rest(network, department)
   prove every group: List<Bool> {
     if is_costless(network, group) and group.get(department) == true {
       final.charge_of(department) == 0
@@ -50,9 +47,6 @@ proof fn costless_group_bears_nothing(
       final.splits[0].whole.value(),
       group,
     )
-    prove every source, it in final.splits { it.parts[at] == 0 } by {
-      prove group[source] or final.shares_at(at)[source] == 0
-      split.rounding_does_no_harm(it, at)
-    }
+    prove every source, it in final.splits { it.parts[at] == 0 }
   }
 }
