@@ -104,6 +104,6 @@ view Settled(sheet: Sheet, charges: Charges) {
         <Working sheet={sheet} solved={state.solved} closing={state.closing}/>
       </div>
     }
-    <Schedule sheet={sheet} closing={state.closing}/>
   }
+  <Schedule sheet={sheet} closing={state.closing}/>
 }

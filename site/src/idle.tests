@@ -166,3 +166,11 @@ test "two new rows are both named, and move no odd cent" {
     == ["Support 4 and Support 5 are idle, with no cost and no other department to serve."]
   expect thirds(tab) == before
 }
+
+test "a sheet with no team, and nothing to charge one, still shows the schedule that it exports" {
+  tab = open_tab("/")
+  open_sheet(tab, sheet_of([support("Snow", 0, [8_0000])]))
+  expect marks(tab) == ["Snow idle"] and tab.count(css("#blocked")) == 0
+  expect rows(tab, "#schedule")[0] == "Snow |  | $0.00 | $0.00 | $0.00 | $0.00"
+  expect exported(tab, "Journal as CSV") == ["Entry,Account,Department,Debit,Credit,Memo"]
+}
