@@ -174,3 +174,15 @@ test "a sheet with no team, and nothing to charge one, still shows the schedule 
   expect rows(tab, "#schedule")[0] == "Snow |  | $0.00 | $0.00 | $0.00 | $0.00"
   expect exported(tab, "Journal as CSV") == ["Entry,Account,Department,Debit,Credit,Memo"]
 }
+
+test "a long name wraps in what's said of an idle department" {
+  (used, id) = each((0, "#idle"), (1, "#charged-idle"))
+  tab = open_tab("/")
+  tab.resize(390, 800)
+  open_sheet(tab, sheet_of([
+    support("Snow".repeat(20), 0, []),
+    support("Power", 1, [used, 0, 1]),
+    team("Shop"),
+  ]))
+  expect tab.has_text(css(id), "SnowSnow") and not tab.overflows_horizontally(css(id))
+}

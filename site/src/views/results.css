@@ -1,5 +1,7 @@
 .balanced { color: var(--primary-text); }
 
+#idle, .blocked { overflow-wrap: anywhere; }
+
 .blocked {
   border-color: color-mix(in srgb, var(--destructive) 45%, transparent);
   background: color-mix(in srgb, var(--destructive) 5%, var(--background));
