@@ -3,7 +3,9 @@ import big { Integer }
 import ./equations { Equation, Solution, sum_of_products }
 import ./figures { Cost, Usage, max_cost }
 import ./rounding
-import ./shares { are_bearers, are_exact_shares, has_no_trap, has_no_users, is_square }
+import ./shares {
+  are_bearers, are_exact_shares, has_no_trap, has_no_users, is_square, nothing_is_passed_on,
+}
 import ./sheet { max_departments }
 import ./split { Split, rounding_does_no_harm }
 

@@ -112,7 +112,7 @@ pub proof fn outsiders_have_no_share(
     sum_of_products(rest[at], opposites) == rest[at].sum() * opposites[at]
   } by {
     if group[at] {
-      unused_row_is_zero(rest[at], opposites)
+      nothing_is_passed_on(rest[at], opposites)
     } else {
       prove rest[at] == usage[at]
       products_turn_round(usage[at], shares, opposites)

@@ -131,11 +131,6 @@ proof fn solution_is_exact(
   }
 }
 
-proof fn nothing_is_passed_on(row: [Usage], shares: [Int]) {
-  require has_no_users(row) and row.size == shares.size
-  claim sum_of_products(row, shares) == 0 and row.sum() == 0
-}
-
 proof fn rows_are_shares(usage: [List<Usage>], bearers: [Int], found: Solution) {
   whole = found.denominator.value()
 

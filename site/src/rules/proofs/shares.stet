@@ -120,7 +120,7 @@ proof fn only_one_column_counts(columns: [[Int]], source: Int, own: Int) {
   }
 }
 
-proof fn unused_row_is_zero(row: [Usage], numbers: [Int]) {
+pub proof fn nothing_is_passed_on(row: [Usage], numbers: [Int]) {
   require has_no_users(row) and row.size == numbers.size
   claim sum_of_products(row, numbers) == 0 and row.sum() == 0
 }
