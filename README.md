@@ -38,7 +38,7 @@ It's written in Stet, whose pages are experimental, and has only been tried in C
 - **It's marked "idle"** in the grid, and in place of its rate. A note under the results names the idle departments, in the sheet's order.
 - **It keeps its place** in the breakdowns, the schedule and the exported results, and has no line in the journal.
 - **A new, empty support row changes no charge or booked amount,** not even by an odd cent.
-- **Until any usage is typed,** the page says "No usage yet", marks nothing, and has no results to export.
+- **Until any usage is typed,** the page says "No usage yet", marks nothing, and has no results to export. That goes for a sheet of teams alone too, once it gets its first support row. A figure for a department's own use counts as typed.
 
 ## Its rules
 
@@ -48,12 +48,13 @@ The proofs cover every sheet, from its figures to the lines of the results, the 
 |-|-|-|
 | Each team bears what the usage says. | A sheet that isn't blocked has just one set of exact shares. Each final charge, and each of its parts by source, is less than a cent from what they give. Each direct part is less than a cent from the cost × the team's usage ÷ all the teams' usage. By both methods, a team bears all of its own cost and none of another team's, and pays for no support if it used none. | Which team gets an odd cent. The full costs and percentages. |
 | The final charges add up to the original costs, to the cent. | They do, by both methods, and so do the lines of the results, where every team has one with its own name and charges. In the final result the revenue teams bear it all. A breakdown has a line for every support department and for the team itself. They have their own sources' names and parts, and add up to the team's charge. Each source's parts add up to its cost, and no part is negative. | Writing those lines in the tables. The Difference column, the charge for support alone, the picture and the CSV. |
-| Support departments that serve only one another are named, and block the result. | The result is blocked exactly when some group of support departments serves nobody outside itself. It lists each member of such a group once, and nobody else. The members of a listed circle all reach one another, and serve nobody outside it. The others are rightly listed as serving nobody, or as only feeding those that are stuck. | The order of that list, and turning it into names, sentences and the grid's badges. Until any usage is typed, the page says "No usage yet" in its place. |
+| Support departments that serve only one another are named, and block the result. | The result is blocked exactly when some group of support departments serves nobody outside itself. No such group may have an idle department that no cost reaches. It lists each member of such a group once, and nobody else. That always takes in a closed circle, whatever it costs, and a department that has a cost and serves nobody. The members of a listed circle all reach one another, and serve nobody outside it. The others are rightly listed as serving nobody, or as only feeding those that are stuck. | The order of that list, and turning it into names, sentences and the grid's badges. Until any usage is typed, the page says "No usage yet" in its place. |
+| Just being idle blocks nothing. | A department is found to be idle just when it's a support department with no cost, and no figure but for its own use. One that no cost reaches is never listed or stuck. If there's a result, an idle department bears nothing in it, and has no line in the journal. | Its mark, the notes, and "idle" for its rate. That a new, empty row moves no cent, wherever it goes. That sheets from before keep their results, schedule and journal, against a digest of the old program's files. |
 | Doubling every usage figure for one service changes nobody's charge. | Two sheets that differ only in that way have the same result and the same booked amounts, down to each odd cent. The change that **Double row** makes is just that, or else nothing if a figure would be too large. It only says that no charge has changed once the doubling has succeeded. | That the button picks the cursor's row, and saves the doubled sheet. |
 | A rate that isn't zero never shows as zero. | The digits that are worked out for a rate are zero just when the full cost is, and are within 0.05% of that cost ÷ the usage. | The full cost and the usage that it's given, the number of decimals, which way a half goes, and writing the digits out. |
 | Adding or removing a department disturbs no other. | Every other department keeps its name, kind, cost, unit and code, and each usage figure stays with its provider and its user. | Where a new one goes, that it's empty, and that names differ. |
 | Posting the journal clears the accounts. | Given charges that pass the check below, the journal on top of the own costs leaves every support department at zero, and every team at its final charge. The entries are numbered from 1 in the sheet's order, and each balances. Each line credits a department's total passed on, or debits one of its charges, and none is zero. A line of the schedule has those same amounts, with its own department's name, code and cost, and the totals add up. | The order of an entry's lines, the memos, naming the departments that have no code, and writing the table and both files. |
-| A full cost of a trillion dollars or more is named, and isn't booked. | Of the full costs that it's given, it lists just those. If there's at least one full cost and none is that large, the charges are booked. | The full costs, and turning the list into a sentence. |
+| A full cost of a trillion dollars or more is named, and isn't booked. | Of the full costs that it's given, it lists just those. If there's a support department, even an idle one, and no full cost is that large, the charges are booked. | The full costs, and turning the list into a sentence. |
 | A code stays with its department. | An edit in the grid changes no row's code, and nor does Double row. Setting a code changes nothing else. | That a typed or pasted code goes to its own row, and that files keep it. |
 
 **The solver is checked on every call, and isn't proved.** Its answer is put back into the equations, and it panics if that's wrong, or if it would divide by zero. So a fault there would give no result, and never a wrong one, and the table is about the calls that return. It's proved that the check only passes a right answer, that working out the charges always ends, and that nothing else in that can panic, short of running out of memory or stack. That the solver does find its answer is tested against a model that works another way: on every pattern of service among three support departments and two teams, on random sheets of up to 36 departments, and on full sheets of the largest figures.
@@ -77,7 +78,7 @@ It's proved that opening another sheet only follows a yes in the dialog, or a ch
 - **The pick in the picture** follows a rename, and all the arrows show again if its department goes or another sheet is opened.
 - **A rate** has the fewest decimals, four at least, at which it rounds half up to four significant digits: $0.0001480, or $0.1000 for 0.09996. Only a rate of exactly zero is $0.0000.
 - **A department's use of its own service** can be typed, but isn't charged. It couldn't change a final charge.
-- **A service that costs nothing may have an idle user,** or only idle users, since no cost is stuck there. That goes by the full cost, so it mustn't use a service that costs something either.
+- **A service that costs nothing may have an idle user,** or only idle users, since no cost is stuck there. That goes by the full cost, so it mustn't use a service that costs something either. If every support department is idle, there's a schedule with no charges, and the journal has only its headings.
 - **A revenue team charges nobody.** Usage that's typed or pasted in its row is refused, along with the rest of the paste. If a support department is made a team, its row of usage is kept but ignored, and so is a team's row in a CSV file. Once such a file has opened, a warning names each team whose row has a figure other than zero. It stays until it's dismissed, the sheet changes in any tab, or the page is reloaded.
 - **Amounts are dollars,** written as 1,234.50. A cost has whole cents, and usage has up to four decimals. Both run from 0 to under a trillion, so a net credit can't be entered. A lone dash (-, – or —), with or without spaces and a "$" on either side, is a blank there and in a team's unit, whether it's typed, pasted or in a file. Anything else is refused, and never rounded.
 - **In a file, an amount with commas needs quotes.** A file is refused if a row's cost is one to three digits and its unit is three digits, as in `310,000` or `$310,000.50`. A usage figure that's split by a comma can't always be told from two figures, so that isn't caught: an unquoted `1,200` is read as 1 and 200, and moves the rest of its row along, unless that puts a figure outside the departments' columns.
@@ -89,7 +90,7 @@ It's proved that opening another sheet only follows a yes in the dialog, or a ch
 
 ## The code
 
-- site/src/rules has the calculation. Begin at methods.stet, which claims the brief's three rules. shares.stet defines an exact share, and fairness.stet claims what that means for a team. booking.stet checks the cents that clearing.stet finds, and journal.stet claims that posting them clears the accounts. The lemmas are in its proofs/ folder.
+- site/src/rules has the calculation. Begin at methods.stet, which claims the brief's three rules. shares.stet defines an exact share, and fairness.stet claims what that means for a team. idle.stet finds the idle departments that no cost reaches. booking.stet checks the cents that clearing.stet finds, and journal.stet claims that posting them clears the accounts. The lemmas are in its proofs/ folder.
 - site/src/state.stet has the open sheet and every change to it.
 - site/src/views draws the page, and the .tests files in site/src try it as a person would.
 
