@@ -42,28 +42,32 @@ It's written in Stet, whose pages are experimental, and has only been tried in C
 
 ## Its rules
 
-The proofs cover every sheet, from its figures to the lines of the results, the schedule and the journal. They stop at both ends of that: reading what's typed, handing the right sheet to the calculation, and drawing its answer are only tested.
+What's proved holds for every sheet. The proofs begin at a sheet's figures, and end at the lines of the results, the schedule and the journal. So these are only tested: reading what's typed, pasted or in a file, handing the right sheet to the calculation, and showing, printing or exporting its answer. So are saving, Undo and the selection.
+
+Two steps in between aren't proved either: solving the equations, and finding the cents to book. Their answers are checked on every call, as is explained under the table. A failed check stops the calculation, and the table is about the calculations that finish.
 
 | Rule | Proved | Only tested |
 |-|-|-|
-| Each team bears what the usage says. | A sheet that isn't blocked has just one set of exact shares. Each final charge, and each of its parts by source, is less than a cent from what they give. Each direct part is less than a cent from the cost × the team's usage ÷ all the teams' usage. By both methods, a team bears all of its own cost and none of another team's, and pays for no support if it used none. | Which team gets an odd cent. The full costs and percentages. |
-| The final charges add up to the original costs, to the cent. | They do, by both methods, and so do the lines of the results, where every team has one with its own name and charges. In the final result the revenue teams bear it all. A breakdown has a line for every support department and for the team itself. They have their own sources' names and parts, and add up to the team's charge. Each source's parts add up to its cost, and no part is negative. | Writing those lines in the tables. The Difference column, the charge for support alone, the picture and the CSV. |
-| Support departments that serve only one another are named, and block the result. | The result is blocked exactly when some group of support departments serves nobody outside itself. No such group may have an idle department that no cost reaches. It lists each member of such a group once, and nobody else. That always takes in a closed circle, whatever it costs, and a department that has a cost and serves nobody. The members of a listed circle all reach one another, and serve nobody outside it. The others are rightly listed as serving nobody, or as only feeding those that are stuck. | The order of that list, and turning it into names, sentences and the grid's badges. Until any usage is typed, the page says "No usage yet" in its place. |
-| Just being idle blocks nothing. | A department is found to be idle just when it's a support department with no cost, and no figure but for its own use. One that no cost reaches is never listed or stuck. If there's a result, an idle department bears nothing in it, and has no line in the journal. | Its mark, the notes, and "idle" for its rate. That a new, empty row moves no cent, wherever it goes. That sheets from before keep their results, schedule and journal, against a digest of the old program's files. |
-| Doubling every usage figure for one service changes nobody's charge. | Two sheets that differ only in that way have the same result and the same booked amounts, down to each odd cent. The change that **Double row** makes is just that, or else nothing if a figure would be too large. It only says that no charge has changed once the doubling has succeeded. | That the button picks the cursor's row, and saves the doubled sheet. |
-| A rate that isn't zero never shows as zero. | The digits that are worked out for a rate are zero just when the full cost is, and are within 0.05% of that cost ÷ the usage. | The full cost and the usage that it's given, the number of decimals, which way a half goes, and writing the digits out. |
+| Each team bears what the usage says. | A sheet that isn't blocked has just one exact answer. Each final charge, and each of its parts by source, is less than a cent from it. Each direct part is less than a cent from the cost × the team's usage ÷ all the teams' usage. By both methods, a team bears all of its own cost and none of another team's, and pays for no support if it used none. | Which team gets an odd cent. The percentages. |
+| The final charges add up to the original costs, to the cent. | They do, and the revenue teams bear it all. The direct method's add up too, counting any "Left with …" lines. Every team has a line in the results, with its own name and charges. Its breakdown has the right line for every support department and for itself, and adds up to its charge. Each source's parts add up to its cost, and none is negative. | The Difference column, and the charge for support alone. |
+| Support departments that serve only one another are named, and block the result. | Leaving aside idle departments that no cost reaches, the result is blocked just when some group of support departments serves nobody outside itself. So a closed circle always blocks, whatever it costs, and so does a department that has a cost and serves nobody. Each stuck department is listed once, and nobody else is. The reason given is true: it's in a closed circle with those named, serves nobody, or only serves those that are stuck. | The order of that list. That "No usage yet" takes its place until any usage is typed. |
+| Just being idle blocks nothing. | A support department counts as idle just when it has no cost and serves no other. It's never listed or stuck, unless a cost reaches it (see the question above). If there's a result, it bears nothing, and has no line in the journal. | That a new, empty row moves no cent, wherever it goes. That sheets from before this rule keep their results, schedule and journal. |
+| Doubling every usage figure for one service changes nobody's charge. | The result and the booked amounts stay the same, down to each odd cent. **Double row** doubles one row and changes nothing else, or refuses if a figure would be too large. It only says that no charge has changed after a doubling. | That the button picks the cursor's row, and saves the doubled sheet. |
+| A rate that isn't zero never shows as zero. | If a rate is given, it's zero just when the full cost is, and is within 0.05% of that cost ÷ the usage. | That a rate is given at all, and not "too large to show". That it's worked out from the right usage, how many decimals it has, and which way a half goes. |
 | Adding or removing a department disturbs no other. | Every other department keeps its name, kind, cost, unit and code, and each usage figure stays with its provider and its user. | Where a new one goes, that it's empty, and that names differ. |
-| Posting the journal clears the accounts. | Given charges that pass the check below, the journal on top of the own costs leaves every support department at zero, and every team at its final charge. The entries are numbered from 1 in the sheet's order, and each balances. Each line credits a department's total passed on, or debits one of its charges, and none is zero. A line of the schedule has those same amounts, with its own department's name, code and cost, and the totals add up. | The order of an entry's lines, the memos, naming the departments that have no code, and writing the table and both files. |
-| A full cost of a trillion dollars or more is named, and isn't booked. | Of the full costs that it's given, it lists just those. If there's a support department, even an idle one, and no full cost is that large, the charges are booked. | The full costs, and turning the list into a sentence. |
+| Posting the journal clears the accounts. | On top of the own costs, the journal leaves every support department at zero, and every team at its final charge. The entries are numbered from 1 in the sheet's order, and each balances. Each line credits a department's total passed on, or debits one of its charges, and none is zero. The schedule has those same amounts, beside the right name, code and cost, and its totals add up. | That each charge is less than a cent from exact whenever it can be (see below). The order of an entry's lines, the memos, and naming the departments that have no code. |
+| A full cost of a trillion dollars or more is named, and isn't booked. | Just the departments whose full costs come out that large are listed. If none does, a sheet that has a result and a support department is booked. | That the full costs are right (see below). |
 | A code stays with its department. | An edit in the grid changes no row's code, and nor does Double row. Setting a code changes nothing else. | That a typed or pasted code goes to its own row, and that files keep it. |
+| New and Open CSV ask before they replace a sheet of your own. | They only replace it after a yes in the dialog, or after a check has said that it's an untouched example. | That this check looks at the open sheet, and can tell an example from your own work. |
+| A file with usage in a team's row gets a warning. | The teams that are found are just those whose rows have a usage figure. A figure in a team's Unit doesn't count. | Naming them, and showing the warning. |
 
-**The solver is checked on every call, and isn't proved.** Its answer is put back into the equations, and it panics if that's wrong, or if it would divide by zero. So a fault there would give no result, and never a wrong one, and the table is about the calls that return. It's proved that the check only passes a right answer, that working out the charges always ends, and that nothing else in that can panic, short of running out of memory or stack. That the solver does find its answer is tested against a model that works another way: on every pattern of service among three support departments and two teams, on random sheets of up to 36 departments, and on full sheets of the largest figures.
+**The solver is checked on every call.** Its answer is put back into the equations, and it's proved that only a right answer passes. So a fault in the solver would give no result, and never a wrong one. It's also proved that working out the final charges always ends, and that only the solver can make it fail, short of running out of memory or stack.
 
-**The booked cents are checked on every call too, and finding them isn't proved.** It panics if they fail the check. It's proved that they only pass if no charge is negative, nobody is charged for a service that they didn't use, every account clears, and each charge and each total passed on is within the tolerance that's given, going by the full costs. That the cents are always found, that those full costs are right, and that no smaller tolerance would do are only tested. That's against a model that works another way, on sheets of up to six support departments. Larger random sheets are tested to clear.
+That the solver does find its answer is only tested. It's compared with a model that works another way: on every pattern of service among three support departments and two teams, on random sheets of up to 36 departments, and on full sheets of the largest figures.
 
-It's proved that the teams found for a file's warning are just those whose rows have a figure. Naming them and showing the warning are only tested.
+**The booked cents are checked on every call too.** It's proved that they only pass if no charge is negative, nobody is charged for a service that they didn't use, and every account clears. Each charge and each total passed on must also be within the tolerance. But the check takes the tolerance and the full costs on trust, so it doesn't prove that a charge is near its exact amount.
 
-It's proved that opening another sheet only follows a yes in the dialog, or a check that finds an untouched example. That it's the open sheet that's checked is only tested. So are pasting, saving, Undo, files, printing and the selection, and that making the lines, the working and the journal never panics.
+That the full costs are right, that the cents are always found, and that no smaller tolerance would do are only tested. They're compared with a model that works another way, on sheets of up to six support departments. Larger random sheets are tested to clear. That making the lines, the working and the journal never fails is only tested too.
 
 ## What was decided where the brief is silent
 
