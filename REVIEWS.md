@@ -55,3 +55,43 @@ The July file below is this one:
 3. **Is it still acceptable that some damaged files open with no warning?** README.md names the first case. If Repairs' row ends `,20,,1,200`, meaning 1,200 hours to Mill, Mill gets 1 and Shop 200. And the July file, cut four bytes short, gives Shop a cost of $10.
 4. **Should the journal have codes exactly as they're typed?** The codes `-A1` and `-` are written as `'-A1` and `'-`. That's safe in a spreadsheet, but a ledger that imports the file gets another code.
 5. **Should long names wrap in the grid and the schedule?** "Manufacturing engineering, north site" and "…, south site" are cut short before they differ, in the rows where costs and codes are typed.
+
+## 2027-01-08, a second look, at dc4a5d6
+
+I tried the built page in headless Chromium at 1280 × 800, with real mouse and key events, where the first review hadn't looked. I found four more bugs, all in how the grids take input. I didn't try the first four again, as the code hasn't changed. The July file is the one above.
+
+- **Tolerances over a cent.** I opened 186 random sheets of up to 36 departments, made to be hard to clear, of which 48 needed a tolerance of 2 to 4 cents. By a separate model in exact fractions, every schedule cleared, every amount was within its tolerance, and no smaller tolerance would have done. I gave 41 of the 48 an idle row at a random place, and it moved no cent.
+- **What went well besides:** Undo and Redo with the focus outside the grids, a rename followed at once by a click or Remove row, scrolling away from an open entry, filling and clearing a block, odd numbers and quotes in a paste, and opening a file while an entry is open or another tab edits. Files in other encodings, with semicolons, with a Total row or with their content twice are refused with a reason.
+
+### Bugs, worst first
+
+**1. A click in a grid that's partly off the screen can land on another department, whose cost or code is then overwritten.** It happens on the click that gives a grid the focus. The page jumps while the button is down, and a block is selected, though the mouse hasn't moved.
+- *Input:*
+  - Load the print works, and scroll down about 255 pixels, so that Building staff is the top row in view and the results show whole. Click Books's cost, and type `320000`, Enter.
+  - Open the July file, and scroll until the schedule's rows show as far as Mill. Click Power's Account, and type `0499`, Enter. Or click it, and paste `0499`.
+- *Right answer:* Books costs $320,000.00, and Power's code is `0499`. Nothing else changes, since those are the cells that were clicked.
+- *What it did:*
+  - Computer support went from $180,000.00 to $320,000.00, and Books stayed at $310,000.00. That was saved with no message.
+  - Typing gave `0499` to Mill, in place of `5100-01`, and Power kept `0410`. Pasting gave it to Power, Repairs and Mill, and said "Changed 3 cells".
+  - With 12 support departments and 24 teams, a click on the first code, near the foot of the window, put the cursor 14 rows down.
+
+**2. Tab and Shift+Tab leave the grid unless an entry is open, so going back to correct a figure removes the department.**
+- *Input:* in the print works, click Computer support's usage by Books. Type `100`, Tab, Shift+Tab, `200`, Enter.
+- *Right answer:* Books used 200 hours. README.md says that "the grid has a spreadsheet's keys", and in a spreadsheet Tab and Shift+Tab move along the row. The first Tab here does so too.
+- *What it did:* Shift+Tab went to Remove row, `200` went nowhere, and Enter removed Computer support, with a toast that said so. Undo brings it back, but not after a reload.
+- *Likewise:* click Personnel office's usage by Computer support, and type `11`, Tab, Tab, `33`, Enter, to skip its own cell. The 33 is dropped without a word, and Building staff keeps its 30 desks.
+
+**3. A column of codes that's pasted into an open cell becomes one code.**
+- *Input:* in the print works, scroll to the end of the page, and double-click Computer support's Account. Paste the three lines `0410`, `0420` and `0430`, and press Enter.
+- *Right answer:* the three support departments get a code each. README.md says to "paste ledger codes down its Account column", and a column that's pasted into an open usage cell does go down the rows.
+- *What it did:* Computer support's code is `0410 0420 0430`, and the other two have none.
+
+**4. Moving up a long grid puts the cursor behind the headings, so you type where you can't see.**
+- *Input:* take the ticket's case 7, and call the last team "Retail and wholesale sales". Go to its cost, press ↑ 20 times, and type `5`.
+- *Right answer:* the cell and its department's name are in view, as they are when every name is short.
+- *What it did:* the headings cover 30 of the row's 36 pixels, with its name and the entry. The first name in view is the next department's. A name of two lines, such as "Personnel office", hides a third of the row. The schedule does the same when support departments have long names.
+
+### For the owner to decide
+
+1. **Should a code follow its department when a paste puts the rows in another order?** README.md says both that a code "stays with its department through every edit" and that it "belongs to its row". Paste the July table over itself with Shop before Mill, in its rows and its columns. The charges are right, but the journal debits Shop's $5,500.00 to Mill's `5100-01`, and Mill's $7,500.00 to Shop's `5200-01`. Nothing warns of it. That could happen in any month whose table comes sorted differently.
+2. **Should a paste of names and codes be refused if the names aren't the rows'?** In July's schedule, paste two rows at Mill's name: `Shop` with `5200-02`, and then `Mill` with `5100-02`. The names are skipped, and each team gets the other's code. The page says only "Changed 2 cells. 2 cells can't be edited."
