@@ -1,6 +1,6 @@
 import test_tabs { BrowserTab, css, open_tab, role }
 import ./rules/helpers { sheet_of, support, team }
-import ./steps { enter, enter_code, exported, open_file, open_sheet, paste, pick, rows }
+import ./steps { enter, enter_code, exported, open_july, open_sheet, paste, pick, rows }
 
 with test_tabs
 
@@ -11,23 +11,6 @@ fn note(tab: BrowserTab) -> List<Text> { tab.texts(css("#results #idle")) }
 
 fn final_charges(tab: BrowserTab) -> List<Text> {
   tab.texts(css("#results tr:not(:has(.total)) td:nth-child(2)"))
-}
-
-fn open_july() -> BrowserTab {
-  tab = open_tab("/")
-  open_file(
-    tab,
-    "july.csv",
-    """
-      Department,Account,Kind,Own cost,Unit,Snow clearing,Power,Repairs,Mill,Shop
-      Snow clearing,,Support,,hours,8
-      Power,0410,Support,9000,kWh,,5,10,60,30
-      Repairs,0420,Support,4000,hours,,20,,30,50
-      Mill,5100-01,Revenue,20000
-      Shop,5200-01,Revenue,10000
-      """,
-  )
-  tab
 }
 
 test "a new support row is idle, and changes nothing until it costs a cent" {

@@ -1,5 +1,5 @@
 // What a person does on the page, and how the page tests read it back.
-import test_tabs { BrowserTab, css }
+import test_tabs { BrowserTab, css, open_tab }
 import ./rules/csv_files
 import ./rules/sheet { Sheet }
 
@@ -11,6 +11,31 @@ pub fn go_to(tab: BrowserTab, row: Int, column: Int) {
   tab.press_in(css(grid), "ctrl+home")
   for _ in 0..row { tab.press("down") }
   for _ in 0..column { tab.press("right") }
+}
+
+// `panel` is "sheet" or "schedule".
+pub fn cell(panel: Str, row: Int, column: Int) -> Text {
+  css("#{panel} [role=grid] tr[aria-rowindex='{row + 2}'] > :nth-child({column + 1})")
+}
+
+// Whether this cell is the one that the next key goes to.
+pub fn has_cursor(tab: BrowserTab, panel: Str, row: Int, column: Int) -> Bool {
+  tab.count(css("#{panel} [role=grid]:focus-within")) == 1
+    and tab.attribute(css("#{panel} [role=grid]"), "aria-activedescendant")
+      == tab.attribute(cell(panel, row, column), "id")
+}
+
+// Presses keys wherever the focus is, as in "1 0 0 shift+tab".
+pub fn press_keys(tab: BrowserTab, keys: Str) {
+  for key in keys.words() { tab.press(key) }
+}
+
+// How many pixels of the page are above the window.
+pub fn scrolled(tab: BrowserTab) -> F64 { -tab.bounding_box(css("html")).y }
+
+pub fn scroll_to(tab: BrowserTab, pixels: F64) {
+  tab.scroll_by(css("html"), 0.0, pixels - scrolled(tab))
+  expect scrolled(tab) == pixels
 }
 
 pub fn begin_typing(tab: BrowserTab, row: Int, column: Int, text: Str) {
@@ -64,6 +89,24 @@ pub fn open_file(tab: BrowserTab, name: Str, contents: [u8]) {
   tab.add_file(name, "text/csv", contents)
   tab.click("Open CSV")
   tab.type(css("input[type=file]"), name)
+}
+
+// Snow clearing is idle, and the other four departments have codes.
+pub fn open_july() -> BrowserTab {
+  tab = open_tab("/")
+  open_file(
+    tab,
+    "july.csv",
+    """
+      Department,Account,Kind,Own cost,Unit,Snow clearing,Power,Repairs,Mill,Shop
+      Snow clearing,,Support,,hours,8
+      Power,0410,Support,9000,kWh,,5,10,60,30
+      Repairs,0420,Support,4000,hours,,20,,30,50
+      Mill,5100-01,Revenue,20000
+      Shop,5200-01,Revenue,10000
+      """,
+  )
+  tab
 }
 
 pub fn open_sheet(tab: BrowserTab, sheet: Sheet) {
