@@ -1,6 +1,8 @@
 // Only the person moves the cursor and the window.
 import test_tabs { css, open_tab }
-import ./steps { cell, has_cursor, open_july, pick, press_keys, rows, scrolled }
+import ./steps {
+  cell, enter, go_to_code, grid, has_cursor, open_july, pick, press_keys, rows, scroll_to, scrolled,
+}
 
 with test_tabs
 
@@ -33,4 +35,43 @@ test "the figure after the one that ends a block goes to the next cell" {
   tab.click(cell("sheet", 0, 7))
   press_keys(tab, "1 tab 2 enter")
   expect tab.texts(css("#results td:nth-child(2)"))[..2] == ["$27,700.00", "$15,900.00"]
+}
+
+// Each way to give Snow clearing a cost, which blocks the result, and then to take it away again.
+type Way = typing | pasting | undoing | another_tab
+
+test "however the schedule goes and comes, the cursor and the window stay where they are" {
+  set_time_limit(120s)
+  (way, pixels) = (each(Way.all), each(0.0, 180.0))
+  tab = open_july()
+  other = if way == :another_tab { open_tab("/") } else { tab }
+  tab.click(cell("sheet", 0, 2))
+  scroll_to(tab, pixels)
+  for (cost, schedules) in [("6", 0), ("0", 1)] {
+    match way {
+      :typing => press_keys(tab, "{cost} enter up")
+      :pasting => tab.paste(css(grid), cost)
+      :undoing => press_keys(tab, if cost == "6" { "6 enter up" } else { "ctrl+z" })
+      :another_tab => enter(other, 0, 2, cost)
+    }
+
+    expect tab.count(css("#schedule")) == schedules
+    expect has_cursor(tab, "sheet", 0, 2) and scrolled(tab) == pixels
+  }
+}
+
+test "whatever becomes of an entry that's left, the keys go to the cell that was chosen next" {
+  set_time_limit(120s)
+
+  // These are kept, refused by the cell, and refused by the sheet.
+  (column, keys) = each((3, "W"), (2, "x"), (0, "S h o p"))
+  tab = open_july()
+  tab.click(cell("sheet", 1, column))
+  press_keys(tab, keys)
+  go_to_code(tab, 1)
+  before = tab.bounding_box(cell("schedule", 1, 1)).y
+  press_keys(tab, "7 enter 8 enter")
+  expect tab.texts(css("#schedule td:nth-child(2)"))[..4] == ["", "7", "8", "5100-01"]
+  expect has_cursor(tab, "schedule", 3, 1)
+  expect (tab.bounding_box(cell("schedule", 1, 1)).y - before).abs() < 1.0
 }
