@@ -7,7 +7,12 @@
 html, body { background: light-dark(#f5f3ee, #121211); }
 
 .page { max-width: 84rem; margin-inline: auto; padding: 0 1.25rem 3rem; }
-.page > main { display: grid; grid-template-columns: minmax(0, 1fr); gap: 1rem; }
+.page > main, .outcome { display: grid; grid-template-columns: minmax(0, 1fr); gap: 1rem; }
+
+/* If the page shrank when the results and the schedule went, the window would have to move. */
+@media screen {
+  .outcome { min-height: 100dvh; align-content: start; }
+}
 
 .tools { --gap: 0.35rem; }
 

@@ -55,15 +55,17 @@ view Page() {
       <FileWarning/>
       <SheetGrid/>
       <PrintedSheet sheet={state.sheet}/>
-      match state.outcome {
-        none => <NoUsage/>
-        some(:blocked(dead_ends)) => <Blocked
-          sheet={state.sheet}
-          dead_ends={dead_ends}
-          idle={state.idle}
-        />
-        some(:settled(charges)) => <Settled sheet={state.sheet} charges={charges}/>
-      }
+      <div class="outcome">
+        match state.outcome {
+          none => <NoUsage/>
+          some(:blocked(dead_ends)) => <Blocked
+            sheet={state.sheet}
+            dead_ends={dead_ends}
+            idle={state.idle}
+          />
+          some(:settled(charges)) => <Settled sheet={state.sheet} charges={charges}/>
+        }
+      </div>
     </main>
     <AskBeforeLeaving when={state.is_unsaved}/>
     <dialog.ConfirmDialog/>

@@ -42,7 +42,9 @@ type Way = typing | pasting | undoing | another_tab
 
 test "however the schedule goes and comes, the cursor and the window stay where they are" {
   set_time_limit(120s)
-  (way, pixels) = (each(Way.all), each(0.0, 180.0))
+
+  // At 160 pixels the grid's headings are partly off the screen, and its first row is still whole.
+  (way, pixels) = (each(Way.all), each(0.0, 160.0))
   tab = open_july()
   other = if way == :another_tab { open_tab("/") } else { tab }
   tab.click(cell("sheet", 0, 2))

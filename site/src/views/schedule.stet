@@ -13,7 +13,7 @@ import ./grid_columns { width_of }
 import ./printed_sheet { PrintedSchedule }
 import ./schedule_row { ScheduleCell, ScheduleRow, fields_for }
 import ./sheet_tools { EditCell }
-import ./unsaved { AskBeforeLeaving }
+import ./steady_grid { SteadyGrid }
 
 // The amounts of a small schedule spread out to fill this many pixels.
 const room_for_amounts = 860
@@ -45,20 +45,6 @@ view Booked(sheet: Sheet, booking: Booking) {
     on.edit: if not save(value) { @refusals += 1 },
   )
 
-  // An entry that's still open was typed for the sheet as it was.
-  task drop_stale_entry {
-    restart on sheet
-
-    if @cursor.editing is not none { @cursor.cancel() }
-  }
-
-  // The grid says "Changed 2 cells" of any paste that it hands over. Canceling takes that back.
-  task retract_news {
-    restart on @refusals
-
-    @cursor.cancel()
-  }
-
   fn edit_code() {
     @cursor.go_to(Cell { line: @cursor.cell.map(cell => cell.line) else 0, column: 1 })
     @cursor.open()
@@ -76,16 +62,17 @@ view Booked(sheet: Sheet, booking: Booking) {
       <div class="row tools"><EditCell label="Edit code" on.click={edit_code()}/></div>
     </header>
     <div class="on-screen">
-      <grid.Grid
+      <SteadyGrid
         table={@table}
         cursor={@cursor}
+        refusals={@refusals}
         label="Allocation schedule"
         class="pin-first schedule-grid"
       >
         view cell(row, field) {
           <ScheduleCell sheet={sheet} row={row} field={field}/>
         }
-      </grid.Grid>
+      </SteadyGrid>
     </div>
     <PrintedSchedule sheet={sheet} rows={@rows}/>
     if tolerance_note(booking) is some(note) {
@@ -94,7 +81,6 @@ view Booked(sheet: Sheet, booking: Booking) {
     if missing_codes(sheet, booking) is some(note) {
       <p class="note warning" id="missing-codes"><Icon name={icons.triangle_alert}/>{note}</p>
     }
-    <AskBeforeLeaving when={@cursor.editing is not none}/>
   </section>
 }
 

@@ -7,7 +7,7 @@ import ./grid_columns { columns }
 import ./grid_row { GridRow }
 import ./sheet_cell { SheetCell }
 import ./sheet_tools { SheetTools }
-import ./unsaved { AskBeforeLeaving }
+import ./steady_grid { SteadyGrid }
 
 pub view SheetGrid() {
   // A parameter would hold the sheet as it was last drawn, without a row that has just been added.
@@ -22,20 +22,6 @@ pub view SheetGrid() {
     grid.cursor(@table, can_edit: (_, _) => true, on.edit: if not save(value) { @refusals += 1 })
 
   live current = @cursor.cell.map(cell => cell.line) else 0
-
-  // An entry that's still open was typed for the sheet as it was, whose columns may have moved.
-  task drop_stale_entry {
-    restart on @sheet
-
-    if @cursor.editing is not none { @cursor.cancel() }
-  }
-
-  // The grid says "Changed 2 cells" of any paste that it hands over. Canceling takes that back.
-  task retract_news {
-    restart on @refusals
-
-    @cursor.cancel()
-  }
 
   fn go_to_name(line: Size) {
     @cursor.go_to(Cell { line, column: 0 })
@@ -57,9 +43,10 @@ pub view SheetGrid() {
         on.edit_cell={@cursor.open()}
       />
     </header>
-    <grid.Grid
+    <SteadyGrid
       table={@table}
       cursor={@cursor}
+      refusals={@refusals}
       label="Costs and usage"
       empty="Add a support department and a team to begin."
       class="pin-first sheet-grid"
@@ -67,8 +54,7 @@ pub view SheetGrid() {
       view cell(row, field) {
         <SheetCell sheet={@sheet} at={row.position} field={field}/>
       }
-    </grid.Grid>
-    <AskBeforeLeaving when={@cursor.editing is not none}/>
+    </SteadyGrid>
   </section>
 }
 

@@ -1,0 +1,61 @@
+// What the sheet and the schedule share: a grid whose cursor and window only the person moves.
+import browser
+import fields { Fields }
+import extra/data_table
+import extra/data_table/grid
+import ../state
+import ./unsaved { AskBeforeLeaving }
+
+// `refusals` counts the edits that the sheet has turned down.
+pub view SteadyGrid<T: Fields + Owned + Copy>(
+  table: data_table.table<T>,
+  cursor: grid.cursor<T>,
+  refusals: Int,
+  label: Str,
+  empty: Str = "",
+  cell: view(T, Text),
+  ...div,
+) {
+  // An entry that's still open was typed for the sheet as it was, whose columns may have moved.
+  task drop_stale_entry {
+    restart on state.sheet
+
+    if cursor.editing is not none { cancel() }
+  }
+
+  // The grid says "Changed 2 cells" of any paste that it hands over. Canceling takes that back.
+  task retract_news {
+    restart on refusals
+
+    if refusals > 0 { cancel() }
+  }
+
+  // Canceling asks for the focus, wherever the person has gone. An inert grid can't be given it.
+  action cancel() {
+    overlap if running
+
+    cursor.cancel()
+    element = element_of(cursor.id) else return
+    element.inert = not has_focus(element)
+    await next_draw()
+    element.inert = false
+  }
+
+  // The grid is about to take the focus back from the entry, and would scroll all of itself into
+  // view if it hadn't got it already.
+  task end_entry {
+    restart on cursor.editing is none
+
+    element = element_of(cursor.id) else return
+    if cursor.editing is none and has_focus(element) {
+      element.focus(prevent_scroll: true)
+    }
+  }
+
+  <grid.Grid table={table} cursor={cursor} label={label} empty={empty} cell={cell} .../>
+  <AskBeforeLeaving when={cursor.editing is not none}/>
+}
+
+fn element_of(id: Str) -> HTMLElement? { document.get_element_by_id(id)?.as<HTMLElement>() }
+
+fn has_focus(element: HTMLElement) -> Bool { element.contains(document.active_element) }
