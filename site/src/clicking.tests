@@ -1,6 +1,8 @@
 // A click selects the cell that's pressed, and nothing moves under it.
-import test_tabs { BrowserTab, css, open_tab }
-import ./steps { cell, has_cursor, open_july, press_keys, rows, scroll_to, scrolled }
+import random
+import test_tabs { BoundingBox, BrowserTab, css, open_tab }
+import ./rules/helpers { office_of }
+import ./steps { cell, has_cursor, open_july, open_sheet, press_keys, rows, scroll_to, scrolled }
 
 with test_tabs
 
@@ -53,4 +55,79 @@ test "a drag selects a block" {
   tab = open_tab("/")
   tab.drag(cell(panel, 1, 1), cell(panel, 3, 2))
   expect selected_cells(tab, panel) == 6 and has_cursor(tab, panel, 3, 2)
+}
+
+test "a slow drag selects the next cell, even from the very edge of the first" {
+  tab = open_tab("/")
+  box = tab.bounding_box(cell("sheet", 1, 2))
+  point(tab, box.x + 20.0, box.y + box.height - 2.0)
+  tab.pointer_down()
+  for pixels in [1.0, 10.0] { point(tab, box.x + 20.0, box.y + box.height + pixels) }
+
+  tab.pointer_up()
+  expect selected_cells(tab, "sheet") == 2 and has_cursor(tab, "sheet", 2, 2)
+}
+
+// The part of a grid's rows that's in the window, which has any cells that are cut off at its
+// edges.
+fn rows_in_view(tab: BrowserTab, panel: Str) -> BoundingBox {
+  box = tab.bounding_box(css("#{panel} .data-grid"))
+  heading = tab.bounding_box(css("#{panel} .data-grid th:first-child"))
+  top = max(heading.y + heading.height, 0.0)
+
+  // This leaves room for scroll bars.
+  bottom = min(box.y + box.height - 16.0, 800.0)
+  BoundingBox { x: box.x, y: top, width: box.width - 16.0, height: bottom - top }
+}
+
+fn has_point(box: BoundingBox, x: F64, y: F64) -> Bool {
+  box.x <= x < box.x + box.width and box.y <= y < box.y + box.height
+}
+
+test "any click selects just the cell that's pressed, and that cell doesn't move" {
+  set_time_limit(5m)
+  (panel, seed) = each(("sheet", u64(1)), ("schedule", u64(2)))
+  var dice = random.new(seed)
+  tab = open_tab("/")
+  open_sheet(tab, office_of(9, 11))
+  columns = tab.count(css("#{panel} .data-grid th"))
+  for round in 0..8 {
+    // The grid is scrolled both ways in its box, which is partly out of the window.
+    if round % 3 == 0 { tab.focus("Title") }
+    tab.scroll_by(css("#{panel} .data-grid"), F64(dice.below(200) - 50), F64(dice.below(40)))
+    top = scrolled(tab) + tab.bounding_box(css("#{panel} .data-grid")).y
+    pixels = top + F64(if panel == "sheet" { dice.below(300) } else { -250 - dice.below(300) })
+    scroll_to(tab, pixels.round())
+
+    // Each corner comes up, since its cell is the likeliest to be cut off.
+    room = rows_in_view(tab, panel)
+    x = room.x + [3.0, room.width - 3.0, F64(dice.below(1000)), 230.0][round % 4]
+    y = room.y + [3.0, room.height - 3.0, F64(dice.below(100))][round % 3]
+    boxes = tab.bounding_boxes(css("#{panel} .data-grid td"))
+    at = boxes.find_where(box => has_point(box, x, y)) else panic("no cell is there")
+    click_at(tab, x, y)
+    expect has_cursor(tab, panel, at / columns, at % columns) and selected_cells(tab, panel) == 1
+    expect tab.bounding_box(cell(panel, at / columns, at % columns)) == boxes[at]
+  }
+}
+
+test "a click that slips over the cell's edge is still a click" {
+  tab = open_tab("/")
+  box = tab.bounding_box(cell("sheet", 1, 2))
+  click_at(tab, box.x + box.width - 1.0, box.y + 10.0)
+  expect selected_cells(tab, "sheet") == 1 and has_cursor(tab, "sheet", 1, 2)
+}
+
+test "a click selects its own cell though the entry that it ends changes the page" {
+  set_time_limit(120s)
+
+  // These rename the clicked row, widen a column to its left, and change the picture's height.
+  (column, keys, panel, target) =
+    each((0, "Q", "sheet", 3), (2, "9 9 9 9 9 9 9 9 9 9 9 9", "sheet", 3), (2, "5", "schedule", 1))
+  tab = open_july()
+  tab.resize(1280, 2000)
+  tab.click(cell("sheet", 1, column))
+  press_keys(tab, keys)
+  click_lower_half(tab, cell(panel, 1, target))
+  expect selected_cells(tab, panel) == 1 and has_cursor(tab, panel, 1, target)
 }
