@@ -105,7 +105,9 @@ test "any click selects just the cell that's pressed, and that cell doesn't move
     y = room.y + [3.0, room.height - 3.0, F64(dice.below(100))][round % 3]
     boxes = tab.bounding_boxes(css("#{panel} .data-grid td"))
     at = boxes.find_where(box => has_point(box, x, y)) else panic("no cell is there")
-    click_at(tab, x, y)
+
+    // A row's edge can fall inside a pixel, which then belongs to either row.
+    click_at(tab, x, y.clamp(boxes[at].y + 1.0, boxes[at].y + boxes[at].height - 1.0))
     expect has_cursor(tab, panel, at / columns, at % columns) and selected_cells(tab, panel) == 1
     expect tab.bounding_box(cell(panel, at / columns, at % columns)) == boxes[at]
   }

@@ -4,6 +4,7 @@ import fields { Fields }
 import extra/data_table
 import extra/data_table/grid
 import ../state
+import ./grid_pointer { steady_pointer }
 import ./unsaved { AskBeforeLeaving }
 
 // `refusals` counts the edits that the sheet has turned down.
@@ -16,6 +17,8 @@ pub view SteadyGrid<T: Fields + Owned + Copy>(
   cell: view(T, Text),
   ...div,
 ) {
+  live pointer = steady_pointer(table, cursor)
+
   // An entry that's still open was typed for the sheet as it was, whose columns may have moved.
   task drop_stale_entry {
     restart on state.sheet
@@ -52,7 +55,7 @@ pub view SteadyGrid<T: Fields + Owned + Copy>(
     }
   }
 
-  <grid.Grid table={table} cursor={cursor} label={label} empty={empty} cell={cell} .../>
+  <grid.Grid table={table} cursor={cursor} label={label} empty={empty} cell={cell} on.mount={@pointer.listen(element)} .../>
   <AskBeforeLeaving when={cursor.editing is not none}/>
 }
 
