@@ -2,8 +2,8 @@ import test_tabs { BrowserTab, css, open_blank_tab, open_tab }
 import extra/data_table/clipboard_text
 import ./rules/helpers { mill }
 import ./steps {
-  begin_code, enter, enter_code, go_to, go_to_code, open_file, open_sheet, paste, pick, rows,
-  schedule_grid,
+  begin_code, enter, enter_code, exported, go_to, go_to_code, open_file, open_july, open_sheet,
+  paste, pick, rows, schedule_grid,
 }
 
 with test_tabs
@@ -100,6 +100,44 @@ test "a code stays with its department when its row is pasted over, or one above
   go_to(tab, 2, 0)
   tab.click("Remove row")
   expect codes(tab) == ["Power 0410", "Repairs 0420", "Shop 5200-01"]
+}
+
+test "a table that's pasted in another order is booked to the same accounts" {
+  set_time_limit(120s)
+  tab = open_july()
+  july = exported(tab, "Sheet as CSV")
+  table = """
+    Snow clearing|Support||hours|8||||
+    Power|Support|9000|kWh||5|10|30|60
+    Repairs|Support|4000|hours||20||50|30
+    Shop|Revenue|10000||||||
+    Mill|Revenue|20000||||||
+    """
+  paste(tab, 0, 0, table.replace("|", "\t"))
+  expect exported(tab, "Journal as CSV").filter(line => line.contains("00-01")) == [
+    "1,5200-01,Shop,3000.00,,30 kWh of Power",
+    "1,5100-01,Mill,6000.00,,60 kWh of Power",
+    "2,5200-01,Shop,2500.00,,50 hours of Repairs",
+    "2,5100-01,Mill,1500.00,,30 hours of Repairs",
+  ]
+
+  tab.click("Undo")
+  expect exported(tab, "Sheet as CSV") == july
+}
+
+test "a new name has no code if its row's old name has only moved" {
+  set_time_limit(120s)
+  tab = open_july()
+  paste(tab, 3, 0, "Shop\nYard")
+  expect codes(tab)[2..] == ["Shop 5200-01"]
+  expect tab.is_visible("The journal has no account code for Yard.")
+}
+
+test "a new name that's typed or pasted over one that goes takes its code" {
+  set_time_limit(120s)
+  tab = open_july()
+  if each(false, true) { paste(tab, 3, 0, "Works\nShop") } else { enter(tab, 3, 0, "Works") }
+  expect codes(tab)[2..] == ["Works 5100-01", "Shop 5200-01"]
 }
 
 test "one code makes an example someone's own" {
