@@ -101,6 +101,15 @@ pub fn Sheet.position_of(self, name: Str) -> Size? {
   @departments.find_where(department => unicode.name_key(department.name) == unicode.name_key(name))
 }
 
+// Capitals don't make another name.
+spec fn is_same_name(one: Str, other: Str) -> Bool {
+  unicode.name_key(one) == unicode.name_key(other)
+}
+
+spec fn Sheet.has_name(self, name: Str) -> Bool {
+  any department in @departments { is_same_name(department.name, name) }
+}
+
 pub spec fn Sheet.has_kind(self, at: Int, kind: Kind) -> Bool {
   0 <= at < @size() and @departments[at].kind == kind
 }
@@ -179,6 +188,28 @@ pub fn Sheet.teams_with_usage(self) -> List<Int> {
 // all refused.
 pub fn Sheet.with_edits(self, edits: [(Text, Department)]) -> Sheet fails Refusal {
   claim if succeeds { result.accounts() == @accounts() }
+  claim if succeeds { result.size() == @size() }
+
+  // A name that was in the sheet has the code that it had, whichever row it's in now.
+  claim if succeeds {
+    every now in result.departments {
+      if @has_name(now.name) {
+        any was in @departments {
+          is_same_name(was.name, now.name) and was.account == now.account
+        }
+      }
+    }
+  }
+
+  // A new name takes its row's code, unless the department that had it is still there.
+  claim if succeeds {
+    every at, now in result.departments {
+      was = @departments[at]
+      if not @has_name(now.name) {
+        now.account == if result.has_name(was.name) { "" } else { was.account }
+      }
+    }
+  }
 
   var departments = copy @departments
   for (name, typed) in edits {

@@ -1,4 +1,5 @@
-import ./helpers { dashes, sheet_of, support, team }
+import random
+import ./helpers { dashes, mill, sheet_of, support, team }
 
 fn office() -> Sheet {
   sheet_of([support("IT", 100, [1, 2, 3]), support("HR", 200, [4, 5, 6]), team("Team 2", 50)])
@@ -76,6 +77,22 @@ test "a code stays with its department through every edit" (was: Kind, kind: Kin
   } else {
     some("{it.name} {it.account}")
   }) == ["People 0420"]
+}
+
+test "whatever names are pasted, none gets the code of another that's still there" (seed: u64) {
+  var dice = random.new(seed)
+  var names: List<Text> = ["Power", "REPAIRS", "Mill", "shop", "Works", "Yard"]
+  dice.shuffle(edit names)
+  before = mill()
+  after = before.with_edits(List.filled_by(4, at => {
+    (before.name_of(at), Department { ..before.departments[at], name: names[at], account: "" })
+  }))
+
+  for was in before.departments {
+    holders = after.departments.filter(it => it.account == was.account).map(it => "{it.name}")
+    kept = names[..4].filter(name => name.lower_ascii() == was.name.lower_ascii())
+    expect if kept.is_empty() { holders.all(it => it is "Works" | "Yard") } else { holders == kept }
+  }
 }
 
 test "a sheet that was saved before there were codes opens with none" {
