@@ -28,7 +28,8 @@ It's written in Stet, whose pages are experimental, and has only been tried in C
 - **The accounts clear.** Posted on top of the own costs, the charges leave every support department at zero and every team at its final charge.
 - **Each charge, and each total passed on, is less than a cent from exact** if the accounts can clear that way. Otherwise the tolerance is the fewest whole cents that let them, and a note under the schedule gives it. "The circles, solved" shows the total passed on as the full cost.
 - **The journal** has an entry for each support department that passes anything on, numbered from 1 in the sheet's order. It credits that department, and then debits each user. It has no lines of zero, and no total.
-- **An account code** is optional text, which departments may share. It's part of the sheet, and stays with its department through every edit. If the sheet has codes but a department in the journal has none, the page names it, and the journal is exported anyway.
+- **An account code** is optional text, which departments may share. It's part of the sheet. If the sheet has codes but a department in the journal has none, the page names it, and the journal is exported anyway.
+- **A code follows its department's name.** After any edit or paste, a name that was already in the sheet has the code that it had, in whichever row and whatever its capitals. A new name counts as a rename, and takes its row's code, unless that row's old name is still in the sheet. Then it has no code. So a new department that's pasted over an old one can't be told from a rename, and gets the old one's code.
 - **There's no schedule or journal** with no result, with no support department, or if an exact full cost is a trillion dollars or more. In that last case those departments are named in the schedule's place. Codes are kept meanwhile.
 
 ## Idle departments
@@ -57,7 +58,7 @@ Two steps in between aren't proved either: solving the equations, and finding th
 | Adding or removing a department disturbs no other. | Every other department keeps its name, kind, cost, unit and code, and each usage figure stays with its provider and its user. | Where a new one goes, that it's empty, and that names differ. |
 | Posting the journal clears the accounts. | On top of the own costs, the journal leaves every support department at zero, and every team at its final charge. The entries are numbered from 1 in the sheet's order, and each balances. Each line credits a department's total passed on, or debits one of its charges, and none is zero. The schedule has those same amounts, beside the right name, code and cost, and its totals add up. | That each charge is less than a cent from exact whenever it can be (see below). The order of an entry's lines, the memos, and naming the departments that have no code. |
 | A full cost of a trillion dollars or more is named, and isn't booked. | Just the departments whose full costs come out that large are listed. If none does, a sheet that has a result and a support department is booked. | That the full costs are right (see below). |
-| A code stays with its department. | An edit in the grid changes no row's code, and nor does Double row. Setting a code changes nothing else. | That a typed or pasted code goes to its own row, and that files keep it. |
+| A code stays with its department. | After an edit or a paste in the sheet, a name that was already there has the code that it had. A new name has its row's code, or none if that row's old name is still there. Double row changes no code, and setting a code changes nothing else. | That the edit itself is made, and that no two departments have one name. That a typed or pasted code goes to its own row, and that files keep it. |
 | New and Open CSV ask before they replace a sheet of your own. | They only replace it after a yes in the dialog, or after a check has said that it's an untouched example. | That this check looks at the open sheet, and can tell an example from your own work. |
 | A file with usage in a team's row gets a warning. | The teams that are found are just those whose rows have a usage figure. A figure in a team's Unit doesn't count. | Naming them, and showing the warning. |
 
@@ -75,7 +76,7 @@ That the full costs are right, that the cents are always found, and that no smal
 - **A final charge includes the team's own cost.** The breakdown and the picture give the charge for support alone.
 - **Odd cents** go where they bring the teams' totals nearest to exact, so now and then a figure is rounded the less obvious way. Ties depend on the order of the rows. Rates and percentages are rounded only for show, and so are full costs when there's no schedule.
 - **The schedule's odd cents** go where they make the least error in all, within the tolerance. So amounts stay near exact where they can, even if one of them needs a wider tolerance.
-- **A code** loses the spaces round it, and is otherwise kept as it's typed, even if it's a dash. It belongs to its row, so it stays when a name is typed or pasted over. The row of totals takes none, and a paste that runs into it is refused whole.
+- **A code** loses the spaces round it, and is otherwise kept as it's typed, even if it's a dash. The row of totals takes none, and a paste that runs into it is refused whole.
 - **A sheet's file has its codes in the second column,** headed Account, so that they can't be taken for a department of that name. Every file has codes as they're typed, so a spreadsheet that opens one may drop their leading zeros. But a code or a name that a spreadsheet would run as a formula, such as `=A1`, is written with a ' before it.
 - **A memo** has the usage as the grid shows it, as in "5,003 hours of Head office", or "60 of Power" if there's no unit.
 - **Departments with no code** are named under the schedule, and again when the journal is exported. An export that isn't offered is grayed out in the menu.

@@ -1,6 +1,6 @@
 import test_tabs { BrowserTab, css, open_tab, role }
 import ./rules/helpers { office_of }
-import ./steps { enter, go_to, open_sheet, paste }
+import ./steps { enter, go_to, open_july, open_sheet, paste }
 
 with test_tabs
 
@@ -128,4 +128,12 @@ test "a rename in another tab is followed after this tab has moved the rows" {
   first.click(role(:button, "Packaging"))
   enter(second, 4, 0, "Cartons")
   expect first.texts(css("#breakdown h2")) == ["Cartons, by original source"]
+}
+
+test "the selection stays in its row when another tab swaps two names, and their codes with them" {
+  set_time_limit(120s)
+  (first, second) = (open_july(), open_tab("/"))
+  first.click(role(:button, "Shop"))
+  paste(second, 3, 0, "Shop\nMill")
+  expect first.texts(css("#breakdown h2")) == ["Mill, by original source"]
 }

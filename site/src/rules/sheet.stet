@@ -130,6 +130,7 @@ pub fn Sheet.team_or_first(self, name: Str) -> Int? {
   teams.first_where(at => @departments[at].name == name) else teams[0]
 }
 
+// A code that has gone along with its name is no further difference.
 pub fn Sheet.differs_only_in_names(self, other: Sheet) -> Bool {
   @size() == other.size() and List.filled_by(@size(), at => at).all(at => {
     ours = @departments[at]
@@ -138,7 +139,7 @@ pub fn Sheet.differs_only_in_names(self, other: Sheet) -> Bool {
       and ours.cost == theirs.cost
       and ours.unit == theirs.unit
       and ours.usage == theirs.usage
-      and ours.account == theirs.account
+      and ours.account == other.account_among(@departments, at)
   })
 }
 
@@ -187,7 +188,6 @@ pub fn Sheet.teams_with_usage(self) -> List<Int> {
 // Each edit has a department's name as it was, and its row as it's been typed. They're all made or
 // all refused.
 pub fn Sheet.with_edits(self, edits: [(Text, Department)]) -> Sheet fails Refusal {
-  claim if succeeds { result.accounts() == @accounts() }
   claim if succeeds { result.size() == @size() }
 
   // A name that was in the sheet has the code that it had, whichever row it's in now.
@@ -217,7 +217,18 @@ pub fn Sheet.with_edits(self, edits: [(Text, Department)]) -> Sheet fails Refusa
     departments[at] = @departments[at].edited_to(typed)
   }
 
+  accounts = List.filled_by(@size(), at => @account_among(departments, at))
+  for at, edit department in departments { department.account = accounts[at] }
+
   Sheet(@title, departments)
+}
+
+// The code that belongs in a row, once this sheet's rows have been edited to these.
+fn Sheet.account_among(self, edited: [Department], at: Int) -> Text {
+  if @position_of(edited[at].name) is some(was) { return @departments[was].account }
+  old_name = unicode.name_key(@name_of(at))
+  has_moved = edited.any(it => unicode.name_key(it.name) == old_name)
+  if has_moved { "" } else { @departments[at].account }
 }
 
 pub fn Sheet.accounts(self) -> List<Text> { @departments.map(department => department.account) }
