@@ -1,6 +1,8 @@
 // The arrows and Tab, as they end an entry and move the cursor.
+import random
 import test_tabs { css, open_tab }
-import ./steps { cell, has_cursor, names, press_keys, rows }
+import ./rules/helpers { office_of }
+import ./steps { cell, has_cursor, names, open_sheet, press_keys, rows, shown_cells }
 
 with test_tabs
 
@@ -47,4 +49,53 @@ test "the arrows choose in the list of kinds, though it was opened by typing" {
   tab.click(cell("sheet", 3, 1))
   press_keys(tab, "R up")
   expect tab.value(css("#sheet select")) == "support" and has_cursor(tab, "sheet", 3, 1)
+}
+
+// Where a key leads in a spreadsheet whose last cell is `last`.
+fn after_key(key: Str, from: (Int, Int), last: (Int, Int)) -> (Int, Int) {
+  (row, column) = from
+  match key {
+    "up" | "shift+up" => (max(row - 1, 0), column)
+    "down" | "enter" => (min(row + 1, last.0), column)
+    "left" => (row, max(column - 1, 0))
+    else => (row, min(column + 1, last.1))
+  }
+}
+
+test "whatever keys lead from cell to cell, each figure goes to its own cell and no other" {
+  set_time_limit(5m)
+  (panel, seed) = each(("sheet", u64(1)), ("schedule", u64(2)))
+  var dice = random.new(seed)
+  tab = open_tab("/")
+  open_sheet(tab, office_of(2, 1))
+  var wanted = shown_cells(tab, "#{panel}"), at = (0, 0)
+  last = (wanted.size - 1, wanted[0].size - 1)
+  for figure in 10..60 {
+    // Now and then it starts again at an edge, or in the column of codes.
+    if figure % 5 == 0 {
+      at = (dice.below(last.0 + 1), [0, 1, last.1][figure % 3])
+      tab.click(cell(panel, at.0, at.1))
+    }
+
+    (row, column) = at
+    takes_figure = if panel == "sheet" {
+      column is 0 | 2 or (column > 2 and row < 2)
+    } else {
+      column == 1 and row < 3
+    }
+
+    var keys: List<Text> = ["up", "down", "left", "right"]
+    if takes_figure and dice.below(4) > 0 {
+      press_keys(tab, "{figure / 10} {figure % 10}")
+      wanted[row][column] = if column == 2 { "${figure}.00" } else { "{figure}" }
+      keys += ["enter", "shift+up"]
+    }
+
+    key = keys[dice.below(keys.size)]
+    tab.press(key)
+    at = after_key(key, at, last)
+    expect has_cursor(tab, panel, at.0, at.1) and tab.count(css("#{panel} input")) == 0
+  }
+
+  expect shown_cells(tab, "#{panel}") == wanted
 }

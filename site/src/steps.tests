@@ -124,4 +124,11 @@ pub fn rows(tab: BrowserTab, selector: Str) -> List<Text> {
   found
 }
 
+// What a grid shows, without its badges, or each figure's share of its row.
+pub fn shown_cells(tab: BrowserTab, selector: Str) -> List<List<Text>> {
+  rows(tab, selector).map(row => row.split_text(" | ").list().map(cell => {
+    (cell.cut_text("% ").1 else cell).replace(" stuck", "").replace(" idle", "")
+  }))
+}
+
 pub fn names(tab: BrowserTab) -> List<Text> { tab.texts(css("#sheet td .department")) }

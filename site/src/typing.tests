@@ -1,6 +1,6 @@
 import random
 import test_tabs { BrowserTab, css, open_blank_tab, open_tab }
-import ./steps { enter, go_to, names, paste, rows }
+import ./steps { enter, go_to, names, paste, rows, shown_cells }
 
 with test_tabs
 
@@ -97,18 +97,11 @@ test "a block of usage that runs into a team's row is refused whole" {
   expect tab.is_visible("Books is a revenue team, so its row takes no unit or usage.")
 }
 
-// What the grid shows, without its badges, or each figure's share of its row.
-fn cells(tab: BrowserTab) -> List<List<Text>> {
-  rows(tab, "#sheet").map(row => row.split_text(" | ").list().map(cell => {
-    (cell.cut_text("% ").1 else cell).replace(" stuck", "").replace(" idle", "")
-  }))
-}
-
 test "any paste shows in full, or else it has usage for a team and changes nothing" {
   set_time_limit(120s)
   var dice = random.new(u64(each(0..16)))
   tab = open_tab("/")
-  before = cells(tab)
+  before = shown_cells(tab, "#sheet")
   (top, left) = (dice.below(6), [0, 1, dice.below(10)][dice.below(3)])
   (bottom, right) = (top + dice.below(6 - top), left + dice.below(10 - left))
 
@@ -132,7 +125,7 @@ test "any paste shows in full, or else it has usage for a team and changes nothi
 
   paste(tab, top, left, block)
   fits = after.all(row => row[1] == "Support" or row[3..].all(cell => cell.is_empty()))
-  expect cells(tab) == if fits { after } else { before }
+  expect shown_cells(tab, "#sheet") == if fits { after } else { before }
   expect tab.screen().contains("its row takes no unit or usage") == not fits
 }
 
