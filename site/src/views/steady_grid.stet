@@ -4,6 +4,7 @@ import fields { Fields }
 import extra/data_table
 import extra/data_table/grid
 import ../state
+import ./grid_keys { spreadsheet_keys }
 import ./grid_pointer { steady_pointer }
 import ./unsaved { AskBeforeLeaving }
 
@@ -17,7 +18,13 @@ pub view SteadyGrid<T: Fields + Owned + Copy>(
   cell: view(T, Text),
   ...div,
 ) {
+  live keys = spreadsheet_keys(table, cursor)
   live pointer = steady_pointer(table, cursor)
+
+  fn listen(box: HTMLElement) {
+    @keys.listen(element_of(cursor.id) else panic("a grid is drawn with its box"))
+    @pointer.listen(box)
+  }
 
   // An entry that's still open was typed for the sheet as it was, whose columns may have moved.
   task drop_stale_entry {
@@ -55,7 +62,7 @@ pub view SteadyGrid<T: Fields + Owned + Copy>(
     }
   }
 
-  <grid.Grid table={table} cursor={cursor} label={label} empty={empty} cell={cell} on.mount={@pointer.listen(element)} .../>
+  <grid.Grid table={table} cursor={cursor} label={label} empty={empty} cell={cell} on.mount={listen(element)} .../>
   <AskBeforeLeaving when={cursor.editing is not none}/>
 }
 
