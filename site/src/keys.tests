@@ -51,6 +51,29 @@ test "the arrows choose in the list of kinds, though it was opened by typing" {
   expect tab.value(css("#sheet select")) == "support" and has_cursor(tab, "sheet", 3, 1)
 }
 
+test "Shift+Tab goes back to correct a figure, and Tab skips a cell" {
+  set_time_limit(120s)
+  tab = open_tab("/")
+  tab.click(cell("sheet", 0, 7))
+  press_keys(tab, "1 0 0 tab shift+tab 2 0 0 enter")
+  expect names(tab).size == 6
+  expect shown_cells(tab, "#sheet")[0][7..] == ["200", "800", "100"]
+
+  tab.click(cell("sheet", 1, 4))
+  press_keys(tab, "1 1 tab tab 3 3 enter")
+  expect shown_cells(tab, "#sheet")[1][4..7] == ["11", "", "33"]
+}
+
+test "Tab goes on from a row's end to the next row, and leaves the grid from its last cell" {
+  tab = open_tab("/")
+  tab.click(cell("sheet", 0, 9))
+  tab.press("tab")
+  expect has_cursor(tab, "sheet", 1, 0)
+  tab.click(cell("sheet", 5, 9))
+  tab.press("tab")
+  expect tab.count(css("#results :focus")) == 1
+}
+
 // Where a key leads in a spreadsheet whose last cell is `last`.
 fn after_key(key: Str, from: (Int, Int), last: (Int, Int)) -> (Int, Int) {
   (row, column) = from
