@@ -1,7 +1,7 @@
 // The arrows and Tab, as they end an entry and move the cursor.
 import random
 import test_tabs { css, open_tab }
-import ./rules/helpers { office_of }
+import ./rules/helpers { office_of, sheet_of, support, team }
 import ./steps { cell, has_cursor, names, open_sheet, press_keys, rows, shown_cells }
 
 with test_tabs
@@ -81,7 +81,9 @@ fn after_key(key: Str, from: (Int, Int), last: (Int, Int)) -> (Int, Int) {
     "up" | "shift+up" => (max(row - 1, 0), column)
     "down" | "enter" => (min(row + 1, last.0), column)
     "left" => (row, max(column - 1, 0))
-    else => (row, min(column + 1, last.1))
+    "right" => (row, min(column + 1, last.1))
+    "tab" => if column < last.1 { (row, column + 1) } else { (row + 1, 0) }
+    else => if column > 0 { (row, column - 1) } else { (row - 1, last.1) }
   }
 }
 
@@ -108,6 +110,8 @@ test "whatever keys lead from cell to cell, each figure goes to its own cell and
     }
 
     var keys: List<Text> = ["up", "down", "left", "right"]
+    if at != last { keys.push("tab") }
+    if at != (0, 0) { keys.push("shift+tab") }
     if takes_figure and dice.below(4) > 0 {
       press_keys(tab, "{figure / 10} {figure % 10}")
       wanted[row][column] = if column == 2 { "${figure}.00" } else { "{figure}" }
@@ -121,4 +125,35 @@ test "whatever keys lead from cell to cell, each figure goes to its own cell and
   }
 
   expect shown_cells(tab, "#{panel}") == wanted
+}
+
+test "Tab and Shift+Tab visit every cell in turn, and only then leave the grid" {
+  set_time_limit(120s)
+  (panel, key) = (each("sheet", "schedule"), each("tab", "shift+tab"))
+  tab = open_tab("/")
+  open_sheet(tab, office_of(1, 1))
+  shown = shown_cells(tab, "#{panel}")
+  width = shown[0].size
+  var order = List.filled_by(shown.size * width, at => (at / width, at % width))
+  if key == "shift+tab" { order.reverse() }
+  tab.click(cell(panel, order[0].0, order[0].1))
+  for (row, column) in order {
+    expect has_cursor(tab, panel, row, column)
+    tab.press(key)
+  }
+
+  expect tab.count(css("#{panel} [role=grid]:focus-within")) == 0
+}
+
+test "an entry in the first or the last cell is kept as Tab leaves, and a bad one holds it back" {
+  set_time_limit(120s)
+  (row, column, bad, key, next) =
+    each((0, 0, "space", "shift+tab", "#sheet button"), (1, 5, "x", "tab", "#results *"))
+  tab = open_tab("/")
+  open_sheet(tab, sheet_of([team("Shop"), support("Power", 1, [1])]))
+  tab.click(cell("sheet", row, column))
+  press_keys(tab, "{bad} {key}")
+  expect has_cursor(tab, "sheet", row, column) and tab.count(css("#sheet input")) == 1
+  press_keys(tab, "escape 7 {key}")
+  expect shown_cells(tab, "#sheet")[row][column] == "7" and tab.count(css("{next}:focus")) == 1
 }
