@@ -20,7 +20,7 @@ pub helper spreadsheet_keys<T: Fields + Owned + Copy>(
 
   // The listener that captures hears a key before the grid does, and the other hears it afterward.
   pub fn listen(element: HTMLElement) {
-    element.on_keydown(event => press_arrow(event), capture: true)
+    element.on_keydown(event => press(event), capture: true)
     element.on_keydown(event => note_typing(event))
   }
 
@@ -32,9 +32,27 @@ pub helper spreadsheet_keys<T: Fields + Owned + Copy>(
     }
   }
 
-  fn press_arrow(event: KeyboardEvent) {
-    if not @is_typed or not event.key.starts_with("Arrow") { return }
+  fn press(event: KeyboardEvent) {
     from = copy cursor.cell else return
+    if event.key == "Tab" and not (event.ctrl_key or event.alt_key or event.meta_key) {
+      press_tab(event, from)
+    } else if event.key.starts_with("Arrow") and @is_typed {
+      press_arrow(event, from)
+    }
+  }
+
+  // With no cell to go to, the browser moves the focus on as usual.
+  fn press_tab(event: KeyboardEvent, from: Cell) {
+    event.stop_propagation()
+    if cursor.editing is not none and not cursor.keep() {
+      event.prevent_default()
+    } else if next_cell(from, last_cell(), is_backward: event.shift_key) is some(next) {
+      event.prevent_default()
+      cursor.go_to(next)
+    }
+  }
+
+  fn press_arrow(event: KeyboardEvent, from: Cell) {
     move = move_for(event.key, is_jump: false, is_right_to_left: false) else return
     event.prevent_default()
     event.stop_propagation()
@@ -44,4 +62,12 @@ pub helper spreadsheet_keys<T: Fields + Owned + Copy>(
   fn last_cell() -> Cell {
     Cell { line: cursor.lines.size - 1, column: table.visible_columns.size - 1 }
   }
+}
+
+// The cells are in the order of reading, so there's none before the first or after the last.
+fn next_cell(from: Cell, last: Cell, is_backward: Bool) -> Cell? {
+  width = last.column + 1
+  at = from.line * width + from.column + if is_backward { -1 } else { 1 }
+  if at < 0 or at / width > last.line { return none }
+  Cell { line: at / width, column: at % width }
 }
