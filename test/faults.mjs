@@ -1,6 +1,7 @@
 // What must never be wrong with a printout.
 import { withPrinter } from './chromium.mjs'
 import { readPages } from './pdf.mjs'
+import { csvOf } from './sheets.mjs'
 
 const papers = { Letter: [8.5, 11], A4: [8.27, 11.69] }
 
@@ -22,19 +23,6 @@ const textOf = letters => letters.map(it => it.isHidden ? '\0' : it.letter).join
 function lastLine(letters) {
   const lowest = letters.reduce((least, it) => Math.min(least, it.box[1]), Infinity)
   return textOf(letters.filter(it => it.box[1] < lowest + 3))
-}
-
-// Every department has the same cost, and each support department serves all the others alike.
-export function office(supports, teams) {
-  const names = Array.from({ length: supports + teams }, (_, at) => `No. ${String(at + 1).padStart(2, '0')}`)
-  return { title: `${supports} support departments and ${teams} teams`, names, supports, cost: () => 100_000, usage: () => 1000 }
-}
-
-function csvOf({ names, supports, cost, usage }) {
-  const rows = names.map((name, at) => at < supports
-    ? [name, 'Support', cost(at), 'hours', ...names.map((_, user) => user === at ? '' : usage(at, user))]
-    : [name, 'Revenue', cost(at)])
-  return [['Department', 'Kind', 'Own cost', 'Unit', ...names], ...rows].map(row => row.join(',')).join('\n')
 }
 
 function* faultsOf(sheet, pages, texts) {

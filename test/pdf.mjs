@@ -56,7 +56,7 @@ function lettersOn(page, objects) {
   }
 
   const content = objects.stream(page.match(/\/Contents (\d+)/)[1]).replace(/<<.*?>>/gs, ' ')
-  for (const token of content.match(/\S+/g)) {
+  for (const token of content.match(/\S+/g) ?? []) {
     if (!/^[A-Za-z]/.test(token)) { operands.push(token); continue }
     const numbers = operands.map(Number)
     switch (token) {
@@ -90,8 +90,8 @@ export function readPages(pdf) {
   const found = pdf.toString('latin1').matchAll(/(\d+) 0 obj\n(.*?)\nendobj/gs)
   const objects = new Map([...found].map(([, number, body]) => [number, body]))
   objects.stream = number => {
-    const packed = objects.get(number).match(/stream\n(.*)\nendstream/s)[1]
-    return zlib.inflateSync(Buffer.from(packed, 'latin1')).toString('latin1')
+    const [, head, bytes] = objects.get(number).match(/(.*?)stream\n(.*)\nendstream/s)
+    return head.includes('/FlateDecode') ? zlib.inflateSync(Buffer.from(bytes, 'latin1')).toString('latin1') : bytes
   }
 
   return [...objects.values()].filter(it => /^<<\/Type \/Page\b/.test(it)).map(it => lettersOn(it, objects))
