@@ -120,7 +120,19 @@ html, body { background: light-dark(#f5f3ee, #121211); }
 @media print {
   html, body { background: none; }
   .page { padding: 0; print-color-adjust: exact; }
-  .panel { break-inside: avoid; }
+
+  /* A grid's row doesn't grow with a panel that runs over the page, so the next would cover it. */
+  .page > main, .outcome, .side-by-side { display: block; }
+  .outcome .panel { margin-block-start: 1rem; }
+
+  /* Each page leaves room for a long panel's bottom edge, or that might get a page to itself. */
+  .panel { break-inside: avoid; box-decoration-break: clone; }
+  .panel > header, .panel thead { break-inside: avoid; break-after: avoid; }
+  .note { break-before: avoid; }
+
+  /* A first row that's too tall for the page has to break, or it would leave its heading behind. */
+  .panel tr { break-inside: auto; }
+  .panel tr + tr { break-inside: avoid; }
   .tools { display: none; }
 
   /* If a long name or unit ran off the paper, the browser would shrink every page. */

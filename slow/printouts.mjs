@@ -10,4 +10,5 @@ const upTo = last => Array.from({ length: last }, (_, at) => at + 1)
 await checkPrintouts([
   ...upTo(35).flatMap(count => [office(1, count), office(count, 1), office(count, 36 - count)]),
   ...upTo(60).map(drawn),
+  office(30, 6, ' of the'.repeat(20)),
 ])

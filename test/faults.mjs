@@ -34,7 +34,9 @@ function* faultsOf(sheet, pages, texts) {
     if (headingEnds.some(end => lastLine(letters).endsWith(squeezed(end)))) yield `${page} ends with a heading`
   }
 
-  const printed = pages.map(textOf).join(''), wanted = Map.groupBy(texts.map(squeezed), text => text)
+  // An equation that's taller than a page has the table's headings in the middle of it.
+  const pieces = texts.flatMap(text => text.length > 1000 ? text.match(/\S{1,20}/g) : [text])
+  const printed = pages.map(textOf).join(''), wanted = Map.groupBy(pieces.map(squeezed), text => text)
   const missing = [...wanted].filter(([text, all]) => text && printed.split(text).length - 1 < all.length)
   if (missing.length > 0) yield `${missing.length} texts can't be read, such as "${missing[0][0].slice(0, 60)}"`
 

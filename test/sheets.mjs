@@ -3,10 +3,10 @@
 const numbered = at => `No. ${String(at + 1).padStart(2, '0')}`
 
 // Every department has the same cost, and each support department serves all the others alike.
-export function office(supports, teams) {
+export function office(supports, teams, nameEnding = '') {
   return {
     title: `${supports} support departments and ${teams} teams`,
-    names: Array.from({ length: supports + teams }, (_, at) => numbered(at)),
+    names: Array.from({ length: supports + teams }, (_, at) => numbered(at) + nameEnding),
     supports,
     cost: () => 100_000,
     usage: () => 1000,

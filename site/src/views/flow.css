@@ -22,6 +22,28 @@
 .ribbon:hover { opacity: 0.5; }
 .ribbon.selected { opacity: 0.75; }
 
+.one-line { display: none; font-size: 7px; font-weight: 600; fill: var(--foreground); }
+.one-line tspan { font-weight: normal; fill: var(--muted-foreground); }
+
+/* The picture has to fit on one page, under its heading. */
 @media print {
   .hint { display: none; }
+  .picture { overflow: visible; }
+
+  .picture svg {
+    aspect-ratio: var(--shape);
+    min-width: 0;
+    max-width: min(46rem, (100vh - 9rem) * var(--shape));
+  }
+
+  /* A long label runs on past its box, over a support department's bar or into the room at the right. */
+  .picture .squashed { max-width: min(52rem, (100vh - 9rem) * var(--shape)); margin-inline: 0; }
+  .squashed .source .bar { opacity: 0.3; }
+
+  /* The labels and the arrows' heads are stretched, so that they aren't squashed with the rest. */
+  .squashed :is(.one-line, .head) { transform-box: fill-box; scale: 1 var(--stretch); }
+  .squashed .head { transform-origin: right; scale: 1 calc(var(--stretch) / 2); }
+  .squashed .shaft { vector-effect: non-scaling-stroke; }
+  .squashed text { display: none; }
+  .squashed .one-line { display: block; transform-origin: left; dominant-baseline: central; }
 }

@@ -16,6 +16,11 @@ const width = 570.0
 const bar_width = 6.0
 const arrow_length = 8.0
 
+// On paper, a picture that's taller than this would be too small to read if it were shrunk to fit.
+// So it's squashed instead, and each label goes on one line.
+const tallest_on_paper = 640.0
+const squashed_height = 390.0
+
 pub view Flow(
   sheet: Sheet,
   allocation: Allocation,
@@ -25,6 +30,8 @@ pub view Flow(
   on.pick: Text,
 ) {
   live layout = lay_out(sheet, allocation, picked: picked)
+  live is_squashed = @layout.height > tallest_on_paper
+  live paper_height = if @is_squashed { squashed_height } else { @layout.height }
 
   <section class="panel" id="flow" aria-labelledby="flow-heading">
     <header>
@@ -39,6 +46,10 @@ pub view Flow(
     <div class="picture">
       <svg
         viewBox="0 0 {width} {@layout.height}"
+        preserveAspectRatio="none"
+        class.squashed={@is_squashed}
+        style.--shape="{width / @paper_height}"
+        style.--stretch="{@layout.height / @paper_height}"
         role="group"
         aria-label="The flow of support costs to the teams. The tables above have its figures."
       >
@@ -107,6 +118,10 @@ view Bar(node: Node, left: F64) {
 view Label(name: Str, node: Node, left: F64) {
   <text class="name" data-tip={name} x={left} y={node.middle() - 3.0}>{shortened(name)}</text>
   <text class="amount" x={left} y={node.middle() + 12.0}>{money(node.cents)}</text>
+  <text class="one-line" x={left} y={node.middle()}>
+    {shortened(name)}
+    <tspan dx="4">{money(node.cents)}</tspan>
+  </text>
 }
 
 fn shortened(name: Str) -> Text {

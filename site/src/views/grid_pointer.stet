@@ -18,7 +18,8 @@ pub helper steady_pointer<T: Fields + Owned + Copy>(
 ) {
   var press: Press? = none
 
-  // `box` is the element that scrolls. A listener that captures hears an event before the grid does.
+  // `box` is the element that scrolls. A listener that captures hears an event before the grid
+  // does.
   pub fn listen(box: HTMLElement) {
     box.on_mousedown(event => @press = press_in(box, event), capture: true)
     box.on_mousedown(_ => scroll_back(box))

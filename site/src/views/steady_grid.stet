@@ -57,12 +57,18 @@ pub view SteadyGrid<T: Fields + Owned + Copy>(
     restart on cursor.editing is none
 
     element = element_of(cursor.id) else return
-    if cursor.editing is none and has_focus(element) {
-      element.focus(prevent_scroll: true)
-    }
+    if cursor.editing is none and has_focus(element) { element.focus(prevent_scroll: true) }
   }
 
-  <grid.Grid table={table} cursor={cursor} label={label} empty={empty} cell={cell} on.mount={listen(element)} .../>
+  <grid.Grid
+    table={table}
+    cursor={cursor}
+    label={label}
+    empty={empty}
+    cell={cell}
+    on.mount={listen(element)}
+    ...
+  />
   <AskBeforeLeaving when={cursor.editing is not none}/>
 }
 
