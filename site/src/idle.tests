@@ -88,6 +88,10 @@ test "an idle department isn't listed with a closed circle, which blocks even at
     expect marks(tab) == ["Legal stuck", "Compliance stuck", "Support 4 idle"]
     expect tab.texts(css("#blocked li")) == ["Legal and Compliance serve only one another."]
     expect tab.count(css("#charged-idle")) == 0
+    expect tab.has_text(
+      css("#way-out"),
+      "Give Legal and Compliance a way out. In a row that's marked",
+    )
   }
 }
 
@@ -102,6 +106,8 @@ test "an idle department that's charged for a service is stuck, and the page say
     "Snow clearing would be idle, but can't pass on the charge for what it used. "
       + "If it used nothing, clear its column.",
   ]
+  expect tab.texts(css("#way-out"))
+    == ["Give Snow clearing a way out. In its row, type what a revenue team used."]
 
   enter(tab, 1, 4, "")
   expect marks(tab) == ["Snow clearing idle", "Support 4 idle"]

@@ -140,6 +140,12 @@ pub fn describe(sheet: Sheet, dead_end: DeadEnd) -> Text {
   }
 }
 
+pub fn way_out(sheet: Sheet, dead_ends: [DeadEnd]) -> Text {
+  stuck = dead_ends.flat_map(dead_end => dead_end.departments())
+  row = if stuck.size == 1 { "its row" } else { "a row that's marked as stuck" }
+  "Give {list_names(sheet, stuck)} a way out. In {row}, type what a revenue team used."
+}
+
 pub fn idle_note(sheet: Sheet, idle: [Int]) -> Text? {
   if idle.is_empty() { return none }
   verb = if idle.size == 1 { "is" } else { "are" }

@@ -88,7 +88,7 @@ pub view Blocked(sheet: Sheet, dead_ends: [DeadEnd], idle: [Int]) {
     if sheet.positions_of(:revenue).is_empty() {
       <p>"Add a revenue team, and type what it used."</p>
     } else {
-      <p>"Give them a way out. In a row that's marked as stuck, type what a revenue team used."</p>
+      <p id="way-out">{report.way_out(sheet, dead_ends)}</p>
     }
   </section>
 }
