@@ -123,6 +123,7 @@ html, body { background: light-dark(#f5f3ee, #121211); }
 
   /* A grid's row doesn't grow with a panel that runs over the page, so the next would cover it. */
   .page > main, .outcome, .side-by-side { display: block; }
+  .page .alert { margin-block-end: 1rem; }
   .outcome .panel { margin-block-start: 1rem; }
 
   /* Each page leaves room for a long panel's bottom edge, or that might get a page to itself. */
