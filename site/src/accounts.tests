@@ -2,25 +2,11 @@ import test_tabs { BrowserTab, css, open_blank_tab, open_tab }
 import extra/data_table/clipboard_text
 import ./rules/helpers { mill }
 import ./steps {
-  begin_code, enter, enter_code, exported, go_to, go_to_code, open_file, open_july, open_sheet,
-  paste, pick, rows, schedule_grid,
+  begin_typing, codes, enter, exported, go_to, grid, open_file, open_july, open_sheet, paste, pick,
+  rename_unheard, rows,
 }
 
 with test_tabs
-
-// Each department that has a code, with its code.
-fn codes(tab: BrowserTab) -> List<Text> {
-  tab.texts(css("#schedule td:nth-child(-n + 2)"))
-    .chunks(2)
-    .list()
-    .filter(it => not it[1].is_empty())
-    .map(it => it.join(" "))
-}
-
-fn paste_codes(tab: BrowserTab, row: Int, text: Str) {
-  go_to_code(tab, row)
-  tab.paste(css(schedule_grid), text)
-}
 
 const mill_codes: List<Text> = ["Power 0410", "Repairs 0420", "Mill 5100-01", "Shop 5200-01"]
 
@@ -28,8 +14,8 @@ test "codes are typed, pasted and cleared, keep their zeros, and may be shared" 
   set_time_limit(120s)
   tab = open_tab("/")
   before = rows(tab, "#sheet")
-  enter_code(tab, 0, " 007 ")
-  paste_codes(tab, 2, "1.50\r\n\r\n007\r\n1e3\r\n")
+  enter(tab, 0, 1, " 007 ", panel: "#schedule")
+  paste(tab, 2, 1, "1.50\r\n\r\n007\r\n1e3\r\n", panel: "#schedule")
   all: List<Text> = [
     "Computer support 007",
     "Building staff 1.50",
@@ -38,7 +24,7 @@ test "codes are typed, pasted and cleared, keep their zeros, and may be shared" 
   ]
   expect codes(tab) == all and rows(tab, "#sheet") == before
 
-  go_to_code(tab, 0)
+  go_to(tab, 0, 1, panel: "#schedule")
   tab.press("delete")
   expect codes(tab) == all[1..]
   tab.press("ctrl+z")
@@ -51,7 +37,7 @@ test "a paste that runs into the totals is refused whole, unless it has nothing 
   set_time_limit(120s)
   (last, is_kept) = each(("3", false), (" ", true))
   tab = open_tab("/")
-  paste_codes(tab, 4, "1\n2\n{last}")
+  paste(tab, 4, 1, "1\n2\n{last}", panel: "#schedule")
   expect codes(tab) == if is_kept { ["Magazines 1", "Packaging 2"] } else { [] }
   expect tab.is_visible("The row of totals takes no code.") == not is_kept
   expect tab.has_text(css("#schedule"), "Changed") == is_kept
@@ -62,14 +48,14 @@ test "the schedule's names and amounts can be copied, and can't be changed" {
   tab = open_tab("/")
   open_sheet(tab, mill())
   before = rows(tab, "#schedule")
-  tab.press_in(css(schedule_grid), "shift+end")
+  tab.press_in(grid("#schedule"), "shift+end")
   tab.press("ctrl+c")
   expect clipboard_text.read(tab.copied() else "").map(row => row.join(" | ")) == before[..1]
-  go_to_code(tab, 0)
+  go_to(tab, 0, 1, panel: "#schedule")
   tab.press(each("left", "right"))
   for key in ["enter", "delete"] { tab.press(key) }
 
-  tab.paste(css(schedule_grid), "5")
+  tab.paste(grid("#schedule"), "5")
   expect tab.count(css("#schedule input")) == 0 and rows(tab, "#schedule") == before
 }
 
@@ -142,7 +128,7 @@ test "a new name that's typed or pasted over one that goes takes its code" {
 
 test "one code makes an example someone's own" {
   tab = open_tab("/")
-  enter_code(tab, 3, "5100")
+  enter(tab, 3, 1, "5100", panel: "#schedule")
   pick(tab, "New", "Blank sheet")
   tab.click("Cancel")
   expect codes(tab) == ["Books 5100"]
@@ -151,9 +137,9 @@ test "one code makes an example someone's own" {
 test "two tabs share their codes, and an entry that's open doesn't go to another department" {
   set_time_limit(120s)
   (first, second) = (open_tab("/"), open_tab("/"))
-  enter_code(first, 0, "1")
-  enter_code(second, 5, "6")
-  begin_code(first, 3, "4")
+  enter(first, 0, 1, "1", panel: "#schedule")
+  enter(second, 5, 1, "6", panel: "#schedule")
+  begin_typing(first, 3, 1, "4", panel: "#schedule")
   go_to(second, 3, 0)
   second.click("Remove row")
   expect first.count(css("#schedule input")) == 0
@@ -162,10 +148,9 @@ test "two tabs share their codes, and an entry that's open doesn't go to another
 
 test "a code isn't saved over a change that this tab hasn't heard of" {
   tab = open_tab("/")
-  enter_code(tab, 0, "1")
-  newer = (tab.stored(:unsent, "sheet") else panic("nothing is saved")).replace("Books", "Novels")
-  tab.store(:unsent, "sheet", newer, is_heard: false)
-  enter_code(tab, 3, "4")
+  enter(tab, 0, 1, "1", panel: "#schedule")
+  newer = rename_unheard(tab)
+  enter(tab, 3, 1, "4", panel: "#schedule")
   expect tab.stored(:unsent, "sheet") == newer and codes(tab) == ["Computer support 1"]
   expect tab.is_visible("Another tab has changed the sheet. Check it, and then try again.")
 }
@@ -173,7 +158,7 @@ test "a code isn't saved over a change that this tab hasn't heard of" {
 test "the browser asks before the page goes with a code half typed" {
   is_finished = each(false, true)
   tab = open_tab("/")
-  begin_code(tab, 0, "04")
+  begin_typing(tab, 0, 1, "04", panel: "#schedule")
   if is_finished { tab.press("enter") }
   tab.reload()
   expect tab.browser_messages().has("Leave site?") == not is_finished

@@ -1,6 +1,6 @@
 import test_tabs { BrowserTab, css, open_tab, wait }
 import ./rules/helpers { random_sheet }
-import ./steps { enter, names, open_file, open_sheet, paste, pick, rows }
+import ./steps { enter, final_charges, names, open_file, open_sheet, paste, pick, rows }
 
 with test_tabs
 
@@ -94,8 +94,6 @@ fn open_with_books(tab: BrowserTab, row: Str) {
   top = "Department,Kind,Own cost,Unit,IT,Books,Maps\nIT,Support,1000,hours,,1,3"
   open_file(tab, "a.csv", "{top}\n{row}\nMaps,Revenue,245000\n")
 }
-
-fn final_charges(tab: BrowserTab) -> List<Text> { tab.texts(css("#results td:nth-child(2)")) }
 
 fn warnings(tab: BrowserTab) -> List<Text> { tab.texts(css("#uncharged p")) }
 

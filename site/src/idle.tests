@@ -1,6 +1,6 @@
 import test_tabs { BrowserTab, css, open_tab, role }
 import ./rules/helpers { sheet_of, support, team }
-import ./steps { enter, enter_code, exported, open_july, open_sheet, paste, pick, rows }
+import ./steps { enter, exported, final_charges, open_july, open_sheet, paste, pick, rows }
 
 with test_tabs
 
@@ -9,13 +9,9 @@ fn marks(tab: BrowserTab) -> List<Text> { tab.texts(css("#sheet .name:has(.badge
 
 fn note(tab: BrowserTab) -> List<Text> { tab.texts(css("#results #idle")) }
 
-fn final_charges(tab: BrowserTab) -> List<Text> {
-  tab.texts(css("#results tr:not(:has(.total)) td:nth-child(2)"))
-}
-
 test "a new support row is idle, and changes nothing until it costs a cent" {
   set_time_limit(120s)
-  charges: List<Text> = ["$429,103.22", "$383,677.02", "$356,219.76"]
+  charges: List<Text> = ["$429,103.22", "$383,677.02", "$356,219.76", "$1,169,000.00"]
   tab = open_tab("/")
   journal = exported(tab, "Journal as CSV")
   tab.click("Add support")
@@ -53,7 +49,7 @@ test "an idle department has no rate or entry, but keeps its columns and takes a
   expect not journal.any(line => line.contains("Snow"))
   expect not tab.screen().contains("no account code")
 
-  enter_code(tab, 0, "0430")
+  enter(tab, 0, 1, "0430", panel: "#schedule")
   tab.reload()
   expect exported(tab, "Schedule as CSV")[..3] == [
     "Department,Account,Own cost,From Snow clearing,From Power,From Repairs,Passed on,Ends with",
@@ -65,11 +61,11 @@ test "an idle department has no rate or entry, but keeps its columns and takes a
 test "a department stops being idle once it serves a team, even at no cost" {
   set_time_limit(120s)
   tab = open_july()
-  enter_code(tab, 0, "0430")
+  enter(tab, 0, 1, "0430", panel: "#schedule")
   enter(tab, 0, 2, "$600")
   paste(tab, 0, 7, "1\t2")
   expect marks(tab).is_empty() and note(tab).is_empty()
-  expect final_charges(tab) == ["$27,700.00", "$15,900.00"]
+  expect final_charges(tab) == ["$27,700.00", "$15,900.00", "$43,600.00"]
   expect tab.texts(css("#working .rate"))[0] == "$200.0000"
   expect exported(tab, "Journal as CSV")[1] == "1,0430,Snow clearing,,600.00,Charged to users"
 
@@ -111,7 +107,7 @@ test "an idle department that's charged for a service is stuck, and the page say
 
   enter(tab, 1, 4, "")
   expect marks(tab) == ["Snow clearing idle", "Support 4 idle"]
-  expect final_charges(tab) == ["$27,500.00", "$15,500.00"]
+  expect final_charges(tab) == ["$27,500.00", "$15,500.00", "$43,000.00"]
 }
 
 test "a blank sheet marks nothing, and its spare support row is idle once there's usage" {

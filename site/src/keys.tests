@@ -2,32 +2,32 @@
 import random
 import test_tabs { css, open_tab }
 import ./rules/helpers { office_of, sheet_of, support, team }
-import ./steps { cell, has_cursor, names, open_sheet, press_keys, rows, shown_cells }
+import ./steps { cell, codes, column, has_cursor, names, open_sheet, press_keys, rows, shown_cells }
 
 with test_tabs
 
 test "an arrow keeps a figure or a code that was begun by typing, and moves on" {
   set_time_limit(120s)
   tab = open_tab("/")
-  tab.click(cell("sheet", 0, 2))
+  tab.click(cell("#sheet", 0, 2))
   press_keys(tab, "1 0 0 down 2 0 0 enter")
-  expect tab.texts(css("#sheet td:nth-child(3)"))[..2] == ["$100.00", "$200.00"]
+  expect column(tab, "#sheet", 2)[..2] == ["$100.00", "$200.00"]
 
-  tab.click(cell("sheet", 0, 7))
+  tab.click(cell("#sheet", 0, 7))
   press_keys(tab, "7 right 8 enter")
   expect rows(tab, "#sheet")[0].ends_with("0.8% 7 | 0.9% 8 | 10.9% 100")
 
-  tab.click(cell("schedule", 0, 1))
+  tab.click(cell("#schedule", 0, 1))
   press_keys(tab, "0 4 1 0 down 0 4 2 0 enter")
-  expect tab.texts(css("#schedule td:nth-child(2)"))[..3] == ["0410", "0420", ""]
+  expect codes(tab) == ["Computer support 0410", "Personnel office 0420"]
 }
 
 test "an arrow refuses a bad entry, as Enter does" {
   tab = open_tab("/")
-  tab.click(cell("sheet", 0, 2))
+  tab.click(cell("#sheet", 0, 2))
   press_keys(tab, "a b c down")
   expect tab.has_text(css("#sheet"), "Own cost: must be an amount such as 1,250.50")
-  expect has_cursor(tab, "sheet", 0, 2) and tab.value(css("#sheet input")) == "abc"
+  expect has_cursor(tab, "#sheet", 0, 2) and tab.value(css("#sheet input")) == "abc"
   expect tab.is_disabled("Undo")
 }
 
@@ -37,39 +37,39 @@ test "the arrows move the caret in an entry that was opened in any other way" {
   tab = open_tab("/")
 
   // The entry before it was typed.
-  tab.click(cell("sheet", 2, 0))
+  tab.click(cell("#sheet", 2, 0))
   press_keys(tab, "Q enter")
-  if way == "a double click" { tab.double_click(cell("sheet", 3, 0)) } else { tab.press(way) }
+  if way == "a double click" { tab.double_click(cell("#sheet", 3, 0)) } else { tab.press(way) }
   press_keys(tab, "end left x enter")
   expect names(tab)[2..4] == ["Q", "Bookxs"]
 }
 
 test "the arrows choose in the list of kinds, though it was opened by typing" {
   tab = open_tab("/")
-  tab.click(cell("sheet", 3, 1))
+  tab.click(cell("#sheet", 3, 1))
   press_keys(tab, "R up")
-  expect tab.value(css("#sheet select")) == "support" and has_cursor(tab, "sheet", 3, 1)
+  expect tab.value(css("#sheet select")) == "support" and has_cursor(tab, "#sheet", 3, 1)
 }
 
 test "Shift+Tab goes back to correct a figure, and Tab skips a cell" {
   set_time_limit(120s)
   tab = open_tab("/")
-  tab.click(cell("sheet", 0, 7))
+  tab.click(cell("#sheet", 0, 7))
   press_keys(tab, "1 0 0 tab shift+tab 2 0 0 enter")
   expect names(tab).size == 6
   expect shown_cells(tab, "#sheet")[0][7..] == ["200", "800", "100"]
 
-  tab.click(cell("sheet", 1, 4))
+  tab.click(cell("#sheet", 1, 4))
   press_keys(tab, "1 1 tab tab 3 3 enter")
   expect shown_cells(tab, "#sheet")[1][4..7] == ["11", "", "33"]
 }
 
 test "Tab goes on from a row's end to the next row, and leaves the grid from its last cell" {
   tab = open_tab("/")
-  tab.click(cell("sheet", 0, 9))
+  tab.click(cell("#sheet", 0, 9))
   tab.press("tab")
-  expect has_cursor(tab, "sheet", 1, 0)
-  tab.click(cell("sheet", 5, 9))
+  expect has_cursor(tab, "#sheet", 1, 0)
+  tab.click(cell("#sheet", 5, 9))
   tab.press("tab")
   expect tab.count(css("#results :focus")) == 1
 }
@@ -89,11 +89,11 @@ fn after_key(key: Str, from: (Int, Int), last: (Int, Int)) -> (Int, Int) {
 
 test "whatever keys lead from cell to cell, each figure goes to its own cell and no other" {
   set_time_limit(5m)
-  (panel, seed) = each(("sheet", u64(1)), ("schedule", u64(2)))
+  (panel, seed) = each(("#sheet", u64(1)), ("#schedule", u64(2)))
   var dice = random.new(seed)
   tab = open_tab("/")
   open_sheet(tab, office_of(2, 1))
-  var wanted = shown_cells(tab, "#{panel}"), at = (0, 0)
+  var wanted = shown_cells(tab, panel), at = (0, 0)
   last = (wanted.size - 1, wanted[0].size - 1)
   for figure in 10..60 {
     // Now and then it starts again at an edge, or in the column of codes.
@@ -103,7 +103,7 @@ test "whatever keys lead from cell to cell, each figure goes to its own cell and
     }
 
     (row, column) = at
-    takes_figure = if panel == "sheet" {
+    takes_figure = if panel == "#sheet" {
       column is 0 | 2 or (column > 2 and row < 2)
     } else {
       column == 1 and row < 3
@@ -121,18 +121,18 @@ test "whatever keys lead from cell to cell, each figure goes to its own cell and
     key = keys[dice.below(keys.size)]
     tab.press(key)
     at = after_key(key, at, last)
-    expect has_cursor(tab, panel, at.0, at.1) and tab.count(css("#{panel} input")) == 0
+    expect has_cursor(tab, panel, at.0, at.1) and tab.count(css("{panel} input")) == 0
   }
 
-  expect shown_cells(tab, "#{panel}") == wanted
+  expect shown_cells(tab, panel) == wanted
 }
 
 test "Tab and Shift+Tab visit every cell in turn, and only then leave the grid" {
   set_time_limit(120s)
-  (panel, key) = (each("sheet", "schedule"), each("tab", "shift+tab"))
+  (panel, key) = (each("#sheet", "#schedule"), each("tab", "shift+tab"))
   tab = open_tab("/")
   open_sheet(tab, office_of(1, 1))
-  shown = shown_cells(tab, "#{panel}")
+  shown = shown_cells(tab, panel)
   width = shown[0].size
   var order = List.filled_by(shown.size * width, at => (at / width, at % width))
   if key == "shift+tab" { order.reverse() }
@@ -142,7 +142,7 @@ test "Tab and Shift+Tab visit every cell in turn, and only then leave the grid" 
     tab.press(key)
   }
 
-  expect tab.count(css("#{panel} [role=grid]:focus-within")) == 0
+  expect tab.count(css("{panel} [role=grid]:focus-within")) == 0
 }
 
 test "an entry in the first or the last cell is kept as Tab leaves, and a bad one holds it back" {
@@ -151,9 +151,9 @@ test "an entry in the first or the last cell is kept as Tab leaves, and a bad on
     each((0, 0, "space", "shift+tab", "#sheet button"), (1, 5, "x", "tab", "#results *"))
   tab = open_tab("/")
   open_sheet(tab, sheet_of([team("Shop"), support("Power", 1, [1])]))
-  tab.click(cell("sheet", row, column))
+  tab.click(cell("#sheet", row, column))
   press_keys(tab, "{bad} {key}")
-  expect has_cursor(tab, "sheet", row, column) and tab.count(css("#sheet input")) == 1
+  expect has_cursor(tab, "#sheet", row, column) and tab.count(css("#sheet input")) == 1
   press_keys(tab, "escape 7 {key}")
   expect shown_cells(tab, "#sheet")[row][column] == "7" and tab.count(css("{next}:focus")) == 1
 }

@@ -1,5 +1,5 @@
 import test_tabs { BrowserTab, css, open_tab }
-import ./steps { begin_typing, enter, go_to, names, paste, rows }
+import ./steps { begin_typing, enter, go_to, names, paste, rename_unheard, rows }
 
 with test_tabs
 
@@ -66,13 +66,6 @@ test "two tabs keep each other's changes, and Undo can't erase the other's" {
   enter(second, 1, 0, "HR")
   expect names(first)[..2] == ["IT", "HR"] and names(second)[..2] == ["IT", "HR"]
   expect first.is_disabled("Undo")
-}
-
-// Another tab renames Books while this one is frozen, or has gone Back. Returns what it saved.
-fn rename_unheard(tab: BrowserTab) -> Text {
-  newer = (tab.stored(:unsent, "sheet") else panic("nothing is saved")).replace("Books", "Novels")
-  tab.store(:unsent, "sheet", newer, is_heard: false)
-  newer
 }
 
 test "a tab that hasn't heard of another's change doesn't erase it" {

@@ -1,13 +1,8 @@
 import test_tabs { BrowserTab, css, open_tab }
 import ./rules/helpers { east_and_west, mill, office_of, sheet_of, support, team, thin_circle }
-import ./steps { enter, enter_code, exported, go_to, open_sheet, pick, rows }
+import ./steps { codes, column, enter, exported, go_to, open_sheet, pick, rows }
 
 with test_tabs
-
-// Columns count from 1.
-fn column(tab: BrowserTab, number: Int) -> List<Text> {
-  tab.texts(css("#schedule td:nth-child({number})"))
-}
 
 // Opens the Export menu, and returns whether it offers the schedule and the journal.
 fn closing_exports(tab: BrowserTab) -> List<Bool> {
@@ -32,11 +27,11 @@ test "the mill's schedule has a row for each department, and the totals" {
 test "the print works clears, agrees with the working, and is the same after Double row" {
   set_time_limit(120s)
   tab = open_tab("/")
-  expect column(tab, 8)
+  expect column(tab, "#schedule", 7)
     == ["$0.00", "$0.00", "$0.00", "$429,103.22", "$383,677.02", "$356,219.76", "$1,169,000.00"]
-  expect column(tab, 4)[3] is "$36,519.42" | "$36,519.43"
-  expect column(tab, 7)[0] is "$243,462.81" | "$243,462.82"
-  expect tab.texts(css("#working strong")) == column(tab, 7)[..3]
+  expect column(tab, "#schedule", 3)[3] is "$36,519.42" | "$36,519.43"
+  expect column(tab, "#schedule", 6)[0] is "$243,462.81" | "$243,462.82"
+  expect tab.texts(css("#working strong")) == column(tab, "#schedule", 6)[..3]
   expect tab.count(css("#schedule .note")) == 0
 
   before = rows(tab, "#schedule")
@@ -67,7 +62,7 @@ test "the rows keep the sheet's order when the kinds alternate, and a team may b
 test "a tolerance of more than a cent is noted, and the working shows what's passed on" {
   tab = open_tab("/")
   open_sheet(tab, east_and_west())
-  expect column(tab, 4)[1..3] == ["$50.05", "$50.00"]
+  expect column(tab, "#schedule", 3)[1..3] == ["$50.05", "$50.00"]
   expect tab.texts(css("#working strong")) == ["$100.05", "$50.05", "$50.00"]
   expect tab.texts(css("#working .rate"))[1..] == ["$10.0060", "$10.0040"]
   expect tab.texts(css("#tolerance"))
@@ -160,10 +155,10 @@ test "a department with no code is named, and the journal is exported anyway" {
   set_time_limit(120s)
   tab = open_tab("/")
   open_sheet(tab, mill())
-  enter_code(tab, 3, "")
+  enter(tab, 3, 1, "", panel: "#schedule")
   expect tab.texts(css("#missing-codes")) == ["The journal has no account code for Shop."]
   expect exported(tab, "Journal as CSV")[4] == "1,,Shop,3000.00,,30 kWh of Power"
   expect tab.is_visible("Exported. The journal has no account code for Shop.")
   tab.click("Undo")
-  expect column(tab, 2)[3] == "5200-01" and tab.count(css("#missing-codes")) == 0
+  expect codes(tab).has("Shop 5200-01") and tab.count(css("#missing-codes")) == 0
 }

@@ -1,7 +1,8 @@
 // Only the person moves the cursor and the window.
 import test_tabs { css, open_tab }
 import ./steps {
-  cell, enter, go_to_code, grid, has_cursor, open_july, pick, press_keys, rows, scroll_to, scrolled,
+  cell, codes, enter, final_charges, go_to, grid, has_cursor, open_july, pick, press_keys, rows,
+  scroll_to, scrolled,
 }
 
 with test_tabs
@@ -16,25 +17,25 @@ test "a blank sheet's first usage brings the schedule, and the next figure isn't
   set_time_limit(120s)
   tab = open_tab("/")
   pick(tab, "New", "Blank sheet")
-  tab.click(cell("sheet", 0, 2))
+  tab.click(cell("#sheet", 0, 2))
   press_keys(tab, "9 0 enter")
-  tab.click(cell("sheet", 0, 6))
+  tab.click(cell("#sheet", 0, 6))
   before = scrolled(tab)
   press_keys(tab, "1 enter")
-  expect scrolled(tab) == before and has_cursor(tab, "sheet", 1, 6)
+  expect scrolled(tab) == before and has_cursor(tab, "#sheet", 1, 6)
   press_keys(tab, "right 2 enter")
-  expect tab.texts(css("#schedule td:nth-child(2)")) == ["", "", "", "", ""]
+  expect rows(tab, "#schedule").size == 5 and codes(tab).is_empty()
   expect rows(tab, "#sheet")[1].ends_with("100% 2")
 }
 
 test "the figure after the one that ends a block goes to the next cell" {
   set_time_limit(120s)
   tab = open_july()
-  tab.click(cell("sheet", 0, 2))
+  tab.click(cell("#sheet", 0, 2))
   press_keys(tab, "6 0 0 enter")
-  tab.click(cell("sheet", 0, 7))
+  tab.click(cell("#sheet", 0, 7))
   press_keys(tab, "1 tab 2 enter")
-  expect tab.texts(css("#results td:nth-child(2)"))[..2] == ["$27,700.00", "$15,900.00"]
+  expect final_charges(tab)[..2] == ["$27,700.00", "$15,900.00"]
 }
 
 // Each way to give Snow clearing a cost, which blocks the result, and then to take it away again.
@@ -47,18 +48,18 @@ test "however the schedule goes and comes, the cursor and the window stay where 
   (way, pixels) = (each(Way.all), each(0.0, 160.0))
   tab = open_july()
   other = if way == :another_tab { open_tab("/") } else { tab }
-  tab.click(cell("sheet", 0, 2))
+  tab.click(cell("#sheet", 0, 2))
   scroll_to(tab, pixels)
   for (cost, schedules) in [("6", 0), ("0", 1)] {
     match way {
       :typing => press_keys(tab, "{cost} enter up")
-      :pasting => tab.paste(css(grid), cost)
+      :pasting => tab.paste(grid("#sheet"), cost)
       :undoing => press_keys(tab, if cost == "6" { "6 enter up" } else { "ctrl+z" })
       :another_tab => enter(other, 0, 2, cost)
     }
 
     expect tab.count(css("#schedule")) == schedules
-    expect has_cursor(tab, "sheet", 0, 2) and scrolled(tab) == pixels
+    expect has_cursor(tab, "#sheet", 0, 2) and scrolled(tab) == pixels
   }
 }
 
@@ -68,12 +69,12 @@ test "whatever becomes of an entry that's left, the keys go to the cell that was
   // These are kept, refused by the cell, and refused by the sheet.
   (column, keys) = each((3, "W"), (2, "x"), (0, "S h o p"))
   tab = open_july()
-  tab.click(cell("sheet", 1, column))
+  tab.click(cell("#sheet", 1, column))
   press_keys(tab, keys)
-  go_to_code(tab, 1)
-  before = tab.bounding_box(cell("schedule", 1, 1)).y
+  go_to(tab, 1, 1, panel: "#schedule")
+  before = tab.bounding_box(cell("#schedule", 1, 1)).y
   press_keys(tab, "7 enter 8 enter")
-  expect tab.texts(css("#schedule td:nth-child(2)"))[..4] == ["", "7", "8", "5100-01"]
-  expect has_cursor(tab, "schedule", 3, 1)
-  expect (tab.bounding_box(cell("schedule", 1, 1)).y - before).abs() < 1.0
+  expect codes(tab) == ["Power 7", "Repairs 8", "Mill 5100-01", "Shop 5200-01"]
+  expect has_cursor(tab, "#schedule", 3, 1)
+  expect (tab.bounding_box(cell("#schedule", 1, 1)).y - before).abs() < 1.0
 }

@@ -3,25 +3,19 @@ import test_tabs { BrowserTab, css, open_tab }
 import ./rules/csv_files
 import ./rules/sheet { Sheet }
 
-pub const grid = "#sheet [role=grid]"
+// A table or a grid is always named by its panel, as in "#sheet", "#schedule" or "#results". Rows
+// and columns count from 0. The sheet has the name, the kind, the cost and the unit, and its usage
+// begins at 4. The schedule has its codes in column 1.
+pub fn grid(panel: Str) -> Text { css("{panel} [role=grid]") }
 
-// Rows and columns count from 0. Columns 0 to 3 are the name, the kind, the cost and the unit, and
-// the usage begins at 4.
-pub fn go_to(tab: BrowserTab, row: Int, column: Int) {
-  tab.press_in(css(grid), "ctrl+home")
-  for _ in 0..row { tab.press("down") }
-  for _ in 0..column { tab.press("right") }
-}
-
-// `panel` is "sheet" or "schedule".
 pub fn cell(panel: Str, row: Int, column: Int) -> Text {
-  css("#{panel} [role=grid] tr[aria-rowindex='{row + 2}'] > :nth-child({column + 1})")
+  css("{panel} [role=grid] tr[aria-rowindex='{row + 2}'] > :nth-child({column + 1})")
 }
 
 // Whether this cell is the one that the next key goes to.
 pub fn has_cursor(tab: BrowserTab, panel: Str, row: Int, column: Int) -> Bool {
-  tab.count(css("#{panel} [role=grid]:focus-within")) == 1
-    and tab.attribute(css("#{panel} [role=grid]"), "aria-activedescendant")
+  tab.count(css("{panel} [role=grid]:focus-within")) == 1
+    and tab.attribute(grid(panel), "aria-activedescendant")
       == tab.attribute(cell(panel, row, column), "id")
 }
 
@@ -38,39 +32,26 @@ pub fn scroll_to(tab: BrowserTab, pixels: F64) {
   expect scrolled(tab) == pixels
 }
 
-pub fn begin_typing(tab: BrowserTab, row: Int, column: Int, text: Str) {
-  go_to(tab, row, column)
-  tab.press("enter")
-  tab.type(css("{grid} input, {grid} select"), text)
-}
-
-pub fn enter(tab: BrowserTab, row: Int, column: Int, text: Str) {
-  begin_typing(tab, row, column, text)
-  tab.press("enter")
-}
-
-pub fn paste(tab: BrowserTab, row: Int, column: Int, text: Str) {
-  go_to(tab, row, column)
-  tab.paste(css(grid), text)
-}
-
-pub const schedule_grid = "#schedule [role=grid]"
-
-pub fn go_to_code(tab: BrowserTab, row: Int) {
-  tab.press_in(css(schedule_grid), "ctrl+home")
+pub fn go_to(tab: BrowserTab, row: Int, column: Int, panel: Str = "#sheet") {
+  tab.press_in(grid(panel), "ctrl+home")
   for _ in 0..row { tab.press("down") }
-  tab.press("right")
+  for _ in 0..column { tab.press("right") }
 }
 
-pub fn begin_code(tab: BrowserTab, row: Int, code: Str) {
-  go_to_code(tab, row)
+pub fn begin_typing(tab: BrowserTab, row: Int, column: Int, text: Str, panel: Str = "#sheet") {
+  go_to(tab, row, column, panel: panel)
   tab.press("enter")
-  tab.type(css("{schedule_grid} input"), code)
+  tab.type(css("{panel} [role=grid] :is(input, select)"), text)
 }
 
-pub fn enter_code(tab: BrowserTab, row: Int, code: Str) {
-  begin_code(tab, row, code)
+pub fn enter(tab: BrowserTab, row: Int, column: Int, text: Str, panel: Str = "#sheet") {
+  begin_typing(tab, row, column, text, panel: panel)
   tab.press("enter")
+}
+
+pub fn paste(tab: BrowserTab, row: Int, column: Int, text: Str, panel: Str = "#sheet") {
+  go_to(tab, row, column, panel: panel)
+  tab.paste(grid(panel), text)
 }
 
 pub fn pick(tab: BrowserTab, menu: Str, item: Str) {
@@ -114,21 +95,46 @@ pub fn open_sheet(tab: BrowserTab, sheet: Sheet) {
   tab.type(css("input[type=file]"), "sheet.csv")
 }
 
-// The rows of the table that's inside `selector`, each with " | " between its cells.
-pub fn rows(tab: BrowserTab, selector: Str) -> List<Text> {
-  width = tab.texts(css("{selector} thead th")).size
+// Another tab renames Books while this one is frozen, or has gone Back. Returns what it saved.
+pub fn rename_unheard(tab: BrowserTab) -> Text {
+  newer = (tab.stored(:unsent, "sheet") else panic("nothing is saved")).replace("Books", "Novels")
+  tab.store(:unsent, "sheet", newer, is_heard: false)
+  newer
+}
+
+// The rows of a panel's table, each with " | " between its cells.
+pub fn rows(tab: BrowserTab, panel: Str) -> List<Text> {
+  width = tab.texts(css("{panel} thead th")).size
   if width == 0 { return [] }
   var found = List<Text>()
-  for row in tab.texts(css("{selector} tbody td")).chunks(width) { found.push(row.join(" | ")) }
+  for row in tab.texts(css("{panel} tbody td")).chunks(width) { found.push(row.join(" | ")) }
 
   found
 }
 
 // What a grid shows, without its badges, or each figure's share of its row.
-pub fn shown_cells(tab: BrowserTab, selector: Str) -> List<List<Text>> {
-  rows(tab, selector).map(row => row.split_text(" | ").list().map(cell => {
+pub fn shown_cells(tab: BrowserTab, panel: Str) -> List<List<Text>> {
+  rows(tab, panel).map(row => row.split_text(" | ").list().map(cell => {
     (cell.cut_text("% ").1 else cell).replace(" stuck", "").replace(" idle", "")
   }))
 }
 
 pub fn names(tab: BrowserTab) -> List<Text> { tab.texts(css("#sheet td .department")) }
+
+pub fn column(tab: BrowserTab, panel: Str, at: Int) -> List<Text> {
+  tab.texts(css("{panel} td:nth-child({at + 1})"))
+}
+
+// The last of these is the Total.
+pub fn final_charges(tab: BrowserTab) -> List<Text> { column(tab, "#results", 1) }
+
+// Each department that has a code in the schedule, with its code.
+pub fn codes(tab: BrowserTab) -> List<Text> {
+  (departments, all) = (column(tab, "#schedule", 0), column(tab, "#schedule", 1))
+  var found = List<Text>()
+  for at, code in all {
+    if not code.is_empty() { found.push("{departments[at]} {code}") }
+  }
+
+  found
+}

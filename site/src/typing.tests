@@ -1,6 +1,6 @@
 import random
 import test_tabs { BrowserTab, css, open_blank_tab, open_tab }
-import ./steps { enter, go_to, names, paste, rows, shown_cells }
+import ./steps { enter, final_charges, go_to, names, paste, rows, shown_cells }
 
 with test_tabs
 
@@ -153,8 +153,7 @@ test "a paste from a spreadsheet in accounting format has its dashes taken for b
   tab = open_tab("/")
   paste(tab, 0, 4, "-\t600\t200\t300\t800\t $ - ")
   expect rows(tab, "#sheet")[0].ends_with("42.1% 800 | ")
-  expect tab.texts(css("#results td:nth-child(2)"))[..3]
-    == ["$432,608.80", "$389,931.38", "$346,459.82"]
+  expect final_charges(tab)[..3] == ["$432,608.80", "$389,931.38", "$346,459.82"]
 }
 
 test "typed dashes clear a cost and a usage figure" {
