@@ -1,10 +1,7 @@
 import test_tabs { BrowserTab, css, open_blank_tab, open_tab }
 import extra/data_table/clipboard_text
 import ./rules/helpers { mill }
-import ./steps {
-  begin_typing, codes, enter, exported, go_to, grid, open_file, open_july, open_sheet, paste, pick,
-  rename_unheard, rows,
-}
+import ./steps { begin_typing, codes, enter, exported, go_to, grid, open_file, open_july, open_sheet, paste, pick, rename_unheard, rows }
 
 with test_tabs
 

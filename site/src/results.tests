@@ -103,11 +103,9 @@ test "every figure goes with the right name when teams and support departments a
   expect tab.texts(css("#working strong")) == ["$860.00", "$70.00", "$640.00"]
 }
 
-test "the first team is broken down by source until another is selected" {
+test "a team's charge is broken down by source" {
   tab = open_tab("/")
-  expect tab.is_visible("Books, by original source")
   tab.click(role(:button, "Packaging"))
-  expect tab.texts(css("#results [aria-current=true]")) == ["Packaging"]
   expect tab.is_visible("It's charged $158,219.76 for support, on top of its own cost.")
   expect rows(tab, "#breakdown") == [
     "Computer support 24.1% of its cost | $43,451.72 | $15,000.00 | +$28,451.72",
@@ -116,27 +114,6 @@ test "the first team is broken down by source until another is selected" {
     "Packaging its own cost | $198,000.00 | $198,000.00 | $0.00",
     "Total | $356,219.76 | $341,000.00 | +$15,219.76",
   ]
-}
-
-test "the selection follows a team that's renamed, and leaves one that stops being a team" {
-  tab = open_tab("/")
-  tab.click(role(:button, "Packaging"))
-  enter(tab, 5, 0, "Boxes")
-  expect tab.is_visible("Boxes, by original source")
-  enter(tab, 5, 1, "Support")
-  enter(tab, 5, 7, "1")
-  expect tab.is_visible("Books, by original source")
-}
-
-test "the selection stays with its team when a new name is undone and redone" {
-  name = each("Boxes", "PACKAGING")
-  tab = open_tab("/")
-  tab.click(role(:button, "Packaging"))
-  enter(tab, 5, 0, name)
-  tab.click("Undo")
-  expect tab.is_visible("Packaging, by original source")
-  tab.click("Redo")
-  expect tab.is_visible("{name}, by original source")
 }
 
 test "a team's bar has a piece for each source, to the scale of the largest charge" {

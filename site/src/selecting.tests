@@ -1,8 +1,17 @@
+// Which team is selected, and where its breakdown shows. flow.tests has the pick in the picture.
 import test_tabs { BrowserTab, css, open_tab, role }
 import ./rules/helpers { office_of }
 import ./steps { enter, go_to, open_july, open_sheet, paste }
 
 with test_tabs
+
+test "the first team is broken down until another is selected" {
+  tab = open_tab("/")
+  expect tab.is_visible("Books, by original source")
+  tab.click(role(:button, "Packaging"))
+  expect tab.texts(css("#results [aria-current=true]")) == ["Packaging"]
+  expect tab.is_visible("Packaging, by original source")
+}
 
 const window_height = 800
 
@@ -67,6 +76,27 @@ test "any team's breakdown comes into view, whichever list is longer and whereve
       expect_breakdown_in_view(tab, team)
     }
   }
+}
+
+test "the selection follows a team that's renamed, and leaves one that stops being a team" {
+  tab = open_tab("/")
+  tab.click(role(:button, "Packaging"))
+  enter(tab, 5, 0, "Boxes")
+  expect tab.is_visible("Boxes, by original source")
+  enter(tab, 5, 1, "Support")
+  enter(tab, 5, 7, "1")
+  expect tab.is_visible("Books, by original source")
+}
+
+test "the selection stays with its team when a new name is undone and redone" {
+  name = each("Boxes", "PACKAGING")
+  tab = open_tab("/")
+  tab.click(role(:button, "Packaging"))
+  enter(tab, 5, 0, name)
+  tab.click("Undo")
+  expect tab.is_visible("Packaging, by original source")
+  tab.click("Redo")
+  expect tab.is_visible("{name}, by original source")
 }
 
 test "the selection follows a team that's renamed in another tab" {
