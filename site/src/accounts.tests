@@ -1,7 +1,10 @@
 import test_tabs { BrowserTab, css, open_blank_tab, open_tab }
 import extra/data_table/clipboard_text
 import ./rules/helpers { mill }
-import ./steps { begin_typing, codes, enter, exported, go_to, grid, open_file, open_july, open_sheet, paste, pick, rename_unheard, rows }
+import ./steps {
+  begin_typing, codes, enter, exported, go_to, grid, open_file, open_july, open_sheet, paste, pick,
+  rename_unheard, rows,
+}
 
 with test_tabs
 
@@ -106,6 +109,13 @@ test "a table that's pasted in another order is booked to the same accounts" {
 
   tab.click("Undo")
   expect exported(tab, "Sheet as CSV") == july
+}
+
+test "names that are swapped keep their codes, whatever their capitals" {
+  set_time_limit(120s)
+  tab = open_july()
+  paste(tab, 3, 0, "SHOP\nmill")
+  expect codes(tab)[2..] == ["SHOP 5200-01", "mill 5100-01"]
 }
 
 test "a new name has no code if its row's old name has only moved" {

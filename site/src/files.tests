@@ -79,6 +79,22 @@ test "the exported results have the figures that the page shows" {
     == "Packaging,356219.76,341000.00,15219.76,198000.00,43451.72,45389.57,69378.47"
 }
 
+test "the exports of a sheet with no title are called Cost sheet" {
+  set_time_limit(120s)
+  tab = open_tab("/")
+  pick(tab, "New", "Blank sheet")
+  enter(tab, 0, 2, "$90")
+  enter(tab, 0, 6, "1")
+  for what in ["Results", "Schedule", "Journal", "Sheet"] { pick(tab, "Export", "{what} as CSV") }
+
+  expect tab.downloads().map(it => it.name) == [
+    "Cost sheet - results.csv",
+    "Cost sheet - schedule.csv",
+    "Cost sheet - journal.csv",
+    "Cost sheet.csv",
+  ]
+}
+
 test "a file that isn't a sheet is refused, and changes nothing" {
   tab = open_tab("/")
   open_file(tab, "a.csv", "Department,Kind,Own cost,Unit,IT\nIT,Support,lots")

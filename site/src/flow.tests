@@ -1,6 +1,6 @@
 import test_tabs { BrowserTab, css, open_tab }
 import ./rules/helpers { office_of }
-import ./steps { enter, go_to, open_sheet }
+import ./steps { enter, go_to, open_sheet, picked }
 
 with test_tabs
 
@@ -48,8 +48,6 @@ test "an arrow points from a provider to its user, and goes when that usage does
 }
 
 fn arrows(tab: BrowserTab) -> Int { tab.count(css("#flow .arrow")) }
-
-fn picked(tab: BrowserTab) -> List<Text> { tab.texts(css("#flow [aria-pressed=true] .name")) }
 
 test "picking one of 12 support departments leaves its 22 arrows, and picking it again all 132" {
   set_time_limit(120s)

@@ -110,6 +110,20 @@ test "an idle department that's charged for a service is stuck, and the page say
   expect final_charges(tab) == ["$27,500.00", "$15,500.00", "$43,000.00"]
 }
 
+test "two idle departments that are charged are both named, and so is their way out" {
+  set_time_limit(120s)
+  tab = open_july()
+  tab.click("Add support")
+  for user in [4, 7] { enter(tab, 1, user, "5") }
+
+  expect tab.texts(css("#blocked p")) == [
+    "Snow clearing and Support 4 would be idle, but can't pass on the charge for what they used. "
+      + "If they used nothing, clear their columns.",
+    "Give Snow clearing and Support 4 a way out. "
+      + "In a row that's marked as stuck, type what a revenue team used.",
+  ]
+}
+
 test "a blank sheet marks nothing, and its spare support row is idle once there's usage" {
   tab = open_tab("/")
   pick(tab, "New", "Blank sheet")

@@ -22,6 +22,15 @@ test "an arrow keeps a figure or a code that was begun by typing, and moves on" 
   expect codes(tab) == ["Computer support 0410", "Personnel office 0420"]
 }
 
+test "an arrow with Ctrl keeps a typed entry too, and moves just one cell" {
+  tab = open_tab("/")
+  before = column(tab, "#sheet", 2)
+  tab.click(cell("#sheet", 0, 2))
+  press_keys(tab, "1 0 0 ctrl+down 2 0 0 enter")
+  after = column(tab, "#sheet", 2)
+  expect after[..2] == ["$100.00", "$200.00"] and after[2..] == before[2..]
+}
+
 test "an arrow refuses a bad entry, as Enter does" {
   tab = open_tab("/")
   tab.click(cell("#sheet", 0, 2))

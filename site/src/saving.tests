@@ -1,5 +1,5 @@
 import test_tabs { BrowserTab, css, open_tab }
-import ./steps { begin_typing, enter, go_to, names, paste, rename_unheard, rows }
+import ./steps { begin_typing, enter, exported, go_to, names, paste, rename_unheard, rows }
 
 with test_tabs
 
@@ -21,6 +21,19 @@ test "the largest figures keep their last digits after a reload, and Undo starts
   expect rows(tab, "#sheet")[0].contains("| $999,999,999,999.99 |")
   expect rows(tab, "#sheet")[0].ends_with(" 999,999,999,999.9999")
   expect tab.is_disabled("Undo")
+}
+
+test "a sheet that's in the browser opens with its codes, and is saved in the same form" {
+  it = `{"name":"IT","kind":"support","cost":100,"unit":"hours","usage":[0,30000],"account":"0410"}`
+  shop = `{"name":"Shop","kind":"revenue","cost":50,"unit":"","usage":[0,0],"account":"5200"}`
+  may = "\{\"title\":\"May\",\"departments\":[{it},{shop}]}"
+  tab = open_tab("/")
+  tab.store(:unsent, "sheet", may)
+  tab.reload()
+  expect exported(tab, "Journal as CSV")[1..]
+    == ["1,0410,IT,,1.00,Charged to users", "1,5200,Shop,1.00,,3 hours of IT"]
+  enter(tab, 1, 0, "Yard")
+  expect tab.stored(:unsent, "sheet") == may.replace("Shop", "Yard")
 }
 
 test "Undo takes back a whole paste or a removal, and Redo repeats it" {

@@ -1,6 +1,8 @@
 import test_tabs { BrowserTab, css, open_tab }
+import extra/data_table/clipboard_text
+import ./rules/figures { Usage }
 import ./rules/helpers { east_and_west, mill, office_of, sheet_of, support, team, thin_circle }
-import ./steps { codes, column, enter, exported, go_to, open_sheet, pick, rows }
+import ./steps { cell, codes, column, enter, exported, go_to, open_sheet, pick, press_keys, rows }
 
 with test_tabs
 
@@ -57,6 +59,24 @@ test "the rows keep the sheet's order when the kinds alternate, and a team may b
     "HR |  | $4.00 | $6.00 | $0.00 | $10.00 | $0.00",
     "Total |  | $13.00 | $8.00 | $10.00 | $18.00 | $13.00",
   ]
+}
+
+test "with 35 support departments, each charge is in its own column, and is copied from there" {
+  set_time_limit(120s)
+  usage = List<Usage>.filled(35, 0) + [1_0000]
+  supports = List.filled_by(35, at => support("S{at + 1}", (at + 1) * 100, usage))
+  tab = open_tab("/")
+  open_sheet(tab, sheet_of(supports + [team("Shop")]))
+  tab.click(cell("#schedule", 35, 0))
+  press_keys(tab, "shift+end ctrl+c")
+  charges = List.filled_by(35, at => "${at + 1}.00").join("|")
+  expect clipboard_text.read(tab.copied() else "").map(row => row.join("|"))
+    == ["Shop||$0.00|{charges}|$0.00|$630.00"]
+
+  enter(tab, 34, 10, "3")
+  expect tab.texts(css("#schedule th"))[37..] == ["From S35", "Passed on", "Ends with"]
+  expect rows(tab, "#schedule")[6]
+    == "S7 |  | $7.00 | {"$0.00 | ".repeat(34)}$26.25 | $33.25 | $0.00"
 }
 
 test "a tolerance of more than a cent is noted, and the working shows what's passed on" {

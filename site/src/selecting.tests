@@ -1,7 +1,7 @@
 // Which team is selected, and where its breakdown shows. flow.tests has the pick in the picture.
 import test_tabs { BrowserTab, css, open_tab, role }
 import ./rules/helpers { office_of }
-import ./steps { enter, go_to, open_july, open_sheet, paste }
+import ./steps { enter, go_to, open_july, open_sheet, paste, picked }
 
 with test_tabs
 
@@ -97,6 +97,19 @@ test "the selection stays with its team when a new name is undone and redone" {
   expect tab.is_visible("Packaging, by original source")
   tab.click("Redo")
   expect tab.is_visible("{name}, by original source")
+}
+
+test "the selection and the pick both follow a paste of names, and its Undo and Redo" {
+  set_time_limit(120s)
+  tab = open_tab("/")
+  tab.click(role(:button, "Packaging"))
+  tab.click("Only the arrows of Personnel office")
+  paste(tab, 1, 0, "HR\nBuilding staff\nBooks\nMagazines\nCartons")
+  expect tab.is_visible("Cartons, by original source") and picked(tab) == ["HR"]
+  tab.press("ctrl+z")
+  expect tab.is_visible("Packaging, by original source") and picked(tab) == ["Personnel office"]
+  tab.press("ctrl+y")
+  expect tab.is_visible("Cartons, by original source") and picked(tab) == ["HR"]
 }
 
 test "the selection follows a team that's renamed in another tab" {

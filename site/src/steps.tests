@@ -125,6 +125,9 @@ pub fn column(tab: BrowserTab, panel: Str, at: Int) -> List<Text> {
   tab.texts(css("{panel} td:nth-child({at + 1})"))
 }
 
+// The support department that's picked in the picture, if there is one.
+pub fn picked(tab: BrowserTab) -> List<Text> { tab.texts(css("#flow [aria-pressed=true] .name")) }
+
 // The last of these is the Total.
 pub fn final_charges(tab: BrowserTab) -> List<Text> { column(tab, "#results", 1) }
 
