@@ -2,7 +2,9 @@
 import random
 import test_tabs { BoundingBox, BrowserTab, css, open_tab }
 import ./rules/helpers { office_of }
-import ./steps { cell, codes, has_cursor, open_july, open_sheet, press_keys, rows, scroll_to, scrolled }
+import ./steps {
+  cell, codes, has_cursor, open_july, open_sheet, press_keys, rows, scroll_to, scrolled,
+}
 
 with test_tabs
 

@@ -8,7 +8,7 @@ import ./rules/examples { Example, is_example }
 import ./rules/full_costs { FullCost }
 import ./rules/methods { Outcome, settle }
 import ./rules/network { Network }
-import ./rules/report
+import ./rules/sentences
 import ./rules/sheet { Department, Kind, Refusal, Sheet, read_saved }
 
 pub var history = History<Sheet>.new(max_steps: 200)
@@ -152,7 +152,7 @@ pub action open(opened: Sheet) {
     replace_sheet(opened)
   }
 
-  if opened == @sheet { @file_warning = report.uncharged_usage(opened) }
+  if opened == @sheet { @file_warning = sentences.uncharged_usage(opened) }
 }
 
 fn agrees_to_replace() -> Bool {

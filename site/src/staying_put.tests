@@ -1,6 +1,9 @@
 // Only the person moves the cursor and the window.
 import test_tabs { css, open_tab }
-import ./steps { cell, codes, enter, final_charges, go_to, grid, has_cursor, open_july, pick, press_keys, rows, scroll_to, scrolled }
+import ./steps {
+  cell, codes, enter, final_charges, go_to, grid, has_cursor, open_july, pick, press_keys, rows,
+  scroll_to, scrolled,
+}
 
 with test_tabs
 

@@ -5,7 +5,7 @@ import ./booking { Booking }
 import ./figures { is_nothing, quantity, read_cost, read_usage }
 import ./journal
 import ./methods { Charges }
-import ./report { Line }
+import ./report { ResultLine }
 import ./schedule
 import ./sheet { Department, Kind, Name, Refusal, Sheet, max_departments }
 
@@ -56,7 +56,7 @@ pub fn write_results(sheet: Sheet, charges: Charges) -> Text {
   file.take_text()
 }
 
-fn result_row(line: Line, parts: [Int]) -> List<Text> {
+fn result_row(line: ResultLine, parts: [Int]) -> List<Text> {
   [line.name] + ([line.reciprocal, line.direct, line.difference()] + parts).map(plain_money)
 }
 

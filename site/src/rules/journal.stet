@@ -3,7 +3,6 @@ import ./booking { Booking }
 import ./figures { quantity }
 import ./methods { Charges }
 import ./network { Network }
-import ./report { list_names }
 import ./sheet { Sheet }
 
 // One line of an entry, which books what `provider` passes on. Just one of its sides isn't zero.
@@ -136,5 +135,5 @@ pub fn missing_codes(sheet: Sheet, booking: Booking) -> Text? {
     .filled_by(sheet.size(), at => at)
     .filter(at => sheet.departments[at].account.is_empty() and all.any(it => it.department == at))
   if missing.is_empty() { return none }
-  "The journal has no account code for {list_names(sheet, missing)}."
+  "The journal has no account code for {sheet.list_names(missing)}."
 }

@@ -54,7 +54,9 @@ pub fn settle(network: Network) -> Outcome {
   // The revenue teams bear it all, and nothing is left with a support department.
   claim if result is :settled(charges) { charges.are_borne_by_teams(network) }
 
-  // Support departments that serve only one another block the result, and nothing else does.
+  // The result is blocked just when some group of support departments serves nobody outside itself.
+  // That may be a circle, or one department that serves nobody, unless it's idle and no cost
+  // reaches it.
   claim (result is :blocked(_))
     == any group: List<Bool> { is_closed(network, group) and group.has(true) }
 

@@ -1,10 +1,9 @@
 // The lines of the allocation schedule, and the sentences that go with it.
 import ./booking { Booking }
-import ./report { list_names }
 import ./sheet { Sheet }
 
 // `charges` has one from each support department. The line for the totals has no department.
-pub data Line {
+pub data ScheduleLine {
   department: Int?,
   name: Text,
   account: Text,
@@ -15,7 +14,7 @@ pub data Line {
 }
 
 // The line has this department's name, code and cost, and what it's charged and passes on.
-pub spec fn Line.is_for(self, sheet: Sheet, booking: Booking, at: Int) -> Bool {
+pub spec fn ScheduleLine.is_for(self, sheet: Sheet, booking: Booking, at: Int) -> Bool {
   0 <= at < sheet.size() and booking.charges.size == sheet.size() and {
     department = sheet.departments[at]
     @department == at
@@ -28,7 +27,7 @@ pub spec fn Line.is_for(self, sheet: Sheet, booking: Booking, at: Int) -> Bool {
   }
 }
 
-pub spec fn Line.is_total_of(self, others: [Line]) -> Bool {
+pub spec fn ScheduleLine.is_total_of(self, others: [ScheduleLine]) -> Bool {
   @own_cost == others.sum(line => line.own_cost)
     and @passed_on == others.sum(line => line.passed_on)
     and @ends_with == others.sum(line => line.ends_with)
@@ -37,7 +36,7 @@ pub spec fn Line.is_total_of(self, others: [Line]) -> Bool {
 }
 
 // A line for each department, and then the totals.
-pub fn lines(sheet: Sheet, booking: Booking) -> List<Line> {
+pub fn lines(sheet: Sheet, booking: Booking) -> List<ScheduleLine> {
   require booking.charges.size == sheet.size()
   claim result.size == sheet.size() + 1
   claim every at in 0..sheet.size() { result[at].is_for(sheet, booking, at) }
@@ -45,12 +44,12 @@ pub fn lines(sheet: Sheet, booking: Booking) -> List<Line> {
 
   supports = sheet.positions_of(:support)
   all = List.filled_by(sheet.size(), at => line_for(sheet, booking, supports, at))
-  all + [total(all, supports.size)]
+  all + [line_of_totals(all, supports.size)]
 }
 
-fn line_for(sheet: Sheet, booking: Booking, supports: [Int], at: Int) -> Line {
+fn line_for(sheet: Sheet, booking: Booking, supports: [Int], at: Int) -> ScheduleLine {
   department = sheet.departments[at]
-  Line {
+  ScheduleLine {
     department: at,
     name: department.name,
     account: department.account,
@@ -61,8 +60,8 @@ fn line_for(sheet: Sheet, booking: Booking, supports: [Int], at: Int) -> Line {
   }
 }
 
-fn total(all: [Line], supports: Size) -> Line {
-  Line {
+fn line_of_totals(all: [ScheduleLine], supports: Size) -> ScheduleLine {
+  ScheduleLine {
     department: none,
     name: "Total",
     account: "",
@@ -81,7 +80,7 @@ pub fn headings(sheet: Sheet) -> List<Text> {
     + ["Passed on", "Ends with"]
 }
 
-pub fn Line.amounts(self) -> List<Int> { [@own_cost] + @charges + [@passed_on, @ends_with] }
+pub fn ScheduleLine.amounts(self) -> List<Int> { [@own_cost] + @charges + [@passed_on, @ends_with] }
 
 pub fn tolerance_note(booking: Booking) -> Text? {
   if booking.tolerance == 1 { return none }
@@ -91,6 +90,6 @@ pub fn tolerance_note(booking: Booking) -> Text? {
 
 pub fn too_large_note(sheet: Sheet, departments: [Int]) -> Text {
   verb = if departments.size == 1 { "has" } else { "each have" }
-  "{list_names(sheet, departments)} {verb} a full cost of a trillion dollars or more, "
+  "{sheet.list_names(departments)} {verb} a full cost of a trillion dollars or more, "
     + "which is too large to book."
 }

@@ -91,6 +91,13 @@ pub fn Sheet.size(self) -> Size { @departments.size }
 
 pub fn Sheet.name_of(self, at: Int) -> Text { @departments[at].name }
 
+// Writes "A", "A and B" or "A, B and C".
+pub fn Sheet.list_names(self, departments: [Int]) -> Text {
+  var names = departments.map(at => @name_of(at))
+  last = names.pop() else return ""
+  if names.is_empty() { last } else { "{names.join(", ")} and {last}" }
+}
+
 pub fn Sheet.total_cost(self) -> Int {
   claim result == @departments.map(department => department.cost).sum()
 

@@ -1,7 +1,7 @@
 // A table of amounts by both methods, with their total.
 import extra/data_table { Column, Query, column }
 import ../rules/figures { money, signed_money }
-import ../rules/report { Line }
+import ../rules/report { ResultLine }
 import ../rules/sheet { max_departments }
 
 // A table that isn't paged has fixed columns, which cut long amounts short. So these tables have
@@ -9,7 +9,12 @@ import ../rules/sheet { max_departments }
 pub const one_page = Query { page_size: max_departments + 1 }
 
 // `heading` draws the first cell of a line, and is given its department too.
-pub view Comparison(lines: [Line], label: Str, first_column: Str, heading: view(Int, Line)) {
+pub view Comparison(
+  lines: [ResultLine],
+  label: Str,
+  first_column: Str,
+  heading: view(Int, ResultLine),
+) {
   live rows = lines + [report.total(lines)]
   live table = data_table.table(
     @rows,

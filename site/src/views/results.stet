@@ -4,6 +4,7 @@ import ../rules/dead_ends { DeadEnd }
 import ../rules/figures { money }
 import ../rules/methods { Charges }
 import ../rules/report
+import ../rules/sentences
 import ../rules/sheet { Sheet }
 import ./comparison { Comparison }
 import ./tones { tone }
@@ -46,7 +47,7 @@ pub view Results(sheet: Sheet, charges: Charges, idle: [Int], selected: Int, on.
         "The direct method can't pass on the cost of a department that serves no team directly."
       </p>
     }
-    if report.idle_note(sheet, idle) is some(note) {
+    if sentences.idle_note(sheet, idle) is some(note) {
       <p class="note muted" id="idle"><Icon name={icons.info}/>{note}</p>
     }
   </section>
@@ -80,15 +81,15 @@ pub view Blocked(sheet: Sheet, dead_ends: [DeadEnd], idle: [Int]) {
   <section class="panel blocked" id="blocked" role="alert">
     <h2><Icon name={icons.triangle_alert}/>"No result: some costs can't reach a revenue team"</h2>
     <ul>
-      for at, dead_end in dead_ends key at { <li>{report.describe(sheet, dead_end)}</li> }
+      for at, dead_end in dead_ends key at { <li>{sentences.describe(sheet, dead_end)}</li> }
     </ul>
-    if report.charged_idle_note(sheet, dead_ends, idle) is some(note) {
+    if sentences.charged_idle_note(sheet, dead_ends, idle) is some(note) {
       <p id="charged-idle">{note}</p>
     }
     if sheet.positions_of(:revenue).is_empty() {
       <p>"Add a revenue team, and type what it used."</p>
     } else {
-      <p id="way-out">{report.way_out(sheet, dead_ends)}</p>
+      <p id="way-out">{sentences.way_out(sheet, dead_ends)}</p>
     }
   </section>
 }

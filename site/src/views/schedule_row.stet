@@ -1,7 +1,7 @@
 // A line of the schedule as a row of a table, where every cell is text.
 import fields { Fields }
 import ../rules/figures { money }
-import ../rules/schedule { Line }
+import ../rules/schedule { ScheduleLine }
 import ../rules/sheet { Sheet }
 import ./grid_row { Six, six_by_six, six_of }
 import ./tones { DepartmentName }
@@ -18,7 +18,7 @@ pub type ScheduleRow {
 
 pub ScheduleRow is Fields
 
-pub fn ScheduleRow.new(line: Line) -> ScheduleRow {
+pub fn ScheduleRow.new(line: ScheduleLine) -> ScheduleRow {
   ScheduleRow {
     department: line.department,
     name: line.name,

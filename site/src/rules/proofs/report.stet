@@ -44,7 +44,7 @@ proof fn charges_add_up(allocated: Allocation, sheet: Sheet, shown: [Int], amoun
   picking_keeps_sum(all, shown, amounts)
 }
 
-proof fn final_lines_add_up(sheet: Sheet, charges: Charges, shown: [Int], lines: [Line]) {
+proof fn final_lines_add_up(sheet: Sheet, charges: Charges, shown: [Int], lines: [ResultLine]) {
   require charges.are_for(Network.of(sheet)) and has_no_repeats(shown) and lines.size == shown.size
   require every line, at in shown {
     0 <= at < sheet.size()
@@ -85,7 +85,7 @@ proof fn source_lines_add_up(
   charges: Charges,
   team: Int,
   shown: [Int],
-  lines: [Line],
+  lines: [ResultLine],
 ) {
   require charges.are_for(Network.of(sheet)) and sheet.has_kind(team, :revenue)
   require has_no_repeats(shown) and lines.size == shown.size
