@@ -1,10 +1,10 @@
 // The sheet, its results, its schedule and its journal as CSV files, for a spreadsheet.
 import csv { Writer }
-import unicode
 import ./booking { Booking }
 import ./figures { is_nothing, quantity, read_cost, read_usage }
 import ./journal
 import ./methods { Charges }
+import ./names { names_match }
 import ./report { ResultLine }
 import ./schedule
 import ./sheet { Department, Kind, Name, Refusal, Sheet, max_departments }
@@ -109,7 +109,7 @@ pub fn read_sheet(title: Str, text: Str) -> Sheet fails Unreadable {
   accounts = take_accounts(edit rows)
   header = rows.first() else []
   for at, heading in headings {
-    if not is_same(cell(header, at), heading) {
+    if not names_match(cell(header, at), heading) {
       fail Unreadable { reason: "Its first row has to begin with {headings.join(",")}." }
     }
   }
@@ -123,7 +123,7 @@ pub fn read_sheet(title: Str, text: Str) -> Sheet fails Unreadable {
 
 // Takes out the column of codes, if the file has one, and returns what was under its heading.
 fn take_accounts(edit rows: List<List<Text>>) -> List<Text> {
-  if not is_same(cell(rows.first() else [], account_column), "Account") { return [] }
+  if not names_match(cell(rows.first() else [], account_column), "Account") { return [] }
   accounts = rows[1..].map(row => cell(row, account_column))
   for edit row in rows {
     if row.size > account_column { _ = row.remove(account_column) }
@@ -144,7 +144,7 @@ fn is_spare(row: [Text]) -> Bool {
 fn column_for(header: [Text], name: Str) -> Int fails Unreadable {
   if name.is_blank() { fail Unreadable { reason: "A row has no name." } }
   for at in headings.size..header.size {
-    if is_same(cell(header, at), name) { return at }
+    if names_match(cell(header, at), name) { return at }
   }
 
   fail Unreadable { reason: "{name} has a row but no column." }
@@ -194,5 +194,3 @@ fn misfit(row: [Text], at: Int, wanted: Str) -> Unreadable {
 
 // A spreadsheet may leave off the empty cells at the end of a row.
 fn cell(row: [Text], at: Int) -> Text { csv.unescape_formula(row.get(at) else "").trim() }
-
-fn is_same(name: Str, other: Str) -> Bool { unicode.name_key(name) == unicode.name_key(other) }

@@ -2,6 +2,7 @@
 import json { Json }
 import unicode
 import ./figures { Cost, Usage, is_nothing, max_usage }
+import ./names { first_repeat, names_match }
 import ./ratios { is_double }
 
 // The grid can only edit a fixed number of columns, and exact arithmetic gets slow on far more.
@@ -43,20 +44,19 @@ pub fn Refusal.message(self) -> Text {
 }
 
 // What a department becomes when its row is typed or pasted over. A team's row hides its unit and
-// usage, so nothing new may go there, and blanks leave what's hidden as it is. No row has the code.
+// usage, so nothing new may go there, and blanks leave what's hidden as it is.
 pub fn Department.edited_to(self, typed: Department) -> Department fails Refusal {
   require typed.usage.size == @usage.size
-  claim if succeeds { result.account == @account }
 
-  if typed.kind == :support { return Department { ..typed, account: @account } }
+  if typed.kind == :support { return typed }
   unit = if typed.unit != @unit and is_nothing(typed.unit) { "" } else { typed.unit }
-  if @kind == :support { return Department { ..typed, unit, account: @account } }
+  if @kind == :support { return Department { ..typed, unit } }
   if not unit.is_empty() and unit != @unit { fail Refusal.not_a_service(@name) }
   for user, figure in typed.usage {
     if figure != 0 and figure != @usage[user] { fail Refusal.not_a_service(@name) }
   }
 
-  Department { ..typed, unit: @unit, usage: @usage, account: @account }
+  Department { ..typed, unit: @unit, usage: @usage }
 }
 
 pub type Sheet { pub title: Text, pub readonly departments: List<Department> }
@@ -71,12 +71,7 @@ pub fn Sheet.new(title: Str, take departments: List<Department>) -> Sheet fails 
   claim if succeeds { result.title == title and result.departments == departments }
 
   if departments.size > max_departments { fail Refusal.too_many }
-  var names = Set<Text>()
-  for department in departments {
-    name = unicode.name_key(department.name)
-    if names.has(name) { fail Refusal.same_name(department.name) }
-    names.add(name)
-  }
+  if first_repeat(departments.map(it => "{it.name}")) is some(name) { fail Refusal.same_name(name) }
 
   Sheet { title, departments }
 }
@@ -105,10 +100,10 @@ pub fn Sheet.total_cost(self) -> Int {
 }
 
 pub fn Sheet.position_of(self, name: Str) -> Size? {
-  @departments.find_where(department => unicode.name_key(department.name) == unicode.name_key(name))
+  @departments.find_where(department => names_match(department.name, name))
 }
 
-// Capitals don't make another name.
+// Capitals don't make another name. The claims say so apart from names.stet, which they check.
 spec fn is_same_name(one: Str, other: Str) -> Bool {
   unicode.name_key(one) == unicode.name_key(other)
 }
@@ -193,7 +188,7 @@ pub fn Sheet.teams_with_usage(self) -> List<Int> {
 }
 
 // Each edit has a department's name as it was, and its row as it's been typed. They're all made or
-// all refused.
+// all refused. Codes aren't typed in the sheet, so any in those rows are ignored.
 pub fn Sheet.with_edits(self, edits: [(Text, Department)]) -> Sheet fails Refusal {
   claim if succeeds { result.size() == @size() }
 
@@ -233,8 +228,7 @@ pub fn Sheet.with_edits(self, edits: [(Text, Department)]) -> Sheet fails Refusa
 // The code that belongs in a row, once this sheet's rows have been edited to these.
 fn Sheet.account_among(self, edited: [Department], at: Int) -> Text {
   if @position_of(edited[at].name) is some(was) { return @departments[was].account }
-  old_name = unicode.name_key(@name_of(at))
-  has_moved = edited.any(it => unicode.name_key(it.name) == old_name)
+  has_moved = edited.any(it => names_match(it.name, @departments[at].name))
   if has_moved { "" } else { @departments[at].account }
 }
 
