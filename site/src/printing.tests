@@ -46,7 +46,7 @@ fn expect_schedule_in_full(tab: BrowserTab, sheet: Sheet, booking: Booking) {
   headings = schedule.headings(sheet)
   var wanted = List<Text>()
   for line in schedule.lines(sheet, booking) {
-    if not line.account.is_empty() { wanted.push("{line.name} / Account / {line.account}") }
+    if not line.code.is_empty() { wanted.push("{line.name} / Account / {line.code}") }
     for at, cents in line.amounts() {
       wanted.push("{line.name} / {headings[at + 2]} / {money(cents)}")
     }
@@ -105,7 +105,7 @@ test "any sheet is printed in full, whatever its size, its figures, its names an
     ..it,
     name: "{words[dice.below(words.size)]}{it.name}",
     unit: words[dice.below(words.size)].trim(),
-    account: words[it.cost % words.size].trim(),
+    code: words[it.cost % words.size].trim(),
   }))
 
   tab = open_tab("/")

@@ -180,11 +180,11 @@ pub fn edit_departments(edits: [(Text, Department)]) -> Bool {
 }
 
 // Each has a department's name and its new code. Returns false if they're refused.
-pub fn set_accounts(accounts: [(Text, Text)]) -> Bool {
+pub fn set_codes(codes: [(Text, Text)]) -> Bool {
   change((edit it) => {
-    for (name, account) in accounts {
+    for (name, code) in codes {
       at = it.position_of(name) else panic("a code is for one of the sheet's rows")
-      it.set_account(at, account.trim())
+      it.set_code(at, code.trim())
     }
   })
 }

@@ -12,27 +12,25 @@ import ./sheet { Department, Kind, Name, Refusal, Sheet, max_departments }
 const headings: List<Text> = ["Department", "Kind", "Own cost", "Unit"]
 
 // A sheet's codes go second. Any later column could be taken for a department called Account.
-const account_column = 1
+const code_column = 1
 
 pub data Unreadable { reason: Text }
 
 // The file is laid out as the grid is, with a column for the codes if there are any.
 pub fn write_sheet(sheet: Sheet) -> Text {
   var file = Writer.for_people(',')
-  file.write_row(
-    with_account(sheet, headings + sheet.departments.map(it => "{it.name}"), "Account")
-  )
+  file.write_row(with_code(sheet, headings + sheet.departments.map(it => "{it.name}"), "Account"))
   for it in sheet.departments {
     usage = it.usage.map(figure => if figure == 0 { "" } else { quantity(figure).replace(",", "") })
     row = ["{it.name}", "{it.kind.label}", plain_money(it.cost), it.unit] + usage
-    file.write_row(with_account(sheet, row, it.account))
+    file.write_row(with_code(sheet, row, it.code))
   }
 
   file.take_text()
 }
 
-fn with_account(sheet: Sheet, take row: List<Text>, account: Str) -> List<Text> {
-  if sheet.has_accounts() { row.insert(account_column, account) }
+fn with_code(sheet: Sheet, take row: List<Text>, code: Str) -> List<Text> {
+  if sheet.has_codes() { row.insert(code_column, code) }
   row
 }
 
@@ -64,7 +62,7 @@ pub fn write_schedule(sheet: Sheet, booking: Booking) -> Text {
   var file = Writer.for_people(',')
   file.write_row(schedule.headings(sheet))
   for line in schedule.lines(sheet, booking) {
-    file.write_row([line.name, line.account] + line.amounts().map(plain_money))
+    file.write_row([line.name, line.code] + line.amounts().map(plain_money))
   }
 
   file.take_text()
@@ -74,15 +72,8 @@ pub fn write_journal(sheet: Sheet, booking: Booking) -> Text {
   var file = Writer.for_people(',')
   file.write_row(["Entry", "Account", "Department", "Debit", "Credit", "Memo"])
   for it in journal.postings(booking) {
-    Department { name, account, .. } = sheet.departments[it.department]
-    file.write_row([
-      "{it.entry}",
-      account,
-      "{name}",
-      side(it.debit),
-      side(it.credit),
-      it.memo(sheet),
-    ])
+    Department { name, code, .. } = sheet.departments[it.department]
+    file.write_row(["{it.entry}", code, "{name}", side(it.debit), side(it.credit), it.memo(sheet)])
   }
 
   file.take_text()
@@ -106,7 +97,7 @@ pub fn read_sheet(title: Str, text: Str) -> Sheet fails Unreadable {
   rows.retain(row => not is_spare(row))
   if rows.size > max_departments + 1 { fail Unreadable { reason: Refusal.too_many.message() } }
 
-  accounts = take_accounts(edit rows)
+  codes = take_codes(edit rows)
   header = rows.first() else []
   for at, heading in headings {
     if not names_match(cell(header, at), heading) {
@@ -116,20 +107,20 @@ pub fn read_sheet(title: Str, text: Str) -> Sheet fails Unreadable {
 
   columns = rows[1..].map(row => column_for(header, cell(row, 0)))
   var departments = rows[1..].map(row => read_department(row, columns))
-  for at, account in accounts { departments[at].account = account }
+  for at, code in codes { departments[at].code = code }
 
   Sheet(title, departments) catch Refusal(refusal) { fail Unreadable { reason: refusal.message() } }
 }
 
 // Takes out the column of codes, if the file has one, and returns what was under its heading.
-fn take_accounts(edit rows: List<List<Text>>) -> List<Text> {
-  if not names_match(cell(rows.first() else [], account_column), "Account") { return [] }
-  accounts = rows[1..].map(row => cell(row, account_column))
+fn take_codes(edit rows: List<List<Text>>) -> List<Text> {
+  if not names_match(cell(rows.first() else [], code_column), "Account") { return [] }
+  codes = rows[1..].map(row => cell(row, code_column))
   for edit row in rows {
-    if row.size > account_column { _ = row.remove(account_column) }
+    if row.size > code_column { _ = row.remove(code_column) }
   }
 
-  accounts
+  codes
 }
 
 // A dash in a row's first two cells is a name, a code or a kind, and anywhere else it's a blank.

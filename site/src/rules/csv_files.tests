@@ -3,7 +3,7 @@ import sha256
 import ./figures { Cost, money }
 import ./helpers {
   branching_sheet, closing_of, dashes, large_sheet, mill, random_sheet, sheet_of, support, team,
-  with_accounts,
+  with_codes,
 }
 import ./methods { settle }
 import ./network { Network }
@@ -31,7 +31,7 @@ test "a sheet's file has a column for codes only if it has any" {
     "Department,Account,Kind,Own cost,Unit,Power,Repairs,Mill,Shop",
     "Power,0410,Support,9000.00,kWh,5,10,60,30",
   ]
-  expect write_sheet(with_accounts(mill(), ["", "", "", ""])).lines()[..2] == [
+  expect write_sheet(with_codes(mill(), ["", "", "", ""])).lines()[..2] == [
     "Department,Kind,Own cost,Unit,Power,Repairs,Mill,Shop",
     "Power,Support,9000.00,kWh,5,10,60,30",
   ]
@@ -42,12 +42,12 @@ test "any codes read back, whether they're shared, missing or awkward" (seed: u6
     "", "007", "-", "=1+1", "'=x", "-5", "1,2", "a \"b\"", "a\nb", "Account", "Support", "1E5",
   ]
   plain = random_sheet(seed)
-  sheet = with_accounts(plain, picks[..plain.size()].map(it => "{codes[Int(it) % codes.size]}"))
+  sheet = with_codes(plain, picks[..plain.size()].map(it => "{codes[Int(it) % codes.size]}"))
   expect read_sheet("Test", write_sheet(sheet)) == sheet
 }
 
 test "any text reads back as a code" (text: Text) {
-  sheet = with_accounts(mill(), [each("{text.trim()}", "'007", "''", "'true")])
+  sheet = with_codes(mill(), [each("{text.trim()}", "'007", "''", "'true")])
   expect read_sheet("Test", write_sheet(sheet)) == sheet
 }
 
@@ -56,7 +56,7 @@ test "a department that's called Account isn't taken for the codes" {
   account = Department { ..support("Account", 500_00, [0, 4_0000]), unit: "hours" }
   expect sheet == sheet_of([account, team("Books", cost: 100_00)])
 
-  coded = with_accounts(sheet, ["007"])
+  coded = with_codes(sheet, ["007"])
   expect read_sheet("Test", write_sheet(coded)) == coded
 }
 

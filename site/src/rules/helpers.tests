@@ -32,8 +32,8 @@ pub fn sheet_of(take departments: List<Department>) -> Sheet {
 }
 
 // The codes go to the departments in order.
-pub fn with_accounts(take sheet: Sheet, accounts: [Text]) -> Sheet {
-  for at, account in accounts { sheet.set_account(at, account) }
+pub fn with_codes(take sheet: Sheet, codes: [Text]) -> Sheet {
+  for at, code in codes { sheet.set_code(at, code) }
 
   sheet
 }
@@ -45,7 +45,7 @@ pub fn mill() -> Sheet {
     team("Mill", cost: 20_000_00),
     team("Shop", cost: 10_000_00),
   ])
-  with_accounts(sheet, ["0410", "0420", "5100-01", "5200-01"])
+  with_codes(sheet, ["0410", "0420", "5100-01", "5200-01"])
 }
 
 // East's five teams each round up and West's each round down, so Head office can't charge either

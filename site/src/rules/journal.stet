@@ -129,11 +129,11 @@ pub fn Posting.memo(self, sheet: Sheet) -> Text {
 
 // What to say if the sheet has codes, but some departments in the journal have none.
 pub fn missing_codes(sheet: Sheet, booking: Booking) -> Text? {
-  if not sheet.has_accounts() { return none }
+  if not sheet.has_codes() { return none }
   all = postings(booking)
   missing = List
     .filled_by(sheet.size(), at => at)
-    .filter(at => sheet.departments[at].account.is_empty() and all.any(it => it.department == at))
+    .filter(at => sheet.departments[at].code.is_empty() and all.any(it => it.department == at))
   if missing.is_empty() { return none }
   "The journal has no account code for {sheet.list_names(missing)}."
 }

@@ -2,7 +2,7 @@ import csv
 import ./csv_files { write_journal, write_schedule }
 import ./helpers {
   booked, branching_sheet, closing_of, large_sheet, random_sheet, sheet_of, support, team,
-  with_accounts,
+  with_codes,
 }
 import ./methods { settle }
 import ./network { Network }
@@ -40,8 +40,8 @@ test "only a department that's in the journal is said to lack a code" {
   sheet = three_by_three()
   booking = booked(sheet)
   expect missing_codes(sheet, booking) is none
-  expect missing_codes(with_accounts(sheet, ["", "1", "1", "1", "2", "2", "2"]), booking) is none
-  expect missing_codes(with_accounts(sheet, ["0"]), booking)
+  expect missing_codes(with_codes(sheet, ["", "1", "1", "1", "2", "2", "2"]), booking) is none
+  expect missing_codes(with_codes(sheet, ["0"]), booking)
     == "The journal has no account code for S0, S1, S2, X, Y and Z."
 }
 
@@ -54,7 +54,7 @@ test "a memo has the usage as it was typed, and a charge of under a cent has no 
 }
 
 test "no name or code is exported as a formula" {
-  sheet = with_accounts(sheet_of([support("=A1", 1, [0, 1]), team("@B")]), ["=1+1"])
+  sheet = with_codes(sheet_of([support("=A1", 1, [0, 1]), team("@B")]), ["=1+1"])
   for text in [write_journal(sheet, booked(sheet)), write_schedule(sheet, booked(sheet))] {
     expect read(text).all(row => row.all(it => not it.starts_with("=") and not it.starts_with("@")))
   }

@@ -6,7 +6,7 @@ import ./sheet { Sheet }
 pub data ScheduleLine {
   department: Int?,
   name: Text,
-  account: Text,
+  code: Text,
   own_cost: Int,
   charges: List<Int>,
   passed_on: Int,
@@ -19,7 +19,7 @@ pub spec fn ScheduleLine.is_for(self, sheet: Sheet, booking: Booking, at: Int) -
     department = sheet.departments[at]
     @department == at
       and @name == department.name
-      and @account == department.account
+      and @code == department.code
       and @own_cost == department.cost
       and @charges == sheet.positions_of(:support).map(provider => booking.charges[provider][at])
       and @passed_on == booking.charges[at].sum()
@@ -52,7 +52,7 @@ fn line_for(sheet: Sheet, booking: Booking, supports: [Int], at: Int) -> Schedul
   ScheduleLine {
     department: at,
     name: department.name,
-    account: department.account,
+    code: department.code,
     own_cost: department.cost,
     charges: supports.map(provider => booking.charges[provider][at]),
     passed_on: booking.passed_on(at),
@@ -64,7 +64,7 @@ fn line_of_totals(all: [ScheduleLine], supports: Size) -> ScheduleLine {
   ScheduleLine {
     department: none,
     name: "Total",
-    account: "",
+    code: "",
     own_cost: all.sum(line => line.own_cost),
     charges: List.filled_by(supports, rank => all.sum(line => line.charges[rank])),
     passed_on: all.sum(line => line.passed_on),
@@ -72,7 +72,7 @@ fn line_of_totals(all: [ScheduleLine], supports: Size) -> ScheduleLine {
   }
 }
 
-// The headings of a line's name, its account and its `amounts`.
+// The headings of a line's name, its code and its `amounts`.
 pub fn headings(sheet: Sheet) -> List<Text> {
   first: List<Text> = ["Department", "Account", "Own cost"]
   first
@@ -84,7 +84,7 @@ pub fn ScheduleLine.amounts(self) -> List<Int> { [@own_cost] + @charges + [@pass
 
 pub fn tolerance_note(booking: Booking) -> Text? {
   if booking.tolerance == 1 { return none }
-  "The accounts can't all clear within a cent. "
+  "The codes can't all clear within a cent. "
     + "Every amount is less than {booking.tolerance} cents from exact."
 }
 

@@ -26,11 +26,12 @@ pub data Department {
   // How much of its service each department used, in the sheet's order. A revenue team's figures
   // don't count, but they're kept in case it's made a support department again.
   usage: List<Usage> = [],
-  // Its code in the ledger, which is empty if it has none.
-  account: Text = "",
+  // The code of its account in the ledger, which is empty if it has none.
+  code: Text = "",
 }
 
-pub Department is Json
+// Saved sheets call the code "account".
+pub Department is Json { code as "account" }
 
 pub type Refusal = too_many | same_name(Text) | too_large | not_a_service(Text)
 
@@ -141,7 +142,7 @@ pub fn Sheet.differs_only_in_names(self, other: Sheet) -> Bool {
       and ours.cost == theirs.cost
       and ours.unit == theirs.unit
       and ours.usage == theirs.usage
-      and ours.account == other.account_among(@departments, at)
+      and ours.code == other.code_among(@departments, at)
   })
 }
 
@@ -196,9 +197,7 @@ pub fn Sheet.with_edits(self, edits: [(Text, Department)]) -> Sheet fails Refusa
   claim if succeeds {
     every now in result.departments {
       if @has_name(now.name) {
-        any was in @departments {
-          is_same_name(was.name, now.name) and was.account == now.account
-        }
+        any was in @departments { is_same_name(was.name, now.name) and was.code == now.code }
       }
     }
   }
@@ -208,7 +207,7 @@ pub fn Sheet.with_edits(self, edits: [(Text, Department)]) -> Sheet fails Refusa
     every at, now in result.departments {
       was = @departments[at]
       if not @has_name(now.name) {
-        now.account == if result.has_name(was.name) { "" } else { was.account }
+        now.code == if result.has_name(was.name) { "" } else { was.code }
       }
     }
   }
@@ -219,31 +218,31 @@ pub fn Sheet.with_edits(self, edits: [(Text, Department)]) -> Sheet fails Refusa
     departments[at] = @departments[at].edited_to(typed)
   }
 
-  accounts = List.filled_by(@size(), at => @account_among(departments, at))
-  for at, edit department in departments { department.account = accounts[at] }
+  codes = List.filled_by(@size(), at => @code_among(departments, at))
+  for at, edit department in departments { department.code = codes[at] }
 
   Sheet(@title, departments)
 }
 
 // The code that belongs in a row, once this sheet's rows have been edited to these.
-fn Sheet.account_among(self, edited: [Department], at: Int) -> Text {
-  if @position_of(edited[at].name) is some(was) { return @departments[was].account }
+fn Sheet.code_among(self, edited: [Department], at: Int) -> Text {
+  if @position_of(edited[at].name) is some(was) { return @departments[was].code }
   has_moved = edited.any(it => names_match(it.name, @departments[at].name))
-  if has_moved { "" } else { @departments[at].account }
+  if has_moved { "" } else { @departments[at].code }
 }
 
-pub fn Sheet.accounts(self) -> List<Text> { @departments.map(department => department.account) }
+pub fn Sheet.codes(self) -> List<Text> { @departments.map(department => department.code) }
 
-pub fn Sheet.has_accounts(self) -> Bool { @accounts().any(account => not account.is_empty()) }
+pub fn Sheet.has_codes(self) -> Bool { @codes().any(code => not code.is_empty()) }
 
-pub fn Sheet.set_account(edit self, at: Size, account: Str) {
+pub fn Sheet.set_code(edit self, at: Size, code: Str) {
   require at < @size()
   claim @title == old @title and @size() == old @size()
   claim every other, was in old @departments {
-    @departments[other] == if other == at { Department { ..was, account } } else { was }
+    @departments[other] == if other == at { Department { ..was, code } } else { was }
   }
 
-  @departments[at].account = account
+  @departments[at].code = code
 }
 
 // Adds an empty department after the others of its kind, and returns its position.
@@ -294,7 +293,7 @@ spec fn is_without(smaller: Sheet, larger: Sheet, missing: Int) -> Bool {
         and kept.kind == full.kind
         and kept.cost == full.cost
         and kept.unit == full.unit
-        and kept.account == full.account
+        and kept.code == full.code
         and kept.usage == full.usage.without(missing)
     }
 }
@@ -322,7 +321,7 @@ pub spec fn has_one_service_doubled(after: Sheet, before: Sheet, service: Int) -
       and now.kind == was.kind
       and now.cost == was.cost
       and now.unit == was.unit
-      and now.account == was.account
+      and now.code == was.code
       and if at == service { is_double(now.usage, was.usage) } else { now.usage == was.usage }
   }
 }

@@ -67,15 +67,15 @@ test "a dash that's typed for a team's unit does just what a blank does" (was: K
 test "a code stays with its department through every edit" (was: Kind, kind: Kind) {
   var sheet = office()
   sheet = sheet.with_edits([("HR", Department { ..sheet.departments[1], kind: was })])
-  sheet.set_account(1, "0420")
+  sheet.set_code(1, "0420")
   sheet = sheet.with_edits([("HR", Department { name: "People", kind, cost: 7, usage: [0, 0, 0] })])
   sheet.double_usage(1)
   _ = sheet.add(:support)
   sheet.remove(0)
-  expect sheet.departments.filter_map(it => if it.account.is_empty() {
+  expect sheet.departments.filter_map(it => if it.code.is_empty() {
     none
   } else {
-    some("{it.name} {it.account}")
+    some("{it.name} {it.code}")
   }) == ["People 0420"]
 }
 
@@ -85,11 +85,11 @@ test "whatever names are pasted, none gets the code of another that's still ther
   dice.shuffle(edit names)
   before = mill()
   after = before.with_edits(List.filled_by(4, at => {
-    (before.name_of(at), Department { ..before.departments[at], name: names[at], account: "" })
+    (before.name_of(at), Department { ..before.departments[at], name: names[at], code: "" })
   }))
 
   for was in before.departments {
-    holders = after.departments.filter(it => it.account == was.account).map(it => "{it.name}")
+    holders = after.departments.filter(it => it.code == was.code).map(it => "{it.name}")
     kept = names[..4].filter(name => name.lower_ascii() == was.name.lower_ascii())
     expect if kept.is_empty() { holders.all(it => it is "Works" | "Yard") } else { holders == kept }
   }

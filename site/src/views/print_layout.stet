@@ -50,7 +50,7 @@ pub fn blocks(sheet: Sheet) -> List<Block> {
 pub fn schedule_blocks(sheet: Sheet, rows: [ScheduleRow]) -> List<List<Column>> {
   (labels, fields) = (headings(sheet), fields_for(sheet))
   var columns: List<Column> = [
-    column(fields[1], labels[1], width: width_of([], sheet.accounts()), has_data: false),
+    column(fields[1], labels[1], width: width_of([], sheet.codes()), has_data: false),
   ]
   for at in 2..fields.size {
     width = width_of(rows.map(row => row.text_of(fields[at])), [labels[at]])

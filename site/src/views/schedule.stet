@@ -41,7 +41,7 @@ view Booked(sheet: Sheet, booking: Booking) {
   // rest. It's refused instead.
   live cursor = grid.cursor(
     @table,
-    can_edit: (_, field) => field == "account",
+    can_edit: (_, field) => field == "code",
     on.edit: if not save(value) { @refusals += 1 },
   )
 
@@ -85,13 +85,13 @@ view Booked(sheet: Sheet, booking: Booking) {
 }
 
 fn save(edits: [grid.Edit<ScheduleRow>]) -> Bool {
-  if edits.any(it => it.after.department is none and not it.after.account.is_blank()) {
+  if edits.any(it => it.after.department is none and not it.after.code.is_blank()) {
     toasts.show("The row of totals takes no code.", kind: :error)
     return false
   }
 
   named = edits.filter(it => it.after.department is not none)
-  state.set_accounts(named.map(it => (copy it.before.name, copy it.after.account)))
+  state.set_codes(named.map(it => (copy it.before.name, copy it.after.code)))
 }
 
 // The widths follow what's in the columns, so that no amount or code is cut off.
@@ -101,7 +101,7 @@ fn columns(sheet: Sheet, rows: [ScheduleRow]) -> List<Column> {
     needed = width_of(rows.map(row => row.text_of(fields[at])))
     width = match fields[at] {
       "name" => needed.clamp(170, 210)
-      "account" => needed.clamp(110, 400)
+      "code" => needed.clamp(110, 400)
       else => max(needed, max(room_for_amounts / (fields.size - 2), 110))
     }
 

@@ -9,7 +9,7 @@ import ./tones { DepartmentName }
 pub type ScheduleRow {
   pub readonly department: Int?,
   pub readonly name: Text,
-  pub readonly account: Text,
+  pub readonly code: Text,
   own_cost: Text,
   charges: Six<Six<Text>>,
   passed_on: Text,
@@ -22,7 +22,7 @@ pub fn ScheduleRow.new(line: ScheduleLine) -> ScheduleRow {
   ScheduleRow {
     department: line.department,
     name: line.name,
-    account: line.account,
+    code: line.code,
     own_cost: money(line.own_cost),
     charges: six_of(
       outer => six_of(
@@ -43,7 +43,7 @@ const charge_fields: List<Text> = six_by_six("charges")
 
 // The field under each of the schedule's headings.
 pub fn fields_for(sheet: Sheet) -> List<Text> {
-  first: List<Text> = ["name", "account", "own_cost"]
+  first: List<Text> = ["name", "code", "own_cost"]
   first + charge_fields[..sheet.positions_of(:support).size] + ["passed_on", "ends_with"]
 }
 
@@ -51,7 +51,7 @@ pub fn ScheduleRow.text_of(self, field: Str) -> Text {
   if charge_fields.find(field) is some(rank) { return @charges.items()[rank / 6].items()[rank % 6] }
   match field {
     "name" => @name
-    "account" => @account
+    "code" => @code
     "own_cost" => @own_cost
     "passed_on" => @passed_on
     else => @ends_with
