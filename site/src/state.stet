@@ -8,6 +8,7 @@ import ./rules/examples { Example, is_example }
 import ./rules/full_costs { FullCost }
 import ./rules/methods { Outcome, settle }
 import ./rules/network { Network }
+import ./rules/selection { Selection }
 import ./rules/sentences
 import ./rules/sheet { Department, Kind, Refusal, Sheet, read_saved }
 
@@ -49,48 +50,24 @@ pub live closing: Closing = match @outcome {
   some(:blocked(_)) | none => :nothing_to_book
 }
 
-// The selection is kept by name, since a team's position changes as others come and go.
-var selected_name = ""
-pub live selected_team = @sheet.team_or_first(@selected_name)
+var selection = Selection(@sheet)
+pub live selected_team = @selection.team_in(@sheet)
+pub live picked_support = @selection.pick_in(@sheet)
 
-pub fn select(name: Str) { @selected_name = name }
+pub fn select(name: Str) { @selection.select(name) }
 
-// The support department whose arrows are the only ones in the picture.
-var picked_name = ""
-
-pub live picked_support =
-  @sheet.positions_of(:support).first_where(at => @sheet.name_of(at) == @picked_name).map(at => at)
-
-pub fn toggle_pick(name: Str) {
-  @picked_name = if name == @picked_name { "" } else { name }
-}
+pub fn toggle_pick(name: Str) { @selection.toggle_pick(name) }
 
 // It's about the file as it was opened, so it goes when the sheet changes.
 pub var file_warning: Text? = none
 
 pub fn dismiss_warning() { @file_warning = none }
 
-// Another tab's change doesn't say what it replaced, so that's kept here.
-var last_seen = copy @sheet
-
 fn hear_other_tab() {
   // An Undo here would now erase that tab's work.
   @history.clear()
   dismiss_warning()
-
-  (@selected_name, @picked_name) = (name_as_heard(@selected_name), name_as_heard(@picked_name))
-  @last_seen = @sheet
-}
-
-// Several changes may be heard as one, and have moved the rows. So a name that's still there stays
-// selected, unless names were only swapped.
-fn name_as_heard(name: Str) -> Text {
-  is_name_gone = @sheet.departments.all(it => it.name != name)
-  if is_name_gone or @sheet.differs_only_in_names(@last_seen) {
-    new_name(name, @last_seen, @sheet)
-  } else {
-    name
-  }
+  @selection.follow_other_tab(@sheet)
 }
 
 // Returns false, and says why, if the change is refused.
@@ -115,24 +92,13 @@ fn save(next: Sheet) -> Bool {
   })
 
   if is_saved {
-    @selected_name = new_name(@selected_name, shown, next)
-    @picked_name = new_name(@picked_name, shown, next)
+    @selection.follow_own_change(shown, next)
     if next != shown { dismiss_warning() }
-    @last_seen = next
   } else {
     toasts.show("Another tab has changed the sheet. Check it, and then try again.", kind: :error)
   }
 
   is_saved
-}
-
-// If no row has come or gone, a selection stays in its row, whatever that's now called.
-fn new_name(name: Str, before: Sheet, after: Sheet) -> Text {
-  if before.size() == after.size() and before.position_of(name) is some(at) {
-    after.name_of(at)
-  } else {
-    name
-  }
 }
 
 pub fn undo_change() {
@@ -167,7 +133,7 @@ fn agrees_to_replace() -> Bool {
 
 fn replace_sheet(opened: Sheet) {
   if change((edit it) => it = opened) {
-    @picked_name = ""
+    @selection.clear_pick()
     toasts.show("Opened. Undo brings back the sheet that you had.")
   }
 }

@@ -126,26 +126,6 @@ pub fn Sheet.positions_of(self, kind: Kind) -> List<Int> {
   List.filled_by(@size(), at => at).filter(at => @departments[at].kind == kind)
 }
 
-// The revenue team that has this name, or else the first one.
-pub fn Sheet.team_or_first(self, name: Str) -> Int? {
-  teams = @positions_of(:revenue)
-  if teams.is_empty() { return none }
-  teams.first_where(at => @departments[at].name == name) else teams[0]
-}
-
-// A code that has gone along with its name is no further difference.
-pub fn Sheet.differs_only_in_names(self, other: Sheet) -> Bool {
-  @size() == other.size() and List.filled_by(@size(), at => at).all(at => {
-    ours = @departments[at]
-    theirs = other.departments[at]
-    ours.kind == theirs.kind
-      and ours.cost == theirs.cost
-      and ours.unit == theirs.unit
-      and ours.usage == theirs.usage
-      and ours.code == other.code_among(@departments, at)
-  })
-}
-
 // The usage that `user` is charged for. A revenue team charges nobody. Nor does a department charge
 // itself, since that cost would only go round again and leave in the same proportions.
 pub fn Sheet.charged_usage(self, provider: Int, user: Int) -> Usage {
@@ -218,14 +198,14 @@ pub fn Sheet.with_edits(self, edits: [(Text, Department)]) -> Sheet fails Refusa
     departments[at] = @departments[at].edited_to(typed)
   }
 
-  codes = List.filled_by(@size(), at => @code_among(departments, at))
+  codes = List.filled_by(@size(), at => @code_after_edit(departments, at))
   for at, edit department in departments { department.code = codes[at] }
 
   Sheet(@title, departments)
 }
 
 // The code that belongs in a row, once this sheet's rows have been edited to these.
-fn Sheet.code_among(self, edited: [Department], at: Int) -> Text {
+pub fn Sheet.code_after_edit(self, edited: [Department], at: Int) -> Text {
   if @position_of(edited[at].name) is some(was) { return @departments[was].code }
   has_moved = edited.any(it => names_match(it.name, @departments[at].name))
   if has_moved { "" } else { @departments[at].code }
