@@ -1,12 +1,8 @@
 // A table of amounts by both methods, with their total.
-import extra/data_table { Column, Query, column }
+import extra/data_table { Column, column }
 import ../rules/figures { money, signed_money }
 import ../rules/report { ResultLine }
-import ../rules/sheet { max_departments }
-
-// A table that isn't paged has fixed columns, which cut long amounts short. So these tables have
-// one page, with room for every line.
-pub const one_page = Query { page_size: max_departments + 1 }
+import ./tables { one_page }
 
 // `heading` draws the first cell of a line, and is given its department too.
 pub view Comparison(

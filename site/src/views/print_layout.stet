@@ -3,8 +3,8 @@ import extra/data_table { Column, column, total_width }
 import ../rules/figures { money, quantity }
 import ../rules/schedule { headings }
 import ../rules/sheet { Sheet }
-import ./grid_row { usage_fields }
 import ./schedule_row { ScheduleRow, fields_for }
+import ./sheet_row { usage_fields }
 
 // These are in pixels. The room is what's inside a panel on landscape Letter, and A4 is wider.
 const room = 900
@@ -21,10 +21,10 @@ pub data Block { rows: List<Int>, columns: List<Column> }
 // The first block has every department's cost. Those after it only need the rows that have usage.
 pub fn blocks(sheet: Sheet) -> List<Block> {
   supports = sheet.positions_of(:support)
-  cost_width = width_of(sheet.departments.map(it => money(it.cost)), [])
-  unit_width = width_of([], supports.map(at => sheet.departments[at].unit))
+  cost_width = width_on_paper(sheet.departments.map(it => money(it.cost)), [])
+  unit_width = width_on_paper([], supports.map(at => sheet.departments[at].unit))
   first: List<Column> = [
-    column("kind", "Kind", width: width_of([], ["Revenue"]), has_data: false),
+    column("kind", "Kind", width: width_on_paper([], ["Revenue"]), has_data: false),
     column(
       "cost",
       "Own cost",
@@ -50,10 +50,10 @@ pub fn blocks(sheet: Sheet) -> List<Block> {
 pub fn schedule_blocks(sheet: Sheet, rows: [ScheduleRow]) -> List<List<Column>> {
   (labels, fields) = (headings(sheet), fields_for(sheet))
   var columns: List<Column> = [
-    column(fields[1], labels[1], width: width_of([], sheet.codes()), has_data: false),
+    column(fields[1], labels[1], width: width_on_paper([], sheet.codes()), has_data: false),
   ]
   for at in 2..fields.size {
-    width = width_of(rows.map(row => row.text_of(fields[at])), [labels[at]])
+    width = width_on_paper(rows.map(row => row.text_of(fields[at])), [labels[at]])
     columns.push(
       column(
         fields[at],
@@ -87,7 +87,7 @@ fn usage_column(sheet: Sheet, supports: [Int], user: Int) -> Column {
   column(
     usage_fields[user],
     name,
-    width: width_of(figures, [name]),
+    width: width_on_paper(figures, [name]),
     numeric: true,
     cell_class: "usage-cell",
     has_data: false,
@@ -95,7 +95,7 @@ fn usage_column(sheet: Sheet, supports: [Int], user: Int) -> Column {
 }
 
 // No column is narrower than its heading's "used by".
-fn width_of(figures: [Text], phrases: [Text]) -> Int {
+fn width_on_paper(figures: [Text], phrases: [Text]) -> Int {
   var letters = "used by".size
   for figure in figures { letters = max(letters, figure.size) }
   for phrase in phrases {

@@ -3,10 +3,10 @@
 import fields { Fields }
 import extra/data_table { Column }
 import ../rules/sheet { Sheet }
-import ./comparison { one_page }
 import ./print_layout { Block, blocks, schedule_blocks }
 import ./schedule_row { ScheduleCell, ScheduleRow }
 import ./sheet_cell { SheetCell }
+import ./tables { one_page }
 
 // The cells are drawn from a row's position.
 type Row { at: Int }

@@ -9,11 +9,11 @@ import ../rules/journal { missing_codes }
 import ../rules/schedule { headings, lines, tolerance_note, too_large_note }
 import ../rules/sheet { Sheet }
 import ../state
-import ./grid_columns { width_of }
 import ./printed_sheet { PrintedSchedule }
 import ./schedule_row { ScheduleCell, ScheduleRow, fields_for }
 import ./sheet_tools { EditCell }
 import ./steady_grid { SteadyGrid }
+import ./tables { width_on_screen }
 
 // The amounts of a small schedule spread out to fill this many pixels.
 const room_for_amounts = 860
@@ -98,7 +98,7 @@ fn save(edits: [grid.Edit<ScheduleRow>]) -> Bool {
 fn columns(sheet: Sheet, rows: [ScheduleRow]) -> List<Column> {
   (labels, fields) = (headings(sheet), fields_for(sheet))
   List.filled_by(fields.size, at => {
-    needed = width_of(rows.map(row => row.text_of(fields[at])))
+    needed = width_on_screen(rows.map(row => row.text_of(fields[at])))
     width = match fields[at] {
       "name" => needed.clamp(170, 210)
       "code" => needed.clamp(110, 400)

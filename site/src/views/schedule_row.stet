@@ -3,7 +3,7 @@ import fields { Fields }
 import ../rules/figures { money }
 import ../rules/schedule { ScheduleLine }
 import ../rules/sheet { Sheet }
-import ./grid_row { Six, six_by_six, six_of }
+import ./grid_fields { SixBySix, fields_in, items_of, six_by_six }
 import ./tones { DepartmentName }
 
 pub type ScheduleRow {
@@ -11,7 +11,7 @@ pub type ScheduleRow {
   pub readonly name: Text,
   pub readonly code: Text,
   own_cost: Text,
-  charges: Six<Six<Text>>,
+  charges: SixBySix<Text>,
   passed_on: Text,
   ends_with: Text,
 }
@@ -24,11 +24,7 @@ pub fn ScheduleRow.new(line: ScheduleLine) -> ScheduleRow {
     name: line.name,
     code: line.code,
     own_cost: money(line.own_cost),
-    charges: six_of(
-      outer => six_of(
-        inner => line.charges.get(outer * 6 + inner).map(cents => money(cents)) else ""
-      )
-    ),
+    charges: six_by_six(rank => line.charges.get(rank).map(cents => money(cents)) else ""),
     passed_on: money(line.passed_on),
     ends_with: money(line.ends_with),
   }
@@ -39,7 +35,7 @@ pub fn ScheduleRow.id(self) -> Text {
   if @department is none { "" } else { @name }
 }
 
-const charge_fields: List<Text> = six_by_six("charges")
+const charge_fields: List<Text> = fields_in("charges")
 
 // The field under each of the schedule's headings.
 pub fn fields_for(sheet: Sheet) -> List<Text> {
@@ -48,7 +44,7 @@ pub fn fields_for(sheet: Sheet) -> List<Text> {
 }
 
 pub fn ScheduleRow.text_of(self, field: Str) -> Text {
-  if charge_fields.find(field) is some(rank) { return @charges.items()[rank / 6].items()[rank % 6] }
+  if charge_fields.find(field) is some(rank) { return items_of(@charges)[rank] }
   match field {
     "name" => @name
     "code" => @code

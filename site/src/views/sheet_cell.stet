@@ -2,10 +2,10 @@
 import ../rules/figures { money, percent, quantity }
 import ../rules/sheet { Sheet }
 import ../state
-import ./grid_row { usage_fields }
+import ./sheet_row { usage_fields }
 import ./tones { DepartmentName, tone }
 
-// `field` is one of a GridRow's.
+// `field` is one of a SheetRow's.
 pub view SheetCell(sheet: Sheet, at: Int, field: Str) {
   department = sheet.departments[at]
 

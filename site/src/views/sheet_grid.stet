@@ -3,16 +3,16 @@ import extra/data_table
 import extra/data_table/cells { Cell }
 import extra/data_table/grid
 import ../state
-import ./grid_columns { columns }
-import ./grid_row { GridRow }
 import ./sheet_cell { SheetCell }
+import ./sheet_columns { columns }
+import ./sheet_row { SheetRow }
 import ./sheet_tools { SheetTools }
 import ./steady_grid { SteadyGrid }
 
 pub view SheetGrid() {
   // A parameter would hold the sheet as it was last drawn, without a row that has just been added.
   live sheet = state.sheet
-  live rows = List.filled_by(@sheet.size(), at => GridRow(at, @sheet.departments[at]))
+  live rows = List.filled_by(@sheet.size(), at => SheetRow(at, @sheet.departments[at]))
   live table = data_table.table(@rows, row => row.name, columns(@sheet), is_paged: false)
 
   var refusals = 0
@@ -58,7 +58,7 @@ pub view SheetGrid() {
   </section>
 }
 
-fn save(edits: [grid.Edit<GridRow>]) -> Bool {
+fn save(edits: [grid.Edit<SheetRow>]) -> Bool {
   size = state.sheet.size()
   state.edit_departments(edits.map(it => (copy it.before.name, it.after.department(size))))
 }

@@ -5,7 +5,7 @@ import ../rules/booking { Closing }
 import ../rules/figures { fine_money, money, percent, quantity }
 import ../rules/full_costs { FullCost }
 import ../rules/sheet { Sheet }
-import ./comparison { one_page }
+import ./tables { one_page }
 import ./tones { DepartmentName }
 
 type Row { department: Int, full_cost: Text, rate: Text, usage: Text? }

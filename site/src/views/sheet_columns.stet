@@ -1,12 +1,12 @@
-// The grid's columns. Their widths follow what's in them, so that no figure is cut off.
+// The columns of the sheet's grid. Their widths follow what's in them, so that no figure is cut
+// off.
 import extra/data_table { Column, FilterOption, column }
 import ../rules/figures { money, quantity }
 import ../rules/sheet { Kind, Sheet }
-import ./grid_row { usage_fields }
+import ./sheet_row { usage_fields }
+import ./tables { width_on_screen }
 
 // These are in pixels.
-const letter_width = 9
-const padding = 24
 const room_for_badge = 60
 const room_for_share = 34
 
@@ -15,8 +15,8 @@ const room_for_usage = 680
 
 pub fn columns(sheet: Sheet) -> List<Column> {
   kinds = Kind.all.map(kind => FilterOption { value: kind.name, label: kind.label })
-  name_width = width_of(sheet.departments.map(it => "{it.name}")) + room_for_badge
-  cost_width = width_of(sheet.departments.map(it => money(it.cost)))
+  name_width = width_on_screen(sheet.departments.map(it => "{it.name}")) + room_for_badge
+  cost_width = width_on_screen(sheet.departments.map(it => money(it.cost)))
   first: List<Column> = [
     column("name", "Department", sortable: false, width: name_width.clamp(170, 210)),
     column("kind", "Kind", sortable: false, options: kinds, width: 90),
@@ -27,7 +27,7 @@ pub fn columns(sheet: Sheet) -> List<Column> {
 }
 
 fn usage_column(sheet: Sheet, user: Int) -> Column {
-  needed = width_of(sheet.departments.map(it => quantity(it.usage[user]))) + room_for_share
+  needed = width_on_screen(sheet.departments.map(it => quantity(it.usage[user]))) + room_for_share
   width = max(needed, max(room_for_usage / sheet.size(), 108))
   column(
     usage_fields[user],
@@ -37,9 +37,4 @@ fn usage_column(sheet: Sheet, user: Int) -> Column {
     numeric: true,
     cell_class: "usage-cell",
   )
-}
-
-pub fn width_of(texts: [Text]) -> Int {
-  longest = texts.map(text => text.char_count()).max() else 0
-  longest * letter_width + padding
 }
