@@ -84,7 +84,7 @@ pub fn ScheduleLine.amounts(self) -> List<Int> { [@own_cost] + @charges + [@pass
 
 pub fn tolerance_note(booking: Booking) -> Text? {
   if booking.tolerance == 1 { return none }
-  "The codes can't all clear within a cent. "
+  "The accounts can't all clear within a cent. "
     + "Every amount is less than {booking.tolerance} cents from exact."
 }
 
