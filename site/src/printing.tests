@@ -43,13 +43,16 @@ fn read_printout(tab: BrowserTab, panel: Str = sheet_panel) -> List<Text> {
 }
 
 fn expect_schedule_in_full(tab: BrowserTab, sheet: Sheet, booking: Booking) {
-  headings = schedule.headings(sheet)
   var wanted = List<Text>()
   for line in schedule.lines(sheet, booking) {
     if not line.code.is_empty() { wanted.push("{line.name} / Account / {line.code}") }
-    for at, cents in line.amounts() {
-      wanted.push("{line.name} / {headings[at + 2]} / {money(cents)}")
+    wanted.push("{line.name} / Own cost / {money(line.own_cost)}")
+    for rank, at in sheet.positions_of(:support) {
+      wanted.push("{line.name} / From {sheet.name_of(at)} / {money(line.charges[rank])}")
     }
+
+    wanted.push("{line.name} / Passed on / {money(line.passed_on)}")
+    wanted.push("{line.name} / Ends with / {money(line.ends_with)}")
   }
 
   expect read_printout(tab, panel: "#schedule").sorted() == wanted.sorted()

@@ -60,9 +60,10 @@ fn result_row(line: ResultLine, parts: [Int]) -> List<Text> {
 
 pub fn write_schedule(sheet: Sheet, booking: Booking) -> Text {
   var file = Writer.for_people(',')
-  file.write_row(schedule.headings(sheet))
+  columns = schedule.columns(sheet)
+  file.write_row(columns.map(column => column.heading(sheet)))
   for line in schedule.lines(sheet, booking) {
-    file.write_row([line.name, line.code] + line.amounts().map(plain_money))
+    file.write_row(columns.map(column => line.text_in(column, plain_money)))
   }
 
   file.take_text()

@@ -72,15 +72,39 @@ fn line_of_totals(all: [ScheduleLine], supports: Size) -> ScheduleLine {
   }
 }
 
-// The headings of a line's name, its code and its `amounts`.
-pub fn headings(sheet: Sheet) -> List<Text> {
-  first: List<Text> = ["Department", "Account", "Own cost"]
-  first
-    + sheet.positions_of(:support).map(at => "From {sheet.name_of(at)}")
-    + ["Passed on", "Ends with"]
+// A charge has the rank of its support department among the others.
+pub type ScheduleColumn = name | code | own_cost | charge(Int) | passed_on | ends_with
+
+// The screen, the paper and the file all have these, in this order.
+pub fn columns(sheet: Sheet) -> List<ScheduleColumn> {
+  first: List<ScheduleColumn> = [:name, :code, :own_cost]
+  charges = List.filled_by(sheet.positions_of(:support).size, rank => ScheduleColumn.charge(rank))
+  first + charges + [:passed_on, :ends_with]
 }
 
-pub fn ScheduleLine.amounts(self) -> List<Int> { [@own_cost] + @charges + [@passed_on, @ends_with] }
+pub fn ScheduleColumn.heading(self, sheet: Sheet) -> Text {
+  match self {
+    :name => "Department"
+    :code => "Account"
+    :own_cost => "Own cost"
+    :charge(rank) => "From {sheet.name_of(sheet.positions_of(:support)[rank])}"
+    :passed_on => "Passed on"
+    :ends_with => "Ends with"
+  }
+}
+
+pub fn ScheduleColumn.is_amount(self) -> Bool { self is not (:name | :code) }
+
+pub fn ScheduleLine.text_in(self, column: ScheduleColumn, write_cents: fn(Int) -> Text) -> Text {
+  match column {
+    :name => @name
+    :code => @code
+    :own_cost => write_cents(@own_cost)
+    :charge(rank) => write_cents(@charges[rank])
+    :passed_on => write_cents(@passed_on)
+    :ends_with => write_cents(@ends_with)
+  }
+}
 
 pub fn tolerance_note(booking: Booking) -> Text? {
   if booking.tolerance == 1 { return none }

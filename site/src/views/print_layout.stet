@@ -1,9 +1,9 @@
 // How the sheet and the schedule are cut into blocks of columns that each fit across the paper.
 import extra/data_table { Column, column, total_width }
 import ../rules/figures { money, quantity }
-import ../rules/schedule { headings }
+import ../rules/schedule { ScheduleColumn, ScheduleLine }
 import ../rules/sheet { Sheet }
-import ./schedule_row { ScheduleRow, fields_for }
+import ./schedule_row { field_of }
 import ./sheet_row { usage_fields }
 
 // These are in pixels. The room is what's inside a panel on landscape Letter, and A4 is wider.
@@ -47,26 +47,25 @@ pub fn blocks(sheet: Sheet) -> List<Block> {
 }
 
 // The columns of each of the schedule's blocks, which all have every row.
-pub fn schedule_blocks(sheet: Sheet, rows: [ScheduleRow]) -> List<List<Column>> {
-  (labels, fields) = (headings(sheet), fields_for(sheet))
-  var columns: List<Column> = [
-    column(fields[1], labels[1], width: width_on_paper([], sheet.codes()), has_data: false),
-  ]
-  for at in 2..fields.size {
-    width = width_on_paper(rows.map(row => row.text_of(fields[at])), [labels[at]])
-    columns.push(
-      column(
-        fields[at],
-        labels[at],
-        width: width,
-        numeric: true,
-        cell_class: "cost-cell",
-        has_data: false,
-      )
-    )
+pub fn schedule_blocks(sheet: Sheet, lines: [ScheduleLine]) -> List<List<Column>> {
+  after_names = schedule.columns(sheet).filter(it => it != :name)
+  cut_to_fit(after_names.map(it => schedule_column(sheet, lines, it)))
+}
+
+fn schedule_column(sheet: Sheet, lines: [ScheduleLine], shown: ScheduleColumn) -> Column {
+  (heading, texts) = (shown.heading(sheet), lines.map(line => line.text_in(shown, money)))
+  if not shown.is_amount() {
+    return column(field_of(shown), heading, width: width_on_paper([], texts), has_data: false)
   }
 
-  cut_to_fit(columns)
+  column(
+    field_of(shown),
+    heading,
+    width: width_on_paper(texts, [heading]),
+    numeric: true,
+    cell_class: "cost-cell",
+    has_data: false,
+  )
 }
 
 // Each block has the departments' names, and then as many of the columns as fit.

@@ -2,9 +2,11 @@
 // that they're ready however the printing begins.
 import fields { Fields }
 import extra/data_table { Column }
+import ../rules/schedule { ScheduleLine }
 import ../rules/sheet { Sheet }
 import ./print_layout { Block, blocks, schedule_blocks }
-import ./schedule_row { ScheduleCell, ScheduleRow }
+import ./schedule_cell { ScheduleCell }
+import ./schedule_row { columns_by_field }
 import ./sheet_cell { SheetCell }
 import ./tables { one_page }
 
@@ -38,21 +40,22 @@ view PrintedBlock(sheet: Sheet, block: Block) {
   </data_table.Table>
 }
 
-pub view PrintedSchedule(sheet: Sheet, rows: [ScheduleRow]) {
+pub view PrintedSchedule(sheet: Sheet, lines: [ScheduleLine]) {
   <div id="printed-schedule">
-    for at, columns in schedule_blocks(sheet, rows) key at {
-      <ScheduleBlock sheet={sheet} lines={rows} columns={columns}/>
+    for at, columns in schedule_blocks(sheet, lines) key at {
+      <ScheduleBlock sheet={sheet} lines={lines} columns={columns}/>
     }
   </div>
 }
 
-view ScheduleBlock(sheet: Sheet, lines: [ScheduleRow], columns: [Column]) {
+view ScheduleBlock(sheet: Sheet, lines: [ScheduleLine], columns: [Column]) {
+  live by_field = columns_by_field(sheet)
   live rows = List.filled_by(lines.size, at => Row { at })
   live table = data_table.table(@rows, row => "{row.at}", columns, query: one_page)
 
   <data_table.Table table={@table} label="Allocation schedule" cards={false} class="block">
     view cell(row, field) {
-      <ScheduleCell sheet={sheet} row={lines[row.at]} field={field}/>
+      <ScheduleCell sheet={sheet} line={lines[row.at]} column={@by_field[field]}/>
     }
   </data_table.Table>
 }

@@ -5,12 +5,14 @@ import extra/data_table/cells { Cell }
 import extra/data_table/grid
 import widgets/toasts
 import ../rules/booking { Booking, Closing }
+import ../rules/figures { money }
 import ../rules/journal { missing_codes }
-import ../rules/schedule { headings, lines, tolerance_note, too_large_note }
+import ../rules/schedule { ScheduleLine, tolerance_note, too_large_note }
 import ../rules/sheet { Sheet }
 import ../state
 import ./printed_sheet { PrintedSchedule }
-import ./schedule_row { ScheduleCell, ScheduleRow, fields_for }
+import ./schedule_cell { ScheduleCell }
+import ./schedule_row { ScheduleRow, columns_by_field, field_of }
 import ./sheet_tools { EditCell }
 import ./steady_grid { SteadyGrid }
 import ./tables { width_on_screen }
@@ -32,8 +34,11 @@ pub view Schedule(sheet: Sheet, closing: Closing) {
 }
 
 view Booked(sheet: Sheet, booking: Booking) {
-  live rows = lines(sheet, booking).map(line => ScheduleRow(line))
-  live table = data_table.table(@rows, row => row.id(), columns(sheet, @rows), is_paged: false)
+  live lines = schedule.lines(sheet, booking)
+  live columns = columns_by_field(sheet)
+  live rows = @lines.map(line => ScheduleRow(line))
+  live table =
+    data_table.table(@rows, row => row.id(), grid_columns(sheet, @lines), is_paged: false)
 
   var refusals = 0
 
@@ -41,12 +46,13 @@ view Booked(sheet: Sheet, booking: Booking) {
   // rest. It's refused instead.
   live cursor = grid.cursor(
     @table,
-    can_edit: (_, field) => field == "code",
+    can_edit: (_, field) => field == field_of(:code),
     on.edit: if not save(value) { @refusals += 1 },
   )
 
   fn edit_code() {
-    @cursor.go_to(Cell { line: @cursor.cell.map(cell => cell.line) else 0, column: 1 })
+    codes = schedule.columns(sheet).find(:code) else panic("the schedule has a column of codes")
+    @cursor.go_to(Cell { line: @cursor.cell.map(cell => cell.line) else 0, column: codes })
     @cursor.open()
   }
 
@@ -70,11 +76,13 @@ view Booked(sheet: Sheet, booking: Booking) {
         class="pin-first schedule-grid"
       >
         view cell(row, field) {
-          <ScheduleCell sheet={sheet} row={row} field={field}/>
+          // The totals come after the departments.
+          at = row.department else sheet.size()
+          <ScheduleCell sheet={sheet} line={@lines[at]} column={@columns[field]}/>
         }
       </SteadyGrid>
     </div>
-    <PrintedSchedule sheet={sheet} rows={@rows}/>
+    <PrintedSchedule sheet={sheet} lines={@lines}/>
     if tolerance_note(booking) is some(note) {
       <p class="note muted" id="tolerance"><Icon name={icons.info}/>{note}</p>
     }
@@ -95,16 +103,17 @@ fn save(edits: [grid.Edit<ScheduleRow>]) -> Bool {
 }
 
 // The widths follow what's in the columns, so that no amount or code is cut off.
-fn columns(sheet: Sheet, rows: [ScheduleRow]) -> List<Column> {
-  (labels, fields) = (headings(sheet), fields_for(sheet))
-  List.filled_by(fields.size, at => {
-    needed = width_on_screen(rows.map(row => row.text_of(fields[at])))
-    width = match fields[at] {
-      "name" => needed.clamp(170, 210)
-      "code" => needed.clamp(110, 400)
-      else => max(needed, max(room_for_amounts / (fields.size - 2), 110))
+fn grid_columns(sheet: Sheet, lines: [ScheduleLine]) -> List<Column> {
+  all = schedule.columns(sheet)
+  least_for_amount = max(room_for_amounts / all.count(it => it.is_amount()), 110)
+  all.map(it => {
+    needed = width_on_screen(lines.map(line => line.text_in(it, money)))
+    width = match it {
+      :name => needed.clamp(170, 210)
+      :code => needed.clamp(110, 400)
+      else => max(needed, least_for_amount)
     }
 
-    column(fields[at], labels[at], sortable: false, width: width, numeric: at >= 2)
+    column(field_of(it), it.heading(sheet), sortable: false, width: width, numeric: it.is_amount())
   })
 }

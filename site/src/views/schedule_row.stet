@@ -1,10 +1,9 @@
-// A line of the schedule as a row of a table, where every cell is text.
+// A line of the schedule as a row of its grid, which copies and edits a record's fields.
 import fields { Fields }
 import ../rules/figures { money }
-import ../rules/schedule { ScheduleLine }
+import ../rules/schedule { ScheduleColumn, ScheduleLine }
 import ../rules/sheet { Sheet }
-import ./grid_fields { SixBySix, fields_in, items_of, six_by_six }
-import ./tones { DepartmentName }
+import ./grid_fields { SixBySix, fields_in, six_by_six }
 
 pub type ScheduleRow {
   pub readonly department: Int?,
@@ -37,32 +36,18 @@ pub fn ScheduleRow.id(self) -> Text {
 
 const charge_fields: List<Text> = fields_in("charges")
 
-// The field under each of the schedule's headings.
-pub fn fields_for(sheet: Sheet) -> List<Text> {
-  first: List<Text> = ["name", "code", "own_cost"]
-  first + charge_fields[..sheet.positions_of(:support).size] + ["passed_on", "ends_with"]
-}
-
-pub fn ScheduleRow.text_of(self, field: Str) -> Text {
-  if charge_fields.find(field) is some(rank) { return items_of(@charges)[rank] }
-  match field {
-    "name" => @name
-    "code" => @code
-    "own_cost" => @own_cost
-    "passed_on" => @passed_on
-    else => @ends_with
+pub fn field_of(column: ScheduleColumn) -> Text {
+  match column {
+    :name => "name"
+    :code => "code"
+    :own_cost => "own_cost"
+    :charge(rank) => charge_fields[rank]
+    :passed_on => "passed_on"
+    :ends_with => "ends_with"
   }
 }
 
-// What's in a cell, on the screen or on paper.
-pub view ScheduleCell(sheet: Sheet, row: ScheduleRow, field: Str) {
-  text = row.text_of(field)
-
-  if field == "name" and row.department is some(at) {
-    <DepartmentName sheet={sheet} department={at}/>
-  } else if row.department is none or field == "ends_with" {
-    <strong class.total={field == "name"}>{text}</strong>
-  } else {
-    <span class.muted={text == "$0.00"}>{text}</span>
-  }
+// A table asks for a cell by its field.
+pub fn columns_by_field(sheet: Sheet) -> Map<Text, ScheduleColumn> {
+  Map.of(schedule.columns(sheet), column => (field_of(column), column))
 }
