@@ -15,11 +15,11 @@ const name_width = 150
 // A word with more letters than this is broken across lines. A figure never is.
 const longest_word = 14
 
-// `rows` has the positions of departments.
+// `rows` has positions in the sheet, or among the schedule's lines.
 pub data Block { rows: List<Int>, columns: List<Column> }
 
 // The first block has every department's cost. Those after it only need the rows that have usage.
-pub fn blocks(sheet: Sheet) -> List<Block> {
+pub fn sheet_blocks(sheet: Sheet) -> List<Block> {
   supports = sheet.positions_of(:support)
   cost_width = width_on_paper(sheet.departments.map(it => money(it.cost)), [])
   unit_width = width_on_paper([], supports.map(at => sheet.departments[at].unit))
@@ -46,10 +46,11 @@ pub fn blocks(sheet: Sheet) -> List<Block> {
     .filter(block => not block.rows.is_empty())
 }
 
-// The columns of each of the schedule's blocks, which all have every row.
-pub fn schedule_blocks(sheet: Sheet, lines: [ScheduleLine]) -> List<List<Column>> {
+// Each of the schedule's blocks has every line.
+pub fn schedule_blocks(sheet: Sheet, lines: [ScheduleLine]) -> List<Block> {
   after_names = schedule.columns(sheet).filter(it => it != :name)
-  cut_to_fit(after_names.map(it => schedule_column(sheet, lines, it)))
+  cut = cut_to_fit(after_names.map(it => schedule_column(sheet, lines, it)))
+  cut.map(columns => Block { rows: List.filled_by(lines.size, at => at), columns })
 }
 
 fn schedule_column(sheet: Sheet, lines: [ScheduleLine], shown: ScheduleColumn) -> Column {
