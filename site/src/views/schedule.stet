@@ -14,7 +14,7 @@ import ./printed_sheet { PrintedSchedule }
 import ./schedule_cell { ScheduleCell }
 import ./schedule_row { ScheduleRow, columns_by_field, field_of }
 import ./sheet_tools { EditCell }
-import ./steady_grid { SteadyGrid }
+import ./steady_grid { SteadyGrid, grid_editor }
 import ./tables { width_on_screen }
 
 // The amounts of a small schedule spread out to fill this many pixels.
@@ -40,20 +40,18 @@ view Booked(sheet: Sheet, booking: Booking) {
   live table =
     data_table.table(@rows, row => row.id(), grid_columns(sheet, @lines), is_paged: false)
 
-  var refusals = 0
-
   // The totals' code isn't locked, since a paste that's a row too long would skip it and keep the
   // rest. It's refused instead.
-  live cursor = grid.cursor(
-    @table,
-    can_edit: (_, field) => field == field_of(:code),
-    on.edit: if not save(value) { @refusals += 1 },
-  )
+  live editor = grid_editor(@table, can_edit: (_, field) => field == field_of(:code), save: save)
 
   fn edit_code() {
     codes = schedule.columns(sheet).find(:code) else panic("the schedule has a column of codes")
-    @cursor.go_to(Cell { line: @cursor.cell.map(cell => cell.line) else 0, column: codes })
-    @cursor.open()
+    @editor.cursor.go_to(Cell {
+      line: @editor.cursor.cell.map(cell => cell.line) else 0,
+      column: codes,
+    })
+
+    @editor.cursor.open()
   }
 
   <section class="panel" id="schedule" aria-labelledby="schedule-heading">
@@ -70,8 +68,7 @@ view Booked(sheet: Sheet, booking: Booking) {
     <div class="on-screen">
       <SteadyGrid
         table={@table}
-        cursor={@cursor}
-        refusals={@refusals}
+        editor={@editor}
         label="Allocation schedule"
         class="pin-first schedule-grid"
       >

@@ -7,7 +7,7 @@ import ./sheet_cell { SheetCell }
 import ./sheet_columns { columns }
 import ./sheet_row { SheetRow }
 import ./sheet_tools { SheetTools }
-import ./steady_grid { SteadyGrid }
+import ./steady_grid { SteadyGrid, grid_editor }
 
 pub view SheetGrid() {
   // A parameter would hold the sheet as it was last drawn, without a row that has just been added.
@@ -15,17 +15,14 @@ pub view SheetGrid() {
   live rows = List.filled_by(@sheet.size(), at => SheetRow(at, @sheet.departments[at]))
   live table = data_table.table(@rows, row => row.name, columns(@sheet), is_paged: false)
 
-  var refusals = 0
-
   // No cell is locked, since a paste would skip it and keep the rest. The sheet refuses instead.
-  live cursor =
-    grid.cursor(@table, can_edit: (_, _) => true, on.edit: if not save(value) { @refusals += 1 })
+  live editor = grid_editor(@table, can_edit: (_, _) => true, save: save)
 
-  live current = @cursor.cell.map(cell => cell.line) else 0
+  live current = @editor.cursor.cell.map(cell => cell.line) else 0
 
   fn go_to_name(line: Size) {
-    @cursor.go_to(Cell { line, column: 0 })
-    Window.focus(@cursor.id)
+    @editor.cursor.go_to(Cell { line, column: 0 })
+    Window.focus(@editor.cursor.id)
   }
 
   <section class="panel" id="sheet" aria-labelledby="sheet-heading">
@@ -40,13 +37,12 @@ pub view SheetGrid() {
       <SheetTools
         current={@sheet.departments.get(@current)}
         on.add={go_to_name(value)}
-        on.edit_cell={@cursor.open()}
+        on.edit_cell={@editor.cursor.open()}
       />
     </header>
     <SteadyGrid
       table={@table}
-      cursor={@cursor}
-      refusals={@refusals}
+      editor={@editor}
       label="Costs and usage"
       empty="Add a support department and a team to begin."
       class="pin-first sheet-grid"

@@ -8,21 +8,31 @@ import ./grid_keys { spreadsheet_keys }
 import ./grid_pointer { steady_pointer }
 import ./unsaved { AskBeforeLeaving }
 
-// `refusals` counts the edits that the sheet has turned down.
+// A grid's cursor, whose edits go to `save`. That returns false if the sheet turns them down.
+pub helper grid_editor<T: Fields + Owned + Copy>(
+  table: data_table.table<T>,
+  can_edit: fn(T, Text) -> Bool,
+  save: later nonblocking fn([grid.Edit<T>]) -> Bool,
+) {
+  // SteadyGrid watches this count.
+  pub var refusals = 0
+  pub live cursor =
+    grid.cursor(table, can_edit: can_edit, on.edit: if not save(value) { @refusals += 1 })
+}
+
 pub view SteadyGrid<T: Fields + Owned + Copy>(
   table: data_table.table<T>,
-  cursor: grid.cursor<T>,
-  refusals: Int,
+  editor: grid_editor<T>,
   label: Str,
   empty: Str = "",
   cell: view(T, Text),
   ...div,
 ) {
-  live keys = spreadsheet_keys(table, cursor)
-  live pointer = steady_pointer(table, cursor)
+  live keys = spreadsheet_keys(table, editor.cursor)
+  live pointer = steady_pointer(table, editor.cursor)
 
   fn listen(box: HTMLElement) {
-    @keys.listen(element_of(cursor.id) else panic("a grid is drawn with its box"))
+    @keys.listen(element_of(editor.cursor.id) else panic("a grid is drawn with its box"))
     @pointer.listen(box)
   }
 
@@ -30,22 +40,22 @@ pub view SteadyGrid<T: Fields + Owned + Copy>(
   task drop_stale_entry {
     restart on state.sheet
 
-    if cursor.editing is not none { cancel() }
+    if editor.cursor.editing is not none { cancel() }
   }
 
   // The grid says "Changed 2 cells" of any paste that it hands over. Canceling takes that back.
   task retract_news {
-    restart on refusals
+    restart on editor.refusals
 
-    if refusals > 0 { cancel() }
+    if editor.refusals > 0 { cancel() }
   }
 
   // Canceling asks for the focus, wherever the person has gone. An inert grid can't be given it.
   action cancel() {
     overlap if running
 
-    cursor.cancel()
-    element = element_of(cursor.id) else return
+    editor.cursor.cancel()
+    element = element_of(editor.cursor.id) else return
     element.inert = not has_focus(element)
     await next_draw()
     element.inert = false
@@ -54,22 +64,22 @@ pub view SteadyGrid<T: Fields + Owned + Copy>(
   // The grid is about to take the focus back from the entry, and would scroll all of itself into
   // view if it hadn't got it already.
   task end_entry {
-    restart on cursor.editing is none
+    restart on editor.cursor.editing is none
 
-    element = element_of(cursor.id) else return
-    if cursor.editing is none and has_focus(element) { element.focus(prevent_scroll: true) }
+    element = element_of(editor.cursor.id) else return
+    if editor.cursor.editing is none and has_focus(element) { element.focus(prevent_scroll: true) }
   }
 
   <grid.Grid
     table={table}
-    cursor={cursor}
+    cursor={editor.cursor}
     label={label}
     empty={empty}
     cell={cell}
     on.mount={listen(element)}
     ...
   />
-  <AskBeforeLeaving when={cursor.editing is not none}/>
+  <AskBeforeLeaving when={editor.cursor.editing is not none}/>
 }
 
 fn element_of(id: Str) -> HTMLElement? { document.get_element_by_id(id)?.as<HTMLElement>() }
