@@ -63,22 +63,6 @@ html, body { background: light-dark(#f5f3ee, #121211); }
 
 .panel h2 { font: 700 1.3rem/1.2 var(--font-heading); }
 
-/* A grid's names stick inside its padding, where the columns that scroll under them would show. */
-.panel .pin-first { margin-inline: 0; padding-inline: 0; }
-
-/* On a scaled screen its edge can fall inside a pixel, which would still show a hairline of them. */
-.panel .pin-first td:first-child { box-shadow: -2px 0 var(--background); }
-
-/* A heading's shadow is already the rule under it. */
-.panel .pin-first th:first-child::before {
-  content: "";
-  position: absolute;
-  inset-block: 0;
-  inset-inline-start: -2px;
-  width: 2px;
-  background: var(--background);
-}
-
 /* A support department's color, from src/views/tones.stet. Revenue teams are gray. */
 .tone-0 { --tone: light-dark(#a39e93, #7b776e); }
 .tone-1 { --tone: light-dark(#2f74d0, #62a0f0); }

@@ -13,8 +13,7 @@ import ../state
 import ./printed_sheet { PrintedSchedule }
 import ./schedule_cell { ScheduleCell }
 import ./schedule_row { ScheduleRow, columns_by_field, field_of }
-import ./sheet_tools { EditCell }
-import ./steady_grid { SteadyGrid, grid_editor }
+import ./steady_grid { EditCell, SteadyGrid, grid_editor }
 import ./tables { width_on_screen }
 
 // The amounts of a small schedule spread out to fill this many pixels.
@@ -66,12 +65,7 @@ view Booked(sheet: Sheet, booking: Booking) {
       <div class="row tools"><EditCell label="Edit code" on.click={edit_code()}/></div>
     </header>
     <div class="on-screen">
-      <SteadyGrid
-        table={@table}
-        editor={@editor}
-        label="Allocation schedule"
-        class="pin-first schedule-grid"
-      >
+      <SteadyGrid table={@table} editor={@editor} label="Allocation schedule" class="schedule-grid">
         view cell(row, field) {
           // The totals come after the departments.
           at = row.department else sheet.size()

@@ -45,7 +45,7 @@ pub view SheetGrid() {
       editor={@editor}
       label="Costs and usage"
       empty="Add a support department and a team to begin."
-      class="pin-first sheet-grid"
+      class="sheet-grid"
     >
       view cell(row, field) {
         <SheetCell sheet={@sheet} at={row.position} field={field}/>

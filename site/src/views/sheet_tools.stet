@@ -1,7 +1,8 @@
-// The buttons above the grid.
+// The buttons above the sheet's grid.
 import icons { Icon }
 import ../rules/sheet { Department }
 import ../state
+import ./steady_grid { EditCell }
 
 // `current` is the department whose row has the grid's cursor. `on.add` has a new one's position.
 pub view SheetTools(current: Department?, on.add: Size, on.edit_cell) {
@@ -31,9 +32,4 @@ pub view SheetTools(current: Department?, on.add: Size, on.edit_cell) {
       </button>
     }
   </div>
-}
-
-// This only shows on a touch screen.
-pub view EditCell(label: Str, on.click) {
-  <button class="small edit-cell" on.click={on.click()}><Icon name={icons.pencil}/>{label}</button>
 }

@@ -1,6 +1,7 @@
 // What the sheet and the schedule share: a grid whose cursor and window only the person moves.
 import browser
 import fields { Fields }
+import icons { Icon }
 import extra/data_table
 import extra/data_table/grid
 import ../state
@@ -76,10 +77,16 @@ pub view SteadyGrid<T: Fields + Owned + Copy>(
     label={label}
     empty={empty}
     cell={cell}
+    class="pin-first steady-grid"
     on.mount={listen(element)}
     ...
   />
   <AskBeforeLeaving when={editor.cursor.editing is not none}/>
+}
+
+// A button that opens the current cell, which only shows on a touch screen.
+pub view EditCell(label: Str, on.click) {
+  <button class="small edit-cell" on.click={on.click()}><Icon name={icons.pencil}/>{label}</button>
 }
 
 fn element_of(id: Str) -> HTMLElement? { document.get_element_by_id(id)?.as<HTMLElement>() }
