@@ -72,7 +72,7 @@ fn line_of_totals(all: [ScheduleLine], supports: Size) -> ScheduleLine {
   }
 }
 
-// A charge has the rank of its support department among the others.
+// There's a `charge` for each support department, counting from 0 as a line's `charges` do.
 pub type ScheduleColumn = name | code | own_cost | charge(Int) | passed_on | ends_with
 
 // The screen, the paper and the file all have these, in this order.

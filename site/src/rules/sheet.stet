@@ -211,9 +211,7 @@ pub fn Sheet.code_after_edit(self, edited: [Department], at: Int) -> Text {
   if has_moved { "" } else { @departments[at].code }
 }
 
-pub fn Sheet.codes(self) -> List<Text> { @departments.map(department => department.code) }
-
-pub fn Sheet.has_codes(self) -> Bool { @codes().any(code => not code.is_empty()) }
+pub fn Sheet.has_codes(self) -> Bool { @departments.any(it => not it.code.is_empty()) }
 
 pub fn Sheet.set_code(edit self, at: Size, code: Str) {
   require at < @size()

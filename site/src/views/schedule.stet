@@ -45,11 +45,8 @@ view Booked(sheet: Sheet, booking: Booking) {
 
   fn edit_code() {
     codes = schedule.columns(sheet).find(:code) else panic("the schedule has a column of codes")
-    @editor.cursor.go_to(Cell {
-      line: @editor.cursor.cell.map(cell => cell.line) else 0,
-      column: codes,
-    })
-
+    line = @editor.cursor.cell.map(cell => cell.line) else 0
+    @editor.cursor.go_to(Cell { line, column: codes })
     @editor.cursor.open()
   }
 
